@@ -1,17 +1,24 @@
-// Signing up, and logging in and out. Accounts are never deleted, since revisions name their
-// authors.
+// Accounts and their roles. An account is never deleted, since revisions name their authors.
+import error
+import json { Json }
+import server/account
 import server/http { Anyone, NoLimit, Request, Response, SignedIn }
 import server/members
 import server/verbs { Verbs }
+import ./paging { Page }
+import ./roles { Admin, Role }
 import ./state { database }
 
 pub fn add_routes(edit router: http.Router<Text>) {
   router.write("POST /logout", log_out)
+  router.read("GET /members", list)
+  router.write("PUT /members/:id/role", set_role)
 
   // These hash a password, so they get a longer time limit.
   router.with(members.slow, group => {
     group.write("POST /join", join)
     group.write("POST /login", log_in)
+    group.write("POST /password", change_password)
   })
 }
 
@@ -26,4 +33,44 @@ fn log_in(_: Anyone<NoLimit>, request: Request) -> Response {
 
 fn log_out(caller: SignedIn<Text>, request: Request) -> Response {
   members.log_out(request, caller, database)
+}
+
+data NewPassword is Json { old_password: account.Password, new_password: account.Password }
+
+fn change_password(caller: SignedIn<Text>, request: Request, form: NewPassword) -> Response {
+  members.new_password(
+    request,
+    caller,
+    form.old_password,
+    form.new_password,
+    database,
+    (_, member) => { member.to_response() },
+  )
+}
+
+data MemberView is Json { id: Text, name: Text, role: Role }
+
+fn list(_: Admin, wanted: paging.Wanted) -> Page<MemberView> {
+  page = database.members().list(wanted.after, wanted.limit)
+  items = page.items.map(member => MemberView {
+    id: member.id,
+    name: member.name,
+    role: Role.at_level(member.role),
+  })
+
+  Page { items, next: page.next }
+}
+
+data NewRole is Json { role: Role }
+
+// An admin can demote any other, but not themselves, so there's always one left.
+fn set_role(admin: Admin, request: Request, id: Str, new: NewRole) -> Response {
+  database.write(request, admin.caller, (_, tx) => {
+    if id == tx.user_id {
+      fail error.forbidden("You can't change your own role.", code: "own_role")
+    }
+
+    members.set_role(edit tx, id, new.role.level, members.allowed_by_app(), database)
+    http.empty(204)
+  })
 }

@@ -25,7 +25,7 @@ fn is_printable(text: Str) -> Bool {
 
 pub type Conditions = List<Name> where it.size <= 32, "can name at most 32 conditions"
 
-pub fn are_disjoint(these: [Name], those: [Name]) -> Bool {
+fn are_disjoint(these: [Name], those: [Name]) -> Bool {
   these.all(condition => not those.has(condition))
 }
 
@@ -63,3 +63,12 @@ pub const max_steps = 200
 pub type Entries = List<Entry> where 1 <= it.size <= max_steps, "must have 1 to 200 entries"
 
 pub data Procedure is Json { title: Title, steps: Entries }
+
+pub const max_conditions = 256
+
+pub type ManyConditions = List<Name>
+  where it.size <= max_conditions, "can name at most 256 conditions"
+
+// What's true of the system. A condition that's in neither list may or may not hold.
+pub data Situation { holds: ManyConditions = [], absent: ManyConditions = [] }
+  where are_disjoint(holds, absent), "has a condition that both holds and is absent"

@@ -1,4 +1,4 @@
-// What authors write: steps, and the procedures that are made of them.
+// What authors write: steps, and the procedures and runbooks that are made of them.
 import format
 import json { Json }
 import unicode
@@ -72,3 +72,14 @@ pub type ManyConditions = List<Name>
 // What's true of the system. A condition that's in neither list may or may not hold.
 pub data Situation { holds: ManyConditions = [], absent: ManyConditions = [] }
   where are_disjoint(holds, absent), "has a condition that both holds and is absent"
+
+// A state in which the engineer may stop and leave the system.
+pub data SafeState { name: Name, holds: Conditions = [], absent: Conditions = [] }
+  where are_disjoint(holds, absent), "has a condition that both holds and is absent",
+    holds.size + absent.size > 0, "has to name a condition, or everything would count as safe"
+
+pub type SafeStates = List<SafeState>
+  where 1 <= it.size <= 16, "must have 1 to 16 safe states",
+    it.all(state => it.count(other => other.name == state.name) == 1), "repeats a name"
+
+pub data Runbook is Json { title: Title, start: Situation, safe_states: SafeStates, steps: Entries }

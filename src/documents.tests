@@ -22,3 +22,20 @@ test "a warning has to say something, and can't control a terminal" {
 
 expect Name.of("db-1_up") is not none
 expect Name.of(each("", "Upper", "two words", "a/b")) is none
+
+fn are_accepted(start: Str, safe_states: Str) -> Bool {
+  steps = `"steps":[{"type":"call","procedure":"a"}]`
+  runbook = "\{\"title\":\"T\",\"start\":{start},\"safe_states\":[{safe_states}],{steps}}"
+  _ = json.decode_strict<Runbook>(runbook) catch _ { return false }
+  true
+}
+
+test "a runbook has a start that's possible, and safe states that mean something" {
+  (start, up) = (`{"holds":["x"]}`, `{"name":"up","holds":["x"]}`)
+  expect are_accepted(start, up)
+  expect not are_accepted(`{"holds":["x"],"absent":["x"]}`, up)
+  expect not are_accepted(start, "")
+  expect not are_accepted(start, `{"name":"anything"}`)
+  expect not are_accepted(start, `{"name":"up","holds":["x"],"absent":["x"]}`)
+  expect not are_accepted(start, "{up},{up}")
+}

@@ -1,0 +1,145 @@
+// An outline with its recovery instructions, and the tests that it has to pass. The search that
+// finds the instructions isn't trusted: these tests replay what it found, and their claims say what
+// passing means for a real system.
+import ./documents { Name }
+import ./knowledge { Knowledge }
+import ./outlines { Outline }
+import ./worlds
+
+// The undo steps to run, in order, and the safe state that they reach, as positions in an outline.
+pub data WayBack { undo_steps: List<Size>, safe_state: Size }
+
+// A step needs both. An atomic step that can't be undone is harmless if it fails, but its warning
+// would come too late on the step after it.
+pub data Recovery { if_it_fails: WayBack?, once_done: WayBack? }
+
+pub data Plan { outline: Outline, recoveries: List<Recovery> }
+  where recoveries.size == outline.steps.size
+
+// ## What the tests mean
+
+// The world once the first `count` steps are done.
+spec fn after_steps(outline: Outline, start: SpecSet<Name>, count: Int) -> SpecSet<Name> {
+  if count <= 0 or count > outline.steps.size { return start }
+  worlds.after(after_steps(outline, start, count - 1), outline.steps[count - 1].action)
+}
+
+// The world once the first `count` undo steps of a way back are done.
+spec fn after_undoing(
+  outline: Outline,
+  way: WayBack,
+  from: SpecSet<Name>,
+  count: Int,
+) -> SpecSet<Name> {
+  if count <= 0 or count > way.undo_steps.size { return from }
+  undo = outline.undo_steps.get(way.undo_steps[count - 1]) else return from
+  worlds.after(after_undoing(outline, way, from, count - 1), undo.action)
+}
+
+// Each undo step belongs to one of the first `begun` steps, and has its requirements met when its
+// turn comes. The last one leaves the world in a safe state.
+spec fn leads_to_safety(outline: Outline, way: WayBack, from: SpecSet<Name>, begun: Int) -> Bool {
+  every turn in 0..way.undo_steps.size {
+    outline.undo_steps.get(way.undo_steps[turn]) is some(undo)
+      and undo.undoes < begun
+      and worlds.can_run(after_undoing(outline, way, from, turn), undo.action)
+  }
+    and outline.safe_states.get(way.safe_state) is some(safe)
+    and worlds.meets(
+      after_undoing(outline, way, from, way.undo_steps.size),
+      safe.holds,
+      safe.absent,
+    )
+}
+
+// The ways back from a step that began in the world `before` work, however much of it took effect.
+spec fn recovers(outline: Outline, at: Int, recovery: Recovery, before: SpecSet<Name>) -> Bool {
+  step = outline.steps.get(at) else return false
+  (if recovery.once_done is some(way) {
+    leads_to_safety(outline, way, worlds.after(before, step.action), at + 1)
+  })
+    and (if recovery.if_it_fails is some(way) {
+      if step.atomic {
+        leads_to_safety(outline, way, before, at)
+      } else {
+        every left: SpecSet<Name> {
+          if worlds.is_partly_done(before, step.action, left) {
+            leads_to_safety(outline, way, left, at + 1)
+          }
+        }
+      }
+    })
+}
+
+// ## The tests
+
+pub fn Plan.ways_back_work(self) -> Bool {
+  claim every start: SpecSet<Name> {
+    if result and worlds.meets(start, @outline.start.holds, @outline.start.absent) {
+      every at in 0..@recoveries.size {
+        recovers(@outline, at, @recoveries[at], after_steps(@outline, start, at))
+      }
+    }
+  }
+
+  var known = Knowledge.of(@outline.start)
+  for at, step in @outline.steps {
+    invariant every start: SpecSet<Name> {
+      if worlds.meets(start, @outline.start.holds, @outline.start.absent) {
+        known.is_true_of(after_steps(@outline, start, at)) and every earlier in 0..at {
+          recovers(@outline, earlier, @recoveries[earlier], after_steps(@outline, start, earlier))
+        }
+      }
+    }
+
+    if not recovery_works(@outline, at, @recoveries[at], known) { return false }
+    known.complete(step.action)
+  }
+
+  true
+}
+
+fn recovery_works(outline: Outline, at: Size, recovery: Recovery, known: Knowledge) -> Bool {
+  require at < outline.steps.size
+  claim every before: SpecSet<Name> {
+    if result and known.is_true_of(before) { recovers(outline, at, recovery, before) }
+  }
+
+  step = outline.steps[at]
+  if recovery.if_it_fails is some(way) {
+    var failed = copy known
+    if not step.atomic { failed.interrupt(step.action) }
+    if not way_works(outline, way, failed, outline.begun_at_failure(at)) { return false }
+  }
+
+  way = recovery.once_done else return true
+  var done = copy known
+  done.complete(step.action)
+  way_works(outline, way, done, at + 1)
+}
+
+fn way_works(outline: Outline, way: WayBack, take known: Knowledge, begun: Int) -> Bool {
+  claim every from: SpecSet<Name> {
+    if result and (old known).is_true_of(from) { leads_to_safety(outline, way, from, begun) }
+  }
+
+  for turn, position in way.undo_steps {
+    invariant every from: SpecSet<Name> {
+      if (old known).is_true_of(from) {
+        known.is_true_of(after_undoing(outline, way, from, turn)) and every earlier in 0..turn {
+          outline.undo_steps.get(way.undo_steps[earlier]) is some(used)
+            and used.undoes < begun
+            and worlds.can_run(after_undoing(outline, way, from, earlier), used.action)
+        }
+      }
+    }
+
+    undo = outline.undo_steps.get(position) else return false
+    if undo.undoes >= begun { return false }
+    if not known.assures(undo.action.requires, undo.action.requires_absent) { return false }
+    known.complete(undo.action)
+  }
+
+  safe = outline.safe_states.get(way.safe_state) else return false
+  known.assures(safe.holds, safe.absent)
+}

@@ -23,7 +23,7 @@ fn is_printable(text: Str) -> Bool {
     and text.chars.all(char => char is '\n' | '\t' or not char.is_unsafe_to_print())
 }
 
-pub type Conditions = List<Name> where it.size <= 32, "can name at most 32 conditions"
+pub type Conditions = List<Name> where it.size <= 16, "can name at most 16 conditions"
 
 fn are_disjoint(these: [Name], those: [Name]) -> Bool {
   these.all(condition => not those.has(condition))
@@ -74,7 +74,7 @@ pub data Situation { holds: ManyConditions = [], absent: ManyConditions = [] }
   where are_disjoint(holds, absent), "has a condition that both holds and is absent"
 
 // A state in which the engineer may stop and leave the system.
-pub data SafeState { name: Name, holds: Conditions = [], absent: Conditions = [] }
+pub data SafeState { name: Name, holds: ManyConditions = [], absent: ManyConditions = [] }
   where are_disjoint(holds, absent), "has a condition that both holds and is absent",
     holds.size + absent.size > 0, "has to name a condition, or everything would count as safe"
 

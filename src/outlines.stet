@@ -25,3 +25,19 @@ pub fn Outline.begun_at_failure(self, at: Size) -> Int {
 
   if @steps[at].atomic { at } else { at + 1 }
 }
+
+// Every condition that the outline names.
+pub fn Outline.conditions(self) -> Set<Name> {
+  var named = Set.of(@start.holds + @start.absent)
+  for state in @safe_states { named.extend(state.holds + state.absent) }
+  for step in @steps { add_conditions(edit named, step.action) }
+  for undo in @undo_steps { add_conditions(edit named, undo.action) }
+  named
+}
+
+fn add_conditions(edit named: Set<Name>, action: Action) {
+  named.extend(action.requires)
+  named.extend(action.requires_absent)
+  named.extend(action.establishes)
+  named.extend(action.removes)
+}

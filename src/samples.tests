@@ -1,0 +1,57 @@
+// A short way to write documents in tests.
+import format
+import ./documents {
+  Action, Call, Entry, Name, Procedure, Prose, Runbook, SafeState, Situation, Step,
+}
+
+fn marked(words: Str, mark: Str) -> List<Name> {
+  words.words().filter_map(word => Name(try word.strip_prefix(mark)))
+}
+
+// In "stop ?up !serving -up +stopped", the name comes first. ? is a requirement, ! a condition that
+// has to be absent, + one that's established and - one that's removed.
+pub fn action(words: Str) -> Action {
+  name = Name(words.cut(' ').0)
+  Action {
+    name,
+    instruction: Prose("Do {name}."),
+    requires: marked(words, "?"),
+    requires_absent: marked(words, "!"),
+    establishes: marked(words, "+"),
+    removes: marked(words, "-"),
+  }
+}
+
+pub fn step(
+  words: Str,
+  undo: [Str] = [],
+  is_atomic: Bool = false,
+  take warning: Prose? = none,
+) -> Entry {
+  :step(Step {
+    action: format.Flat(action(words)),
+    atomic: is_atomic,
+    warning,
+    undo: undo.map(each_one => action(each_one)),
+  })
+}
+
+pub fn call(procedure: Str, take warning: Prose? = none) -> Entry {
+  :call(Call { procedure: Name(procedure), warning })
+}
+
+pub fn procedure(take steps: List<Entry>) -> Procedure { Procedure { title: "A procedure", steps } }
+
+// The start is written as "+up -frozen", and a safe state as "normal +up -frozen".
+pub fn runbook(start: Str, safe_states: [Str], take steps: List<Entry>) -> Runbook {
+  Runbook {
+    title: "A runbook",
+    start: Situation { holds: marked(start, "+"), absent: marked(start, "-") },
+    safe_states: safe_states.map(words => SafeState {
+      name: Name(words.cut(' ').0),
+      holds: marked(words, "+"),
+      absent: marked(words, "-"),
+    }),
+    steps,
+  }
+}

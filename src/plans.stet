@@ -16,7 +16,47 @@ pub data Recovery { if_it_fails: WayBack?, once_done: WayBack? }
 pub data Plan { outline: Outline, recoveries: List<Recovery> }
   where recoveries.size == outline.steps.size
 
+pub type Mark = recoverable | point_of_no_return | past_no_return
+
+// A step that lacks a way back is a point of no return, unless there was none before it either.
+pub fn Plan.mark(self, at: Size) -> Mark {
+  require at < @recoveries.size
+  claim (result == :recoverable) == has_way_back(@recoveries[at])
+
+  recovery = @recoveries[at]
+  if recovery.if_it_fails is not none and recovery.once_done is not none { return :recoverable }
+  if at > 0 and @recoveries[at - 1].once_done is none {
+    :past_no_return
+  } else {
+    :point_of_no_return
+  }
+}
+
+// What the engineer is told before a step.
+pub fn Plan.warnings_before(self, at: Size) -> List<Text> {
+  require at < @recoveries.size
+  claim has_way_back(@recoveries[at]) or not result.is_empty()
+  claim every warning in @outline.steps[at].warnings { result.has(warning) }
+
+  var warnings: List<Text> = match @mark(at) {
+    :recoverable => []
+    :point_of_no_return => [
+      "This is a point of no return. Once you begin, there may be no way back.",
+    ]
+    :past_no_return => [
+      "You are past a point of no return. There may be no way back from this step.",
+    ]
+  }
+
+  for warning in @outline.steps[at].warnings { warnings.push(warning) }
+  warnings
+}
+
 // ## What the tests mean
+
+spec fn has_way_back(recovery: Recovery) -> Bool {
+  recovery.if_it_fails is not none and recovery.once_done is not none
+}
 
 // The world once the first `count` steps are done.
 spec fn after_steps(outline: Outline, start: SpecSet<Name>, count: Int) -> SpecSet<Name> {
@@ -71,7 +111,73 @@ spec fn recovers(outline: Outline, at: Int, recovery: Recovery, before: SpecSet<
     })
 }
 
+// The step's author has warned of it, or of an earlier step since which there's been no way back.
+spec fn is_warned_of(plan: Plan, at: Int) -> Bool {
+  if at < 0 or at >= plan.recoveries.size { return false }
+  not plan.outline.steps[at].warnings.is_empty()
+    or (at > 0 and plan.recoveries[at - 1].once_done is none and is_warned_of(plan, at - 1))
+}
+
 // ## The tests
+
+pub fn Plan.is_publishable(self) -> Bool {
+  claim if result {
+    every at in 0..@recoveries.size { has_way_back(@recoveries[at]) or is_warned_of(self, at) }
+  }
+
+  claim every start: SpecSet<Name> {
+    if result and worlds.meets(start, @outline.start.holds, @outline.start.absent) {
+      every at in 0..@recoveries.size {
+        worlds.can_run(after_steps(@outline, start, at), @outline.steps[at].action)
+          and recovers(@outline, at, @recoveries[at], after_steps(@outline, start, at))
+      }
+    }
+  }
+
+  steps_can_run(@outline) and @has_its_warnings() and @ways_back_work()
+}
+
+fn steps_can_run(outline: Outline) -> Bool {
+  claim every start: SpecSet<Name> {
+    if result and worlds.meets(start, outline.start.holds, outline.start.absent) {
+      every at, step in outline.steps {
+        worlds.can_run(after_steps(outline, start, at), step.action)
+      }
+    }
+  }
+
+  var known = Knowledge.of(outline.start)
+  for at, step in outline.steps {
+    invariant every start: SpecSet<Name> {
+      if worlds.meets(start, outline.start.holds, outline.start.absent) {
+        known.is_true_of(after_steps(outline, start, at)) and every earlier in 0..at {
+          worlds.can_run(after_steps(outline, start, earlier), outline.steps[earlier].action)
+        }
+      }
+    }
+
+    if not known.assures(step.action.requires, step.action.requires_absent) { return false }
+    known.complete(step.action)
+  }
+
+  true
+}
+
+fn Plan.has_its_warnings(self) -> Bool {
+  claim if result {
+    every at in 0..@recoveries.size { has_way_back(@recoveries[at]) or is_warned_of(self, at) }
+  }
+
+  for at, step in @outline.steps {
+    invariant every earlier in 0..at {
+      has_way_back(@recoveries[earlier]) or is_warned_of(self, earlier)
+    }
+
+    if @mark(at) == :point_of_no_return and step.warnings.is_empty() { return false }
+  }
+
+  true
+}
 
 pub fn Plan.ways_back_work(self) -> Bool {
   claim every start: SpecSet<Name> {

@@ -47,3 +47,28 @@ test "a way back has to reach a declared safe state, by undo steps that exist" {
   expect not works_if_stop_fails(false, way([1, 0, 2]))
   expect not works_if_stop_fails(false, WayBack { undo_steps: [1, 0], safe_state: 1 })
 }
+
+fn without_ways_back() -> Plan {
+  stuck = Recovery { if_it_fails: none, once_done: none }
+  Plan { outline: two_steps(false), recoveries: [stuck, stuck] }
+}
+
+test "a plan isn't publishable unless its author's warning comes before the point of no return" {
+  var plan = without_ways_back()
+  plan.outline.steps[1].warnings.push("Too late.")
+  expect not plan.is_publishable()
+  plan.outline.steps[0].warnings.push("In time.")
+  expect plan.is_publishable()
+}
+
+test "a plan isn't publishable if a step can't run, or a way back doesn't work" {
+  var plan = without_ways_back()
+  plan.outline.steps[0].warnings.push("In time.")
+  if each(true, false) {
+    plan.outline.steps[1].action.requires.push("unheard-of")
+  } else {
+    plan.recoveries[1].once_done = way([0])
+  }
+
+  expect not plan.is_publishable()
+}

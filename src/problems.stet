@@ -2,7 +2,12 @@
 import json { Json }
 import ./documents { Name }
 
-pub type Problem = unknown_procedure(UnknownProcedure) | call_cycle(CallCycle) | too_large(TooLarge)
+pub type Problem =
+  | unknown_procedure(UnknownProcedure)
+  | call_cycle(CallCycle)
+  | too_large(TooLarge)
+  | unmet_requirements(UnmetRequirements)
+  | missing_warning(MissingWarning)
 
 pub Problem is Json { tag = :member("type") }
 
@@ -13,3 +18,14 @@ pub data CallCycle { procedures: List<Name> }
 
 pub type Measure = steps | undo_steps | calls | call_depth | conditions
 pub data TooLarge { measure: Measure, limit: Int }
+
+// Steps are numbered from 1, once calls have been expanded.
+pub data UnmetRequirements { step: Int, name: Name, unmet: List<Name> }
+
+pub type Occasion = if_it_fails | once_done
+
+// The nearest safe state once the undo steps have been run, and the conditions that it still needs.
+pub data DeadEnd { safe_state: Name, unmet: List<Name> }
+
+// A point of no return that its author hasn't warned of.
+pub data MissingWarning { step: Int, name: Name, no_way_back: Occasion, nearest: DeadEnd }

@@ -1,12 +1,9 @@
 // Looks for ways back. Nothing here is trusted, since plans.stet replays whatever it finds.
-import ./documents { Name }
 import ./facts { Facts, Move, Numbering }
 import ./knowledge { Knowledge }
 import ./outlines { Outline }
 import ./plans { WayBack }
-
-// The nearest safe state once the undo steps have been run, and the conditions that it still needs.
-pub data DeadEnd { safe_state: Name, unmet: List<Name> }
+import ./problems { DeadEnd }
 
 pub type Finding = found(WayBack) | dead_end(DeadEnd)
 

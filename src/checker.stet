@@ -1,0 +1,77 @@
+// Checks a runbook: expands its calls, tries a failure at each step, and builds the recovery
+// instructions.
+import ./documents { Name, Procedure, Runbook }
+import ./expansion { Pin }
+import ./knowledge { Knowledge }
+import ./outlines { Outline }
+import ./plans { Plan, Recovery }
+import ./problems { MissingWarning, Problem, UnmetRequirements }
+import ./search { Finding, Search }
+
+// There's no plan if the calls couldn't be expanded.
+pub data Report { pins: List<Pin>, called: List<Name>, problems: List<Problem>, plan: Plan? }
+
+pub fn Report.has_passed(self) -> Bool { @problems.is_empty() }
+
+// `latest` returns a procedure's latest revision and its number.
+pub fn check(runbook: Runbook, latest: fn(Name) -> (Int, Procedure)?) -> Report {
+  claim if result.plan is some(plan) { plan.ways_back_work() }
+
+  expansion.Expansion { outline, pins, called, problems } = expansion.expand(runbook, latest)
+  if not problems.is_empty() { return Report { pins, called, problems, plan: none } }
+
+  (plan, found_problems) = try_failures(outline)
+  if not plan.ways_back_work() { panic("the search found a way back that doesn't work") }
+  Report { pins, called, problems: found_problems, plan }
+}
+
+data Findings { if_it_fails: Finding, once_done: Finding }
+
+// A step whose requirements are unmet is reported and then taken as done, so that the author hears
+// about the later steps too.
+fn try_failures(outline: Outline) -> (Plan, List<Problem>) {
+  var known = Knowledge.of(outline.start), finder = Search(outline)
+  var problems = List<Problem>(), findings = List<Findings>()
+  for at, step in outline.steps {
+    action = step.action
+    unmet = known.unmet(action.requires, action.requires_absent)
+    if not unmet.is_empty() {
+      problems.push(:unmet_requirements(UnmetRequirements {
+        step: at + 1,
+        name: action.name,
+        unmet,
+      }))
+    }
+
+    var failed = copy known
+    if not step.atomic { failed.interrupt(action) }
+    known.complete(action)
+    findings.push(Findings {
+      if_it_fails: finder.find(failed, outline.begun_at_failure(at)),
+      once_done: finder.find(known, at + 1),
+    })
+  }
+
+  recoveries = findings.map(found => Recovery {
+    if_it_fails: found.if_it_fails.way_back(),
+    once_done: found.once_done.way_back(),
+  })
+
+  plan = Plan { outline, recoveries }
+  for at, step in outline.steps {
+    if plan.mark(at) == :point_of_no_return and step.warnings.is_empty() {
+      problems.push(:missing_warning(missing_warning(at, step.action.name, findings[at])))
+    }
+  }
+
+  (plan, problems)
+}
+
+fn missing_warning(at: Size, name: Name, findings: Findings) -> MissingWarning {
+  if findings.if_it_fails is :dead_end(nearest) {
+    return MissingWarning { step: at + 1, name, no_way_back: :if_it_fails, nearest }
+  }
+
+  :dead_end(nearest) = findings.once_done else panic("a point of no return lacks a way back")
+  MissingWarning { step: at + 1, name, no_way_back: :once_done, nearest }
+}

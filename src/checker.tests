@@ -1,0 +1,82 @@
+import ./documents { Entry }
+import ./samples { call, procedure, runbook, step }
+
+fn checked(safe_states: [Str], take steps: List<Entry>) -> Report {
+  report = check(runbook("+up +data -copy", safe_states, steps), name => {
+    if name == "wipe" { (1, procedure([step("wipe -data")])) } else { none }
+  })
+
+  expect report.has_passed() == (report.plan is some(plan) and plan.is_publishable())
+  report
+}
+
+fn problems_of(report: Report) -> Text {
+  report.problems
+    .map(problem => match problem {
+      :unmet_requirements(it) => "{it.step} needs {it.unmet.join(" ")}"
+      :missing_warning(it) => "{it.step} {it.no_way_back} lacks {it.nearest.unmet.join(" ")}"
+      else => "{problem}"
+    })
+    .join("; ")
+}
+
+fn marks_of(report: Report) -> List<plans.Mark> {
+  plan = report.plan else panic("there's no plan")
+  List.filled_by(plan.recoveries.size, at => plan.mark(at))
+}
+
+const normal = "normal +up +data"
+
+test "each step whose requirements are unmet is reported" {
+  report = checked([normal], [step("a ?copy"), step("b ?up !data"), step("c !misspelled")])
+  expect problems_of(report) == "1 needs copy; 2 needs data; 3 needs misspelled"
+}
+
+test "an undo step can't rely on its step having finished, unless that's atomic" {
+  undo = ["start !up +up"]
+  expect problems_of(checked([normal], [step("stop -up", undo)])) == "1 if_it_fails lacks up"
+  expect checked([normal], [step("stop -up", undo, is_atomic: true)]).has_passed()
+}
+
+test "an atomic step that can't be undone needs its warning before it, even if it's the last" {
+  wipe = step("wipe -data", is_atomic: true)
+  expect problems_of(checked([normal], [wipe])) == "1 once_done lacks data"
+  expect problems_of(checked([normal], [wipe, step("next", warning: "Late.")]))
+    == "1 once_done lacks data"
+}
+
+test "the undo step of a later step is no way back" {
+  report = checked([normal], [step("stop -up"), step("other", ["start +up"])])
+  expect problems_of(report) == "1 if_it_fails lacks up"
+}
+
+test "one warning lasts until there's a way back again" {
+  var steps: List<Entry> = [
+    step("note"),
+    step("wipe -data", warning: "The data goes."),
+    step("reload +data"),
+    step("stop -up"),
+  ]
+
+  report = checked([normal], steps)
+  expect marks_of(report)
+    == [:recoverable, :point_of_no_return, :past_no_return, :point_of_no_return]
+  expect problems_of(report) == "4 if_it_fails lacks up"
+  steps[3] = step("stop -up", warning: "It stays down.")
+  expect checked([normal], steps).has_passed()
+}
+
+test "a backup that was made first turns a point of no return into a recoverable step" {
+  wipe = step("wipe -data", ["restore ?copy +data"])
+  expect not checked([normal], [wipe]).has_passed()
+  expect marks_of(checked([normal], [step("back-up +copy"), wipe])) == [:recoverable, :recoverable]
+}
+
+test "a call's warning covers the procedure's points of no return" {
+  expect not checked([normal], [call("wipe")]).has_passed()
+  expect checked([normal], [call("wipe", "The data goes.")]).has_passed()
+}
+
+test "a runbook that calls a missing procedure has no plan" {
+  expect checked([normal], [call("missing")]).plan is none
+}

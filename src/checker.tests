@@ -1,4 +1,6 @@
+import random
 import ./documents { Entry }
+import ./model
 import ./samples { call, procedure, runbook, step }
 
 fn checked(safe_states: [Str], take steps: List<Entry>) -> Report {
@@ -79,4 +81,19 @@ test "a call's warning covers the procedure's points of no return" {
 
 test "a runbook that calls a missing procedure has no plan" {
   expect checked([normal], [call("missing")]).plan is none
+}
+
+test "the checker agrees with a model that tries every real state" (seed: u64) {
+  var rng = random.new(seed)
+  for _ in 0..20 {
+    drawn = model.draw_runbook(edit rng)
+    report = check(drawn, _ => none)
+    plan = report.plan else panic("it has no calls")
+    expect report.has_passed() == plan.is_publishable()
+    expect report.has_passed() == model.may_be_published(drawn)
+    for at, recovery in plan.recoveries {
+      expect (recovery.if_it_fails is not none) == model.can_recover_if_it_fails(drawn, at)
+      expect (recovery.once_done is not none) == model.can_recover_once_done(drawn, at)
+    }
+  }
 }

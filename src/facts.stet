@@ -15,6 +15,18 @@ pub fn Facts.has_all(self, wanted: Facts) -> Bool {
   true
 }
 
+pub fn Facts.has_any(self, wanted: Facts) -> Bool {
+  for i in 0..word_count {
+    if (wanted.words[i] & @words[i]) != 0 { return true }
+  }
+
+  false
+}
+
+pub fn Facts.add_all(edit self, more: Facts) {
+  for i in 0..word_count { @words[i] |= more.words[i] }
+}
+
 pub fn Facts.count_missing(self, wanted: Facts) -> Int {
   var count = 0
   for i in 0..word_count { count += (wanted.words[i] & ~@words[i]).count_ones() }

@@ -25,7 +25,8 @@ pub data UnmetRequirements { step: Int, name: Name, unmet: List<Name> }
 pub type Occasion = if_it_fails | once_done
 
 // The nearest safe state once the undo steps have been run, and the conditions that it still needs.
-pub data DeadEnd { safe_state: Name, unmet: List<Name> }
+// If the search gave up, there may be a way back that it didn't find.
+pub data DeadEnd { safe_state: Name, unmet: List<Name>, search_gave_up: Bool }
 
 // A point of no return that its author hasn't warned of.
 pub data MissingWarning { step: Int, name: Name, no_way_back: Occasion, nearest: DeadEnd }

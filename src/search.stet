@@ -5,6 +5,12 @@ import ./outlines { Outline }
 import ./plans { WayBack }
 import ./problems { DeadEnd }
 
+// Ordering undo steps is a puzzle that can take exponential time, and other writers wait for a
+// check. So a check has a fixed effort to spend, counted in undo steps tried and not in time, which
+// keeps its result repeatable. Each search may use half of what's left, and a little of its own.
+const shared_effort = 400_000
+const own_effort = 500
+
 pub type Finding = found(WayBack) | dead_end(DeadEnd)
 
 pub fn Finding.way_back(self) -> WayBack? {
@@ -17,6 +23,7 @@ pub type Search {
   numbering: Numbering,
   moves: List<Move>,
   goals: List<Facts>,
+  effort_left: Int = shared_effort,
 }
 
 pub fn Search.new(outline: Outline) -> Search {
@@ -27,13 +34,18 @@ pub fn Search.new(outline: Outline) -> Search {
 }
 
 // Looks for a way back from what's known, by the undo steps of the first `begun` steps.
-pub fn Search.find(self, known: Knowledge, begun: Int) -> Finding {
-  (path, end) = @unwind(@numbering.facts_of(known), @latest_first(begun))
+pub fn Search.find(edit self, known: Knowledge, begun: Int) -> Finding {
+  (from, order) = (@numbering.facts_of(known), @latest_first(begun))
+  (path, end) = @unwind(from, order)
   if @safe_state_at(end) is some(safe_state) {
     return :found(WayBack { undo_steps: path, safe_state })
   }
 
-  :dead_end(@dead_end(end))
+  allowance = @effort_left / 2 + own_effort
+  var spent = 0
+  way = @explore(from, @helpful(from, order), allowance, edit spent)
+  @effort_left -= max(spent - own_effort, 0)
+  if way is some(found) { :found(found) } else { :dead_end(@dead_end(end, spent >= allowance)) }
 }
 
 // The undo steps of the latest step first, and each step's in the order that they were written.
@@ -77,8 +89,91 @@ fn Search.unwind(self, from: Facts, order: [Size]) -> (List<Size>, Facts) {
   }
 }
 
-fn Search.dead_end(self, end: Facts) -> DeadEnd {
+// The undo steps that could be part of a way back: they may become runnable, and they give
+// something that a reachable safe state needs, or that another of them does. Both tests pretend
+// that nothing known is ever lost, so they never rule out too much. After a truly irreversible step
+// there are usually none, and so nothing to explore.
+fn Search.helpful(self, from: Facts, order: [Size]) -> List<Size> {
+  var reachable = from
+  runnable = @closure(order, move => {
+    can_run = reachable.has_all(move.needs)
+    if can_run { reachable.add_all(move.gives) }
+    can_run
+  })
+
+  var wanted = Facts {}
+  for goal in @goals {
+    if reachable.has_all(goal) { wanted.add_all(goal) }
+  }
+
+  @closure(runnable, move => {
+    helps = wanted.has_any(move.gives)
+    if helps { wanted.add_all(move.needs) }
+    helps
+  })
+}
+
+// Offers each undo step to `accepts` until it takes no more, and returns those that it took.
+fn Search.closure(self, order: [Size], accepts: fn(Move) -> Bool) -> List<Size> {
+  var is_taken = List.filled(@moves.size, false), waiting = copy order
+  loop {
+    count = waiting.size
+    for position in waiting { is_taken[position] = accepts(@moves[position]) }
+    waiting.retain(position => not is_taken[position])
+    if waiting.size == count { return order.filter(position => is_taken[position]) }
+  }
+}
+
+// How the search first came to some facts: from which earlier visit, and by which undo step.
+data Arrival { visit: Size, undo_step: Size }
+
+// Tries the undo steps in any order, going on from whatever is nearest to a safe state. It stops
+// once it has spent its allowance, and otherwise finds a way back if there is one.
+fn Search.explore(self, from: Facts, usable: [Size], allowance: Int, edit spent: Int) -> WayBack? {
+  var visits = Map<Facts, Arrival?>(), frontier = Heap<(Int, Size)>()
+  visits[from] = none
+  frontier.push((@distance(from), 0), (a, b) => a < b)
+  loop {
+    (_, visit) = try frontier.pop((a, b) => a < b)
+    facts = copy visits.key_at(visit)
+    if @safe_state_at(facts) is some(safe_state) {
+      return WayBack { undo_steps: path_to(visits, visit), safe_state }
+    }
+
+    if spent >= allowance { return none }
+    spent += usable.size
+    for undo_step in usable {
+      if not facts.has_all(@moves[undo_step].needs) { continue }
+      next = facts.after(@moves[undo_step])
+      if visits.has(next) { continue }
+      frontier.push((@distance(next), visits.size), (a, b) => a < b)
+      visits[next] = Arrival { visit, undo_step }
+    }
+  }
+}
+
+fn Search.distance(self, facts: Facts) -> Int {
+  var least = Int.max_value()
+  for goal in @goals { least = min(least, facts.count_missing(goal)) }
+  least
+}
+
+fn path_to(visits: Map<Facts, Arrival?>, last: Size) -> List<Size> {
+  var path = List<Size>(), visit = last
+  while visits.value_at(visit) is some(arrival) {
+    path.push(arrival.undo_step)
+    visit = arrival.visit
+  }
+
+  path.reversed()
+}
+
+fn Search.dead_end(self, end: Facts, search_gave_up: Bool) -> DeadEnd {
   nearest = @goals.find_min_by(goal => end.count_missing(goal)) else panic("there's a safe state")
   state = @outline.safe_states[nearest]
-  DeadEnd { safe_state: state.name, unmet: @numbering.unmet(end, state.holds, state.absent) }
+  DeadEnd {
+    safe_state: state.name,
+    unmet: @numbering.unmet(end, state.holds, state.absent),
+    search_gave_up,
+  }
 }

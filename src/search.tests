@@ -12,6 +12,7 @@ fn way_back(start: Str, safe_states: [Str], take steps: List<Entry>) -> Text {
       names = way.undo_steps.map(position => outline.undo_steps[position].action.name)
       "{names.join(" ")} => {outline.safe_states[way.safe_state].name}"
     }
+    :dead_end(end) if end.search_gave_up => "gave up"
     :dead_end(end) => "{end.safe_state} needs {end.unmet.join(" ")}"
   }
 }
@@ -51,4 +52,44 @@ test "a dead end names what the nearest safe state lacks" {
     ["far +x +y +z", "normal +up +data"],
     [step("stop -up", ["start +up"]), step("wipe -data", ["restore ?backup +data"])],
   ) == "normal needs data"
+}
+
+test "an undo step that would spoil the way back is left out" {
+  expect way_back(
+    "+up +backup",
+    ["normal +up"],
+    [step("wipe -up", ["restore ?backup +up"]), step("label", ["delete-backup -backup"])],
+  ) == "restore => normal"
+}
+
+test "undo steps are reordered or repeated if they have to be" {
+  expect way_back(
+    "+up +a +b",
+    ["normal +up +a +b"],
+    [
+      step("first -a", ["redo-a ?up -up +a"]),
+      step("second -b", ["redo-b ?up -up +b"]),
+      step("stop -up", ["start +up"]),
+    ],
+  ) == "start redo-b start redo-a start => normal"
+}
+
+// Each of these steps has its own condition and its own undo step, so n of them have 2^n subsets.
+fn independent_steps(count: Size) -> (Text, List<Entry>) {
+  all_hold = List.filled_by(count, i => "+c{i}").join(" ")
+  (all_hold, List.filled_by(count, i => step("s{i} -c{i}", ["u{i} +c{i}"])))
+}
+
+test "many unrelated undo steps don't hide a way back, or the lack of one" {
+  (all_hold, steps) = independent_steps(190)
+  (start, safe) = ("{all_hold} +data +backup", "normal {all_hold} +data")
+  spoiled = steps + [step("wipe -data", ["restore ?backup +data"]), step("x", ["drop -backup"])]
+  expect way_back(start, [safe], spoiled).ends_with("u1 u0 => normal")
+  expect way_back(start, [safe], steps + [step("wipe -data")]) == "normal needs data"
+}
+
+test "a search that's too large says that it gave up" {
+  (all_hold, steps) = independent_steps(40)
+  seesaw = step("both -a -b", ["left +a -b", "right +b -a"])
+  expect way_back(all_hold, ["normal {all_hold} +a +b"], steps + [seesaw]) == "gave up"
 }

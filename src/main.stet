@@ -12,11 +12,13 @@ import server/saved_state
 import ./accounts
 import ./procedures
 import ./roles { Role }
+import ./runbooks
 import ./state { database }
 
 fn add_routes(edit router: http.Router<Text>) {
   accounts.add_routes(edit router)
   procedures.add_routes(edit router)
+  runbooks.add_routes(edit router)
   router.health("/healthz", () => true)
 }
 

@@ -4,6 +4,8 @@ import tasks
 import server/access_test { Customer }
 import server/request_search
 import server/scenarios { TestClient, anonymous, as_user, kill, start }
+import ./documents { Entry }
+import ./samples { call, step }
 
 fn with_server(scenario: fn()) {
   scenarios.run(main, settings: ["ADMIN_NAME=root", "ADMIN_PASSWORD=root password"], scenario)
@@ -26,7 +28,18 @@ fn join(name: Str, role: Role) -> (TestClient, Text) {
 
 fn member(name: Str, role: Role) -> TestClient { join(name, role).0 }
 
-const drain = `{"title":"Drain traffic","steps":[{"type":"step","name":"drain","instruction":"Take it out of the pool.","requires":["serving"],"removes":["serving"],"undo":[{"name":"undrain","instruction":"Put it back in the pool.","establishes":["serving"]}]}]}`
+// A procedure with one step, which takes the system out of service.
+fn drain_with(undo: [Str]) -> Text {
+  json.encode(samples.procedure([step("drain ?serving -serving", undo)]))
+}
+
+const drain = drain_with(["undrain +serving"])
+
+fn runbook_of(take steps: List<Entry>) -> Text {
+  json.encode(samples.runbook("+serving +up +data", ["normal +serving +up +data"], steps))
+}
+
+const restart = runbook_of([call("drain"), step("stop !serving -up", ["start +up"])])
 
 test "revisions are numbered in order, and survive a crash" with scenarios {
   with_server(() => {
@@ -96,11 +109,47 @@ test "a new password ends the old sessions" with scenarios {
   })
 }
 
+test "a saved runbook is checked, and gets recovery instructions" with scenarios {
+  with_server(() => {
+    ann = member("ann", :author)
+    _ = ann.put("/procedures/drain/revisions/1", drain)
+    saved = ann.put("/runbooks/restart/revisions/1", restart)
+    expect saved.status() == 201 and saved.text_at("status") == "passed"
+    expect saved.json_at("procedures") == `[{"procedure":"drain","revision":1}]`
+
+    check = ann.get("/runbooks/restart/revisions/1/check")
+    expect check.json_at("plan.steps.0.via") == `["drain"]`
+    expect check.json_at("plan.steps.1.if_it_fails") == `{"undo_steps":[2,1],"safe_state":"normal"}`
+    expect check.text_at("plan.undo_steps.1.name") == "start"
+    expect check.int_at("plan.undo_steps.1.undoes_step") == 2
+  })
+}
+
+test "a draft that fails its check is saved, and its author is told why" with scenarios {
+  with_server(() => {
+    ann = member("ann", :author)
+    unwarned = runbook_of([step("look"), step("wipe -data")])
+    expect ann.put("/runbooks/wipe/revisions/1", unwarned).text_at("status") == "failed"
+    expect ann.get("/runbooks/wipe/revisions/1/check").json_at("problems")
+      == `[{"type":"missing_warning","step":2,"name":"wipe","no_way_back":"if_it_fails",`
+        + `"nearest":{"safe_state":"normal","unmet":["data"],"search_gave_up":false}}]`
+
+    warned = runbook_of([step("look"), step("wipe -data", warning: "The data goes.")])
+    expect ann.put("/runbooks/wipe/revisions/2", warned).text_at("status") == "passed"
+    check = ann.get("/runbooks/wipe/revisions/2/check")
+    expect check.json_at("plan.points_of_no_return") == "[2]"
+    expect check.json_at("plan.steps.1.if_it_fails") == "null"
+    expect check.text_at("plan.steps.1.warnings.1") == "The data goes."
+    expect ann.get("/runbooks/wipe/revisions/1/check").status() == 404
+  })
+}
+
 // Everyone on a server is in one team, so its "customers" share everything.
 fn set_up_team(name: Str) -> Customer {
   (admin, author) = (member("{name}-admin", :admin), member("{name}-author", :author))
   (reader, waiting) = (member("{name}-reader", :reader), member("{name}-waiting", :waiting))
   _ = author.put("/procedures/{name}/revisions/1", drain)
+  _ = author.put("/runbooks/{name}/revisions/1", runbook_of([call(name)]))
   same = "{name}-spare password"
   passwords = json.object().put("old_password", same).put("new_password", same).finish()
   expect member("{name}-spare", :waiting).post("/password", passwords).status() == 200

@@ -1,0 +1,25 @@
+// Numbered revisions, which runbooks and procedures both have.
+import error
+import server/saved_state { Tx }
+import server/store
+
+// Rows by name and number. Each name's numbers count up from 1, so its count is its latest number.
+pub type History<Row: Copy + Owned> = store.Table<(Text, Int), Row>
+
+pub data Revision<T> { author_id: Text, saved_at: Moment, content: T }
+
+// The author names the new revision's number, so of two who edit the same one, the second is told.
+pub fn add<T: Copy + Owned>(
+  edit history: History<Revision<T>>,
+  tx: Tx,
+  name: Str,
+  number: Int,
+  take content: T,
+) {
+  next = history.count_under(name) + 1
+  if number != next {
+    fail error.conflict("The next revision is {next}.", code: "not_next")
+  }
+
+  history.insert((name, number), Revision { author_id: tx.user_id, saved_at: tx.now, content })
+}

@@ -1,0 +1,116 @@
+// Plans and checks as clients see them. Steps and undo steps are numbered from 1.
+import format
+import json { Json }
+import ./documents { Action, Name, SafeState, Situation }
+import ./expansion { Pin }
+import ./plans { Mark, Plan, WayBack }
+import ./problems { Problem }
+import ./state { State }
+
+pub data WayBackView { undo_steps: List<Int>, safe_state: Name }
+
+// A way back is null if there's no checked one.
+pub data StepView {
+  number: Int,
+  mark: Mark,
+  warnings: List<Text>,
+  action: format.Flat<Action>,
+  atomic: Bool,
+  via: List<Name>,
+  if_it_fails: WayBackView?,
+  once_done: WayBackView?,
+}
+
+pub StepView is Json { writes_null = true }
+
+pub data UndoStepView { number: Int, undoes_step: Int, action: format.Flat<Action> }
+
+pub data PlanView is Json {
+  start: Situation,
+  safe_states: List<SafeState>,
+  points_of_no_return: List<Int>,
+  steps: List<StepView>,
+  undo_steps: List<UndoStepView>,
+}
+
+pub fn of_plan(plan: Plan) -> PlanView {
+  outline = plan.outline
+  steps = List.filled_by(outline.steps.size, at => of_step(plan, at))
+  PlanView {
+    start: outline.start,
+    safe_states: outline.safe_states,
+    points_of_no_return: steps
+      .filter(step => step.mark == :point_of_no_return)
+      .map(step => step.number),
+    steps,
+    undo_steps: List.filled_by(outline.undo_steps.size, at => UndoStepView {
+      number: at + 1,
+      undoes_step: outline.undo_steps[at].undoes + 1,
+      action: format.Flat(outline.undo_steps[at].action),
+    }),
+  }
+}
+
+fn of_step(plan: Plan, at: Size) -> StepView {
+  require at < plan.recoveries.size
+  claim (result.if_it_fails is not none and result.once_done is not none)
+    or not result.warnings.is_empty()
+
+  step = plan.outline.steps[at]
+  StepView {
+    number: at + 1,
+    mark: plan.mark(at),
+    warnings: plan.warnings_before(at),
+    action: format.Flat(step.action),
+    atomic: step.atomic,
+    via: step.via,
+    if_it_fails: plan.recoveries[at].if_it_fails.map(way => of_way_back(plan, way)),
+    once_done: plan.recoveries[at].once_done.map(way => of_way_back(plan, way)),
+  }
+}
+
+fn of_way_back(plan: Plan, way: WayBack) -> WayBackView {
+  WayBackView {
+    undo_steps: way.undo_steps.map(position => Int(position) + 1),
+    safe_state: plan.outline.safe_states[way.safe_state].name,
+  }
+}
+
+pub type Status = passed | failed
+
+// A check without its plan or its problems, which may be long.
+pub data CheckSummary is Json {
+  runbook: Text,
+  revision: Int,
+  check: Text,
+  status: Status,
+  checked_at: Moment,
+  procedures: List<Pin>,
+}
+
+pub data CheckView is Json {
+  summary: format.Flat<CheckSummary>,
+  problems: List<Problem>,
+  plan: PlanView?,
+}
+
+// These two return none unless the revision has a check.
+pub fn summary_of_check(state: State, runbook: Str, revision: Int) -> CheckSummary? {
+  state.checks.read((runbook, revision), check => CheckSummary {
+    runbook,
+    revision,
+    check: check.id,
+    status: if check.report.has_passed() { :passed } else { :failed },
+    checked_at: check.checked_at,
+    procedures: check.report.pins,
+  })
+}
+
+pub fn of_check(state: State, runbook: Str, revision: Int) -> CheckView? {
+  summary = try summary_of_check(state, runbook, revision)
+  state.checks.read((runbook, revision), check => CheckView {
+    summary: format.Flat(summary),
+    problems: check.report.problems,
+    plan: check.report.plan.map(plan => of_plan(plan)),
+  })
+}

@@ -1,7 +1,9 @@
-// Makes the stored checks.
+// Makes the stored checks, and keeps them up to date as procedures change.
+import server/http
+import server/jobs
 import server/saved_state { Tx }
 import ./checker
-import ./state { Check, State }
+import ./state { Check, State, database }
 
 // Checks a revision of a runbook against the latest revision of each procedure.
 pub fn run(edit state: State, edit tx: Tx, name: Str, revision: Int) {
@@ -12,4 +14,33 @@ pub fn run(edit state: State, edit tx: Tx, name: Str, revision: Int) {
   })
 
   state.checks.put((name, revision), Check { id: tx.new_id(), checked_at: tx.now, report })
+  state.rechecks.remove((name, revision))
+}
+
+pub fn discard(edit state: State, name: Str, revision: Int) {
+  state.checks.remove((name, revision))
+  state.rechecks.remove((name, revision))
+}
+
+// A procedure may have thousands of callers, which is too many to check while other writers wait.
+// So its change only queues them. Returns their names.
+pub fn queue_callers(edit state: State, tx: Tx, procedure: Str) -> List<Text> {
+  callers = state.checks_that_call(procedure)
+  for key in callers {
+    if not state.rechecks.has(key) { state.rechecks.insert(key, tx.now) }
+  }
+
+  var names = callers.map(key => key.0)
+  names.dedup()
+  names
+}
+
+pub fn recheck_in_background(edit router: http.Router<Text>) {
+  router.background(
+    () => jobs.when_due(database, state => state.rechecks.times(it => it.due), recheck)
+  )
+}
+
+fn recheck(edit state: State, edit tx: Tx, key: (Text, Int)) {
+  run(edit state, edit tx, key.0, key.1)
 }

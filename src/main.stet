@@ -10,6 +10,7 @@ import server/http
 import server/members
 import server/saved_state
 import ./accounts
+import ./checks
 import ./procedures
 import ./roles { Role }
 import ./runbooks
@@ -19,6 +20,7 @@ fn add_routes(edit router: http.Router<Text>) {
   accounts.add_routes(edit router)
   procedures.add_routes(edit router)
   runbooks.add_routes(edit router)
+  checks.recheck_in_background(edit router)
   router.health("/healthz", () => true)
 }
 

@@ -3,7 +3,7 @@ import json
 import tasks
 import server/access_test { Customer }
 import server/request_search
-import server/scenarios { TestClient, anonymous, as_user, kill, start }
+import server/scenarios { Reply, TestClient, anonymous, as_user, becomes_true, kill, start, wait }
 import ./documents { Entry }
 import ./samples { call, step }
 
@@ -141,6 +141,71 @@ test "a draft that fails its check is saved, and its author is told why" with sc
     expect check.json_at("plan.steps.1.if_it_fails") == "null"
     expect check.text_at("plan.steps.1.warnings.1") == "The data goes."
     expect ann.get("/runbooks/wipe/revisions/1/check").status() == 404
+  })
+}
+
+// Waits for the recheck of a revision, and returns it.
+fn rechecked(client: TestClient, name: Str, revision: Int) -> Reply {
+  path = "/runbooks/{name}/revisions/{revision}/check"
+  expect becomes_true(5m, () => client.get(path).text_at("status") != "rechecking")
+  client.get(path)
+}
+
+fn calling(procedure: Str) -> Text { json.encode(samples.procedure([call(procedure)])) }
+
+test "a changed procedure rechecks its callers, direct or not, and no others" with scenarios {
+  with_server(() => {
+    ann = member("ann", :author)
+    _ = ann.put("/procedures/drain/revisions/1", drain)
+    _ = ann.put("/procedures/outer/revisions/1", calling("drain"))
+    _ = ann.put("/runbooks/direct/revisions/1", restart)
+    _ = ann.put("/runbooks/indirect/revisions/1", runbook_of([call("outer")]))
+    unrelated = ann.put("/runbooks/unrelated/revisions/1", runbook_of([step("look")]))
+
+    changed = ann.put("/procedures/drain/revisions/2", drain_with([]))
+    expect changed.json_at("rechecking") == `["direct","indirect"]`
+    for name in ["direct", "indirect"] {
+      expect rechecked(ann, name, 1).text_at("problems.0.type") == "missing_warning"
+    }
+
+    expect rechecked(ann, "unrelated", 1).text_at("check") == unrelated.text_at("check")
+
+    _ = ann.put("/procedures/drain/revisions/3", drain)
+    mended = rechecked(ann, "indirect", 1)
+    expect mended.text_at("status") == "passed" and mended.int_at("procedures.1.revision") == 3
+  })
+}
+
+test "a runbook is rechecked when a missing procedure arrives, or a call is added" with scenarios {
+  with_server(() => {
+    ann = member("ann", :author)
+    _ = ann.put("/runbooks/restart/revisions/1", restart)
+    _ = ann.put("/procedures/drain/revisions/1", calling("inner"))
+    expect rechecked(ann, "restart", 1).text_at("problems.0.procedure") == "inner"
+    _ = ann.put("/procedures/inner/revisions/1", drain)
+    expect rechecked(ann, "restart", 1).text_at("status") == "passed"
+  })
+}
+
+// This runs many times, with a crash, a power loss or a disk fault at each write in turn.
+test "whatever fails, a procedure that was saved has its callers rechecked" with scenarios {
+  with_server(() => {
+    ann = member("ann", :author)
+    _ = ann.put("/procedures/drain/revisions/1", drain)
+    for name in ["a", "b"] { _ = ann.put("/runbooks/{name}/revisions/1", restart) }
+
+    first_try = simulate(() => {
+      reply = ann.put("/procedures/drain/revisions/2", drain_with([]))
+      wait(2s)
+      reply
+    })
+
+    retry = ann.put("/procedures/drain/revisions/2", drain_with([]))
+    if first_try.end is :status(201) { expect retry.status() == 409 }
+    for name in ["a", "b"] {
+      check = rechecked(ann, name, 1)
+      expect check.text_at("status") == "failed" and check.int_at("procedures.0.revision") == 2
+    }
   })
 }
 

@@ -2,6 +2,7 @@
 import json { Json }
 import server/http { Created, Reply, Request, Response }
 import server/verbs { Verbs }
+import ./checks
 import ./documents { Name, Procedure }
 import ./revisions
 import ./roles { Author }
@@ -11,7 +12,7 @@ pub fn add_routes(edit router: http.Router<Text>) {
   router.write("PUT /procedures/:name/revisions/:revision", save)
 }
 
-data Saved is Json { name: Text, revision: Int }
+data Saved is Json { name: Text, revision: Int, rechecking: List<Text> }
 
 fn save(
   author: Author,
@@ -22,6 +23,7 @@ fn save(
 ) -> Response {
   database.write(request, author.caller, (state, tx) => {
     revisions.add(edit state.procedures, tx, name, revision, content)
-    Created(Saved { name, revision }).respond()
+    rechecking = checks.queue_callers(edit state, tx, name)
+    Created(Saved { name, revision, rechecking }).respond()
   })
 }

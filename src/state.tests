@@ -1,5 +1,6 @@
 // These tests break each rule in `State.rules` on purpose. The routes never do, so nothing else
 // would notice if a rule were weakened or removed.
+import ./checks
 import ./samples
 
 fn is_allowed(before: State, make_edit: fn(edit State)) -> Bool {
@@ -38,4 +39,36 @@ test "a runbook's revision never changes" {
     before,
     state => state.runbooks.put(("restart", 1), runbook_revision("ann")),
   )
+}
+
+const restart: (Text, Int) = ("restart", 1)
+
+// Bo's runbook calls "drain", and has passed its check.
+fn with_checked_runbook() -> State {
+  var state = State {}, tx = saved_state.fake_tx("bo", Moment.epoch())
+  state.procedures.put(("drain", 1), procedure_revision("Old"))
+  state.runbooks.put(restart, runbook_revision("bo"))
+  checks.run(edit state, edit tx, "restart", 1)
+  state
+}
+
+fn change_drain(edit state: State) {
+  state.procedures.put(("drain", 2), procedure_revision("New"))
+}
+
+test "a procedure can't change without its callers being queued" {
+  expect not is_allowed(with_checked_runbook(), state => change_drain(edit state))
+  expect is_allowed(with_checked_runbook(), state => {
+    change_drain(edit state)
+    state.rechecks.put(restart, Moment.epoch())
+  })
+}
+
+test "an outdated check can't leave the queue until it's made again" {
+  var before = with_checked_runbook(), tx = saved_state.fake_tx("", Moment.epoch())
+  change_drain(edit before)
+  before.rechecks.put(restart, Moment.epoch())
+  expect not is_allowed(before, state => state.rechecks.remove(restart))
+  expect not is_allowed(before, state => state.checks.remove(restart))
+  expect is_allowed(before, state => checks.run(edit state, edit tx, "restart", 1))
 }

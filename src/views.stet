@@ -5,7 +5,7 @@ import ./documents { Action, Name, SafeState, Situation }
 import ./expansion { Pin }
 import ./plans { Mark, Plan, WayBack }
 import ./problems { Problem }
-import ./state { State }
+import ./state { Check, State }
 
 pub data WayBackView { undo_steps: List<Int>, safe_state: Name }
 
@@ -76,7 +76,11 @@ fn of_way_back(plan: Plan, way: WayBack) -> WayBackView {
   }
 }
 
-pub type Status = passed | failed
+pub type Status = passed | failed | rechecking
+
+fn status_of(check: Check, is_queued: Bool) -> Status {
+  if is_queued { :rechecking } else if check.report.has_passed() { :passed } else { :failed }
+}
 
 // A check without its plan or its problems, which may be long.
 pub data CheckSummary is Json {
@@ -100,7 +104,7 @@ pub fn summary_of_check(state: State, runbook: Str, revision: Int) -> CheckSumma
     runbook,
     revision,
     check: check.id,
-    status: if check.report.has_passed() { :passed } else { :failed },
+    status: status_of(check, state.rechecks.has((runbook, revision))),
     checked_at: check.checked_at,
     procedures: check.report.pins,
   })

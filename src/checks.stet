@@ -17,7 +17,12 @@ pub fn run(edit state: State, edit tx: Tx, name: Str, revision: Int) {
   state.rechecks.remove((name, revision))
 }
 
-pub fn discard(edit state: State, name: Str, revision: Int) {
+// Only a runbook's latest revision and its published one are kept checked.
+pub fn discard_if_unused(edit state: State, name: Str, revision: Int) {
+  if revision == state.runbooks.count_under(name) or state.published_revision(name) == revision {
+    return
+  }
+
   state.checks.remove((name, revision))
   state.rechecks.remove((name, revision))
 }

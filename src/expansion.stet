@@ -58,6 +58,7 @@ fn Expander.add_entries(
   for entry in entries {
     match entry {
       :step(step) => @add_step(step, context)
+      // allow(may-not-terminate): add_call fails once calls are nested past max_call_depth.
       :call(call) => @add_call(call, context, latest)
     }
   }

@@ -12,6 +12,7 @@ import server/saved_state
 import ./accounts
 import ./checks
 import ./procedures
+import ./publishing
 import ./roles { Role }
 import ./runbooks
 import ./state { database }
@@ -20,6 +21,7 @@ fn add_routes(edit router: http.Router<Text>) {
   accounts.add_routes(edit router)
   procedures.add_routes(edit router)
   runbooks.add_routes(edit router)
+  publishing.add_routes(edit router)
   checks.recheck_in_background(edit router)
   router.health("/healthz", () => true)
 }

@@ -209,12 +209,98 @@ test "whatever fails, a procedure that was saved has its callers rechecked" with
   })
 }
 
+fn publish(reviewer: TestClient, name: Str, revision: Int, check: Reply) -> Reply {
+  approval = json.object().put("check", check.text_at("check")).finish()
+  reviewer.post("/runbooks/{name}/revisions/{revision}/publish", approval)
+}
+
+// Ann has saved "drain", and "restart", which calls it. Returns her, a reviewer, and its check.
+fn drafted() -> (TestClient, TestClient, Reply) {
+  ann = member("ann", :author)
+  _ = ann.put("/procedures/drain/revisions/1", drain)
+  (ann, member("rex", :reviewer), ann.put("/runbooks/restart/revisions/1", restart))
+}
+
+test "a reviewer publishes a check that passed, once, unless they wrote the revision"
+    with scenarios {
+  with_server(() => {
+    (ann, rex, check) = drafted()
+    expect publish(member("bo", :author), "restart", 1, check).status() == 403
+    expect publish(rex, "restart", 2, check).status() == 404
+    expect publish(rex, "restart", 1, check).int_at("edition") == 1
+    expect publish(rex, "restart", 1, check).text_at("error") == "already_published"
+
+    own = rex.put("/runbooks/restart/revisions/2", restart)
+    expect publish(rex, "restart", 2, own).text_at("error") == "own_revision"
+    _ = ann.put("/runbooks/restart/revisions/3", restart)
+    expect publish(log_in("root"), "restart", 2, own).text_at("error") == "superseded"
+  })
+}
+
+test "a check that found any problem can't be published" with scenarios {
+  with_server(() => {
+    (ann, rex, _) = drafted()
+    for i, entry in [step("wipe -data"), step("needy ?more"), call("missing")] {
+      check = ann.put("/runbooks/bad/revisions/{i + 1}", runbook_of([entry]))
+      expect publish(rex, "bad", i + 1, check).text_at("error") == "failed_check"
+    }
+  })
+}
+
+test "a review doesn't carry over to a changed procedure" with scenarios {
+  with_server(() => {
+    (ann, rex, check) = drafted()
+    _ = ann.put("/procedures/drain/revisions/2", drain)
+    expect publish(rex, "restart", 1, check).text_at("error") == "outdated_check"
+    fresh = rechecked(rex, "restart", 1)
+    expect publish(rex, "restart", 1, check).text_at("error") == "outdated_check"
+    expect publish(rex, "restart", 1, fresh).int_at("procedures.0.revision") == 2
+  })
+}
+
+test "two reviewers who race with a procedure's change publish at most what they read"
+    with scenarios {
+  with_server(() => {
+    (ann, rex, check) = drafted()
+    reviewers = [rex, log_in("root")]
+    replies = simulate(only: [], () => tasks.map_index(3, i => {
+      if i == 2 {
+        return ann.put("/procedures/drain/revisions/2", drain_with([]))
+      }
+
+      publish(reviewers[i], "restart", 1, check)
+    }))
+
+    expect replies[2].status() == 201 and replies[..2].any(reply => reply.status() == 409)
+    for reply in replies[..2] {
+      if reply.status() != 409 { expect reply.int_at("procedures.0.revision") == 1 }
+    }
+
+    expect rechecked(rex, "restart", 1).text_at("status") == "failed"
+  })
+}
+
+test "the published revision is rechecked until another replaces it" with scenarios {
+  with_server(() => {
+    (ann, rex, check) = drafted()
+    _ = publish(rex, "restart", 1, check)
+    draft = ann.put("/runbooks/restart/revisions/2", runbook_of([step("look")]))
+    expect ann.put("/procedures/drain/revisions/2", drain).json_at("rechecking") == `["restart"]`
+    expect publish(rex, "restart", 1, rechecked(rex, "restart", 1)).int_at("edition") == 2
+
+    expect publish(rex, "restart", 2, draft).int_at("edition") == 3
+    expect ann.put("/procedures/drain/revisions/3", drain).json_at("rechecking") == "[]"
+  })
+}
+
 // Everyone on a server is in one team, so its "customers" share everything.
 fn set_up_team(name: Str) -> Customer {
   (admin, author) = (member("{name}-admin", :admin), member("{name}-author", :author))
   (reader, waiting) = (member("{name}-reader", :reader), member("{name}-waiting", :waiting))
   _ = author.put("/procedures/{name}/revisions/1", drain)
-  _ = author.put("/runbooks/{name}/revisions/1", runbook_of([call(name)]))
+  check = author.put("/runbooks/{name}/revisions/1", runbook_of([call(name)]))
+  _ = publish(admin, name, 1, check)
+  _ = author.put("/runbooks/{name}/revisions/2", runbook_of([call(name), step("look")]))
   same = "{name}-spare password"
   passwords = json.object().put("old_password", same).put("new_password", same).finish()
   expect member("{name}-spare", :waiting).post("/password", passwords).status() == 200
@@ -222,6 +308,7 @@ fn set_up_team(name: Str) -> Customer {
     people: [admin, author, reader, waiting],
     refused: [
       (author, "/members/*"),
+      (author, "POST /runbooks/:name/revisions/:revision/publish"),
       (reader, "/* except /join /login /logout /password /healthz"),
       (waiting, "/* except /join /login /logout /password /healthz"),
     ],

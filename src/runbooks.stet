@@ -19,7 +19,7 @@ fn save(author: Author, request: Request, name: Name, revision: Int, content: Ru
   database.write(request, author.caller, (state, tx) => {
     revisions.add(edit state.runbooks, tx, name, revision, content)
     checks.run(edit state, edit tx, name, revision)
-    checks.discard(edit state, name, revision - 1)
+    checks.discard_if_unused(edit state, name, revision - 1)
 
     summary = views.summary_of_check(state, name, revision) else panic("it was just checked")
     Created(summary).respond()

@@ -2,8 +2,11 @@
 import server/saved_state { Tx }
 import server/store
 import ./checker { Report }
-import ./documents { Procedure, Runbook }
+import ./documents { Procedure, Runbook, Title }
+import ./expansion { Pin }
+import ./plans { Plan }
 import ./revisions { History, Revision }
+import ./roles { Role }
 
 pub data Check { id: Text, checked_at: Moment, report: Report }
 
@@ -22,11 +25,24 @@ pub RecheckIndexes is store.Indexes<(Text, Int), Moment> {
   fn add_keys(edit self, _key: (Text, Int), asked_at: Moment) { @due.add(asked_at) }
 }
 
+// A published runbook. It has its own copy of every step, so nothing that's saved later can alter
+// it.
+pub data Edition {
+  revision: Int,
+  title: Title,
+  check_id: Text,
+  reviewer_id: Text,
+  published_at: Moment,
+  pins: List<Pin>,
+  plan: Plan,
+}
+
 pub type State {
   pub procedures: History<Revision<Procedure>> = store.Table(),
   pub runbooks: History<Revision<Runbook>> = store.Table(),
+  pub editions: History<Edition> = store.Table(),
 
-  // By runbook and revision. Only a runbook's latest revision has one.
+  // By runbook and revision. A runbook's latest revision has one, and so has its published one.
   pub checks: store.Table<(Text, Int), Check, store.InMemory, CheckIndexes> = store.Table(),
 
   // The checks that a changed procedure has outdated, and that are waiting to be made again.
@@ -42,12 +58,43 @@ pub State is saved_state.Stored {
 
   fn rules(before: State, after: State, edit tx: Tx) {
     // A new table won't compile until it's listed here.
-    State { procedures, runbooks, checks, rechecks } = after
+    State { procedures, runbooks, editions, checks, rechecks } = after
 
     history_is_fixed = procedures.all_old_rows(before.procedures, _ => false)
       and runbooks.all_old_rows(before.runbooks, _ => false)
-    kept_history = tx.keeps_rule("a revision never changes", history_is_fixed)
+      and editions.all_old_rows(before.editions, _ => false)
+    kept_history = tx.keeps_rule("a revision or an edition never changes", history_is_fixed)
     proved require kept_history
+
+    are_sound = editions.all_changes(before.editions, (_, _, added) => {
+      added is some(edition) and edition.plan.is_publishable()
+    })
+
+    kept_sound = tx.keeps_rule("every published step has a way back or a warning", are_sound)
+    proved require kept_sound
+
+    are_as_checked = editions.all_changes(before.editions, ((name, _), _, added) => {
+      added is some(edition)
+        and before.checks.get((name, edition.revision)) is some(check)
+        and check.id == edition.check_id
+        and check.report.plan == edition.plan
+        and check.report.pins == edition.pins
+        and before.is_up_to_date(check.report)
+    })
+
+    kept_as_checked = tx.keeps_rule("an edition is a copy of an up-to-date check", are_as_checked)
+    proved require kept_as_checked
+
+    are_reviewed = editions.all_changes(before.editions, ((name, _), _, added) => {
+      added is some(edition)
+        and edition.reviewer_id == tx.user_id
+        and tx.role >= Role.reviewer.level
+        and before.runbooks.get((name, edition.revision)) is some(runbook)
+        and runbook.author_id != tx.user_id
+    })
+
+    kept_reviewed = tx.keeps_rule("a reviewer publishes, who isn't the author", are_reviewed)
+    proved require kept_reviewed
 
     // Between them, these two keep every check either up to date or waiting for its recheck.
     callers_wait = procedures.all_changes(before.procedures, ((name, _), _, _) => {
@@ -60,6 +107,15 @@ pub State is saved_state.Stored {
       and rechecks.all_changes(before.rechecks, (key, _, _) => after.is_settled(key))
     tx.guard_rule("an outdated check waits for its recheck", checks_are_fresh)
   }
+}
+
+// Reads from a runbook's latest edition, without copying it. Returns none if it's unpublished.
+pub fn State.latest_edition<R: Owned>(self, name: Str, part: fn(Edition) -> R) -> R? {
+  @editions.read((name, @editions.count_under(name)), part)
+}
+
+pub fn State.published_revision(self, name: Str) -> Int? {
+  @latest_edition(name, edition => edition.revision)
 }
 
 pub fn State.checks_that_call(self, procedure: Str) -> List<(Text, Int)> {

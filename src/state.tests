@@ -4,7 +4,11 @@ import ./checks
 import ./samples
 
 fn is_allowed(before: State, make_edit: fn(edit State)) -> Bool {
-  var after = copy before, tx = saved_state.fake_tx("ann", Moment.epoch())
+  is_allowed_for("ann", :reviewer, before, make_edit)
+}
+
+fn is_allowed_for(user_id: Str, role: Role, before: State, make_edit: fn(edit State)) -> Bool {
+  var after = copy before, tx = saved_state.fake_tx(user_id, Moment.epoch(), role.level)
   make_edit(edit after)
   saved_state.run_rules(before, after, edit tx)
   tx.broken_rule is none
@@ -71,4 +75,57 @@ test "an outdated check can't leave the queue until it's made again" {
   expect not is_allowed(before, state => state.rechecks.remove(restart))
   expect not is_allowed(before, state => state.checks.remove(restart))
   expect is_allowed(before, state => checks.run(edit state, edit tx, "restart", 1))
+}
+
+fn edition_of(state: State, reviewer_id: Str) -> Edition {
+  check = state.checks.get(restart) else panic("it's been checked")
+  Edition {
+    revision: 1,
+    title: "Restart",
+    check_id: check.id,
+    reviewer_id,
+    published_at: Moment.epoch(),
+    pins: check.report.pins,
+    plan: check.report.plan else panic("its calls were expanded"),
+  }
+}
+
+fn may_publish(user_id: Str, role: Role, before: State, edition: Edition) -> Bool {
+  is_allowed_for(user_id, role, before, state => state.editions.put(("restart", 1), edition))
+}
+
+test "an edition is added by the reviewer that it names, who didn't write it" {
+  before = with_checked_runbook()
+  expect may_publish("ann", :reviewer, before, edition_of(before, "ann"))
+  expect not may_publish("ann", :author, before, edition_of(before, "ann"))
+  expect not may_publish("ann", :reviewer, before, edition_of(before, "cy"))
+  expect not may_publish("bo", :admin, before, edition_of(before, "bo"))
+}
+
+test "an edition is a copy of a check that's up to date" {
+  var before = with_checked_runbook(), edition = edition_of(before, "ann")
+  match each(0..4) {
+    0 => edition.pins[0].revision = 2
+    1 => edition.plan.outline.steps[0].action.instruction = "Something else."
+    2 => edition.check_id = "another"
+    else => change_drain(edit before)
+  }
+
+  expect not may_publish("ann", :reviewer, before, edition)
+}
+
+test "a plan with an unwarned point of no return can't be published, whatever its check says" {
+  var before = with_checked_runbook()
+  _ = before.checks.update(restart, check => {
+    if edit check.report.plan is some(plan) { plan.recoveries[0].if_it_fails = none }
+  })
+
+  expect not may_publish("ann", :reviewer, before, edition_of(before, "ann"))
+}
+
+test "an edition never changes" {
+  var before = with_checked_runbook()
+  before.editions.put(("restart", 1), edition_of(before, "cy"))
+  expect not may_publish("ann", :reviewer, before, edition_of(before, "ann"))
+  expect not is_allowed(before, state => state.editions.remove(("restart", 1)))
 }

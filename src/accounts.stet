@@ -7,7 +7,7 @@ import server/members
 import server/verbs { Verbs }
 import ./paging { Page }
 import ./roles { Admin, Role }
-import ./state { database }
+import ./state { State, database }
 
 pub fn add_routes(edit router: http.Router<Text>) {
   router.write("POST /logout", log_out)
@@ -73,4 +73,21 @@ fn set_role(admin: Admin, request: Request, id: Str, new: NewRole) -> Response {
     members.set_role(edit tx, id, new.role.level, members.allowed_by_app(), database)
     http.empty(204)
   })
+}
+
+// Rows have members' ids, and people want to see names.
+pub type Names { members: Frozen<members.Members> }
+
+pub fn Names.of(self, id: Str) -> Text {
+  @members.get(id)?.name else panic("no account is deleted")
+}
+
+pub fn read_with_names<T: Copy + Owned>(
+  request: Request,
+  read: pure fn(State, Names) -> T fails error.Error,
+) -> T {
+  // The State is taken first, so that everyone it mentions is among the members.
+  state = database.state()
+  names = Names { members: database.members() }
+  request.compute(() => read(state, names))
 }

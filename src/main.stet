@@ -12,6 +12,7 @@ import server/saved_state
 import ./accounts
 import ./checks
 import ./procedures
+import ./published
 import ./publishing
 import ./roles { Role }
 import ./runbooks
@@ -22,6 +23,7 @@ fn add_routes(edit router: http.Router<Text>) {
   procedures.add_routes(edit router)
   runbooks.add_routes(edit router)
   publishing.add_routes(edit router)
+  published.add_routes(edit router)
   checks.recheck_in_background(edit router)
   router.health("/healthz", () => true)
 }

@@ -3,7 +3,9 @@ import json
 import tasks
 import server/access_test { Customer }
 import server/request_search
-import server/scenarios { Reply, TestClient, anonymous, as_user, becomes_true, kill, start, wait }
+import server/scenarios {
+  Reply, TestClient, anonymous, as_user, becomes_true, kill, power_loss, start, wait,
+}
 import ./documents { Entry }
 import ./samples { call, step }
 
@@ -293,6 +295,80 @@ test "the published revision is rechecked until another replaces it" with scenar
   })
 }
 
+test "a reader gets what's published, and the instructions for a step that failed" with scenarios {
+  with_server(() => {
+    (_, rex, check) = drafted()
+    reader = member("ed", :reader)
+    expect reader.get("/published/restart").status() == 404
+    _ = publish(rex, "restart", 1, check)
+
+    shown = reader.get("/published/restart")
+    expect shown.text_at("reviewer") == "rex" and shown.text_at("standing") == "current"
+    expect shown.json_at("plan") == rechecked(rex, "restart", 1).json_at("plan")
+
+    failed = reader.get("/published/restart/editions/1/steps/2")
+    expect failed.text_at("step.name") == "stop"
+      and failed.int_at("if_it_fails.undo_steps.size") == 2
+    expect failed.text_at("if_it_fails.undo_steps.0.instruction") == "Do start."
+    expect failed.text_at("if_it_fails.undo_steps.1.instruction") == "Do undrain."
+    expect failed.text_at("if_it_fails.safe_state.name") == "normal"
+    for path in ["1/steps/0", "1/steps/3", "2/steps/1", "0", "2"] {
+      expect reader.get("/published/restart/editions/{path}").status() == 404
+    }
+  })
+}
+
+test "an edition keeps its revisions, and tells its readers what has changed since" with scenarios {
+  with_server(() => {
+    (ann, rex, check) = drafted()
+    _ = publish(rex, "restart", 1, check)
+    original = ann.get("/published/restart")
+
+    _ = ann.put("/procedures/drain/revisions/2", drain_with([]))
+    _ = rechecked(ann, "restart", 1)
+    expect ann.get("/published/restart").text_at("standing") == "recheck_failed"
+    _ = ann.put("/procedures/drain/revisions/3", drain_with(["rejoin +serving"]))
+    mended = rechecked(ann, "restart", 1)
+    expect ann.get("/published/restart").text_at("standing") == "recheck_passed"
+    expect ann.get("/published/restart").json_at("plan") == original.json_at("plan")
+    _ = publish(rex, "restart", 1, mended)
+
+    power_loss()
+    start([])
+    expect ann.get("/published/restart").text_at("plan.undo_steps.0.name") == "rejoin"
+    first = ann.get("/published/restart/editions/1")
+    expect first.text_at("standing") == "superseded"
+    expect first.json_at("procedures") == `[{"procedure":"drain","revision":1}]`
+    expect first.json_at("plan") == original.json_at("plan")
+  })
+}
+
+test "whatever fails, a publication that was acknowledged is kept, and is made once"
+    with scenarios {
+  with_server(() => {
+    (_, rex, check) = drafted()
+    first_try = simulate(() => publish(rex, "restart", 1, check))
+    if first_try.end is :status(201) { expect rex.get("/published/restart").status() == 200 }
+
+    _ = publish(rex, "restart", 1, check)
+    expect rex.get("/published/restart").int_at("edition") == 1
+  })
+}
+
+test "the list has each runbook's latest edition, a page at a time" with scenarios {
+  with_server(() => {
+    (ann, rex, _) = drafted()
+    for (name, revision) in [("db", 1), ("db-2", 1), ("db", 2), ("cache", 1)] {
+      _ = publish(rex, name, revision, ann.put("/runbooks/{name}/revisions/{revision}", restart))
+    }
+
+    first = ann.get("/published?limit=2")
+    expect first.text_at("items.0.runbook") == "cache" and first.int_at("items.1.edition") == 2
+    second = ann.get("/published?limit=1&after={first.text_at("next")}")
+    expect second.text_at("items.0.runbook") == "db-2" and second.json_at("next") == "null"
+  })
+}
+
 // Everyone on a server is in one team, so its "customers" share everything.
 fn set_up_team(name: Str) -> Customer {
   (admin, author) = (member("{name}-admin", :admin), member("{name}-author", :author))
@@ -309,7 +385,7 @@ fn set_up_team(name: Str) -> Customer {
     refused: [
       (author, "/members/*"),
       (author, "POST /runbooks/:name/revisions/:revision/publish"),
-      (reader, "/* except /join /login /logout /password /healthz"),
+      (reader, "/* except /published/* /join /login /logout /password /healthz"),
       (waiting, "/* except /join /login /logout /password /healthz"),
     ],
   }
@@ -323,5 +399,6 @@ test "each route refuses those who may not use it" with scenarios {
 // This sends thousands of generated requests, and fails if one breaks a rule in state.stet, causes
 // a panic or gets a 500.
 test "no sequence of requests breaks a rule" (seed: request_search.Seed) with scenarios {
+  set_time_limit(5m)
   request_search.run(with_server, seed, set_up_team)
 }

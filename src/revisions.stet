@@ -2,6 +2,7 @@
 import error
 import server/saved_state { Tx }
 import server/store
+import ./paging { Page }
 
 // Rows by name and number. Each name's numbers count up from 1, so its count is its latest number.
 pub type History<Row: Copy + Owned> = store.Table<(Text, Int), Row>
@@ -22,4 +23,20 @@ pub fn add<T: Copy + Owned>(
   }
 
   history.insert((name, number), Revision { author_id: tx.user_id, saved_at: tx.now, content })
+}
+
+// A page with an item for each name, in order, which is made from that name's latest number.
+pub fn page_of_latest<Row: Copy + Owned, Item: Owned>(
+  history: History<Row>,
+  wanted: paging.Wanted,
+  to_item: fn(Str, Int) -> Item,
+) -> Page<Item> {
+  var items = List<Item>(), last = wanted.after
+  while history.all().after(last).limit(1).keys().first() is some((name, _)) {
+    if items.size == wanted.limit { return Page { items, next: last } }
+    items.push(to_item(name, history.count_under(name)))
+    last = name
+  }
+
+  Page { items, next: none }
 }

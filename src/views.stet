@@ -51,7 +51,7 @@ pub fn of_plan(plan: Plan) -> PlanView {
   }
 }
 
-fn of_step(plan: Plan, at: Size) -> StepView {
+pub fn of_step(plan: Plan, at: Size) -> StepView {
   require at < plan.recoveries.size
   claim (result.if_it_fails is not none and result.once_done is not none)
     or not result.warnings.is_empty()

@@ -1,0 +1,122 @@
+// The routes for engineers who read what's published.
+import error
+import format
+import json { Json }
+import server/http { Request }
+import server/verbs { Verbs }
+import ./accounts
+import ./documents { Action, Name, SafeState }
+import ./expansion { Pin }
+import ./outlines { Outline }
+import ./paging { Page }
+import ./plans { WayBack }
+import ./revisions
+import ./roles { Reader }
+import ./state { Edition, State, database }
+import ./views { PlanView, StepView }
+
+pub fn add_routes(edit router: http.Router<Text>) {
+  router.read("GET /published", list)
+  router.read("GET /published/:name", show_latest)
+  router.read("GET /published/:name/editions/:edition", show)
+
+  // A step's number only means something in one edition, and another may be published mid-incident.
+  router.read("GET /published/:name/editions/:edition/steps/:step", show_step)
+}
+
+// What has happened since an edition was published. The three about a recheck mean that one of its
+// procedures has changed. The edition itself still has the revisions that it was checked with.
+pub type Standing = current | rechecking | recheck_passed | recheck_failed | superseded
+
+fn standing_of(state: State, name: Str, number: Int, edition: Edition) -> Standing {
+  if number < state.editions.count_under(name) { return :superseded }
+
+  check = views.summary_of_check(state, name, edition.revision)
+    else panic("a published revision is kept checked")
+  match check.status {
+    :rechecking => :rechecking
+    :failed => :recheck_failed
+    :passed => if check.check == edition.check_id { :current } else { :recheck_passed }
+  }
+}
+
+pub data EditionSummary is Json {
+  runbook: Text,
+  title: Text,
+  edition: Int,
+  revision: Int,
+  standing: Standing,
+  reviewer: Text,
+  published_at: Moment,
+  procedures: List<Pin>,
+}
+
+fn summary_of(state: State, names: accounts.Names, name: Str, number: Int) -> EditionSummary? {
+  state.editions.read((name, number), edition => EditionSummary {
+    runbook: name,
+    title: edition.title,
+    edition: number,
+    revision: edition.revision,
+    standing: standing_of(state, name, number, edition),
+    reviewer: names.of(edition.reviewer_id),
+    published_at: edition.published_at,
+    procedures: edition.pins,
+  })
+}
+
+fn list(_: Reader, request: Request, wanted: paging.Wanted) -> Page<EditionSummary> {
+  accounts.read_with_names(request, (state, names) => {
+    revisions.page_of_latest(state.editions, wanted, (name, number) => {
+      summary_of(state, names, name, number) else panic("a name's count is its latest number")
+    })
+  })
+}
+
+pub data EditionView is Json { summary: format.Flat<EditionSummary>, plan: PlanView }
+
+// With no number, this reads the latest edition.
+fn read_edition(request: Request, name: Str, wanted: Int?) -> EditionView {
+  accounts.read_with_names(request, (state, names) => {
+    number = wanted else state.editions.count_under(name)
+    EditionView {
+      summary: format.Flat(error.found(summary_of(state, names, name, number))),
+      plan: error.found(
+        state.editions.read((name, number), edition => views.of_plan(edition.plan))
+      ),
+    }
+  })
+}
+
+fn show_latest(_: Reader, request: Request, name: Name) -> EditionView {
+  read_edition(request, name, none)
+}
+
+fn show(_: Reader, request: Request, name: Name, edition: Int) -> EditionView {
+  read_edition(request, name, edition)
+}
+
+// One step, with the whole text of its ways back.
+data Instructions { undo_steps: List<Action>, safe_state: SafeState }
+data StepInFull { step: StepView, if_it_fails: Instructions?, once_done: Instructions? }
+StepInFull is Json { writes_null = true }
+
+fn instructions(outline: Outline, way: WayBack) -> Instructions {
+  Instructions {
+    undo_steps: way.undo_steps.map(position => outline.undo_steps[position].action),
+    safe_state: outline.safe_states[way.safe_state],
+  }
+}
+
+fn show_step(_: Reader, request: Request, name: Name, edition: Int, step: Int) -> StepInFull {
+  database.read(request, state => {
+    plan = error.found(state.editions.get((name, edition))).plan
+    if not (1 <= step <= plan.recoveries.size) { fail error.not_found() }
+
+    recovery = plan.recoveries[step - 1]
+    StepInFull {
+      step: views.of_step(plan, step - 1),
+      if_it_fails: recovery.if_it_fails.map(way => instructions(plan.outline, way)),
+      once_done: recovery.once_done.map(way => instructions(plan.outline, way)),
+    }
+  })
+}

@@ -336,6 +336,8 @@ test "an edition keeps its revisions, and tells its readers what has changed sin
     power_loss()
     start([])
     expect ann.get("/published/restart").text_at("plan.undo_steps.0.name") == "rejoin"
+    expect ann.get("/published/restart/text").contains("UNDO U1: rejoin")
+    expect ann.get("/published/restart/editions/1/text").contains("UNDO U1: undrain")
     first = ann.get("/published/restart/editions/1")
     expect first.text_at("standing") == "superseded"
     expect first.json_at("procedures") == `[{"procedure":"drain","revision":1}]`

@@ -2,7 +2,7 @@
 import error
 import format
 import json { Json }
-import server/http { Request }
+import server/http { Request, Response }
 import server/verbs { Verbs }
 import ./accounts
 import ./documents { Action, Name, SafeState }
@@ -10,6 +10,7 @@ import ./expansion { Pin }
 import ./outlines { Outline }
 import ./paging { Page }
 import ./plans { WayBack }
+import ./printout
 import ./revisions
 import ./roles { Reader }
 import ./state { Edition, State, database }
@@ -19,6 +20,8 @@ pub fn add_routes(edit router: http.Router<Text>) {
   router.read("GET /published", list)
   router.read("GET /published/:name", show_latest)
   router.read("GET /published/:name/editions/:edition", show)
+  router.read("GET /published/:name/text", print_latest)
+  router.read("GET /published/:name/editions/:edition/text", print)
 
   // A step's number only means something in one edition, and another may be published mid-incident.
   router.read("GET /published/:name/editions/:edition/steps/:step", show_step)
@@ -93,6 +96,14 @@ fn show_latest(_: Reader, request: Request, name: Name) -> EditionView {
 
 fn show(_: Reader, request: Request, name: Name, edition: Int) -> EditionView {
   read_edition(request, name, edition)
+}
+
+fn print_latest(_: Reader, request: Request, name: Name) -> Response {
+  http.text(200, printout.text_of(read_edition(request, name, none)))
+}
+
+fn print(_: Reader, request: Request, name: Name, edition: Int) -> Response {
+  http.text(200, printout.text_of(read_edition(request, name, edition)))
 }
 
 // One step, with the whole text of its ways back.

@@ -371,6 +371,42 @@ test "the list has each runbook's latest edition, a page at a time" with scenari
   })
 }
 
+test "every revision can be read back as it was written" with scenarios {
+  with_server(() => {
+    (ann, rex, _) = drafted()
+    _ = rex.put("/procedures/drain/revisions/2", drain_with([]))
+    _ = rex.put("/runbooks/restart/revisions/2", runbook_of([step("look")]))
+
+    for (path, written) in [("/procedures/drain", drain), ("/runbooks/restart", restart)] {
+      (first, latest) = (ann.get("{path}/revisions/1"), ann.get(path))
+      expect first.json_at("content") == written and first.text_at("author") == "ann"
+      expect latest.int_at("revision") == 2 and latest.text_at("author") == "rex"
+      expect ann.get("{path}/revisions/3").status() == 404 and ann.get("{path}-2").status() == 404
+    }
+  })
+}
+
+test "the lists show an author what a change to a procedure has broken" with scenarios {
+  with_server(() => {
+    (ann, rex, check) = drafted()
+    _ = publish(rex, "restart", 1, check)
+    _ = ann.put("/runbooks/restart/revisions/2", runbook_of([call("drain", "It may stay out.")]))
+    _ = ann.put("/procedures/drain/revisions/2", drain_with([]))
+    for revision in [1, 2] { _ = rechecked(ann, "restart", revision) }
+
+    expect ann.get("/procedures/drain/callers").json_at("callers")
+      == `[{"runbook":"restart","revision":1,"status":"failed"},`
+        + `{"runbook":"restart","revision":2,"status":"passed"}]`
+    expect ann.get("/procedures").json_at("items")
+      == `[{"procedure":"drain","title":"A procedure","revision":2}]`
+
+    listed = ann.get("/runbooks")
+    expect listed.int_at("items.size") == 1 and listed.text_at("items.0.status") == "passed"
+    expect listed.int_at("items.0.revision") == 2
+      and listed.int_at("items.0.published_revision") == 1
+  })
+}
+
 // Everyone on a server is in one team, so its "customers" share everything.
 fn set_up_team(name: Str) -> Customer {
   (admin, author) = (member("{name}-admin", :admin), member("{name}-author", :author))

@@ -1,14 +1,22 @@
 // The routes for shared procedures.
+import error
 import json { Json }
 import server/http { Created, Reply, Request, Response }
 import server/verbs { Verbs }
+import ./accounts
 import ./checks
 import ./documents { Name, Procedure }
-import ./revisions
+import ./paging { Page }
+import ./revisions { RevisionView }
 import ./roles { Author }
 import ./state { database }
+import ./views
 
 pub fn add_routes(edit router: http.Router<Text>) {
+  router.read("GET /procedures", list)
+  router.read("GET /procedures/:name", show_latest)
+  router.read("GET /procedures/:name/revisions/:revision", show)
+  router.read("GET /procedures/:name/callers", list_callers)
   router.write("PUT /procedures/:name/revisions/:revision", save)
 }
 
@@ -25,5 +33,49 @@ fn save(
     revisions.add(edit state.procedures, tx, name, revision, content)
     rechecking = checks.queue_callers(edit state, tx, name)
     Created(Saved { name, revision, rechecking }).respond()
+  })
+}
+
+fn show_latest(_: Author, request: Request, name: Name) -> RevisionView<Procedure> {
+  accounts.read_with_names(
+    request,
+    (state, names) => revisions.view(state.procedures, names, name, none),
+  )
+}
+
+fn show(_: Author, request: Request, name: Name, revision: Int) -> RevisionView<Procedure> {
+  accounts.read_with_names(
+    request,
+    (state, names) => revisions.view(state.procedures, names, name, revision),
+  )
+}
+
+data Listed is Json { procedure: Text, title: Text, revision: Int }
+
+fn list(_: Author, request: Request, wanted: paging.Wanted) -> Page<Listed> {
+  database.read(
+    request,
+    state => revisions.page_of_latest(state.procedures, wanted, (name, revision) => {
+      title = state.procedures.read((name, revision), saved => saved.content.title)
+        else panic("a name's count is its latest number")
+      Listed { procedure: name, title, revision }
+    }),
+  )
+}
+
+data Callers is Json { callers: List<Caller> }
+data Caller { runbook: Text, revision: Int, status: views.Status }
+
+// After a change, this shows its author which runbooks it has broken.
+fn list_callers(_: Author, request: Request, name: Name) -> Callers {
+  database.read(request, state => {
+    if state.procedures.count_under(name) == 0 { fail error.not_found() }
+
+    Callers {
+      callers: state.checks_that_call(name).map(((runbook, revision)) => {
+        check = views.summary_of_check(state, runbook, revision) else panic("the index has it")
+        Caller { runbook, revision, status: check.status }
+      }),
+    }
   })
 }

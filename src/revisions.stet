@@ -1,7 +1,9 @@
 // Numbered revisions, which runbooks and procedures both have.
 import error
+import json { Json }
 import server/saved_state { Tx }
 import server/store
+import ./accounts
 import ./paging { Page }
 
 // Rows by name and number. Each name's numbers count up from 1, so its count is its latest number.
@@ -39,4 +41,19 @@ pub fn page_of_latest<Row: Copy + Owned, Item: Owned>(
   }
 
   Page { items, next: none }
+}
+
+pub data RevisionView<T> { name: Text, revision: Int, author: Text, saved_at: Moment, content: T }
+pub RevisionView<T: Json> is Json
+
+// With no number, this returns the latest revision.
+pub fn view<T: Copy + Owned>(
+  history: History<Revision<T>>,
+  names: accounts.Names,
+  name: Str,
+  wanted: Int?,
+) -> RevisionView<T> {
+  revision = wanted else history.count_under(name)
+  Revision { author_id, saved_at, content } = error.found(history.get((name, revision)))
+  RevisionView { name, revision, author: names.of(author_id), saved_at, content }
 }

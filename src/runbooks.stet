@@ -1,15 +1,22 @@
 // The routes for drafting runbooks.
 import error
+import format
+import json { Json }
 import server/http { Created, Reply, Request, Response }
 import server/verbs { Verbs }
+import ./accounts
 import ./checks
 import ./documents { Name, Runbook }
-import ./revisions
+import ./paging { Page }
+import ./revisions { RevisionView }
 import ./roles { Author }
 import ./state { database }
-import ./views { CheckView }
+import ./views { CheckSummary, CheckView }
 
 pub fn add_routes(edit router: http.Router<Text>) {
+  router.read("GET /runbooks", list)
+  router.read("GET /runbooks/:name", show_latest)
+  router.read("GET /runbooks/:name/revisions/:revision", show)
   router.write("PUT /runbooks/:name/revisions/:revision", save)
   router.read("GET /runbooks/:name/revisions/:revision/check", show_check)
 }
@@ -28,4 +35,38 @@ fn save(author: Author, request: Request, name: Name, revision: Int, content: Ru
 
 fn show_check(_: Author, request: Request, name: Name, revision: Int) -> CheckView {
   database.read(request, state => error.found(views.of_check(state, name, revision)))
+}
+
+fn show_latest(_: Author, request: Request, name: Name) -> RevisionView<Runbook> {
+  accounts.read_with_names(
+    request,
+    (state, names) => revisions.view(state.runbooks, names, name, none),
+  )
+}
+
+fn show(_: Author, request: Request, name: Name, revision: Int) -> RevisionView<Runbook> {
+  accounts.read_with_names(
+    request,
+    (state, names) => revisions.view(state.runbooks, names, name, revision),
+  )
+}
+
+data Listed { title: Text, check: format.Flat<CheckSummary>, published_revision: Int? }
+Listed is Json { writes_null = true }
+
+fn list(_: Author, request: Request, wanted: paging.Wanted) -> Page<Listed> {
+  database.read(
+    request,
+    state => revisions.page_of_latest(state.runbooks, wanted, (name, revision) => {
+      title = state.runbooks.read((name, revision), saved => saved.content.title)
+        else panic("a name's count is its latest number")
+      check =
+        views.summary_of_check(state, name, revision) else panic("the latest revision has a check")
+      Listed {
+        title,
+        check: format.Flat(check),
+        published_revision: state.published_revision(name),
+      }
+    }),
+  )
 }

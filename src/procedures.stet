@@ -17,7 +17,10 @@ pub fn add_routes(edit router: http.Router<Text>) {
   router.read("GET /procedures/:name", show_latest)
   router.read("GET /procedures/:name/revisions/:revision", show)
   router.read("GET /procedures/:name/callers", list_callers)
-  router.write("PUT /procedures/:name/revisions/:revision", save)
+  router.with(
+    revisions.large_body,
+    group => group.write("PUT /procedures/:name/revisions/:revision", save),
+  )
 }
 
 data Saved is Json { name: Text, revision: Int, rechecking: List<Text> }

@@ -1,6 +1,7 @@
 // Numbered revisions, which runbooks and procedures both have.
 import error
 import json { Json }
+import server/http
 import server/saved_state { Tx }
 import server/store
 import ./accounts
@@ -10,6 +11,9 @@ import ./paging { Page }
 pub type History<Row: Copy + Owned> = store.Table<(Text, Int), Row>
 
 pub data Revision<T> { author_id: Text, saved_at: Moment, content: T }
+
+// For the routes that save a revision. The largest document, written compactly, is nearly 4 MB.
+pub const large_body = http.Options { max_body: 5 << 20, cpu: 2s }
 
 // The author names the new revision's number, so of two who edit the same one, the second is told.
 pub fn add<T: Copy + Owned>(

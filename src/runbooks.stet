@@ -17,7 +17,10 @@ pub fn add_routes(edit router: http.Router<Text>) {
   router.read("GET /runbooks", list)
   router.read("GET /runbooks/:name", show_latest)
   router.read("GET /runbooks/:name/revisions/:revision", show)
-  router.write("PUT /runbooks/:name/revisions/:revision", save)
+  router.with(
+    revisions.large_body,
+    group => group.write("PUT /runbooks/:name/revisions/:revision", save),
+  )
   router.read("GET /runbooks/:name/revisions/:revision/check", show_check)
 }
 

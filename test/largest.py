@@ -1,0 +1,154 @@
+#!/usr/bin/env python3
+"""Sends the built server the largest and hardest runbooks that its limits allow.
+
+CALLERS sets how many runbooks call the procedure that's changed at the end.
+"""
+import http.client
+import json
+import os
+import subprocess
+import time
+from concurrent.futures import ThreadPoolExecutor
+
+CALLERS = int(os.environ.get("CALLERS", "1000"))
+PASSWORD = "a long password"
+
+
+def send(token, method, path, body=None, status=200):
+    connection = http.client.HTTPConnection("127.0.0.1", int(os.environ["PORT"]), timeout=60)
+    headers = {"content-type": "application/json"}
+    if token:
+        headers["authorization"] = f"Bearer {token}"
+    connection.request(method, path, None if body is None else json.dumps(body), headers)
+    reply = connection.getresponse()
+    text = reply.read().decode()
+    connection.close()
+    assert reply.status == status, (method, path, reply.status, text[:300])
+    return json.loads(text) if "json" in reply.getheader("content-type", "") else text
+
+
+def timed(token, method, path, body=None, status=200):
+    began = time.monotonic()
+    reply = send(token, method, path, body, status)
+    print(f"{time.monotonic() - began:6.3f} s  {method} {path}")
+    return reply
+
+
+def condition(number):
+    return f"c{number}".rjust(64, "x")
+
+
+def conditions(first, count):
+    return [condition(number) for number in range(first, first + count)]
+
+
+def action(**fields):
+    return {"name": "n" * 64, "instruction": "i" * 2000, **fields}
+
+
+def step(undo, **fields):
+    return {"type": "step", "warning": "w" * 2000, "undo": undo, **action(**fields)}
+
+
+def runbook(holds, absent, safe, steps):
+    # Only the last safe state can be reached, so that all of them are looked at.
+    others = [{"name": f"s{i}", "holds": safe + [condition(255)]} for i in range(15)]
+    return {
+        "title": "t" * 200,
+        "start": {"holds": holds, "absent": absent},
+        "safe_states": others + [{"name": "safe", "holds": safe}],
+        "steps": steps,
+    }
+
+
+def heaviest():
+    """Every list is full, and every way back runs every undo step."""
+    full = dict(requires=conditions(200, 16), requires_absent=conditions(216, 16),
+                establishes=conditions(200, 16))
+    steps = [step([action(**full, removes=conditions(216, 16)),
+                   action(**{**full, "establishes": conditions(i, 1) + conditions(200, 15)},
+                          removes=conditions(216, 16))],
+                  **full, removes=conditions(i, 1) + conditions(216, 15)) for i in range(200)]
+    return runbook(conditions(0, 216), conditions(216, 40), conditions(0, 216), steps)
+
+
+def back_to_front():
+    """Each undo step waits for the one before it, so that a pass runs only one."""
+    steps = [step([action(requires=conditions(i, 1), establishes=conditions(i + 1, 1))] * 2,
+                  removes=conditions(i + 1, 1)) for i in range(200)]
+    return runbook(conditions(0, 255), [], conditions(0, 201), steps)
+
+
+def hopeless():
+    """The first step's undo steps spoil each other, so every search runs until it gives up."""
+    a, b = conditions(250, 1), conditions(251, 1)
+    steps = [step([action(establishes=a, removes=b), action(establishes=b, removes=a)], removes=a + b)]
+    steps += [step([action(establishes=conditions(i, 1)),
+                    action(establishes=conditions(i, 1), removes=conditions(i - 1, 1))],
+                   removes=conditions(i, 1)) for i in range(1, 200)]
+    return runbook(conditions(0, 255), [], conditions(0, 255), steps)
+
+
+def wait_for_rechecks(author, procedure):
+    began = time.monotonic()
+    while True:
+        callers = send(author, "GET", f"/procedures/{procedure}/callers")["callers"]
+        if all(caller["status"] != "rechecking" for caller in callers):
+            print(f"{time.monotonic() - began:6.3f} s  {len(callers)} rechecks of {procedure}")
+            return [caller["status"] for caller in callers]
+        assert time.monotonic() - began < 120, "the rechecks are stuck"
+        time.sleep(0.1)
+
+
+def try_largest(author, reviewer, name, document):
+    timed(author, "PUT", f"/runbooks/{name}/revisions/1", document, 201)
+    timed(author, "GET", f"/runbooks/{name}")
+
+    # The same steps again, through a procedure, so that a background job checks them too.
+    calling = {**document, "steps": [{"type": "call", "procedure": name, "warning": "w" * 2000}]}
+    send(author, "PUT", f"/runbooks/{name}/revisions/2", calling, 201)
+    timed(author, "PUT", f"/procedures/{name}/revisions/1", {"title": "T", "steps": document["steps"]}, 201)
+    assert wait_for_rechecks(author, name) == ["passed"]
+
+    check = timed(reviewer, "GET", f"/runbooks/{name}/revisions/2/check")["check"]
+    timed(reviewer, "POST", f"/runbooks/{name}/revisions/2/publish", {"check": check}, 201)
+    timed(author, "GET", f"/published/{name}")
+    assert "STEP 200" in timed(author, "GET", f"/published/{name}/text")
+    return timed(author, "GET", f"/published/{name}/editions/1/steps/200")["if_it_fails"]
+
+
+def try_many_callers(author):
+    def shared(undo):
+        return {"title": "T", "steps": [{"type": "step", **action(removes=["up"]), "undo": undo}]}
+
+    send(author, "PUT", "/procedures/shared/revisions/1", shared([action(establishes=["up"])]), 201)
+    calling = {"title": "T", "start": {"holds": ["up"]}, "safe_states": [{"name": "up", "holds": ["up"]}],
+               "steps": [{"type": "call", "procedure": "shared"}]}
+    with ThreadPoolExecutor(8) as pool:
+        list(pool.map(lambda i: send(author, "PUT", f"/runbooks/r{i}/revisions/1", calling, 201),
+                      range(CALLERS)))
+    timed(author, "PUT", "/procedures/shared/revisions/2", shared([]), 201)
+    assert wait_for_rechecks(author, "shared") == ["failed"] * CALLERS
+    timed(author, "GET", "/runbooks?limit=200")
+
+
+def main():
+    settings = {**os.environ, "ADMIN_NAME": "root", "ADMIN_PASSWORD": PASSWORD}
+    server = subprocess.Popen([os.environ["PROGRAM"]], env=settings, stdout=subprocess.PIPE)
+    try:
+        assert server.stdout.readline(), "the server didn't start"
+        reviewer = send(None, "POST", "/login", {"name": "root", "password": PASSWORD})["token"]
+        joined = send(None, "POST", "/join", {"name": "ann", "password": PASSWORD})
+        send(reviewer, "PUT", f"/members/{joined['id']}/role", {"role": "author"}, 204)
+        author = joined["token"]
+
+        assert len(try_largest(author, reviewer, "heaviest", heaviest())["undo_steps"]) == 400
+        assert len(try_largest(author, reviewer, "back-to-front", back_to_front())["undo_steps"]) == 400
+        assert try_largest(author, reviewer, "hopeless", hopeless()) is None
+        try_many_callers(author)
+    finally:
+        server.terminate()
+        server.wait()
+
+
+main()

@@ -125,10 +125,16 @@ pub fn State.checks_that_call(self, procedure: Str) -> List<(Text, Int)> {
 // True if the report was made with the latest revision of each procedure that it calls, or with
 // none because there is none.
 pub fn State.is_up_to_date(self, report: Report) -> Bool {
-  report.called.all(procedure => {
-    pinned = report.pins.first_where(pin => pin.procedure == procedure)?.revision else 0
-    pinned == @procedures.count_under(procedure)
-  })
+  // The rules and the route that publishes both call this, so only a claim would notice a slip in
+  // it.
+  claim if result {
+    every pin in report.pins { pin.revision == @procedures.count_under(pin.procedure) }
+  }
+
+  report.pins.all(pin => pin.revision == @procedures.count_under(pin.procedure))
+    and report.called.all(procedure => {
+      report.pins.any(pin => pin.procedure == procedure) or @procedures.count_under(procedure) == 0
+    })
 }
 
 fn State.is_settled(self, key: (Text, Int)) -> Bool {

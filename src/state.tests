@@ -129,3 +129,11 @@ test "an edition never changes" {
   expect not may_publish("ann", :reviewer, before, edition_of(before, "ann"))
   expect not is_allowed(before, state => state.editions.remove(("restart", 1)))
 }
+
+test "a check is outdated once a procedure that it lacked is added" {
+  var state = State {}
+  report = checker.check(runbook_revision("bo").content, _ => none)
+  expect state.is_up_to_date(report)
+  state.procedures.put(("drain", 1), procedure_revision("New"))
+  expect not state.is_up_to_date(report)
+}

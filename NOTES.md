@@ -19,3 +19,33 @@
 4. When a shared procedure changes, every runbook that calls it is rechecked, even through another
    procedure, and nothing is published on the strength of the old check.
 5. Only a reviewer publishes, and they publish exactly what they reviewed.
+
+## Other rules
+- Everyone on a server is in one team. Any author can revise any document.
+- Nothing is deleted or withdrawn. A later edition replaces one, and an account loses its role.
+- An admin can change any role but their own.
+- Only a runbook's latest revision and its published one have checks, are rechecked, and can be
+  published. The published one can be published again once it's been rechecked.
+- A call always means the procedure's latest revision. A procedure isn't checked by itself, since
+  it has no start or safe states.
+- Rechecks run in the background, just after the procedure is saved. Each has a new id, so a review
+  of the earlier check no longer counts.
+- A way back is one series of undo steps, to one safe state, that works for every partial failure.
+  It never asks the engineer to work out how far a step got.
+- A failure can't change a condition that the step doesn't mention, or one that already had the
+  value that the step gives it. So write a restart as a stop and a start.
+- Undo steps are taken to succeed. A failure isn't tried at each of them.
+- A way back undoes the latest step first, puts off an undo step that can't run yet, and stops at
+  the first safe state. If that fails, it may reorder, repeat or leave out undo steps.
+- That wider search has a fixed effort. If it gives up, the step counts as having no way back, and a
+  `missing_warning` says `search_gave_up`.
+- A runbook needn't start or end in a safe state. Its last step needs ways back like any other.
+- An author's warning is shown even if its step has a way back.
+- Once its calls are expanded, a runbook may have 200 steps, 400 undo steps, 256 conditions and 200
+  calls, nested 10 deep. One that's over a limit is only read, and only counts as a caller, as far
+  as that limit.
+- A runbook has 1 to 16 safe states, each of which names a condition. A step has up to 10 undo
+  steps, and up to 16 conditions in each of its lists.
+- A name is 1 to 64 of `a-z`, `0-9`, `-` and `_`. A title may take 200 bytes, an instruction or a
+  warning 2,000, and a document 5 MiB. Text can't be blank or have control characters, apart from
+  tabs and, outside a title, line feeds. An unknown field is refused.

@@ -2,3 +2,139 @@
 
 An HTTP service that publishes emergency procedures only after checking that someone can recover
 from a failure at each step. SPEC.md is the brief, and NOTES.md has the rules.
+
+Authors draft steps that require, establish or remove named conditions, with undo steps and calls
+to shared procedures. The service tries a failure at each step, builds the way back to a safe
+state, and marks the points of no return. A reviewer publishes the result. Changing a procedure
+rechecks every runbook that calls it, and leaves what's published as it was.
+
+## Running it
+
+    stet build
+    ADMIN_NAME=root ADMIN_PASSWORD='a long password' tmp/main
+
+It listens on 127.0.0.1:8080 and keeps its data in data/. `HOST`, `PORT` and `DATA` change those,
+and `HOSTS` lists the names that it answers to. The two `ADMIN_` settings make the first account.
+
+This session needs curl and Python. Ann joins, and the admin makes her an author:
+
+```sh
+URL=http://127.0.0.1:8080
+field() { python3 -c "import json, sys; print(json.load(sys.stdin)['$1'])"; }
+as() { token=$1; path=$2; shift 2; curl -s -H "Authorization: Bearer $token" "$URL$path" "$@"; }
+
+ROOT=$(curl -s $URL/login --json '{"name": "root", "password": "a long password"}' | field token)
+JOINED=$(curl -s $URL/join --json '{"name": "ann", "password": "another long password"}')
+ANN=$(echo "$JOINED" | field token)
+as $ROOT /members/$(echo "$JOINED" | field id)/role -X PUT --json '{"role": "author"}'
+```
+
+She writes a shared procedure, and a runbook that calls it:
+
+```sh
+as $ANN /procedures/drain/revisions/1 -X PUT --json '{
+  "title": "Drain traffic",
+  "steps": [{"type": "step", "name": "drain", "instruction": "Take the host out of the pool.",
+    "requires": ["serving"], "removes": ["serving"],
+    "undo": [{"name": "undrain", "instruction": "Put the host back in the pool.",
+      "requires": ["db-up"], "establishes": ["serving"]}]}]}'
+
+as $ANN /runbooks/full-disk/revisions/1 -X PUT --json '{
+  "title": "Free a full database disk",
+  "start": {"holds": ["serving", "db-up", "old-logs"]},
+  "safe_states": [{"name": "as-before", "holds": ["serving", "old-logs"]},
+                  {"name": "fixed", "holds": ["serving"], "absent": ["old-logs"]}],
+  "steps": [
+    {"type": "call", "procedure": "drain"},
+    {"type": "step", "name": "stop-db", "instruction": "Stop the database.",
+     "requires_absent": ["serving"], "removes": ["db-up"],
+     "undo": [{"name": "start-db", "instruction": "Start the database.", "establishes": ["db-up"]}]},
+    {"type": "step", "name": "purge", "instruction": "Delete the old logs.",
+     "requires_absent": ["db-up"], "removes": ["old-logs"],
+     "warning": "Logs that are half deleted cannot be replayed."},
+    {"type": "step", "name": "resume", "instruction": "Start the database, and rejoin the pool.",
+     "establishes": ["db-up", "serving"]}]}'
+```
+
+A reviewer reads the check and publishes it by its id. Then any reader can have the runbook:
+
+```sh
+CHECK=$(as $ROOT /runbooks/full-disk/revisions/1/check | field check)
+as $ROOT /runbooks/full-disk/revisions/1/publish --json "{\"check\": \"$CHECK\"}"
+as $ANN /published/full-disk/text
+```
+
+Part of that is:
+
+    STEP 2: stop-db
+      Requires: not serving
+      > Stop the database.
+      Afterward: not db-up
+      If it fails: run U2, U1 to reach safe state as-before.
+      To back out once it's done: run U2, U1 to reach safe state as-before.
+
+    STEP 3: purge
+      WARNING: This is a point of no return. Once you begin, there may be no way back.
+      WARNING: Logs that are half deleted cannot be replayed.
+
+## How a runbook is checked
+- A condition is known to hold, known to be absent, or unknown. One that `start` doesn't mention is
+  unknown, and an unknown one meets no requirement.
+- A step that fails may have done any part of its work, so what it would have changed becomes
+  unknown. Mark it `"atomic": true` if a failure changes nothing.
+- Each step needs two ways back to a safe state, `if_it_fails` and `once_done`. They're made of the
+  undo steps of the steps that have begun.
+- A step that lacks either is a point of no return, and needs a `warning`, on itself or on a call
+  that it's in. The steps after it are warned automatically, until there's a way back again.
+- A check fails with `unmet_requirements`, `missing_warning`, `unknown_procedure`, `call_cycle` or
+  `too_large`. The draft is still saved.
+
+## Routes
+Send JSON, with the token from `/join` or `/login`. An error has an `error` code and a `message`.
+Each role includes those above it, and a new member is `waiting` until an admin gives them one.
+
+| Role | Route | What it does |
+|-|-|-|
+| anyone | `POST /join`, `POST /login` | Take `name` and `password` |
+| anyone | `GET /healthz` | |
+| waiting | `POST /logout`, `POST /password` | The second takes `old_password` and `new_password` |
+| reader | `GET /published` | Lists the latest editions |
+| reader | `GET /published/:name`, `…/editions/:n` | The latest edition, or any. Add `/text` for plain text |
+| reader | `GET /published/:name/editions/:n/steps/:step` | One step, with its ways back in full |
+| author | `PUT /runbooks/:name/revisions/:n` | Saves and checks revision n, which has to be the next |
+| author | `PUT /procedures/:name/revisions/:n` | Saves revision n, and queues its callers' rechecks |
+| author | `GET /runbooks`, `…/:name`, `…/:name/revisions/:n` | The list, the latest revision, or any. The same for `/procedures` |
+| author | `GET /runbooks/:name/revisions/:n/check` | Its `status` (`passed`, `failed` or `rechecking`), problems and plan |
+| author | `GET /procedures/:name/callers` | The status of each runbook that calls it |
+| reviewer | `POST /runbooks/:name/revisions/:n/publish` | Takes the `check` that was reviewed, and makes the next edition |
+| admin | `GET /members`, `PUT /members/:id/role` | The second takes `role` |
+
+The lists of editions, runbooks, procedures and members take `limit` and `after`, which is the last
+page's `next`. An edition's `standing` is `current` or `superseded`, or once one of its procedures
+has changed, `rechecking`, `recheck_passed` or `recheck_failed`.
+
+## What's proved, and what isn't
+All of this is about the conditions that authors declare. Nothing can check that a step really does
+what it says.
+
+**Proved,** for every route, and for every system that matches a runbook's `start`:
+- Each step of a published plan has its requirements met when it's reached. It has both ways back,
+  or else its author has warned of it, or of an earlier step since which there's been no way back.
+  A step that's shown without both always has a warning.
+- A published way back uses only undo steps of steps that have begun, has each one's requirements
+  met, and ends in a declared safe state, however much of the failed step took effect.
+- A saved revision or edition is never changed or removed.
+- An edition has the plan and the procedure revisions of a stored check, and those revisions were
+  the latest when it was published.
+- Only a reviewer or an admin publishes, and never a revision of a runbook that they saved.
+
+The first two hold because every plan is replayed before it's published, and the replay is proved.
+The search that finds the ways back isn't.
+
+**Checked on every call:** a draft's ways back pass the same replay, and no change can leave a check
+outdated without queueing its recheck.
+
+**Only tested:** that a way back is found if there is one, which is compared with a model that
+tries every state; that calls are expanded into the right steps, and their revisions recorded; that
+a reviewer publishes the check that they named; that the JSON and the text show a plan faithfully;
+who may use the other routes; and that rechecks and editions survive crashes and disk faults.

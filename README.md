@@ -68,7 +68,7 @@ Part of that is:
 
     STEP 2: stop-db
       Requires: not serving
-      > Stop the database.
+      | Stop the database.
       Afterward: not db-up
       If it fails: run U2, U1 to reach safe state as-before.
       To back out once it's done: run U2, U1 to reach safe state as-before.

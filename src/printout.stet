@@ -60,7 +60,9 @@ fn add_step(edit out: Text, step: StepView) {
 
 fn add_action(edit out: Text, action: Action) {
   add_line(edit out, "Requires: ", conditions(action.requires, action.requires_absent))
-  add_prose(edit out, "> ", action.instruction)
+
+  // Not "> ", which would overwrite a file if the line were pasted into a shell.
+  add_prose(edit out, "| ", action.instruction)
   add_line(edit out, "Afterward: ", conditions(action.establishes, action.removes))
 }
 

@@ -44,12 +44,12 @@ test "a printout has each warning before its step, and each way back after it" {
 
     STEP 1: look
       Requires: not locked
-      > Do look.
+      | Do look.
       If it fails: stop there. That is safe state normal.
       To back out once it's done: stop there. That is safe state normal.
 
     STEP 2: drain (from drain)
-      > Do drain.
+      | Do drain.
       Afterward: not serving
       If it fails: run U1 to reach safe state normal.
       To back out once it's done: run U1 to reach safe state normal.
@@ -58,20 +58,20 @@ test "a printout has each warning before its step, and each way back after it" {
       WARNING: This is a point of no return. Once you begin, there may be no way back.
       WARNING: The data goes.
       WARNING: STEP 9: all of it
-      > Do wipe.
+      | Do wipe.
       Afterward: not data
       If it fails: run U1 to reach safe state normal.
       To back out once it's done: there is NO checked way back.
 
     STEP 4: reload
       WARNING: You are past a point of no return. There may be no way back from this step.
-      > Do reload.
+      | Do reload.
       Afterward: data
       If it fails: there is NO checked way back.
       To back out once it's done: run U1 to reach safe state normal.
 
     UNDO U1: undrain (for step 2)
-      > Do undrain.
+      | Do undrain.
       Afterward: serving
 
     """

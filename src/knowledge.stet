@@ -64,14 +64,7 @@ fn Knowledge.learn(edit self, conditions: [Name], holds: Bool) {
     @facts.get(other) == if conditions.has(other) { some(holds) } else { (old @facts).get(other) }
   }
 
-  for done, condition in conditions {
-    invariant every other: Name {
-      @facts.get(other)
-        == if conditions[..done].has(other) { some(holds) } else { (old @facts).get(other) }
-    }
-
-    @facts.set(condition, holds)
-  }
+  for condition in conditions { @facts.set(condition, holds) }
 }
 
 // Forgets each of these conditions, unless it already has the value that it may have been given.

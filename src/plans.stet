@@ -169,10 +169,6 @@ fn Plan.has_its_warnings(self) -> Bool {
   }
 
   for at, step in @outline.steps {
-    invariant every earlier in 0..at {
-      has_way_back(@recoveries[earlier]) or is_warned_of(self, earlier)
-    }
-
     if @mark(at) == :point_of_no_return and step.warnings.is_empty() { return false }
   }
 

@@ -1,11 +1,12 @@
 // Checks a runbook: expands its calls, tries a failure at each step, and builds the recovery
 // instructions.
-import ./documents { Name, Procedure, Runbook }
+import ./documents { Name, Runbook }
 import ./expansion { Pin }
 import ./knowledge { Knowledge }
 import ./outlines { Outline }
 import ./plans { Plan, Recovery }
 import ./problems { MissingWarning, Problem, UnmetRequirements }
+import ./revisions { Procedures }
 import ./search { Finding, Search }
 
 // There's no plan if the calls couldn't be expanded.
@@ -13,11 +14,10 @@ pub data Report { pins: List<Pin>, called: List<Name>, problems: List<Problem>, 
 
 pub fn Report.has_passed(self) -> Bool { @problems.is_empty() }
 
-// `latest` returns a procedure's latest revision and its number.
-pub fn check(runbook: Runbook, latest: fn(Name) -> (Int, Procedure)?) -> Report {
+pub fn check(runbook: Runbook, procedures: Procedures) -> Report {
   claim if result.plan is some(plan) { plan.ways_back_work() }
 
-  expansion.Expansion { outline, pins, called, problems } = expansion.expand(runbook, latest)
+  expansion.Expansion { outline, pins, called, problems } = expansion.expand(runbook, procedures)
   if not problems.is_empty() { return Report { pins, called, problems, plan: none } }
 
   (plan, found_problems) = try_failures(outline)

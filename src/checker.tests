@@ -1,13 +1,11 @@
 import random
 import ./documents { Entry }
 import ./model
-import ./samples { call, procedure, runbook, step }
+import ./samples { call, runbook, saved, step }
 
 fn checked(safe_states: [Str], take steps: List<Entry>) -> Report {
-  report = check(runbook("+up +data -copy", safe_states, steps), name => {
-    if name == "wipe" { (1, procedure([step("wipe -data")])) } else { none }
-  })
-
+  procedures = saved([("wipe", [step("wipe -data")])])
+  report = check(runbook("+up +data -copy", safe_states, steps), procedures)
   expect report.has_passed() == (report.plan is some(plan) and plan.is_publishable())
   report
 }
@@ -87,7 +85,7 @@ test "the checker agrees with a model that tries every real state" (seed: u64) {
   var rng = random.new(seed)
   for _ in 0..20 {
     drawn = model.draw_runbook(edit rng)
-    report = check(drawn, _ => none)
+    report = check(drawn, saved())
     plan = report.plan else panic("it has no calls")
     expect report.has_passed() == plan.is_publishable()
     expect report.has_passed() == model.may_be_published(drawn)

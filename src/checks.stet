@@ -8,11 +8,7 @@ import ./state { Check, State, database }
 // Checks a revision of a runbook against the latest revision of each procedure.
 pub fn run(edit state: State, edit tx: Tx, name: Str, revision: Int) {
   runbook = state.runbooks.get((name, revision)) else panic("only a saved revision is checked")
-  report = checker.check(runbook.content, procedure => {
-    latest = state.procedures.count_under(procedure)
-    (latest, (try state.procedures.get((procedure, latest))).content)
-  })
-
+  report = checker.check(runbook.content, state.procedures)
   state.checks.put((name, revision), Check { id: tx.new_id(), checked_at: tx.now, report })
   state.rechecks.remove((name, revision))
 }

@@ -1,8 +1,9 @@
 // Lays a runbook out flat, and records which revision of each procedure went into it.
 import json { Json }
-import ./documents { Call, Entry, Name, Procedure, Prose, Runbook, Step, max_conditions, max_steps }
+import ./documents { Call, Entry, Name, Prose, Runbook, Step, max_conditions, max_steps }
 import ./outlines { Outline, OutlineStep, UndoStep }
 import ./problems { CallCycle, Measure, Problem, TooLarge, UnknownProcedure }
+import ./revisions { Procedures }
 
 const max_undo_steps = 400
 const max_calls = 200
@@ -30,12 +31,12 @@ fn Context.warnings_with(self, warning: Prose?) -> List<Prose> {
 
 type Expander { made: Expansion, calls: Int = 0 }
 
-// `latest` returns a procedure's latest revision and its number.
-pub fn expand(runbook: Runbook, latest: fn(Name) -> (Int, Procedure)?) -> Expansion {
+// A call means the procedure's latest revision.
+pub fn expand(runbook: Runbook, procedures: Procedures) -> Expansion {
   outline = Outline { start: runbook.start, safe_states: runbook.safe_states }
   var expander = Expander { made: Expansion { outline } }
   {
-    expander.add_entries(runbook.steps, Context {}, latest)
+    expander.add_entries(runbook.steps, Context {}, procedures)
     limit(:conditions, expander.made.outline.conditions().size, max_conditions)
   } catch too_large {
     expander.made.problems.push(:too_large(too_large))
@@ -49,17 +50,12 @@ fn limit(measure: Measure, amount: Int, most: Int) {
   if amount > most { fail TooLarge { measure, limit: most } }
 }
 
-fn Expander.add_entries(
-  edit self,
-  entries: [Entry],
-  context: Context,
-  latest: fn(Name) -> (Int, Procedure)?,
-) {
+fn Expander.add_entries(edit self, entries: [Entry], context: Context, procedures: Procedures) {
   for entry in entries {
     match entry {
       :step(step) => @add_step(step, context)
       // allow(may-not-terminate): add_call fails once calls are nested past max_call_depth.
-      :call(call) => @add_call(call, context, latest)
+      :call(call) => @add_call(call, context, procedures)
     }
   }
 }
@@ -81,12 +77,7 @@ fn Expander.add_step(edit self, step: Step, context: Context) {
   })
 }
 
-fn Expander.add_call(
-  edit self,
-  call: Call,
-  context: Context,
-  latest: fn(Name) -> (Int, Procedure)?,
-) {
+fn Expander.add_call(edit self, call: Call, context: Context, procedures: Procedures) {
   @calls += 1
   limit(:calls, @calls, max_calls)
 
@@ -100,15 +91,16 @@ fn Expander.add_call(
 
   limit(:call_depth, via.size, max_call_depth)
   @made.called.push_unique(name)
-  (revision, procedure) = latest(name) else {
+  revision = procedures.count_under(name)
+  saved = procedures.get((name, revision)) else {
     @made.problems.push_unique(:unknown_procedure(UnknownProcedure { procedure: name }))
     return
   }
 
   @made.pins.push_unique(Pin { procedure: name, revision })
   @add_entries(
-    procedure.steps,
+    saved.content.steps,
     Context { via, warnings: context.warnings_with(call.warning) },
-    latest,
+    procedures,
   )
 }

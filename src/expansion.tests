@@ -1,11 +1,8 @@
-import ./samples { call, procedure, runbook, step }
+import ./samples { call, runbook, saved, step }
 
 // Every procedure is at revision 7.
 fn expanded(take steps: List<Entry>, shelf: [(Str, List<Entry>)]) -> Expansion {
-  expand(runbook("+up", ["normal +up"], steps), name => {
-    found = try shelf.first_where(item => item.0 == name)
-    (7, procedure(found.1))
-  })
+  expand(runbook("+up", ["normal +up"], steps), saved(shelf, revision: 7))
 }
 
 fn over(measure: Measure, most: Int) -> List<Problem> {
@@ -59,11 +56,16 @@ test "conditions are limited" {
 }
 
 // Procedure p1 calls p2 `width` times, and so on down to p`depth`, which has `last`.
-fn nested(depth: Int, width: Size, last: Entry) -> List<Problem> {
-  expand(runbook("+up", ["normal +up"], [call("p1")]), name => {
-    level = try name.trim_prefix("p").to_int()
-    (1, procedure(if level == depth { [last] } else { List.filled(width, call("p{level + 1}")) }))
-  }).problems
+fn nested(depth: Size, width: Size, last: Entry) -> List<Problem> {
+  names = List.filled_by(depth, i => "p{i + 1}")
+  var shelf = List<(Str, List<Entry>)>()
+  for i, name in names {
+    shelf.push(
+      (name, if names.get(i + 1) is some(next) { List.filled(width, call(next)) } else { [last] })
+    )
+  }
+
+  expanded([call("p1")], shelf).problems
 }
 
 test "calls that go too deep, or multiply, are cut off" {

@@ -1,6 +1,6 @@
 import format
 import ./checker
-import ./samples { call, procedure, runbook, step }
+import ./samples { call, runbook, saved, step }
 
 test "a printout has each warning before its step, and each way back after it" {
   drafted = runbook(
@@ -14,8 +14,8 @@ test "a printout has each warning before its step, and each way back after it" {
     ],
   )
 
-  report =
-    checker.check(drafted, _ => (3, procedure([step("drain -serving", ["undrain +serving"])])))
+  procedures = saved([("drain", [step("drain -serving", ["undrain +serving"])])], revision: 3)
+  report = checker.check(drafted, procedures)
   summary = EditionSummary {
     runbook: "rebuild",
     title: "Rebuild the index",

@@ -5,12 +5,15 @@ import server/http
 import server/saved_state { Tx }
 import server/store
 import ./accounts
+import ./documents { Procedure }
 import ./paging { Page }
 
 // Rows by name and number. Each name's numbers count up from 1, so its count is its latest number.
 pub type History<Row: Copy + Owned> = store.Table<(Text, Int), Row>
 
 pub data Revision<T> { author_id: Text, saved_at: Moment, content: T }
+
+pub type Procedures = History<Revision<Procedure>>
 
 // For the routes that save a revision. The largest document, written compactly, is nearly 4 MB.
 pub const large_body = http.Options { max_body: 5 << 20, cpu: 2s }

@@ -1,8 +1,10 @@
 // A short way to write documents in tests.
 import format
+import server/store
 import ./documents {
   Action, Call, Entry, Name, Procedure, Prose, Runbook, SafeState, Situation, Step,
 }
+import ./revisions { Procedures, Revision }
 
 fn marked(words: Str, mark: Str) -> List<Name> {
   words.words().filter_map(word => Name(try word.strip_prefix(mark)))
@@ -41,6 +43,23 @@ pub fn call(procedure: Str, take warning: Prose? = none) -> Entry {
 }
 
 pub fn procedure(take steps: List<Entry>) -> Procedure { Procedure { title: "A procedure", steps } }
+
+// Saves each procedure as this revision. Its earlier ones have only a step named "outdated".
+pub fn saved(written: [(Str, List<Entry>)] = [], revision: Int = 1) -> Procedures {
+  var procedures: Procedures = store.Table()
+  for (name, steps) in written {
+    for number in 1..=revision {
+      content = procedure(if number == revision { steps } else { [step("outdated")] })
+      procedures.put((name, number), Revision {
+        author_id: "ann",
+        saved_at: Moment.epoch(),
+        content,
+      })
+    }
+  }
+
+  procedures
+}
 
 // The start is written as "+up -frozen", and a safe state as "normal +up -frozen".
 pub fn runbook(start: Str, safe_states: [Str], take steps: List<Entry>) -> Runbook {

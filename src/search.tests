@@ -1,10 +1,10 @@
 import ./documents { Entry }
 import ./expansion
-import ./samples { runbook, step }
+import ./samples { runbook, saved, step }
 
 // Describes the way back once all of these steps are done.
 fn way_back(start: Str, safe_states: [Str], take steps: List<Entry>) -> Text {
-  outline = expansion.expand(runbook(start, safe_states, steps), _ => none).outline
+  outline = expansion.expand(runbook(start, safe_states, steps), saved()).outline
   var known = Knowledge.of(outline.start), search = Search(outline)
   for done in outline.steps { known.complete(done.action) }
   match search.find(known, outline.steps.size) {

@@ -132,7 +132,7 @@ test "an edition never changes" {
 
 test "a check is outdated once a procedure that it lacked is added" {
   var state = State {}
-  report = checker.check(runbook_revision("bo").content, _ => none)
+  report = checker.check(runbook_revision("bo").content, state.procedures)
   expect state.is_up_to_date(report)
   state.procedures.put(("drain", 1), procedure_revision("New"))
   expect not state.is_up_to_date(report)

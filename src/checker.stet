@@ -8,6 +8,7 @@ import ./plans { Plan, Recovery }
 import ./problems { MissingWarning, Problem, UnmetRequirements }
 import ./revisions { Procedures }
 import ./search { Finding, Search }
+import ./sources
 
 // There's no plan if the calls couldn't be expanded.
 pub data Report { pins: List<Pin>, called: List<Name>, problems: List<Problem>, plan: Plan? }
@@ -16,6 +17,9 @@ pub fn Report.has_passed(self) -> Bool { @problems.is_empty() }
 
 pub fn check(runbook: Runbook, procedures: Procedures) -> Report {
   claim if result.plan is some(plan) { plan.ways_back_work() }
+  claim if result.plan is some(plan) {
+    sources.is_outline_of(plan.outline, runbook, sources.shelf_of(result.pins, procedures))
+  }
 
   expansion.Expansion { outline, pins, called, problems } = expansion.expand(runbook, procedures)
   if not problems.is_empty() { return Report { pins, called, problems, plan: none } }
@@ -30,6 +34,8 @@ data Findings { if_it_fails: Finding, once_done: Finding }
 // A step whose requirements are unmet is reported and then taken as done, so that the author hears
 // about the later steps too.
 fn try_failures(outline: Outline) -> (Plan, List<Problem>) {
+  claim result.0.outline == outline
+
   var known = Knowledge.of(outline.start), finder = Search(outline)
   var problems = List<Problem>(), findings = List<Findings>()
   for at, step in outline.steps {

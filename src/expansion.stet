@@ -4,6 +4,7 @@ import ./documents { Call, Entry, Name, Prose, Runbook, Step, max_conditions, ma
 import ./outlines { Outline, OutlineStep, UndoStep }
 import ./problems { CallCycle, Measure, Problem, TooLarge, UnknownProcedure }
 import ./revisions { Procedures }
+import ./sources { Shelf }
 
 const max_undo_steps = 400
 const max_calls = 200
@@ -33,6 +34,10 @@ type Expander { made: Expansion, calls: Int = 0 }
 
 // A call means the procedure's latest revision.
 pub fn expand(runbook: Runbook, procedures: Procedures) -> Expansion {
+  claim if result.problems.is_empty() {
+    sources.is_outline_of(result.outline, runbook, sources.shelf_of(result.pins, procedures))
+  }
+
   outline = Outline { start: runbook.start, safe_states: runbook.safe_states }
   var expander = Expander { made: Expansion { outline } }
   {
@@ -51,7 +56,13 @@ fn limit(measure: Measure, amount: Int, most: Int) {
 }
 
 fn Expander.add_entries(edit self, entries: [Entry], context: Context, procedures: Procedures) {
-  for entry in entries {
+  claim goes_on(old @made, @made, procedures)
+  claim if succeeds { adds(old @made, @made, entries, context, procedures) }
+
+  for at, entry in entries {
+    invariant goes_on(old @made, @made, procedures)
+    invariant adds(old @made, @made, entries[..at], context, procedures)
+
     match entry {
       :step(step) => @add_step(step, context)
       // allow(may-not-terminate): add_call fails once calls are nested past max_call_depth.
@@ -61,11 +72,26 @@ fn Expander.add_entries(edit self, entries: [Entry], context: Context, procedure
 }
 
 fn Expander.add_step(edit self, step: Step, context: Context) {
+  claim identical(@made, Expansion { ..old @made, outline: @made.outline })
+  claim has_same_ends(old @made.outline, @made.outline)
+  claim if sources.has_no_stray_undo(old @made.outline) { sources.has_no_stray_undo(@made.outline) }
+  claim if succeeds and sources.has_no_stray_undo(old @made.outline) {
+    sources.steps_in(@made.outline)
+      == sources.steps_in(old @made.outline) + [sources.placed(step, context.via, context.warnings)]
+  }
+
   edit outline = @made.outline
   limit(:steps, outline.steps.size + 1, max_steps)
   limit(:undo_steps, outline.undo_steps.size + step.undo.size, max_undo_steps)
 
-  for action in step.undo {
+  spec before = outline
+  for done, action in step.undo {
+    invariant every at: Int {
+      sources.undo_of(outline, at)
+        == sources.undo_of(before, at)
+          + if at == before.steps.size { step.undo[..done] } else { [] }
+    }
+
     outline.undo_steps.push(UndoStep { undoes: outline.steps.size, action })
   }
 
@@ -75,9 +101,20 @@ fn Expander.add_step(edit self, step: Step, context: Context) {
     warnings: context.warnings_with(step.warning),
     via: context.via,
   })
+
+  prove if sources.has_no_stray_undo(before) {
+    sources.undo_of(before, before.steps.size).is_empty()
+  }
+
+  prove every at in 0..before.steps.size {
+    sources.steps_in(outline)[at] == sources.steps_in(before)[at]
+  }
 }
 
 fn Expander.add_call(edit self, call: Call, context: Context, procedures: Procedures) {
+  claim goes_on(old @made, @made, procedures)
+  claim if succeeds { adds(old @made, @made, [:call(call)], context, procedures) }
+
   @calls += 1
   limit(:calls, @calls, max_calls)
 
@@ -103,4 +140,40 @@ fn Expander.add_call(edit self, call: Call, context: Context, procedures: Proced
     Context { via, warnings: context.warnings_with(call.warning) },
     procedures,
   )
+}
+
+// ## What the walk keeps true
+
+spec fn has_same_ends(before: Outline, after: Outline) -> Bool {
+  after.start == before.start and after.safe_states == before.safe_states
+}
+
+// What holds even if a limit cuts the walk short.
+spec fn goes_on(before: Expansion, after: Expansion, procedures: Procedures) -> Bool {
+  has_same_ends(before.outline, after.outline)
+    and every pin in before.pins { after.pins.has(pin) }
+    and (if after.problems.is_empty() { before.problems.is_empty() })
+    and (if sources.has_no_stray_undo(before.outline) { sources.has_no_stray_undo(after.outline) })
+    and (if sources.are_latest(before.pins, procedures) {
+      sources.are_latest(after.pins, procedures)
+    })
+}
+
+// The outline has gained just the steps of these entries. Later calls will add pins, so this is
+// about any shelf that has the ones so far.
+spec fn adds(
+  before: Expansion,
+  after: Expansion,
+  entries: [Entry],
+  context: Context,
+  procedures: Procedures,
+) -> Bool {
+  every shelf: Shelf {
+    if after.problems.is_empty()
+        and sources.has_no_stray_undo(before.outline)
+        and sources.has_pinned(shelf, after.pins, procedures) {
+      sources.steps_of(entries, shelf, context.via, context.warnings) is some(steps)
+        and sources.steps_in(after.outline) == sources.steps_in(before.outline) + steps
+    }
+  }
 }

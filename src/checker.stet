@@ -15,11 +15,21 @@ pub data Report { pins: List<Pin>, called: List<Name>, problems: List<Problem>, 
 
 pub fn Report.has_passed(self) -> Bool { @problems.is_empty() }
 
+// The report was made from this runbook and from the saved revisions that it pins, which needn't be
+// the latest any more.
+pub spec fn Report.is_true_to(self, runbook: Runbook, procedures: Procedures) -> Bool {
+  sources.are_saved(@pins, procedures)
+    and (sources.is_cut_short(@problems)
+      or sources.has_every_call(@called, runbook, @pins, procedures))
+    and (if @plan is some(plan) {
+      sources.is_outline_of(plan.outline, runbook, sources.shelf_of(@pins, procedures))
+    })
+}
+
 pub fn check(runbook: Runbook, procedures: Procedures) -> Report {
   claim if result.plan is some(plan) { plan.ways_back_work() }
-  claim if result.plan is some(plan) {
-    sources.is_outline_of(plan.outline, runbook, sources.shelf_of(result.pins, procedures))
-  }
+  claim result.is_true_to(runbook, procedures)
+  claim sources.pins_the_latest(result.pins, result.called, procedures)
 
   expansion.Expansion { outline, pins, called, problems } = expansion.expand(runbook, procedures)
   if not problems.is_empty() { return Report { pins, called, problems, plan: none } }

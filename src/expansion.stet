@@ -38,6 +38,10 @@ pub fn expand(runbook: Runbook, procedures: Procedures) -> Expansion {
     sources.is_outline_of(result.outline, runbook, sources.shelf_of(result.pins, procedures))
   }
 
+  claim sources.pins_the_latest(result.pins, result.called, procedures)
+  claim sources.is_cut_short(result.problems)
+    or sources.has_every_call(result.called, runbook, result.pins, procedures)
+
   outline = Outline { start: runbook.start, safe_states: runbook.safe_states }
   var expander = Expander { made: Expansion { outline } }
   {
@@ -58,10 +62,12 @@ fn limit(measure: Measure, amount: Int, most: Int) {
 fn Expander.add_entries(edit self, entries: [Entry], context: Context, procedures: Procedures) {
   claim goes_on(old @made, @made, procedures)
   claim if succeeds { adds(old @made, @made, entries, context, procedures) }
+  claim if succeeds { records(old @made, @made, entries, context, procedures) }
 
   for at, entry in entries {
     invariant goes_on(old @made, @made, procedures)
     invariant adds(old @made, @made, entries[..at], context, procedures)
+    invariant records(old @made, @made, entries[..at], context, procedures)
 
     match entry {
       :step(step) => @add_step(step, context)
@@ -114,6 +120,9 @@ fn Expander.add_step(edit self, step: Step, context: Context) {
 fn Expander.add_call(edit self, call: Call, context: Context, procedures: Procedures) {
   claim goes_on(old @made, @made, procedures)
   claim if succeeds { adds(old @made, @made, [:call(call)], context, procedures) }
+  claim if succeeds {
+    records(old @made, @made, [:call(call)], context, procedures)
+  }
 
   @calls += 1
   limit(:calls, @calls, max_calls)
@@ -154,8 +163,9 @@ spec fn goes_on(before: Expansion, after: Expansion, procedures: Procedures) -> 
     and every pin in before.pins { after.pins.has(pin) }
     and (if after.problems.is_empty() { before.problems.is_empty() })
     and (if sources.has_no_stray_undo(before.outline) { sources.has_no_stray_undo(after.outline) })
-    and (if sources.are_latest(before.pins, procedures) {
-      sources.are_latest(after.pins, procedures)
+    and every name in before.called { after.called.has(name) }
+    and (if sources.pins_the_latest(before.pins, before.called, procedures) {
+      sources.pins_the_latest(after.pins, after.called, procedures)
     })
 }
 
@@ -174,6 +184,22 @@ spec fn adds(
         and sources.has_pinned(shelf, after.pins, procedures) {
       sources.steps_of(entries, shelf, context.via, context.warnings) is some(steps)
         and sources.steps_in(after.outline) == sources.steps_in(before.outline) + steps
+    }
+  }
+}
+
+// The calls of these entries are recorded, and so are those of each revision that they've pinned. A
+// call that closes a cycle was recorded on the way in.
+spec fn records(
+  before: Expansion,
+  after: Expansion,
+  entries: [Entry],
+  context: Context,
+  procedures: Procedures,
+) -> Bool {
+  if every name in context.via { before.called.has(name) } {
+    sources.has_calls_of(after.called, entries) and every pin in after.pins {
+      before.pins.has(pin) or sources.has_calls_of_pin(after.called, pin, procedures)
     }
   }
 }

@@ -3,19 +3,29 @@
 import ./documents { Action, Entry, Name, Procedure, Prose, Runbook, Step }
 import ./expansion { Pin }
 import ./outlines { Outline }
+import ./problems { Problem }
 import ./revisions { Procedures }
 
 // The procedure that each name stands for.
 pub type Shelf = SpecMap<Name, Procedure>
 
 // Revisions count up from 1, so a name's count is its latest number.
-pub spec fn latest_of(procedures: Procedures, name: Str) -> Int {
+pub spec fn latest_number(procedures: Procedures, name: Str) -> Int {
   procedures.count_in(:under(name))
+}
+
+pub spec fn latest(procedures: Procedures, name: Str) -> Procedure? {
+  number = latest_number(procedures, name)
+  if 0 <= number <= Int.max_value() { procedures.row((name, number))?.content } else { none }
+}
+
+pub spec fn are_saved(pins: [Pin], procedures: Procedures) -> Bool {
+  every pin in pins { procedures.row((pin.procedure, pin.revision)) is not none }
 }
 
 pub spec fn are_latest(pins: [Pin], procedures: Procedures) -> Bool {
   every pin in pins {
-    pin.revision == latest_of(procedures, pin.procedure)
+    pin.revision == latest_number(procedures, pin.procedure)
       and procedures.row((pin.procedure, pin.revision)) is not none
   }
 }
@@ -112,4 +122,86 @@ pub spec fn is_outline_of(outline: Outline, runbook: Runbook, shelf: Shelf) -> B
     and outline.safe_states == runbook.safe_states
     and steps_of(runbook.steps, shelf, [], []) == steps_in(outline)
     and has_no_stray_undo(outline)
+}
+
+// ## Which procedures a runbook calls
+
+pub spec fn has_calls_of(called: [Name], entries: [Entry]) -> Bool {
+  every entry in entries {
+    if entry is :call(call) { called.has(call.procedure) }
+  }
+}
+
+pub spec fn has_calls_of_pin(called: [Name], pin: Pin, procedures: Procedures) -> Bool {
+  procedures.row((pin.procedure, pin.revision)) is some(saved)
+    and has_calls_of(called, saved.content.steps)
+}
+
+pub spec fn is_pinned(pins: [Pin], name: Str) -> Bool {
+  any pin in pins { pin.procedure == name }
+}
+
+// `called` has every call that the runbook makes, and every call that a pinned revision makes.
+pub spec fn has_every_call(
+  called: [Name],
+  runbook: Runbook,
+  pins: [Pin],
+  procedures: Procedures,
+) -> Bool {
+  has_calls_of(called, runbook.steps)
+    and every pin in pins { has_calls_of_pin(called, pin, procedures) }
+}
+
+// A runbook that's over a limit is only read as far as that limit.
+pub spec fn is_cut_short(problems: [Problem]) -> Bool {
+  any problem in problems { problem is :too_large(_) }
+}
+
+// The pins are the latest revision of each procedure that's called and has one.
+pub spec fn pins_the_latest(pins: [Pin], called: [Name], procedures: Procedures) -> Bool {
+  are_latest(pins, procedures)
+    and every pin in pins { called.has(pin.procedure) }
+    and every name in called { is_pinned(pins, name) or latest(procedures, name) is none }
+}
+
+// True if the entries call `name`, directly or through at most `depth` procedures as they are now.
+pub spec fn reaches(entries: [Entry], name: Name, procedures: Procedures, depth: Int) -> Bool {
+  decreases depth
+
+  any entry in entries {
+    entry is :call(call)
+      and (call.procedure == name
+        or (depth > 0
+          and latest(procedures, call.procedure) is some(inner)
+          and reaches(inner.steps, name, procedures, depth - 1)))
+  }
+}
+
+// So `called` has each procedure that's reached, however indirectly.
+pub proof fn reached_is_called(
+  entries: [Entry],
+  name: Name,
+  procedures: Procedures,
+  depth: Int,
+  called: [Name],
+  pins: [Pin],
+) {
+  require has_calls_of(called, entries),
+    every pin in pins { has_calls_of_pin(called, pin, procedures) },
+    pins_the_latest(pins, called, procedures)
+  claim if reaches(entries, name, procedures, depth) { called.has(name) }
+  decreases depth
+
+  prove every entry in entries {
+    if entry is :call(call)
+        and depth > 0
+        and latest(procedures, call.procedure) is some(inner)
+        and reaches(inner.steps, name, procedures, depth - 1) {
+      called.has(name)
+    }
+  } by {
+    if entry is :call(call) and depth > 0 and latest(procedures, call.procedure) is some(inner) {
+      reached_is_called(inner.steps, name, procedures, depth - 1, called, pins)
+    }
+  }
 }

@@ -81,17 +81,41 @@ test "a runbook that calls a missing procedure has no plan" {
   expect checked([normal], [call("missing")]).plan is none
 }
 
+fn expect_as_in_model(report: Report, written_out: Runbook) {
+  plan = report.plan else panic("the model could write out its calls")
+  expect report.has_passed() == plan.is_publishable()
+  expect report.has_passed() == model.may_be_published(written_out)
+  expect plan.recoveries.size == written_out.steps.size
+  for at, recovery in plan.recoveries {
+    expect (recovery.if_it_fails is not none) == model.can_recover_if_it_fails(written_out, at)
+    expect (recovery.once_done is not none) == model.can_recover_once_done(written_out, at)
+  }
+}
+
 test "the checker agrees with a model that tries every real state" (seed: u64) {
   var rng = random.new(seed)
   for _ in 0..20 {
     drawn = model.draw_runbook(edit rng)
-    report = check(drawn, saved())
-    plan = report.plan else panic("it has no calls")
-    expect report.has_passed() == plan.is_publishable()
-    expect report.has_passed() == model.may_be_published(drawn)
-    for at, recovery in plan.recoveries {
-      expect (recovery.if_it_fails is not none) == model.can_recover_if_it_fails(drawn, at)
-      expect (recovery.once_done is not none) == model.can_recover_once_done(drawn, at)
+    expect_as_in_model(check(drawn, saved()), drawn)
+  }
+}
+
+test "it agrees too when calls are nested, repeated, circular or to a missing procedure" (
+  seed: u64,
+) {
+  var rng = random.new(seed)
+  for _ in 0..10 {
+    shelf = model.draw_shelf(edit rng)
+    drawn = model.draw_runbook(edit rng, model.procedure_names)
+    report = check(drawn, saved(shelf.map((name, steps) => (name[..], steps)), revision: 2))
+
+    reached = model.reached(drawn.steps, shelf).keys().sorted()
+    expect report.called.sorted() == reached
+    expect report.pins.map(pin => "{pin.procedure} {pin.revision}").sorted()
+      == reached.filter(name => shelf.has(name)).map(name => "{name} 2")
+    match model.written_out(drawn, shelf) {
+      some(written_out) => expect_as_in_model(report, written_out)
+      none => expect report.plan is none and not report.has_passed()
     }
   }
 }

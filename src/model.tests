@@ -1,7 +1,7 @@
-// A slow, plain checker for runbooks that have four conditions and no calls. It shares no code with
+// A slow, plain checker for runbooks that have four conditions. It shares no code with
 // the real one. Where that tracks what's known, this lists every state that the system may be in.
 import random
-import ./documents { Action, Name, Runbook, Step }
+import ./documents { Action, Entry, Name, Prose, Runbook, Step }
 import ./samples
 
 const conditions = ["a", "b", "c", "d"]
@@ -40,7 +40,7 @@ const whole = [state_count - 1]
 fn every_state() -> List<Int> { List.filled_by(state_count, state => Int(state)) }
 
 fn step_at(runbook: Runbook, at: Int) -> Step {
-  :step(step) = runbook.steps[at] else panic("it has no calls")
+  :step(step) = runbook.steps[at] else panic("its calls have been written out")
   step
 }
 
@@ -98,6 +98,45 @@ pub fn may_be_published(runbook: Runbook) -> Bool {
   true
 }
 
+// The steps of each procedure's latest revision.
+pub type Shelf = Map<Text, List<Entry>>
+
+// Replaces one call after another with its procedure's steps, which is what the functions above
+// need. Returns none if a procedure is missing or calls itself.
+pub fn written_out(take runbook: Runbook, shelf: Shelf) -> Runbook? {
+  for name in reached(runbook.steps, shelf) {
+    if reached(try shelf.get(name), shelf).has(name) { return none }
+  }
+
+  while runbook.steps.find_where(entry => entry is :call(_)) is some(at) {
+    :call(call) = runbook.steps[at] else panic("it was just found")
+    var inner = shelf.get(call.procedure) else panic("none is missing")
+    for edit entry in inner {
+      match edit entry {
+        :step(step) => step.warning = step.warning else call.warning
+        :call(nested) => nested.warning = nested.warning else call.warning
+      }
+    }
+
+    runbook.steps = runbook.steps[..at] + inner + runbook.steps[at + 1..]
+  }
+
+  runbook
+}
+
+// The procedures that these entries call, directly or not, including any that are missing.
+pub fn reached(entries: [Entry], shelf: Shelf) -> Set<Text> {
+  var names = Set<Text>(), waiting = copy entries
+  while waiting.pop() is some(entry) {
+    if entry is :call(call) and not names.has(call.procedure) {
+      names.add(call.procedure)
+      if shelf.get(call.procedure) is some(inner) { waiting.extend(inner) }
+    }
+  }
+
+  names
+}
+
 // Gives each condition one of two marks, with this chance in 100, in the notation of samples.tests.
 fn draw_marks(edit rng: random.Rng, marks: [Str], chance: Int) -> Text {
   var words = ""
@@ -112,21 +151,50 @@ fn draw_action(edit rng: random.Rng, needs: Int) -> Text {
   "x{draw_marks(edit rng, ["?", "!"], needs)}{draw_marks(edit rng, ["+", "-"], 40)}"
 }
 
-pub fn draw_runbook(edit rng: random.Rng) -> Runbook {
-  safe_states = List.filled_by(1 + rng.below(2), i => {
-    marks = draw_marks(edit rng, ["+", "-"], 70)
-    "safe{i}{if marks.is_empty() { " +a" } else { marks }}"
-  })
+pub const procedure_names = ["p", "q", "r"]
 
-  steps = List.filled_by(1 + rng.below(5), _ => {
+fn draw_warning(edit rng: random.Rng, chance: Int) -> Prose? {
+  if rng.below(100) < chance { "Careful." } else { none }
+}
+
+// If there's anything to call, about one entry in three is a call.
+fn draw_entries(edit rng: random.Rng, most: Size, callable: [Str]) -> List<Entry> {
+  List.filled_by(1 + rng.below(most), _ => {
+    if rng.below(3) == 0 and rng.choice(callable) is some(name) {
+      return samples.call(name, draw_warning(edit rng, 30))
+    }
+
     undo = List.filled_by(rng.below(4), _ => draw_action(edit rng, 20))
     samples.step(
       draw_action(edit rng, 5),
       undo.map(words => words[..]),
       is_atomic: rng.below(3) == 0,
-      warning: if rng.below(2) == 0 { "Careful." } else { none },
+      warning: draw_warning(edit rng, 50),
     )
   })
+}
 
+// A procedure mostly calls those after it, so that cycles are rare.
+pub fn draw_procedure(edit rng: random.Rng, which: Size) -> List<Entry> {
+  first_callable = if rng.below(8) == 0 { 0 } else { which + 1 }
+  draw_entries(edit rng, 3, procedure_names[first_callable..])
+}
+
+pub fn draw_shelf(edit rng: random.Rng) -> Shelf {
+  var shelf = Map<Text, List<Entry>>()
+  for which, name in procedure_names {
+    if rng.below(12) > 0 { shelf[name] = draw_procedure(edit rng, which) }
+  }
+
+  shelf
+}
+
+pub fn draw_runbook(edit rng: random.Rng, callable: [Str] = []) -> Runbook {
+  safe_states = List.filled_by(1 + rng.below(2), i => {
+    marks = draw_marks(edit rng, ["+", "-"], 70)
+    "safe{i}{if marks.is_empty() { " +a" } else { marks }}"
+  })
+
+  steps = draw_entries(edit rng, 5, callable)
   samples.runbook(draw_marks(edit rng, ["+", "-"], 85), safe_states.map(words => words[..]), steps)
 }

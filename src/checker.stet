@@ -18,12 +18,22 @@ pub fn Report.has_passed(self) -> Bool { @problems.is_empty() }
 // The report was made from this runbook and from the saved revisions that it pins, which needn't be
 // the latest any more.
 pub spec fn Report.is_true_to(self, runbook: Runbook, procedures: Procedures) -> Bool {
+  opaque
+
   sources.are_saved(@pins, procedures)
     and (sources.is_cut_short(@problems)
       or sources.has_every_call(@called, runbook, @pins, procedures))
     and (if @plan is some(plan) {
       sources.is_outline_of(plan.outline, runbook, sources.shelf_of(@pins, procedures))
     })
+}
+
+// A report stays true as more revisions are saved.
+pub proof fn stays_true(report: Report, runbook: Runbook, before: Procedures, after: Procedures) {
+  about report.is_true_to(runbook, before), report.is_true_to(runbook, after)
+  claim if report.is_true_to(runbook, before) and sources.keeps_rows(before, after) {
+    report.is_true_to(runbook, after)
+  }
 }
 
 pub fn check(runbook: Runbook, procedures: Procedures) -> Report {

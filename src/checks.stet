@@ -26,6 +26,8 @@ pub fn discard_if_unused(edit state: State, name: Str, revision: Int) {
 // A procedure may have thousands of callers, which is too many to check while other writers wait.
 // So its change only queues them. Returns their names.
 pub fn queue_callers(edit state: State, tx: Tx, procedure: Str) -> List<Text> {
+  claim identical(state, State { ..old state, rechecks: state.rechecks })
+
   callers = state.checks_that_call(procedure)
   for key in callers {
     if not state.rechecks.has(key) { state.rechecks.insert(key, tx.now) }

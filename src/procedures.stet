@@ -2,6 +2,7 @@
 import error
 import json { Json }
 import server/http { Created, Reply, Request, Response }
+import server/saved_state { Tx }
 import server/verbs { Verbs }
 import ./accounts
 import ./checks
@@ -9,7 +10,9 @@ import ./documents { Name, Procedure }
 import ./paging { Page }
 import ./revisions { RevisionView }
 import ./roles { Author }
-import ./state { database }
+import ./sources
+import ./state { State, database }
+import ./validity
 import ./views
 
 pub fn add_routes(edit router: http.Router<Text>) {
@@ -33,10 +36,27 @@ fn save(
   content: Procedure,
 ) -> Response {
   database.write(request, author.caller, (state, tx) => {
-    revisions.add(edit state.procedures, tx, name, revision, content)
-    rechecking = checks.queue_callers(edit state, tx, name)
+    rechecking = add_revision(edit state, tx, name, revision, content)
     Created(Saved { name, revision, rechecking }).respond()
   })
+}
+
+// Returns the names of the runbooks that have to be rechecked.
+fn add_revision(
+  edit state: State,
+  tx: Tx,
+  name: Str,
+  revision: Int,
+  content: Procedure,
+) -> List<Text> {
+  claim if succeeds and validity.is_valid(old state) { validity.is_valid(state) }
+
+  revisions.add(edit state.procedures, tx, name, revision, content)
+  prove sources.keeps_rows(old state.procedures, state.procedures)
+  prove if validity.is_valid(old state) { validity.is_numbered(state.procedures) }
+  prove if validity.is_valid(old state) { validity.checks_are_true(state) }
+  prove if validity.is_valid(old state) { validity.editions_are_true(state) }
+  checks.queue_callers(edit state, tx, name)
 }
 
 fn show_latest(_: Author, request: Request, name: Name) -> RevisionView<Procedure> {

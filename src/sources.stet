@@ -47,6 +47,22 @@ pub spec fn shelf_of(pins: [Pin], procedures: Procedures) -> Shelf {
   others.with_entry(pin.procedure, saved.content)
 }
 
+pub spec fn keeps_rows(before: Procedures, after: Procedures) -> Bool {
+  every name: Text, number: Int {
+    if before.row((name, number)) is some(saved) { after.row((name, number)) == saved }
+  }
+}
+
+// Saving more revisions doesn't change what some pins stand for.
+pub proof fn pins_keep_their_meaning(pins: [Pin], before: Procedures, after: Procedures) {
+  about shelf_of(pins, before), shelf_of(pins, after)
+  claim if every pin in pins {
+    after.row((pin.procedure, pin.revision)) == before.row((pin.procedure, pin.revision))
+  } {
+    shelf_of(pins, after) == shelf_of(pins, before)
+  }
+}
+
 // A step where it's reached: `via` is the calls that it's in, and it has their warnings too.
 pub spec data PlacedStep {
   action: Action,
@@ -118,6 +134,8 @@ pub spec fn has_no_stray_undo(outline: Outline) -> Bool {
 
 // The outline has what the authors wrote, in order, and nothing else.
 pub spec fn is_outline_of(outline: Outline, runbook: Runbook, shelf: Shelf) -> Bool {
+  opaque
+
   outline.start == runbook.start
     and outline.safe_states == runbook.safe_states
     and steps_of(runbook.steps, shelf, [], []) == steps_in(outline)

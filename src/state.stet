@@ -7,6 +7,7 @@ import ./expansion { Pin }
 import ./plans { Plan }
 import ./revisions { History, Revision }
 import ./roles { Role }
+import ./validity
 
 pub data Check { id: Text, checked_at: Moment, report: Report }
 
@@ -106,6 +107,10 @@ pub State is saved_state.Stored {
     checks_are_fresh = checks.all_changes(before.checks, (key, _, _) => after.is_settled(key))
       and rechecks.all_changes(before.rechecks, (key, _, _) => after.is_settled(key))
     tx.guard_rule("an outdated check waits for its recheck", checks_are_fresh)
+
+    if not tx.skips_proof {
+      proved require if validity.is_valid(before) { validity.is_valid(after) }
+    }
   }
 }
 

@@ -3,10 +3,16 @@ import server/http
 import server/jobs
 import server/saved_state { Tx }
 import ./checker
+import ./sources
 import ./state { Check, State, database }
 
 // Checks a revision of a runbook against the latest revision of each procedure.
 pub fn run(edit state: State, edit tx: Tx, name: Str, revision: Int) {
+  claim identical(state, State { ..old state, checks: state.checks, rechecks: state.rechecks })
+  claim state.rechecks.row((name, revision)) is none
+  claim state.checks.row((name, revision)) is some(check)
+    and sources.pins_the_latest(check.report.pins, check.report.called, state.procedures)
+
   runbook = state.runbooks.get((name, revision)) else panic("only a saved revision is checked")
   report = checker.check(runbook.content, state.procedures)
   state.checks.put((name, revision), Check { id: tx.new_id(), checked_at: tx.now, report })
@@ -27,6 +33,12 @@ pub fn discard_if_unused(edit state: State, name: Str, revision: Int) {
 // So its change only queues them. Returns their names.
 pub fn queue_callers(edit state: State, tx: Tx, procedure: Str) -> List<Text> {
   claim identical(state, State { ..old state, rechecks: state.rechecks })
+  claim every key: (Text, Int) {
+    (state.rechecks.row(key) is not none)
+      == ((old state.rechecks).row(key) is not none
+        or (state.checks.row(key) is some(check)
+          and any name in check.report.called { name == procedure }))
+  }
 
   callers = state.checks_that_call(procedure)
   for key in callers {
@@ -45,5 +57,6 @@ pub fn recheck_in_background(edit router: http.Router<Text>) {
 }
 
 fn recheck(edit state: State, edit tx: Tx, key: (Text, Int)) {
+  if not state.rechecks.has(key) { panic("only a queued check comes due") }
   run(edit state, edit tx, key.0, key.1)
 }

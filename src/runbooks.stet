@@ -3,6 +3,7 @@ import error
 import format
 import json { Json }
 import server/http { Created, Reply, Request, Response }
+import server/saved_state { Tx }
 import server/verbs { Verbs }
 import ./accounts
 import ./checks
@@ -10,7 +11,8 @@ import ./documents { Name, Runbook }
 import ./paging { Page }
 import ./revisions { RevisionView }
 import ./roles { Author }
-import ./state { database }
+import ./state { State, database }
+import ./validity
 import ./views { CheckSummary, CheckView }
 
 pub fn add_routes(edit router: http.Router<Text>) {
@@ -27,13 +29,23 @@ pub fn add_routes(edit router: http.Router<Text>) {
 // A draft is saved whether or not its check passes.
 fn save(author: Author, request: Request, name: Name, revision: Int, content: Runbook) -> Response {
   database.write(request, author.caller, (state, tx) => {
-    revisions.add(edit state.runbooks, tx, name, revision, content)
-    checks.run(edit state, edit tx, name, revision)
-    checks.discard_if_unused(edit state, name, revision - 1)
-
+    add_revision(edit state, edit tx, name, revision, content)
     summary = views.summary_of_check(state, name, revision) else panic("it was just checked")
     Created(summary).respond()
   })
+}
+
+fn add_revision(edit state: State, edit tx: Tx, name: Str, revision: Int, content: Runbook) {
+  claim if succeeds and validity.is_valid(old state) { validity.is_valid(state) }
+
+  revisions.add(edit state.runbooks, tx, name, revision, content)
+  checks.run(edit state, edit tx, name, revision)
+  checks.discard_if_unused(edit state, name, revision - 1)
+  prove if validity.is_valid(old state) { validity.is_numbered(state.runbooks) }
+  prove if validity.is_valid(old state) { validity.checks_are_true(state) }
+  prove if validity.is_valid(old state) { validity.editions_are_true(state) }
+  prove if validity.is_valid(old state) { validity.checks_are_kept(state) }
+  prove if validity.is_valid(old state) { validity.outdated_checks_wait(state) }
 }
 
 fn show_check(_: Author, request: Request, name: Name, revision: Int) -> CheckView {

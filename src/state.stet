@@ -7,6 +7,7 @@ import ./expansion { Pin }
 import ./plans { Plan }
 import ./revisions { History, Revision }
 import ./roles { Role }
+import ./sources
 import ./validity
 
 pub data Check { id: Text, checked_at: Moment, report: Report }
@@ -16,6 +17,11 @@ pub data CheckIndexes { called: store.Index<Text> }
 
 pub CheckIndexes is store.Indexes<(Text, Int), Check> {
   fn add_keys(edit self, _key: (Text, Int), check: Check) {
+    claim every procedure: Text {
+      @called.has(procedure)
+        == ((old @called).has(procedure) or any name in check.report.called { name == procedure })
+    }
+
     for procedure in check.report.called { @called.add(procedure) }
   }
 }
@@ -102,14 +108,17 @@ pub State is saved_state.Stored {
       after.checks_that_call(name).all(key => rechecks.has(key))
     })
 
-    tx.guard_rule("a changed procedure's callers are rechecked", callers_wait)
+    kept_callers = tx.keeps_rule("a changed procedure's callers are rechecked", callers_wait)
+    proved require kept_callers
 
     checks_are_fresh = checks.all_changes(before.checks, (key, _, _) => after.is_settled(key))
       and rechecks.all_changes(before.rechecks, (key, _, _) => after.is_settled(key))
     tx.guard_rule("an outdated check waits for its recheck", checks_are_fresh)
 
+    // These are only proved, and never run. Unlike the rules above, they start from valid data.
     if not tx.skips_proof {
       proved require if validity.is_valid(before) { validity.is_valid(after) }
+      proved require if validity.is_valid(before) { checks_are_fresh }
     }
   }
 }
@@ -124,6 +133,11 @@ pub fn State.published_revision(self, name: Str) -> Int? {
 }
 
 pub fn State.checks_that_call(self, procedure: Str) -> List<(Text, Int)> {
+  claim every key: (Text, Int) {
+    result.has(key)
+      == (@checks.row(key) is some(check) and any name in check.report.called { name == procedure })
+  }
+
   @checks.all_with_key(it => it.called, procedure).keys()
 }
 
@@ -136,6 +150,11 @@ pub fn State.is_up_to_date(self, report: Report) -> Bool {
     every pin in report.pins { pin.revision == @procedures.count_under(pin.procedure) }
   }
 
+  claim if validity.is_numbered(@procedures)
+      and sources.pins_the_latest(report.pins, report.called, @procedures) {
+    result
+  }
+
   report.pins.all(pin => pin.revision == @procedures.count_under(pin.procedure))
     and report.called.all(procedure => {
       report.pins.any(pin => pin.procedure == procedure) or @procedures.count_under(procedure) == 0
@@ -143,6 +162,8 @@ pub fn State.is_up_to_date(self, report: Report) -> Bool {
 }
 
 fn State.is_settled(self, key: (Text, Int)) -> Bool {
+  claim if validity.is_valid(self) { result }
+
   if @rechecks.has(key) { return @checks.has(key) }
   @checks.read(key, check => @is_up_to_date(check.report)) else true
 }

@@ -77,6 +77,15 @@ test "an outdated check can't leave the queue until it's made again" {
   expect is_allowed(before, state => checks.run(edit state, edit tx, "restart", 1))
 }
 
+test "a check that's already outdated can't be stored" {
+  var before = with_checked_runbook()
+  outdated = before.checks.get(restart) else panic("it's been checked")
+  before.checks.remove(restart)
+  expect is_allowed(before, state => state.checks.put(restart, outdated))
+  change_drain(edit before)
+  expect not is_allowed(before, state => state.checks.put(restart, outdated))
+}
+
 fn edition_of(state: State, reviewer_id: Str) -> Edition {
   check = state.checks.get(restart) else panic("it's been checked")
   Edition {

@@ -1,7 +1,7 @@
 // What's true of all the stored data at once. Nothing here runs: it's proved of a new server, and
 // `State.rules` has a proof that each change keeps it true.
-import ./checker { Report }
-import ./revisions { History, Procedures }
+import ./documents { Name }
+import ./revisions { History }
 import ./sources
 import ./state { State }
 
@@ -11,6 +11,8 @@ pub spec fn is_valid(state: State) -> Bool {
     and is_numbered(state.editions)
     and checks_are_true(state)
     and editions_are_true(state)
+    and checks_are_kept(state)
+    and outdated_checks_wait(state)
 }
 
 pub proof fn a_new_state_is_valid() { claim is_valid(State {}) }
@@ -45,5 +47,64 @@ pub spec fn editions_are_true(state: State) -> Bool {
           sources.shelf_of(edition.pins, state.procedures),
         )
     }
+  }
+}
+
+// True of a runbook's latest revision, and of the one in its latest edition.
+pub spec fn is_in_use(state: State, name: Text, revision: Int) -> Bool {
+  edition = state.editions.count_in(:under(name))
+  (revision >= 1 and revision == state.runbooks.count_in(:under(name)))
+    or (0 <= edition <= Int.max_value()
+      and state.editions.row((name, edition))?.revision == revision)
+}
+
+// A revision without a check wouldn't be found among a procedure's callers.
+pub spec fn checks_are_kept(state: State) -> Bool {
+  every name: Text, revision: Int {
+    (state.checks.row((name, revision)) is not none) == is_in_use(state, name, revision)
+  }
+}
+
+pub spec fn outdated_checks_wait(state: State) -> Bool {
+  every key: (Text, Int) {
+    match state.checks.row(key) {
+      some(check) => state.rechecks.row(key) is not none
+        or sources.pins_the_latest(check.report.pins, check.report.called, state.procedures)
+      none => state.rechecks.row(key) is none
+    }
+  }
+}
+
+// The harm that rule 4 is there to prevent, in terms of the documents and not of the `called`
+// index: a runbook reaches a procedure, and its check is of an older revision with no recheck to
+// come.
+pub proof fn no_caller_is_missed(
+  state: State,
+  name: Text,
+  revision: Int,
+  procedure: Name,
+  depth: Int,
+) {
+  require is_valid(state), is_in_use(state, name, revision)
+  claim state.runbooks.row((name, revision)) is some(runbook)
+    and state.checks.row((name, revision)) is some(check)
+    and if sources.reaches(runbook.content.steps, procedure, state.procedures, depth)
+        and sources.latest(state.procedures, procedure) is not none {
+          state.rechecks.row((name, revision)) is not none
+            or sources.is_cut_short(check.report.problems)
+            or any pin in check.report.pins {
+              pin.procedure == procedure
+                and pin.revision == sources.latest_number(state.procedures, procedure)
+            }
+        }
+
+  if state.runbooks.row((name, revision)) is some(runbook)
+      and state.checks.row((name, revision)) is some(check)
+      and state.rechecks.row((name, revision)) is none
+      and not sources.is_cut_short(check.report.problems) {
+    sources.reached_is_called(
+      runbook.content.steps, procedure, state.procedures, depth, check.report.called,
+      check.report.pins,
+    )
   }
 }

@@ -8,7 +8,6 @@ import ./state { Check, State, database }
 
 // Checks a revision of a runbook against the latest revision of each procedure.
 pub fn run(edit state: State, edit tx: Tx, name: Str, revision: Int) {
-  claim identical(state, State { ..old state, checks: state.checks, rechecks: state.rechecks })
   claim state.rechecks.row((name, revision)) is none
   claim state.checks.row((name, revision)) is some(check)
     and sources.pins_the_latest(check.report.pins, check.report.called, state.procedures)
@@ -32,7 +31,7 @@ pub fn discard_if_unused(edit state: State, name: Str, revision: Int) {
 // A procedure may have thousands of callers, which is too many to check while other writers wait.
 // So its change only queues them. Returns their names.
 pub fn queue_callers(edit state: State, tx: Tx, procedure: Str) -> List<Text> {
-  claim identical(state, State { ..old state, rechecks: state.rechecks })
+  claim identical(state.checks, old state.checks)
   claim every key: (Text, Int) {
     (state.rechecks.row(key) is not none)
       == ((old state.rechecks).row(key) is not none

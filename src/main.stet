@@ -16,7 +16,10 @@ import ./published
 import ./publishing
 import ./roles { Role }
 import ./runbooks
-import ./state { database }
+import ./state { State, database }
+
+// No other route, and no job, publishes anything.
+claim never uses State.add_edition except [publishing.publish]
 
 fn add_routes(edit router: http.Router<Text>) {
   accounts.add_routes(edit router)

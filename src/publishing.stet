@@ -9,6 +9,7 @@ import ./documents { Name }
 import ./expansion { Pin }
 import ./roles { Reviewer, Role }
 import ./state { Edition, State, database }
+import ./validity
 
 pub fn add_routes(edit router: http.Router<Text>) {
   router.write("POST /runbooks/:name/revisions/:revision/publish", publish)
@@ -27,19 +28,36 @@ fn publish(
   revision: Int,
   approval: Approval,
 ) -> Response {
+  // `State.rules` goes on from here: an edition is a copy of the stored check that has its id.
+  claim before State.add_edition(_, runbook, edition) {
+    runbook == name and edition.revision == revision and edition.check_id == approval.check
+  }
+
   database.write(request, reviewer.caller, (state, tx) => {
     edition = approve(state, tx, name, revision, approval.check)
-    replaced = state.published_revision(name)
-    number = state.editions.count_under(name) + 1
-    published = Published { runbook: name, edition: number, revision, procedures: edition.pins }
-    state.editions.insert((name, number), edition)
+    (replaced, procedures) = (state.published_revision(name), edition.pins)
+    number = state.add_edition(name, edition)
     if replaced is some(earlier) { checks.discard_if_unused(edit state, name, earlier) }
-    Created(published).respond()
+    Created(Published { runbook: name, edition: number, revision, procedures }).respond()
   })
 }
 
 // Returns the edition to publish, or fails with the reason that there's none.
 fn approve(state: State, tx: Tx, name: Str, revision: Int, check_id: Str) -> Edition {
+  // A reviewer is never refused a good check.
+  claim if tx.role >= Role.reviewer.level
+      and state.runbooks.row((name, revision)) is some(runbook)
+      and runbook.author_id != tx.user_id
+      and state.checks.row((name, revision)) is some(check)
+      and check.id == check_id
+      and validity.is_valid(state)
+      and state.rechecks.row((name, revision)) is none
+      and check.report.plan is some(plan)
+      and plan.is_publishable()
+      and every number: Int { state.editions.row((name, number))?.check_id != check_id } {
+    succeeds
+  }
+
   // The route has tested the role too, but the rules are about this one.
   if tx.role < Role.reviewer.level { fail error.forbidden() }
 

@@ -47,7 +47,7 @@ pub data Edition {
 pub type State {
   pub procedures: History<Revision<Procedure>> = store.Table(),
   pub runbooks: History<Revision<Runbook>> = store.Table(),
-  pub editions: History<Edition> = store.Table(),
+  pub readonly editions: History<Edition> = store.Table(),
 
   // By runbook and revision. A runbook's latest revision has one, and so has its published one.
   pub checks: store.Table<(Text, Int), Check, store.InMemory, CheckIndexes> = store.Table(),
@@ -57,6 +57,8 @@ pub type State {
 }
 
 pub State is store.Tables
+
+pub proof fn a_new_state_is_valid() { claim validity.is_valid(State {}) }
 
 pub const database = saved_state.Database<State>.new()
 
@@ -103,6 +105,14 @@ pub State is saved_state.Stored {
     kept_reviewed = tx.keeps_rule("a reviewer publishes, who isn't the author", are_reviewed)
     proved require kept_reviewed
 
+    // A reviewer names a check by its id. Ids only go up, so one never comes to mean another
+    // report.
+    ids_are_new = checks.all_changes(before.checks, (_, earlier, later) => {
+      if earlier is some(replaced) and later is some(check) { replaced.id < check.id } else { true }
+    })
+
+    tx.guard_rule("a check that changes gets a new id", ids_are_new)
+
     // Between them, these two keep every check either up to date or waiting for its recheck.
     callers_wait = procedures.all_changes(before.procedures, ((name, _), _, _) => {
       after.checks_that_call(name).all(key => rechecks.has(key))
@@ -121,6 +131,14 @@ pub State is saved_state.Stored {
       proved require if validity.is_valid(before) { checks_are_fresh }
     }
   }
+}
+
+// This is the only way to add an edition, so that a claim can say who calls it and with what.
+// Returns its number.
+pub fn State.add_edition(edit self, name: Str, take edition: Edition) -> Int {
+  number = @editions.count_under(name) + 1
+  @editions.insert((name, number), edition)
+  number
 }
 
 // Reads from a runbook's latest edition, without copying it. Returns none if it's unpublished.

@@ -69,7 +69,7 @@ test "a procedure can't change without its callers being queued" {
 }
 
 test "an outdated check can't leave the queue until it's made again" {
-  var before = with_checked_runbook(), tx = saved_state.fake_tx("", Moment.epoch())
+  var before = with_checked_runbook(), tx = saved_state.fake_tx("", Moment.epoch() + 1s)
   change_drain(edit before)
   before.rechecks.put(restart, Moment.epoch())
   expect not is_allowed(before, state => state.rechecks.remove(restart))
@@ -84,6 +84,21 @@ test "a check that's already outdated can't be stored" {
   expect is_allowed(before, state => state.checks.put(restart, outdated))
   change_drain(edit before)
   expect not is_allowed(before, state => state.checks.put(restart, outdated))
+}
+
+test "a check can't change and keep its id, or go back to an earlier one" {
+  before = with_checked_runbook()
+  var check = before.checks.get(restart) else panic("it's been checked")
+  if edit check.report.plan is some(plan) {
+    plan.outline.steps[0].action.instruction = "Something else."
+  }
+
+  expect not is_allowed(before, state => state.checks.put(restart, check))
+  expect not is_allowed(before, state => state.checks.put(restart, Check { ..check, id: "" }))
+  expect is_allowed(before, state => state.checks.put(restart, Check {
+    ..check,
+    id: check.id + "0",
+  }))
 }
 
 fn edition_of(state: State, reviewer_id: Str) -> Edition {

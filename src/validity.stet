@@ -15,8 +15,6 @@ pub spec fn is_valid(state: State) -> Bool {
     and outdated_checks_wait(state)
 }
 
-pub proof fn a_new_state_is_valid() { claim is_valid(State {}) }
-
 // Each name's numbers count up from 1 with no gaps, so its count is its latest number.
 pub spec fn is_numbered<Row: Copy + Owned>(history: History<Row>) -> Bool {
   every name: Text, number: Int {

@@ -14,7 +14,7 @@ import ./printout
 import ./revisions
 import ./roles { Reader }
 import ./state { Edition, State, database }
-import ./views { PlanView, StepView }
+import ./views { PlanView, StepView, WayBackView }
 
 pub fn add_routes(edit router: http.Router<Text>) {
   router.read("GET /published", list)
@@ -77,17 +77,26 @@ fn list(_: Reader, request: Request, wanted: paging.Wanted) -> Page<EditionSumma
 
 pub data EditionView is Json { summary: format.Flat<EditionSummary>, plan: PlanView }
 
-// With no number, this reads the latest edition.
+// With no number, this returns the latest edition.
+fn view_of_edition(state: State, names: accounts.Names, name: Str, wanted: Int?) -> EditionView {
+  claim if succeeds {
+    spec summary = result.summary.value
+    summary.edition == (wanted else state.editions.count_in(:under(name)))
+      and state.editions.row((name, summary.edition)) is some(edition)
+      and summary.revision == edition.revision
+      and summary.procedures == edition.pins
+      and result.plan.shows(edition.plan)
+  }
+
+  number = wanted else state.editions.count_under(name)
+  EditionView {
+    summary: format.Flat(error.found(summary_of(state, names, name, number))),
+    plan: error.found(state.editions.read((name, number), edition => views.of_plan(edition.plan))),
+  }
+}
+
 fn read_edition(request: Request, name: Str, wanted: Int?) -> EditionView {
-  accounts.read_with_names(request, (state, names) => {
-    number = wanted else state.editions.count_under(name)
-    EditionView {
-      summary: format.Flat(error.found(summary_of(state, names, name, number))),
-      plan: error.found(
-        state.editions.read((name, number), edition => views.of_plan(edition.plan))
-      ),
-    }
-  })
+  accounts.read_with_names(request, (state, names) => view_of_edition(state, names, name, wanted))
 }
 
 fn show_latest(_: Reader, request: Request, name: Name) -> EditionView {
@@ -118,16 +127,48 @@ fn instructions(outline: Outline, way: WayBack) -> Instructions {
   }
 }
 
-fn show_step(_: Reader, request: Request, name: Name, edition: Int, step: Int) -> StepInFull {
-  database.read(request, state => {
-    plan = error.found(state.editions.get((name, edition))).plan
-    if not (1 <= step <= plan.recoveries.size) { fail error.not_found() }
-
-    recovery = plan.recoveries[step - 1]
-    StepInFull {
-      step: views.of_step(plan, step - 1),
-      if_it_fails: recovery.if_it_fails.map(way => instructions(plan.outline, way)),
-      once_done: recovery.once_done.map(way => instructions(plan.outline, way)),
+// These are what an engineer gets by looking up the numbers and the name of a way back in the whole
+// edition, where each number and each name means one thing.
+spec fn spells_out(full: Instructions?, shown: WayBackView?, whole: PlanView) -> Bool {
+  way = shown else return full is none
+  full is some(given)
+    and given.undo_steps.size == way.undo_steps.size
+    and every turn, number in way.undo_steps {
+      whole.undo_steps.get(number - 1) is some(undo)
+        and undo.number == number
+        and undo.action.value == given.undo_steps[turn]
     }
-  })
+    and given.safe_state.name == way.safe_state
+    and whole.safe_states.has(given.safe_state)
+    and every safe in whole.safe_states {
+      if safe.name == way.safe_state { safe == given.safe_state }
+    }
+}
+
+fn step_in_full(state: State, name: Str, number: Int, step: Int) -> StepInFull {
+  claim succeeds
+    == (state.editions.row((name, number)) is some(edition)
+      and 1 <= step <= edition.plan.outline.steps.size)
+  claim if succeeds and state.editions.row((name, number)) is some(edition) {
+    result.step.shows(edition.plan, step - 1) and every whole: PlanView {
+      if whole.shows(edition.plan) {
+        spells_out(result.if_it_fails, whole.steps[step - 1].if_it_fails, whole)
+          and spells_out(result.once_done, whole.steps[step - 1].once_done, whole)
+      }
+    }
+  }
+
+  plan = error.found(state.editions.get((name, number))).plan
+  if not (1 <= step <= plan.recoveries.size) { fail error.not_found() }
+
+  recovery = plan.recoveries[step - 1]
+  StepInFull {
+    step: views.of_step(plan, step - 1),
+    if_it_fails: recovery.if_it_fails.map(way => instructions(plan.outline, way)),
+    once_done: recovery.once_done.map(way => instructions(plan.outline, way)),
+  }
+}
+
+fn show_step(_: Reader, request: Request, name: Name, edition: Int, step: Int) -> StepInFull {
+  database.read(request, state => step_in_full(state, name, edition, step))
 }

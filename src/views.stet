@@ -34,6 +34,8 @@ pub data PlanView is Json {
 }
 
 pub fn of_plan(plan: Plan) -> PlanView {
+  claim result.shows(plan)
+
   outline = plan.outline
   steps = List.filled_by(outline.steps.size, at => of_step(plan, at))
   PlanView {
@@ -55,6 +57,7 @@ pub fn of_step(plan: Plan, at: Size) -> StepView {
   require at < plan.recoveries.size
   claim (result.if_it_fails is not none and result.once_done is not none)
     or not result.warnings.is_empty()
+  claim result.shows(plan, at)
 
   step = plan.outline.steps[at]
   StepView {
@@ -75,6 +78,51 @@ fn of_way_back(plan: Plan, way: WayBack) -> WayBackView {
     safe_state: plan.outline.safe_states[way.safe_state].name,
   }
 }
+
+// ## What it is to show a plan faithfully
+
+spec fn shows_way(shown: WayBackView?, plan: Plan, way: WayBack?) -> Bool {
+  back = way else return shown is none
+  shown is some(view)
+    and view.undo_steps.size == back.undo_steps.size
+    and every turn, position in back.undo_steps { view.undo_steps[turn] == position + 1 }
+    and plan.outline.safe_states.get(back.safe_state)?.name == view.safe_state
+}
+
+pub spec fn StepView.shows(self, plan: Plan, at: Int) -> Bool {
+  step = plan.outline.steps.get(at) else return false
+  recovery = plan.recoveries[at]
+  @number == at + 1
+    and @action.value == step.action
+    and @atomic == step.atomic
+    and @via == step.via
+    and every warning in step.warnings { @warnings.has(warning) }
+    and @mark == plan.mark(at)
+    and (@mark == :recoverable) == (@if_it_fails is not none and @once_done is not none)
+    and (@mark == :recoverable or not @warnings.is_empty())
+    and shows_way(@if_it_fails, plan, recovery.if_it_fails)
+    and shows_way(@once_done, plan, recovery.once_done)
+}
+
+pub spec fn PlanView.shows(self, plan: Plan) -> Bool {
+  outline = plan.outline
+  @start == outline.start
+    and @safe_states == outline.safe_states
+    and @steps.size == outline.steps.size
+    and every at, step in @steps { step.shows(plan, at) }
+    and every number: Int {
+      @points_of_no_return.has(number)
+        == any step in @steps { step.number == number and step.mark == :point_of_no_return }
+    }
+    and @undo_steps.size == outline.undo_steps.size
+    and every at, undo in outline.undo_steps {
+      @undo_steps[at].number == at + 1
+        and @undo_steps[at].undoes_step == undo.undoes + 1
+        and @undo_steps[at].action.value == undo.action
+    }
+}
+
+// ## Checks
 
 pub type Status = passed | failed | rechecking
 
@@ -111,6 +159,21 @@ pub fn summary_of_check(state: State, runbook: Str, revision: Int) -> CheckSumma
 }
 
 pub fn of_check(state: State, runbook: Str, revision: Int) -> CheckView? {
+  // The id that a reviewer will name comes with that check's own plan and revisions.
+  claim (result is not none) == (state.checks.row((runbook, revision)) is not none)
+  claim if result is some(view) and state.checks.row((runbook, revision)) is some(check) {
+    view.summary.value.check == check.id
+      and view.summary.value.procedures == check.report.pins
+      and view.problems == check.report.problems
+      and (view.summary.value.status == :rechecking)
+        == (state.rechecks.row((runbook, revision)) is not none)
+      and if check.report.plan is some(plan) {
+        view.plan is some(shown) and shown.shows(plan)
+      } else {
+        view.plan is none
+      }
+  }
+
   summary = try summary_of_check(state, runbook, revision)
   state.checks.read((runbook, revision), check => CheckView {
     summary: format.Flat(summary),

@@ -1,5 +1,6 @@
 // These tests run the real server on a simulated network, disk and clock.
 import json
+import random
 import tasks
 import server/access_test { Customer }
 import server/request_search
@@ -7,6 +8,8 @@ import server/scenarios {
   Reply, TestClient, anonymous, as_user, becomes_true, kill, power_loss, start, wait,
 }
 import ./documents { Entry }
+import ./engineer
+import ./model
 import ./samples { call, step }
 
 fn with_server(scenario: fn()) {
@@ -314,6 +317,40 @@ test "a reader gets what's published, and the instructions for a step that faile
     expect failed.text_at("if_it_fails.safe_state.name") == "normal"
     for path in ["1/steps/0", "1/steps/3", "2/steps/1", "0", "2"] {
       expect reader.get("/published/restart/editions/{path}").status() == 404
+    }
+  })
+}
+
+// Reads an edition as JSON, as text and a step at a time, and expects to be told the same each way.
+fn read_every_way(reader: TestClient, edition_path: Str) -> engineer.Told {
+  told = engineer.from_json(reader.get(edition_path).body)
+  expect engineer.from_text(reader.get("{edition_path}/text").body) == told
+  for at, expected in told.steps {
+    expect engineer.from_one_step(reader.get("{edition_path}/steps/{at + 1}").body) == expected
+  }
+
+  told
+}
+
+test "however an edition is read, its ways back work in every real state" (seed: u64)
+    with scenarios {
+  with_server(() => {
+    (ann, root) = (member("ann", :author), log_in("root"))
+    var rng = random.new(seed)
+    shelf = model.draw_shelf(edit rng)
+    for name, steps in shelf {
+      _ = ann.put("/procedures/{name}/revisions/1", json.encode(samples.procedure(steps)))
+    }
+
+    for number in 1..=8 {
+      drawn = model.draw_publishable(edit rng, shelf)
+      _ = ann.put("/runbooks/drawn/revisions/{number}", json.encode(drawn))
+      check = root.get("/runbooks/drawn/revisions/{number}/check")
+      expect publish(root, "drawn", number, check).status() == 201
+
+      told = read_every_way(ann, "/published/drawn/editions/{number}")
+      expect told == engineer.from_json(check.body)
+      model.expect_safe_to_follow(model.written_out(drawn, shelf) else panic("it passed"), told)
     }
   })
 }

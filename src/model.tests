@@ -2,6 +2,7 @@
 // the real one. Where that tracks what's known, this lists every state that the system may be in.
 import random
 import ./documents { Action, Entry, Name, Prose, Runbook, Step }
+import ./engineer { Told, WayOut }
 import ./samples
 
 const conditions = ["a", "b", "c", "d"]
@@ -73,10 +74,15 @@ fn can_recover(runbook: Runbook, take states: List<Int>, begun: Int) -> Bool {
   false
 }
 
-pub fn can_recover_if_it_fails(runbook: Runbook, at: Int) -> Bool {
+// The states that a failure may leave, and how many steps have then begun.
+fn after_failure(runbook: Runbook, at: Int) -> (List<Int>, Int) {
   (step, before) = (step_at(runbook, at), states_after(runbook, at))
-  if step.atomic { return can_recover(runbook, before, at) }
-  can_recover(runbook, run(before, step.action.value, every_state()), at + 1)
+  if step.atomic { (before, at) } else { (run(before, step.action.value, every_state()), at + 1) }
+}
+
+pub fn can_recover_if_it_fails(runbook: Runbook, at: Int) -> Bool {
+  (states, begun) = after_failure(runbook, at)
+  can_recover(runbook, states, begun)
 }
 
 pub fn can_recover_once_done(runbook: Runbook, at: Int) -> Bool {
@@ -96,6 +102,39 @@ pub fn may_be_published(runbook: Runbook) -> Bool {
   }
 
   true
+}
+
+// Does what the engineer is told to, from each of these states.
+fn expect_way_out(runbook: Runbook, take states: List<Int>, begun: Int, told: WayOut?) {
+  expect (told is not none) == can_recover(runbook, states, begun)
+  way = told else return
+  for undo in way.undo_steps {
+    expect runbook.steps[..begun].any(entry => entry is :step(step) and step.undo.has(undo))
+    expect can_run(states, undo)
+    states = run(states, undo, whole)
+  }
+
+  expect runbook.safe_states.has(way.safe_state)
+  expect states.all(state => fits(state, way.safe_state.holds, way.safe_state.absent))
+}
+
+// Rules 1 and 2, of what the engineer is told and of the steps that the authors wrote.
+pub fn expect_safe_to_follow(runbook: Runbook, told: Told) {
+  expect told.start == runbook.start and told.steps.size == runbook.steps.size
+  for at, shown in told.steps {
+    step = step_at(runbook, at)
+    expect shown.action == step.action.value
+    if step.warning is some(warning) { expect shown.warnings.has(warning) }
+
+    (failed, begun) = after_failure(runbook, at)
+    expect_way_out(runbook, failed, begun, shown.if_it_fails)
+    expect_way_out(runbook, states_after(runbook, at + 1), at + 1, shown.once_done)
+
+    is_stuck = shown.if_it_fails is none or shown.once_done is none
+    was_free = at == 0 or told.steps[at - 1].once_done is not none
+    if is_stuck { expect not shown.warnings.is_empty() }
+    expect told.points_of_no_return.has(at + 1) == (is_stuck and was_free)
+  }
 }
 
 // The steps of each procedure's latest revision.
@@ -148,13 +187,13 @@ fn draw_marks(edit rng: random.Rng, marks: [Str], chance: Int) -> Text {
 }
 
 fn draw_action(edit rng: random.Rng, needs: Int) -> Text {
-  "x{draw_marks(edit rng, ["?", "!"], needs)}{draw_marks(edit rng, ["+", "-"], 40)}"
+  "x{rng.below(1_000)}{draw_marks(edit rng, ["?", "!"], needs)}{draw_marks(edit rng, ["+", "-"], 40)}"
 }
 
 pub const procedure_names = ["p", "q", "r"]
 
 fn draw_warning(edit rng: random.Rng, chance: Int) -> Prose? {
-  if rng.below(100) < chance { "Careful." } else { none }
+  if rng.below(100) < chance { Prose("Careful {rng.below(1_000)}.") } else { none }
 }
 
 // If there's anything to call, about one entry in three is a call.
@@ -197,4 +236,12 @@ pub fn draw_runbook(edit rng: random.Rng, callable: [Str] = []) -> Runbook {
 
   steps = draw_entries(edit rng, 5, callable)
   samples.runbook(draw_marks(edit rng, ["+", "-"], 85), safe_states.map(words => words[..]), steps)
+}
+
+// Few drawn runbooks pass, so this draws until one does.
+pub fn draw_publishable(edit rng: random.Rng, shelf: Shelf) -> Runbook {
+  loop {
+    drawn = draw_runbook(edit rng, procedure_names)
+    if written_out(drawn, shelf) is some(flat) and may_be_published(flat) { return drawn }
+  }
 }

@@ -9,8 +9,10 @@ import server/scenarios {
 }
 import ./documents { Entry }
 import ./engineer
+import ./expansion
 import ./model
 import ./samples { call, step }
+import ./team_model { Book, Team, Verdict }
 
 fn with_server(scenario: fn()) {
   scenarios.run(main, settings: ["ADMIN_NAME=root", "ADMIN_PASSWORD=root password"], scenario)
@@ -441,6 +443,107 @@ test "the lists show an author what a change to a procedure has broken" with sce
     expect listed.int_at("items.size") == 1 and listed.text_at("items.0.status") == "passed"
     expect listed.int_at("items.0.revision") == 2
       and listed.int_at("items.0.published_revision") == 1
+  })
+}
+
+fn pins_in(reply: Reply) -> Map<Text, Int> {
+  pins = json.decode<List<expansion.Pin>>(reply.json_at("procedures"))
+  Map.of(pins, pin => (pin.procedure, pin.revision))
+}
+
+fn expect_checks_as_in(team: Team, client: TestClient) {
+  for name, book in team.books {
+    for revision in team.in_use(name) {
+      (check, verdict) = (rechecked(client, name, revision), team.verdict(name, revision))
+      expect check.text_at("status") == if verdict.passed is none { "failed" } else { "passed" }
+      expect pins_in(check) == verdict.pins()
+    }
+
+    for i, edition in book.editions {
+      shown = client.get("/published/{name}/editions/{i + 1}")
+      expect shown.int_at("revision") == edition.revision and pins_in(shown) == edition.pins()
+      expect shown.text_at("standing") == team.standing(name, i + 1)
+    }
+  }
+}
+
+fn revise_procedure(edit team: Team, edit rng: random.Rng, author: TestClient, which: Size) {
+  (name, steps) = (model.procedure_names[which], model.draw_procedure(edit rng, which))
+  team.latest.increment(name)
+  saved = author.put(
+    "/procedures/{name}/revisions/{team.latest[name]}",
+    json.encode(samples.procedure(steps)),
+  )
+  expect saved.json_at("rechecking") == json.encode(team.callers(name))
+  team.shelf[name] = steps
+}
+
+fn revise_runbook(edit team: Team, edit rng: random.Rng, author: TestClient, name: Str) {
+  drawn = if rng.below(4) == 0 {
+    model.draw_runbook(edit rng, model.procedure_names)
+  } else {
+    model.draw_publishable(edit rng, team.shelf)
+  }
+
+  edit book = team.books.get_or_insert(name, Book {})
+  book.revisions.push(drawn)
+  expect author.put("/runbooks/{name}/revisions/{book.revisions.size}", json.encode(drawn)).status()
+    == 201
+}
+
+data Review { runbook: Text, check: Reply, verdict: Verdict }
+
+fn try_to_publish(edit team: Team, reviewer: TestClient, review: Review) {
+  reply = publish(reviewer, review.runbook, review.verdict.revision, review.check)
+  if team.refusal(review.runbook, review.verdict) is some(code) {
+    expect reply.text_at("error") == code
+    return
+  }
+
+  edit editions = team.books.get_or_insert(review.runbook, Book {}).editions
+  editions.push(review.verdict)
+  expect reply.int_at("edition") == editions.size
+  expect reviewer.get("/published/{review.runbook}").json_at("plan") == review.check.json_at("plan")
+}
+
+test "the server agrees with a model of a team that revises, reviews and publishes" (seed: u64)
+    with scenarios {
+  set_time_limit(2m)
+  with_server(() => {
+    (ann, root) = (member("ann", :author), log_in("root"))
+    var rng = random.new(seed), team = Team {}, reviews = List<Review>()
+    for _ in 0..60 {
+      name = if rng.below(2) == 0 { "db" } else { "db-2" }
+      match rng.below(10) {
+        0..=1 => revise_procedure(edit team, edit rng, ann, rng.below(3))
+        2 => revise_runbook(edit team, edit rng, ann, name)
+        3..=5 => if rng.choice(team.in_use(name)) is some(revision) {
+          reviews.push(Review {
+            runbook: name,
+            check: rechecked(root, name, revision),
+            verdict: team.verdict(name, revision),
+          })
+        }
+        else => if rng.choice(reviews.last_items(3)) is some(review) {
+          try_to_publish(edit team, root, review)
+        }
+      }
+
+      if rng.below(20) == 0 {
+        power_loss()
+        start([])
+      }
+
+      expect_checks_as_in(team, root)
+    }
+
+    // Whatever has changed since, each edition still has the steps that it was published with.
+    for name, book in team.books {
+      for i, edition in book.editions {
+        told = read_every_way(ann, "/published/{name}/editions/{i + 1}")
+        model.expect_safe_to_follow(edition.passed else panic("it was published"), told)
+      }
+    }
   })
 }
 

@@ -32,6 +32,14 @@ pub fn add_routes(edit router: http.Router<Text>) {
 pub type Standing = current | rechecking | recheck_passed | recheck_failed | superseded
 
 fn standing_of(state: State, name: Str, number: Int, edition: Edition) -> Standing {
+  // Readers hear of a changed procedure at once, and not only when its recheck is done.
+  claim (result == :rechecking)
+    == (number >= state.editions.count_in(:under(name))
+      and state.rechecks.row((name, edition.revision)) is not none)
+  claim if result == :current {
+    state.checks.row((name, edition.revision))?.id == edition.check_id
+  }
+
   if number < state.editions.count_under(name) { return :superseded }
 
   check = views.summary_of_check(state, name, edition.revision)

@@ -117,24 +117,55 @@ has changed, `rechecking`, `recheck_passed` or `recheck_failed`.
 All of this is about the conditions that authors declare. Nothing can check that a step really does
 what it says.
 
-**Proved,** for every route, and for every system that matches a runbook's `start`:
-- Each step of a published plan has its requirements met when it's reached. It has both ways back,
-  or else its author has warned of it, or of an earlier step since which there's been no way back.
-  A step that's shown without both always has a warning.
-- A published way back uses only undo steps of steps that have begun, has each one's requirements
-  met, and ends in a declared safe state, however much of the failed step took effect.
-- A saved revision or edition is never changed or removed.
-- An edition has the plan and the procedure revisions of a stored check, and those revisions were
-  the latest when it was published.
-- Only a reviewer or an admin publishes, and never a revision of a runbook that they saved.
+**Proved,** for every route and job. The numbers are those of the rules in NOTES.md.
+- (1) Each step of a published plan has its requirements met when it's reached, on every system that
+  matches the runbook's `start`. It has both ways back, or else its author has warned of it, or of
+  an earlier step since which there's been no way back.
+- (2) A published way back uses only undo steps of steps that have begun, has each one's
+  requirements met, and ends in a declared safe state, however much of the failed step took effect.
+- (3) A saved revision or edition is never changed or removed.
+- (3) The plan of a check or an edition has the start and safe states of its runbook revision. Its
+  steps, undo steps and authors' warnings are just those that the revision and its pinned procedure
+  revisions have, with the steps in their order.
+- (4) A runbook's latest and published revisions always have a check. If one reaches a procedure,
+  through however many calls, its check pins that procedure's latest revision, or is queued to be
+  made again, or says `too_large`. A recheck that completes pins the latest revisions.
+- (4) An edition's procedure revisions were the latest when it was published.
+- (5) Only a reviewer or an admin publishes, and never a revision of a runbook that they saved. Only
+  the publishing route adds an edition, and that has the plan and the procedure revisions of the
+  check whose id the reviewer sent.
 
-The first two hold because every plan is replayed before it's published, and the replay is proved.
-The search that finds the ways back isn't.
+**Proved** of the functions that make the replies:
+- A check is shown with its own id, plan and procedure revisions, and an edition with its own plan
+  and revisions. Each step has its stored ways back and its authors' warnings, and one that lacks a
+  way back always has a warning.
+- The route for one step gives the same undo steps, in the same order, and the same safe state as
+  looking them up in the whole edition does. That goes for `if_it_fails` and for `once_done`.
+- The latest edition stands as `rechecking` just when its recheck is queued, and as `current` only
+  while the check that it was published from is still the stored one.
+- A reviewer who isn't the author gets approval for a stored check that isn't queued, hasn't been
+  published, and has a plan that passes the replay.
 
-**Checked on every call:** a draft's ways back pass the same replay, and no change can leave a check
-outdated without queueing its recheck.
+**Where the proofs stop:**
+- Rules 1 and 2 hold because every plan is replayed before it's published, and the replay is proved.
+  The search that finds the ways back isn't, and nor is it proved that a good runbook passes.
+- What ties checks and editions to their documents, and the queue to the checks, is proved of a new
+  server and of each change (src/validity.stet). Nothing tests it of data that's read from disk.
+- The proofs about replies end at the values that are sent. They don't cover the JSON or the text
+  that's written from those, or that a handler asks for the name and numbers in its path.
+- They assume that the store and its indexes work as their authors say, and that sign-in finds the
+  right member. A call that panics saves nothing, and no claim is about it.
 
-**Only tested:** that a way back is found if there is one, which is compared with a model that
-tries every state; that calls are expanded into the right steps, and their revisions recorded; that
-a reviewer publishes the check that they named; that the JSON and the text show a plan faithfully;
-who may use the other routes; and that rechecks and editions survive crashes and disk faults.
+**Checked on every call or change:** that a draft's ways back pass the same replay; that a recheck
+only runs for a queued check; and that a check which changes gets a higher id. The last is why the
+id that a reviewer sends still means the check that they read.
+
+**Only tested:**
+- That a way back is found if there is one, that a good runbook passes, and that a check pins no
+  procedure that it doesn't reach. These are compared with a model that tries every state, on drawn
+  runbooks with and without calls. `too_large` is tested at the limits.
+- That the JSON, the text and the route for one step tell an engineer the same thing. Drawn editions
+  are read back from all three, and each way back is followed from every state that it may start in.
+- That a queued recheck does run, and that each reply to a reviewer is the right one. The server is
+  compared with a model of a team that revises, reviews and publishes, through power cuts.
+- Who may use the other routes, and that rechecks and editions survive crashes and disk faults.

@@ -151,6 +151,13 @@ test "a draft that fails its check is saved, and its author is told why" with sc
   })
 }
 
+test "a warning that nobody can see is refused" with scenarios {
+  with_server(() => {
+    unseen = runbook_of([step("wipe -data", warning: "\u{200b}")])
+    expect log_in("root").put("/runbooks/wipe/revisions/1", unseen).status() == 400
+  })
+}
+
 // Waits for the recheck of a revision, and returns it.
 fn rechecked(client: TestClient, name: Str, revision: Int) -> Reply {
   path = "/runbooks/{name}/revisions/{revision}/check"

@@ -2,6 +2,7 @@
 import json
 import random
 import tasks
+import unicode
 import server/access_test { Customer }
 import server/request_search
 import server/scenarios {
@@ -155,6 +156,47 @@ test "a warning that nobody can see is refused" with scenarios {
   with_server(() => {
     unseen = runbook_of([step("wipe -data", warning: "\u{200b}")])
     expect log_in("root").put("/runbooks/wipe/revisions/1", unseen).status() == 400
+  })
+}
+
+// Draws characters that leave no mark of their own on a screen.
+fn draw_unseen(edit rng: random.Rng) -> Text {
+  var kinds = ["Default_Ignorable_Code_Point", "Space_Separator", "Nonspacing_Mark"].map(
+    name => unicode.property_ranges(name) else panic("it's a property")
+  )
+  kinds.push([0x2800, 0x2800])  // the braille pattern that has no dots
+
+  var text = ""
+  for _ in 0..=rng.below(3) {
+    ranges = kinds[rng.below(kinds.size)]
+    at = 2 * rng.below(ranges.size / 2)
+    code = ranges[at] + rng.below(ranges[at + 1] - ranges[at] + 1)
+    text.push_char(Char.of(u32(code)) else panic("none is a surrogate"))
+  }
+
+  text
+}
+
+test "every text in a document has to be visible, and may be in any script" (seed: u64)
+    with scenarios {
+  with_server(() => {
+    root = log_in("root")
+    var rng = random.new(seed)
+    steps: List<Entry> = [step("a", ["b", "c"], warning: "Its own."), call("p", "The call's.")]
+    for (kind, document) in [
+      ("procedures", json.encode(samples.procedure(steps))),
+      ("runbooks", runbook_of(steps)),
+    ] {
+      // Of the strings in the JSON, only those that people write freely have a space.
+      for at, text in document.split('"').list() {
+        if not text.has(' ') { continue }
+        path = "/{kind}/x{at}/revisions/1"
+        expect root.put(path, document.replace(text, draw_unseen(edit rng))).status() == 400
+
+        seen = ["e\u{301}", "停", "\u{26a0}\u{fe0f}", "\u{200b}!", "می\u{200c}رود"][rng.below(5)]
+        expect root.put(path, document.replace(text, seen)).status() == 201
+      }
+    }
   })
 }
 

@@ -47,5 +47,5 @@
 - A runbook has 1 to 16 safe states, each of which names a condition. A step has up to 10 undo
   steps, and up to 16 conditions in each of its lists.
 - A name is 1 to 64 of `a-z`, `0-9`, `-` and `_`. A title may take 200 bytes, an instruction or a
-  warning 2,000, and a document 5 MiB. Text can't be blank or have control characters, apart from
-  tabs and, outside a title, line feeds. An unknown field is refused.
+  warning 2,000, and a document 5 MiB. Text needs a visible character, and can't have control
+  characters, apart from tabs and, outside a title, line feeds. An unknown field is refused.

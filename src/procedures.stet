@@ -7,6 +7,7 @@ import server/verbs { Verbs }
 import ./accounts
 import ./checks
 import ./documents { Name, Procedure }
+import ./legibility
 import ./paging { Page }
 import ./revisions { RevisionView }
 import ./roles { Author }
@@ -35,6 +36,7 @@ fn save(
   revision: Int,
   content: Procedure,
 ) -> Response {
+  legibility.refuse_unseen_text(content.title, content.steps)
   database.write(request, author.caller, (state, tx) => {
     rechecking = add_revision(edit state, tx, name, revision, content)
     Created(Saved { name, revision, rechecking }).respond()

@@ -8,6 +8,7 @@ import server/verbs { Verbs }
 import ./accounts
 import ./checks
 import ./documents { Name, Runbook }
+import ./legibility
 import ./paging { Page }
 import ./revisions { RevisionView }
 import ./roles { Author }
@@ -28,6 +29,7 @@ pub fn add_routes(edit router: http.Router<Text>) {
 
 // A draft is saved whether or not its check passes.
 fn save(author: Author, request: Request, name: Name, revision: Int, content: Runbook) -> Response {
+  legibility.refuse_unseen_text(content.title, content.steps)
   database.write(request, author.caller, (state, tx) => {
     add_revision(edit state, edit tx, name, revision, content)
     summary = views.summary_of_check(state, name, revision) else panic("it was just checked")

@@ -433,6 +433,16 @@ test "an edition keeps its revisions, and tells its readers what has changed sin
   })
 }
 
+test "someone who reads only one step is told of a failed recheck" with scenarios {
+  with_server(() => {
+    (ann, rex, check) = drafted()
+    _ = publish(rex, "restart", 1, check)
+    _ = ann.put("/procedures/drain/revisions/2", drain_with([]))
+    _ = rechecked(ann, "restart", 1)
+    expect ann.get("/published/restart/editions/1/steps/1").text_at("standing") == "recheck_failed"
+  })
+}
+
 test "whatever fails, a publication that was acknowledged is kept, and is made once"
     with scenarios {
   with_server(() => {

@@ -443,6 +443,35 @@ test "someone who reads only one step is told of a failed recheck" with scenario
   })
 }
 
+// Calls each route that shows edition 1 of "restart", as JSON or as text.
+fn expect_readers_told(reader: TestClient, standing: Str, note: Str) {
+  for (_, pattern) in scenarios.served_routes() {
+    if not pattern.starts_with("/published") { continue }
+    if standing == "superseded" and not pattern.contains(":edition") { continue }
+
+    reply = reader.get(scenarios.fill_in_path(pattern.replace(":name", "restart"), ["1"])[0])
+    expect reply.body.contains("\"standing\":\"{standing}\"") or reply.body.contains(note)
+  }
+}
+
+test "every route that shows an edition says what has happened since" with scenarios {
+  with_server(() => {
+    (ann, rex, check) = drafted()
+    _ = publish(rex, "restart", 1, check)
+
+    _ = ann.put("/procedures/drain/revisions/2", drain_with([]))
+    _ = rechecked(ann, "restart", 1)
+    expect_readers_told(ann, "recheck_failed", "this runbook fails with it")
+
+    _ = ann.put("/procedures/drain/revisions/3", drain)
+    mended = rechecked(ann, "restart", 1)
+    expect_readers_told(ann, "recheck_passed", "The change awaits review")
+
+    _ = publish(rex, "restart", 1, mended)
+    expect_readers_told(ann, "superseded", "There is a later edition")
+  })
+}
+
 test "whatever fails, a publication that was acknowledged is kept, and is made once"
     with scenarios {
   with_server(() => {

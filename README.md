@@ -100,7 +100,7 @@ Each role includes those above it, and a new member is `waiting` until an admin 
 | waiting | `POST /logout`, `POST /password` | The second takes `old_password` and `new_password` |
 | reader | `GET /published` | Lists the latest editions |
 | reader | `GET /published/:name`, `…/editions/:n` | The latest edition, or any. Add `/text` for plain text |
-| reader | `GET /published/:name/editions/:n/steps/:step` | One step, with its ways back in full |
+| reader | `GET /published/:name/editions/:n/steps/:step` | One step, with its ways back in full, and the edition's `standing` |
 | author | `PUT /runbooks/:name/revisions/:n` | Saves and checks revision n, which has to be the next |
 | author | `PUT /procedures/:name/revisions/:n` | Saves revision n, and queues its callers' rechecks |
 | author | `GET /runbooks`, `…/:name`, `…/:name/revisions/:n` | The list, the latest revision, or any. The same for `/procedures` |

@@ -125,7 +125,14 @@ fn print(_: Reader, request: Request, name: Name, edition: Int) -> Response {
 
 // One step, with the whole text of its ways back.
 data Instructions { undo_steps: List<Action>, safe_state: SafeState }
-data StepInFull { step: StepView, if_it_fails: Instructions?, once_done: Instructions? }
+
+data StepInFull {
+  standing: Standing,
+  step: StepView,
+  if_it_fails: Instructions?,
+  once_done: Instructions?,
+}
+
 StepInFull is Json { writes_null = true }
 
 fn instructions(outline: Outline, way: WayBack) -> Instructions {
@@ -166,11 +173,13 @@ fn step_in_full(state: State, name: Str, number: Int, step: Int) -> StepInFull {
     }
   }
 
-  plan = error.found(state.editions.get((name, number))).plan
+  edition = error.found(state.editions.get((name, number)))
+  plan = edition.plan
   if not (1 <= step <= plan.recoveries.size) { fail error.not_found() }
 
   recovery = plan.recoveries[step - 1]
   StepInFull {
+    standing: standing_of(state, name, number, edition),
     step: views.of_step(plan, step - 1),
     if_it_fails: recovery.if_it_fails.map(way => instructions(plan.outline, way)),
     once_done: recovery.once_done.map(way => instructions(plan.outline, way)),

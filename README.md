@@ -141,8 +141,9 @@ what it says.
   way back always has a warning.
 - The route for one step gives the same undo steps, in the same order, and the same safe state as
   looking them up in the whole edition does. That goes for `if_it_fails` and for `once_done`.
-- The latest edition stands as `rechecking` just when its recheck is queued, and as `current` only
-  while the check that it was published from is still the stored one.
+- An edition, whole or a step at a time, is shown as `superseded` just when there's a later one. The
+  latest is `rechecking` just when its recheck is queued, and otherwise `recheck_failed` just when
+  its stored check has problems. It's `current` only while that's the check it was published from.
 - A reviewer who isn't the author gets approval for a stored check that isn't queued, hasn't been
   published, and has a plan that passes the replay.
 

@@ -31,14 +31,29 @@ pub fn add_routes(edit router: http.Router<Text>) {
 // procedures has changed. The edition itself still has the revisions that it was checked with.
 pub type Standing = current | rechecking | recheck_passed | recheck_failed | superseded
 
+// Readers hear of a changed procedure at once, and not only when its recheck is done.
+spec fn is_told_truly(
+  told: Standing,
+  state: State,
+  name: Str,
+  number: Int,
+  edition: Edition,
+) -> Bool {
+  is_latest = number >= state.editions.count_in(:under(name))
+  is_queued = state.rechecks.row((name, edition.revision)) is not none
+  check = state.checks.row((name, edition.revision))
+  (told == :superseded) == not is_latest
+    and (told == :rechecking) == (is_latest and is_queued)
+    and (told == :recheck_failed)
+      == (is_latest
+        and not is_queued
+        and check is some(made)
+        and not made.report.problems.is_empty())
+    and (if told == :current { check?.id == edition.check_id })
+}
+
 fn standing_of(state: State, name: Str, number: Int, edition: Edition) -> Standing {
-  // Readers hear of a changed procedure at once, and not only when its recheck is done.
-  claim (result == :rechecking)
-    == (number >= state.editions.count_in(:under(name))
-      and state.rechecks.row((name, edition.revision)) is not none)
-  claim if result == :current {
-    state.checks.row((name, edition.revision))?.id == edition.check_id
-  }
+  claim is_told_truly(result, state, name, number, edition)
 
   if number < state.editions.count_under(name) { return :superseded }
 
@@ -93,6 +108,7 @@ fn view_of_edition(state: State, names: accounts.Names, name: Str, wanted: Int?)
       and state.editions.row((name, summary.edition)) is some(edition)
       and summary.revision == edition.revision
       and summary.procedures == edition.pins
+      and is_told_truly(summary.standing, state, name, summary.edition, edition)
       and result.plan.shows(edition.plan)
   }
 
@@ -164,6 +180,10 @@ fn step_in_full(state: State, name: Str, number: Int, step: Int) -> StepInFull {
   claim succeeds
     == (state.editions.row((name, number)) is some(edition)
       and 1 <= step <= edition.plan.outline.steps.size)
+  claim if succeeds and state.editions.row((name, number)) is some(edition) {
+    is_told_truly(result.standing, state, name, number, edition)
+  }
+
   claim if succeeds and state.editions.row((name, number)) is some(edition) {
     result.step.shows(edition.plan, step - 1) and every whole: PlanView {
       if whole.shows(edition.plan) {

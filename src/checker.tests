@@ -81,6 +81,19 @@ test "a runbook that calls a missing procedure has no plan" {
   expect checked([normal], [call("missing")]).plan is none
 }
 
+// Each of these steps removes a condition of its own, and its undo step puts that back.
+fn unrelated_steps(count: Size) -> List<Entry> {
+  List.filled_by(count, i => step("s{i} -own{i}", ["u{i} +own{i}"]))
+}
+
+test "a long runbook passes, though one of its undo steps has to be left out" {
+  all_hold = List.filled_by(100, i => "+own{i}").join(" ")
+  first: List<Entry> = [step("wipe -data", ["restore ?copy +data"]), step("x", ["drop -copy"])]
+  drafted =
+    runbook("{all_hold} +data +copy", ["normal {all_hold} +data"], first + unrelated_steps(100))
+  expect problems_of(check(drafted, saved())).first_bytes(60) == ""
+}
+
 fn expect_as_in_model(report: Report, written_out: Runbook) {
   plan = report.plan else panic("the model could write out its calls")
   expect report.has_passed() == plan.is_publishable()

@@ -1,5 +1,5 @@
 import random
-import ./documents { Entry }
+import ./documents { Entry, SafeState }
 import ./model
 import ./samples { call, runbook, saved, step }
 
@@ -130,5 +130,31 @@ test "it agrees too when calls are nested, repeated, circular or to a missing pr
       some(written_out) => expect_as_in_model(report, written_out)
       none => expect report.plan is none and not report.has_passed()
     }
+  }
+}
+
+test "unrelated steps, however many, don't change which ways back there are" (seed: u64) {
+  var rng = random.new(seed)
+  var drawn = model.draw_runbook(edit rng)
+  drawn.steps.insert(0, step("look"))
+
+  var long = copy drawn
+  own = List.filled_by(190, i => Name("own{i}"))
+  long.start.holds.extend(own)
+  long.safe_states = drawn.safe_states.map(safe => SafeState { ..safe, holds: safe.holds + own })
+  for entry in unrelated_steps(190) { long.steps.insert(1 + rng.below(long.steps.size), entry) }
+
+  plan = check(long, saved()).plan else panic("it has no calls")
+  var next = 0, has_way_back = false
+  for at, recovery in plan.recoveries {
+    if plan.outline.steps[at].action.removes.any(condition => own.has(condition)) {
+      expect (recovery.if_it_fails is not none) == has_way_back
+    } else {
+      expect (recovery.if_it_fails is not none) == model.can_recover_if_it_fails(drawn, next)
+      has_way_back = model.can_recover_once_done(drawn, next)
+      next += 1
+    }
+
+    expect (recovery.once_done is not none) == has_way_back
   }
 }

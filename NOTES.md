@@ -37,7 +37,8 @@
 - Undo steps are taken to succeed. A failure isn't tried at each of them.
 - A way back undoes the latest step first, puts off an undo step that can't run yet, and stops at
   the first safe state. If that fails, it may reorder, repeat or leave out undo steps.
-- That wider search has a fixed effort. If it gives up, the step counts as having no way back, and a
+- That wider search first runs the undo steps that can spoil nothing and that nothing can spoil. It
+  has a fixed effort for the rest. If it gives up, the step counts as having no way back, and a
   `missing_warning` says `search_gave_up`.
 - A runbook needn't start or end in a safe state. Its last step needs ways back like any other.
 - An author's warning is shown even if its step has a way back.

@@ -164,7 +164,8 @@ id that a reviewer sends still means the check that they read.
 **Only tested:**
 - That a way back is found if there is one, that a good runbook passes, and that a check pins no
   procedure that it doesn't reach. These are compared with a model that tries every state, on drawn
-  runbooks with and without calls. `too_large` is tested at the limits.
+  runbooks with and without calls, and with 190 unrelated steps added. If dozens of undo steps
+  depend on one another, the search may give up. `too_large` is tested at the limits.
 - That the JSON, the text and the route for one step tell an engineer the same thing. Drawn editions
   are read back from all three, and each way back is followed from every state that it may start in.
 - That a queued recheck does run, and that each reply to a reviewer is the right one. The server is

@@ -41,11 +41,17 @@ pub fn Search.find(edit self, known: Knowledge, begun: Int) -> Finding {
     return :found(WayBack { undo_steps: path, safe_state })
   }
 
+  // Most undo steps of a long runbook are harmless, and ordering them would use up the effort.
+  usable = @helpful(from, order)
+  (opening, midway) = @unwind(from, @harmless(usable))
+  rest = usable.filter(position => not opening.has(position))
+
   allowance = @effort_left / 2 + own_effort
   var spent = 0
-  way = @explore(from, @helpful(from, order), allowance, edit spent)
+  way = @explore(midway, rest, allowance, edit spent)
   @effort_left -= max(spent - own_effort, 0)
-  if way is some(found) { :found(found) } else { :dead_end(@dead_end(end, spent >= allowance)) }
+  found = way else return :dead_end(@dead_end(end, spent >= allowance))
+  :found(WayBack { ..found, undo_steps: opening + found.undo_steps })
 }
 
 // The undo steps of the latest step first, and each step's in the order that they were written.
@@ -110,6 +116,21 @@ fn Search.helpful(self, from: Facts, order: [Size]) -> List<Size> {
     helps = wanted.has_any(move.gives)
     if helps { wanted.add_all(move.needs) }
     helps
+  })
+}
+
+// The undo steps that take away nothing that's needed, and give nothing that another takes away. If
+// there's a way back, there's one that runs these first, as far as they can run, and never again.
+fn Search.harmless(self, usable: [Size]) -> List<Size> {
+  var needed = Facts {}, at_risk = Facts {}
+  for goal in @goals { needed.add_all(goal) }
+  for position in usable {
+    needed.add_all(@moves[position].needs)
+    at_risk.add_all(@moves[position].takes)
+  }
+
+  usable.filter(position => {
+    not needed.has_any(@moves[position].takes) and not at_risk.has_any(@moves[position].gives)
   })
 }
 

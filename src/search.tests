@@ -91,5 +91,11 @@ test "many unrelated undo steps don't hide a way back, or the lack of one" {
 test "a search that's too large says that it gave up" {
   (all_hold, steps) = independent_steps(40)
   seesaw = step("both -a -b", ["left +a -b", "right +b -a"])
-  expect way_back(all_hold, ["normal {all_hold} +a +b"], steps + [seesaw]) == "gave up"
+  safe = "normal {all_hold} +a +b"
+  expect way_back(all_hold, [safe], steps + [seesaw]) == "normal needs a"
+
+  // This one spoils 15 of the others, so their order may matter.
+  spoils = List.filled_by(15, i => "-c{i}").join(" ")
+  tangled = step("both -a -b", ["left +a -b {spoils}", "right +b -a"])
+  expect way_back(all_hold, [safe], steps + [tangled]) == "gave up"
 }

@@ -6,7 +6,7 @@ import unicode
 import server/access_test { Customer }
 import server/request_search
 import server/scenarios {
-  Reply, TestClient, anonymous, as_user, becomes_true, kill, power_loss, start, wait,
+  Reply, TestClient, anonymous, as_user, becomes_true, kill, move_clock, power_loss, start, wait,
 }
 import ./documents { Entry }
 import ./engineer
@@ -262,6 +262,17 @@ test "whatever fails, a procedure that was saved has its callers rechecked" with
       check = rechecked(ann, name, 1)
       expect check.text_at("status") == "failed" and check.int_at("procedures.0.revision") == 2
     }
+  })
+}
+
+test "a recheck that a crash put off runs, though the clock has been set back" with scenarios {
+  with_server(() => {
+    (ann, _, _) = drafted()
+    _ = simulate(only: [:crash], () => ann.put("/procedures/drain/revisions/2", drain))
+    kill()
+    move_clock(-24h)
+    start([])
+    expect rechecked(ann, "restart", 1).text_at("status") == "passed"
   })
 }
 

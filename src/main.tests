@@ -6,7 +6,8 @@ import unicode
 import server/access_test { Customer }
 import server/request_search
 import server/scenarios {
-  Reply, TestClient, anonymous, as_user, becomes_true, kill, move_clock, power_loss, start, wait,
+  Reply, TestClient, anonymous, as_user, becomes_true, kill, move_clock, power_loss, set_disk_fault,
+  start, wait,
 }
 import ./documents { Entry }
 import ./engineer
@@ -273,6 +274,30 @@ test "a recheck that a crash put off runs, though the clock has been set back" w
     move_clock(-24h)
     start([])
     expect rechecked(ann, "restart", 1).text_at("status") == "passed"
+  })
+}
+
+test "whatever the clock does around a procedure's change, its callers are rechecked"
+    with scenarios {
+  with_server(() => {
+    (ann, _, _) = drafted()
+    for name in ["a", "b"] { _ = ann.put("/runbooks/{name}/revisions/1", restart) }
+    move_clock(each(-240h, 240h))
+
+    // A slow disk keeps the rechecks waiting while the clock moves.
+    set_disk_fault(:slow(1s))
+    expect ann.put("/procedures/drain/revisions/2", drain_with([])).status() == 201
+    move_clock(each(-87_600h, -10m, 240h))
+    if each(false, true) {
+      power_loss()
+      start([])
+    }
+
+    set_disk_fault(:ok)
+    root = log_in("root")  // A jump of years ends the earlier sessions.
+    for name in ["a", "b", "restart"] {
+      expect rechecked(root, name, 1).text_at("status") == "failed"
+    }
   })
 }
 

@@ -157,9 +157,9 @@ what it says.
 - They assume that the store and its indexes work as their authors say, and that sign-in finds the
   right member. A call that panics saves nothing, and no claim is about it.
 
-**Checked on every call or change:** that a draft's ways back pass the same replay; that a recheck
-only runs for a queued check; and that a check which changes gets a higher id. The last is why the
-id that a reviewer sends still means the check that they read.
+**Checked on every call or change:** that a draft's ways back pass the same replay, and that a
+check which changes gets a higher id. That's why the id that a reviewer sends still means the check
+that they read.
 
 **Only tested:**
 - That a way back is found if there is one, that a good runbook passes, and that a check pins no
@@ -170,4 +170,5 @@ id that a reviewer sends still means the check that they read.
   are read back from all three, and each way back is followed from every state that it may start in.
 - That a queued recheck does run, and that each reply to a reviewer is the right one. The server is
   compared with a model of a team that revises, reviews and publishes, through power cuts.
-- Who may use the other routes, and that rechecks and editions survive crashes and disk faults.
+- Who may use the other routes, and that rechecks and editions survive crashes and disk faults,
+  and rechecks a jump of the clock.

@@ -1,6 +1,7 @@
 // Makes the stored checks, and keeps them up to date as procedures change.
+import tasks
 import server/http
-import server/jobs
+import server/rules
 import server/saved_state { Tx }
 import ./checker
 import ./sources
@@ -49,13 +50,39 @@ pub fn queue_callers(edit state: State, tx: Tx, procedure: Str) -> List<Text> {
   names
 }
 
+const retry_delay = 10s
+
+// This isn't `jobs.when_due`, since a recheck mustn't wait for a clock that has been set back.
 pub fn recheck_in_background(edit router: http.Router<Text>) {
   router.background(
-    () => jobs.when_due(database, state => state.rechecks.times(it => it.due), recheck)
+    () => while not tasks.is_canceled() {
+      queued = database.watch(state => state.rechecks.size() > 0)
+      if queued.key.wait_until(test: () => queued.is_due()) and not recheck_all() {
+        _ = tasks.sleep(retry_delay)
+      }
+    }
   )
 }
 
+// Returns false if any recheck failed. That one stays queued, and doesn't hold up the others.
+fn recheck_all() -> Bool {
+  queue = database.state().rechecks.all().keys()
+  var all_done = true
+  for key in queue {
+    if tasks.sleep(0s) != :woke { break }
+
+    tasks.isolated(() => {
+      database.change(rules.no_caller(), (state, tx) => recheck(edit state, edit tx, key))
+    }) catch e {
+      if all_done { Log.line("a recheck failed, and will be tried again: {e}") }
+      all_done = false
+    }
+  }
+
+  all_done
+}
+
 fn recheck(edit state: State, edit tx: Tx, key: (Text, Int)) {
-  if not state.rechecks.has(key) { panic("only a queued check comes due") }
-  run(edit state, edit tx, key.0, key.1)
+  // A later revision or edition may have replaced it since the queue was read.
+  if state.rechecks.has(key) { run(edit state, edit tx, key.0, key.1) }
 }

@@ -301,6 +301,25 @@ test "whatever the clock does around a procedure's change, its callers are reche
   })
 }
 
+test "rechecks keep up with authors who save while they run" with scenarios {
+  with_server(() => {
+    (ann, _, _) = drafted()
+    for name in ["a", "b"] { _ = ann.put("/runbooks/{name}/revisions/1", restart) }
+
+    set_disk_fault(:slow(100ms))
+    _ = ann.put("/procedures/drain/revisions/2", drain)
+    saves = [("/runbooks/restart/revisions/2", restart), ("/procedures/drain/revisions/3", drain)]
+    statuses =
+      simulate(only: [], () => tasks.map_index(2, i => ann.put(saves[i].0, saves[i].1).status()))
+    expect statuses == [201, 201]
+    for (name, revision) in [("a", 1), ("b", 1), ("restart", 2)] {
+      expect rechecked(ann, name, revision).int_at("procedures.0.revision") == 3
+    }
+
+    expect ann.get("/runbooks/restart/revisions/1/check").status() == 404
+  })
+}
+
 fn publish(reviewer: TestClient, name: Str, revision: Int, check: Reply) -> Reply {
   approval = json.object().put("check", check.text_at("check")).finish()
   reviewer.post("/runbooks/{name}/revisions/{revision}/publish", approval)

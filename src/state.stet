@@ -26,12 +26,6 @@ pub CheckIndexes is store.Indexes<(Text, Int), Check> {
   }
 }
 
-pub data RecheckIndexes { due: store.Due }
-
-pub RecheckIndexes is store.Indexes<(Text, Int), Moment> {
-  fn add_keys(edit self, _key: (Text, Int), asked_at: Moment) { @due.add(asked_at) }
-}
-
 // A published runbook. It has its own copy of every step, so nothing that's saved later can alter
 // it.
 pub data Edition {
@@ -52,8 +46,8 @@ pub type State {
   // By runbook and revision. A runbook's latest revision has one, and so has its published one.
   pub checks: store.Table<(Text, Int), Check, store.InMemory, CheckIndexes> = store.Table(),
 
-  // The checks that a changed procedure has outdated, and that are waiting to be made again.
-  pub rechecks: store.Table<(Text, Int), Moment, store.InMemory, RecheckIndexes> = store.Table(),
+  // The checks that a changed procedure has outdated, and since when each has been waiting.
+  pub rechecks: store.Table<(Text, Int), Moment> = store.Table(),
 }
 
 pub State is store.Tables

@@ -9,6 +9,7 @@ import os
 import subprocess
 import time
 from concurrent.futures import ThreadPoolExecutor
+from contextlib import contextmanager
 
 CALLERS = int(os.environ.get("CALLERS", "1000"))
 PASSWORD = "a long password"
@@ -132,23 +133,65 @@ def try_many_callers(author):
     timed(author, "GET", "/runbooks?limit=200")
 
 
-def main():
-    settings = {**os.environ, "ADMIN_NAME": "root", "ADMIN_PASSWORD": PASSWORD}
+def log_in(name):
+    return send(None, "POST", "/login", {"name": name, "password": PASSWORD})["token"]
+
+
+@contextmanager
+def running(**more):
+    settings = {**os.environ, "ADMIN_NAME": "root", "ADMIN_PASSWORD": PASSWORD, **more}
     server = subprocess.Popen([os.environ["PROGRAM"]], env=settings, stdout=subprocess.PIPE)
     try:
         assert server.stdout.readline(), "the server didn't start"
-        reviewer = send(None, "POST", "/login", {"name": "root", "password": PASSWORD})["token"]
-        joined = send(None, "POST", "/join", {"name": "ann", "password": PASSWORD})
-        send(reviewer, "PUT", f"/members/{joined['id']}/role", {"role": "author"}, 204)
-        author = joined["token"]
+        yield
+    finally:
+        server.terminate()
+        server.wait()
 
+
+def add_author():
+    joined = send(None, "POST", "/join", {"name": "ann", "password": PASSWORD})
+    send(log_in("root"), "PUT", f"/members/{joined['id']}/role", {"role": "author"}, 204)
+    return joined["token"]
+
+
+def wait_for_rechecks_to_stop(author, procedure):
+    earlier = None
+    while (callers := send(author, "GET", f"/procedures/{procedure}/callers")) != earlier:
+        earlier = callers
+        time.sleep(2)
+
+
+def try_filling_memory():
+    """A change to a procedure makes its callers' checks too large for memory, and is taken back."""
+    small = {"title": "T", "steps": [{"type": "step", **action()}]}
+    large = {"title": "T", "steps": heaviest()["steps"][:40]}
+    calling = {"title": "T", "start": {"holds": ["up"]}, "safe_states": [{"name": "up", "holds": ["up"]}],
+               "steps": [{"type": "call", "procedure": "p"}]}
+    settings = dict(DATA="small-machine", STET_MEMORY="256M")
+    with running(**settings):
+        author = add_author()
+        send(author, "PUT", "/procedures/p/revisions/1", small, 201)
+        for i in range(300):
+            send(author, "PUT", f"/runbooks/r{i}/revisions/1", calling, 201)
+        send(author, "PUT", "/procedures/p/revisions/2", large, 201)
+        wait_for_rechecks_to_stop(author, "p")
+        send(log_in("ann"), "GET", "/published")
+
+    with running(**settings):
+        send(log_in("ann"), "PUT", "/procedures/p/revisions/3", small, 201)
+        assert wait_for_rechecks(author, "p") == ["passed"] * 300
+
+
+def main():
+    with running():
+        author, reviewer = add_author(), log_in("root")
         assert len(try_largest(author, reviewer, "heaviest", heaviest())["undo_steps"]) == 400
         assert len(try_largest(author, reviewer, "back-to-front", back_to_front())["undo_steps"]) == 400
         assert try_largest(author, reviewer, "hopeless", hopeless()) is None
         try_many_callers(author)
-    finally:
-        server.terminate()
-        server.wait()
+
+    try_filling_memory()
 
 
 main()

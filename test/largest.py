@@ -1,17 +1,19 @@
 #!/usr/bin/env python3
-"""Sends the built server the largest and hardest runbooks that its limits allow.
+"""Sends the built server the largest and hardest runbooks that its limits allow, and then
+changes that make more checks than a small machine has memory for.
 
-CALLERS sets how many runbooks call the procedure that's changed at the end.
+CALLERS sets how many runbooks call the procedure that try_many_callers changes.
 """
 import http.client
 import json
 import os
 import subprocess
 import time
-from concurrent.futures import ThreadPoolExecutor
+from concurrent.futures import ProcessPoolExecutor, ThreadPoolExecutor
 from contextlib import contextmanager
 
 CALLERS = int(os.environ.get("CALLERS", "1000"))
+FIRST_PORT = int(os.environ["PORT"])
 PASSWORD = "a long password"
 
 
@@ -160,27 +162,49 @@ def wait_for_rechecks_to_stop(author, procedure):
     while (callers := send(author, "GET", f"/procedures/{procedure}/callers")) != earlier:
         earlier = callers
         time.sleep(2)
+    return [caller["status"] for caller in callers["callers"]]
 
 
-def try_filling_memory():
-    """A change to a procedure makes its callers' checks too large for memory, and is taken back."""
-    small = {"title": "T", "steps": [{"type": "step", **action()}]}
-    large = {"title": "T", "steps": heaviest()["steps"][:40]}
+def call(procedure, **fields):
+    return {"type": "call", "procedure": procedure, **fields}
+
+
+def ways_to_fill_memory():
+    """Each is a number of callers, and steps for their procedure that make all their checks grow."""
+    return [
+        (80, heaviest()["steps"]),
+        (2000, heaviest()["steps"][:5]),
+        (300, [call("heavy")]),
+        (600, [call("light", warning="w" * 2000)] * 199),
+    ]
+
+
+def try_filling_memory(number):
+    """However the rechecks would fill memory, people can sign in, and take the change back."""
+    os.environ["PORT"] = str(FIRST_PORT + number)
+    callers, grown = ways_to_fill_memory()[number]
+    small = [{"type": "step", **action()}]
     calling = {"title": "T", "start": {"holds": ["up"]}, "safe_states": [{"name": "up", "holds": ["up"]}],
-               "steps": [{"type": "call", "procedure": "p"}]}
-    settings = dict(DATA="small-machine", STET_MEMORY="256M")
+               "steps": [call("p")]}
+
+    def save(name, revision, steps):
+        send(log_in("ann"), "PUT", f"/procedures/{name}/revisions/{revision}", {"title": "T", "steps": steps}, 201)
+
+    settings = dict(DATA=f"small-machine-{number}", STET_MEMORY="256M")
     with running(**settings):
         author = add_author()
-        send(author, "PUT", "/procedures/p/revisions/1", small, 201)
-        for i in range(300):
+        for name, steps in [("p", small), ("light", small), ("heavy", heaviest()["steps"][:40])]:
+            save(name, 1, steps)
+        for i in range(callers):
             send(author, "PUT", f"/runbooks/r{i}/revisions/1", calling, 201)
-        send(author, "PUT", "/procedures/p/revisions/2", large, 201)
-        wait_for_rechecks_to_stop(author, "p")
+        save("p", 2, grown)
+        assert "rechecking" in wait_for_rechecks_to_stop(author, "p"), "they should be too large to fit"
         send(log_in("ann"), "GET", "/published")
 
     with running(**settings):
-        send(log_in("ann"), "PUT", "/procedures/p/revisions/3", small, 201)
-        assert wait_for_rechecks(author, "p") == ["passed"] * 300
+        wait_for_rechecks_to_stop(author, "p")
+        save("p", 3, small)
+        assert wait_for_rechecks(author, "p") == ["passed"] * callers
 
 
 def main():
@@ -191,7 +215,9 @@ def main():
         assert try_largest(author, reviewer, "hopeless", hopeless()) is None
         try_many_callers(author)
 
-    try_filling_memory()
+    with ProcessPoolExecutor() as pool:
+        list(pool.map(try_filling_memory, range(len(ways_to_fill_memory()))))
 
 
-main()
+if __name__ == "__main__":
+    main()

@@ -30,6 +30,8 @@
   it has no start or safe states.
 - Rechecks run in the background, just after the procedure is saved. Each has a new id, so a review
   of the earlier check no longer counts.
+- Once memory is nearly 70% full, a recheck that would make its check larger stays `rechecking`
+  until there's room. That leaves enough to sign in, and to take the procedure's change back.
 - A way back is one series of undo steps, to one safe state, that works for every partial failure.
   It never asks the engineer to work out how far a step got.
 - A failure can't change a condition that the step doesn't mention, or one that already had the

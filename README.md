@@ -16,6 +16,9 @@ rechecks every runbook that calls it, and leaves what's published as it was.
 It listens on 127.0.0.1:8080 and keeps its data in data/. `HOST`, `PORT` and `DATA` change those,
 and `HOSTS` lists the names that it answers to. The two `ADMIN_` settings make the first account.
 
+All of the data is held in memory, whose limit `STET_MEMORY` sets. Each check and each edition has
+its own copy of its procedures' steps, which may take up to about 10 MB.
+
 This session needs curl and Python. Ann joins, and the admin makes her an author:
 
 ```sh
@@ -172,3 +175,4 @@ that they read.
   compared with a model of a team that revises, reviews and publishes, through power cuts.
 - Who may use the other routes, and that rechecks and editions survive crashes and disk faults,
   and rechecks a jump of the clock.
+- That people can still sign in, and take a change back, when its rechecks don't fit in memory.

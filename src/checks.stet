@@ -1,5 +1,8 @@
 // Makes the stored checks, and keeps them up to date as procedures change.
+import bytes
+import error
 import tasks
+import server/config
 import server/http
 import server/rules
 import server/saved_state { Tx }
@@ -51,8 +54,10 @@ pub fn queue_callers(edit state: State, tx: Tx, procedure: Str) -> List<Text> {
 }
 
 const retry_delay = 10s
+const largest_check_bytes = 16 << 20
 
-// This isn't `jobs.when_due`, since a recheck mustn't wait for a clock that has been set back.
+// This isn't `jobs.when_due`, since a recheck mustn't wait for a clock that has been set back, and
+// has to know how much memory is left.
 pub fn recheck_in_background(edit router: http.Router<Text>) {
   router.background(
     () => while not tasks.is_canceled() {
@@ -71,8 +76,9 @@ fn recheck_all() -> Bool {
   for key in queue {
     if tasks.sleep(0s) != :woke { break }
 
+    may_grow = config.has_memory_for_growth(largest_check_bytes)
     tasks.isolated(() => {
-      database.change(rules.no_caller(), (state, tx) => recheck(edit state, edit tx, key))
+      database.change(rules.no_caller(), (state, tx) => recheck(edit state, edit tx, key, may_grow))
     }) catch e {
       if all_done { Log.line("a recheck failed, and will be tried again: {e}") }
       all_done = false
@@ -82,7 +88,20 @@ fn recheck_all() -> Bool {
   all_done
 }
 
-fn recheck(edit state: State, edit tx: Tx, key: (Text, Int)) {
+// Each check has its own copy of a procedure's steps, so one change can ask for more memory than
+// there is. Checks stop growing while there's still room to sign in and to take the change back.
+fn recheck(edit state: State, edit tx: Tx, key: (Text, Int), may_grow: Bool) {
   // A later revision or edition may have replaced it since the queue was read.
-  if state.rechecks.has(key) { run(edit state, edit tx, key.0, key.1) }
+  if not state.rechecks.has(key) { return }
+
+  earlier_size = size_of_check(state, key)
+  run(edit state, edit tx, key.0, key.1)
+  if not may_grow and size_of_check(state, key) > earlier_size {
+    fail error.new(507, "there's too little memory for a larger check")
+  }
+}
+
+fn size_of_check(state: State, key: (Text, Int)) -> Int {
+  state.checks.read(key, check => bytes.memory_size(check) else panic("a check is plain data"))
+    else panic("it's been checked")
 }

@@ -7,9 +7,18 @@
 - **What has a failed step done?** Here, any part of what it establishes and removes, and nobody
   knows which. If its author marks it `atomic`, it has done nothing.
 - **May a reviewer publish their own work?** Here, not a revision of a runbook that they saved. They
-  may publish one that calls a procedure of theirs, or a team of two could get stuck.
+  may publish one that calls a procedure of theirs, or a team of two could get stuck. So a reviewer
+  can rewrite a procedure, and publish its callers again, with nobody else having read the new steps.
 - **Should a runbook stay published once a changed procedure makes its recheck fail?** Here it does,
   since it still has the revisions that passed. Its readers are told about the recheck.
+- **Should one warning cover every step until there's a way back again?** Here it does. So if a
+  runbook starts in an unsafe state, its harmless first step is the point of no return, and a later
+  step that destroys data needs no warning from its author. Each such step could need its own.
+- **What if an undo step fails?** Here they're taken to succeed, so the engineer is told nothing
+  about that. A failure could be tried at each of them too.
+- **How much may an author store?** Here there's no quota, and nothing is deleted. A runbook of 200
+  bytes that calls the largest procedure takes over 5 MB, so about 65 of them fill a 512 MB server,
+  and saves then get 507. There could be a quota, or checks and editions could be kept on disk.
 
 ## Rules that must always hold
 1. Every published step has a checked way back to a declared safe state, or a warning before it.
@@ -36,7 +45,6 @@
   It never asks the engineer to work out how far a step got.
 - A failure can't change a condition that the step doesn't mention, or one that already had the
   value that the step gives it. So write a restart as a stop and a start.
-- Undo steps are taken to succeed. A failure isn't tried at each of them.
 - A way back undoes the latest step first, puts off an undo step that can't run yet, and stops at
   the first safe state. If that fails, it may reorder, repeat or leave out undo steps.
 - That wider search first runs the undo steps that can spoil nothing and that nothing can spoil. It

@@ -1,24 +1,7 @@
 # Notes
 
 ## Open questions about the spec
-- **Who writes the warning at a point of no return?** Here the service finds the point, and the
-  author has to write the warning. Otherwise the check fails. A warning that the service made up
-  couldn't say what's about to be lost, and a procedure could lose its undo step unnoticed.
-- **What has a failed step done?** Here, any part of what it establishes and removes, and nobody
-  knows which. If its author marks it `atomic`, it has done nothing.
-- **May a reviewer publish their own work?** Here, not a revision of a runbook that they saved. They
-  may publish one that calls a procedure of theirs, or a team of two could get stuck. So a reviewer
-  can rewrite a procedure, and publish its callers again, with nobody else having read the new steps.
-- **Should a runbook stay published once a changed procedure makes its recheck fail?** Here it does,
-  since it still has the revisions that passed. Its readers are told about the recheck.
-- **Should one warning cover every step until there's a way back again?** Here it does. So if a
-  runbook starts in an unsafe state, its harmless first step is the point of no return, and a later
-  step that destroys data needs no warning from its author. Each such step could need its own.
-- **What if an undo step fails?** Here they're taken to succeed, so the engineer is told nothing
-  about that. A failure could be tried at each of them too.
-- **How much may an author store?** Here there's no quota, and nothing is deleted. A runbook of 200
-  bytes that calls the largest procedure takes over 5 MB, so about 65 of them fill a 512 MB server,
-  and saves then get 507. There could be a quota, or checks and editions could be kept on disk.
+None.
 
 ## Rules that must always hold
 1. Every published step has a checked way back to a declared safe state, or a warning before it.
@@ -28,19 +11,32 @@
 4. When a shared procedure changes, every runbook that calls it is rechecked, even through another
    procedure, and nothing is published on the strength of the old check.
 5. Only a reviewer publishes, and they publish exactly what they reviewed.
+6. In each new edition, a step that lacks a way back and loses something has an author's warning, on
+   itself or on a call that it's in.
+7. Each revision that a new edition uses, of the runbook or of a procedure, has been published by
+   someone who didn't save it, in that edition or an earlier one.
 
 ## Other rules
 - Everyone on a server is in one team. Any author can revise any document.
 - Nothing is deleted or withdrawn. A later edition replaces one, and an account loses its role.
+- There's no storage quota. README.md gives the memory that's needed.
 - An admin can change any role but their own.
+- Nobody publishes a revision of a runbook that they saved, or a check that pins a procedure
+  revision that they saved, however deep the call. That goes for admins too. The second refusal,
+  `own_procedure`, comes after every other, and names the first such procedure that's called.
+- A procedure revision doesn't stand in its author's way once an edition that someone else published
+  pins it. That may be any runbook's edition, superseded or not, and however old.
 - Only a runbook's latest revision and its published one have checks, are rechecked, and can be
   published. The published one can be published again once it's been rechecked.
 - A call always means the procedure's latest revision. A procedure isn't checked by itself, since
   it has no start or safe states.
 - Rechecks run in the background, just after the procedure is saved. Each has a new id, so a review
   of the earlier check no longer counts.
+- A failed recheck leaves the edition published, and its readers are told.
 - Once memory is nearly 70% full, a recheck that would make its check larger stays `rechecking`
   until there's room. That leaves enough to sign in, and to take the procedure's change back.
+- A failed step may have done any part of its work, unless it's atomic.
+- A check takes undo steps to succeed.
 - A way back is one series of undo steps, to one safe state, that works for every partial failure.
   It never asks the engineer to work out how far a step got.
 - A failure can't change a condition that the step doesn't mention, or one that already had the
@@ -51,6 +47,16 @@
   has a fixed effort for the rest. If it gives up, the step counts as having no way back, and a
   `missing_warning` says `search_gave_up`.
 - A runbook needn't start or end in a safe state. Its last step needs ways back like any other.
+- The service finds where a warning is needed, and the author writes it. One is needed at each point
+  of no return, and at each step past one that loses a condition.
+- To find what a step loses, take it as done, and go once through its own undo steps in their
+  written order, running each whose requirements are met at its turn. A condition is lost if the
+  step removes it, it wasn't known to be absent before the step, and it isn't now known to hold.
+- `unwarned_loss` problems follow all the others, in step order. `lost` gives each condition once,
+  in the order of the step's `removes`.
+- A check from before rule 6 keeps its status until a procedure's change has it made again, and so
+  its edition keeps its standing. If it breaks that rule, publishing it gets `failed_check`, even if
+  it's been published already. The message names the first step that breaks it.
 - An author's warning is shown even if its step has a way back.
 - Once its calls are expanded, a runbook may have 200 steps, 400 undo steps, 256 conditions and 200
   calls, nested 10 deep. One that's over a limit is only read, and only counts as a caller, as far

@@ -90,6 +90,7 @@ fn try_failures(outline: Outline) -> (Plan, List<Problem>) {
     }
   }
 
+  for loss in plan.unwarned_losses() { problems.push(:unwarned_loss(loss)) }
   (plan, problems)
 }
 

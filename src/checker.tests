@@ -1,6 +1,7 @@
 import random
 import ./documents { Entry, SafeState }
 import ./model
+import ./problems { UnwarnedLoss }
 import ./samples { call, runbook, saved, step }
 
 fn checked(safe_states: [Str], take steps: List<Entry>) -> Report {
@@ -15,6 +16,7 @@ fn problems_of(report: Report) -> Text {
     .map(problem => match problem {
       :unmet_requirements(it) => "{it.step} needs {it.unmet.join(" ")}"
       :missing_warning(it) => "{it.step} {it.no_way_back} lacks {it.nearest.unmet.join(" ")}"
+      :unwarned_loss(it) => "{it.step} loses {it.lost.join(" ")}"
       else => "{problem}"
     })
     .join("; ")
@@ -81,6 +83,83 @@ test "a runbook that calls a missing procedure has no plan" {
   expect checked([normal], [call("missing")]).plan is none
 }
 
+// Its safe state is only reached at the end, so "silence" is its point of no return.
+fn rebuild(take wipe: Entry, start: Str = "+old-data", look: Str = "look") -> Runbook {
+  silence = step("silence -alerts-on", ["unsilence +alerts-on"], warning: "Alerts go off.")
+  runbook(
+    "{start} +alerts-on -healthy",
+    ["well +healthy +alerts-on"],
+    [silence, step(look), wipe, step("restore +healthy")],
+  )
+}
+
+fn problems_in(drafted: Runbook) -> Text { problems_of(check(drafted, saved())) }
+
+test "an early warning doesn't cover a later loss" {
+  expect problems_in(rebuild(step("wipe -old-data"))) == "3 loses old-data"
+
+  warned = check(rebuild(step("wipe -old-data", warning: "The old data goes.")), saved())
+  expect warned.has_passed()
+  expect marks_of(warned)
+    == [:point_of_no_return, :past_no_return, :past_no_return, :past_no_return]
+}
+
+test "a condition isn't lost if the step's own undo step can put it back" {
+  wipe = step("wipe -old-data", ["put-back ?backup +old-data"])
+  expect problems_in(rebuild(wipe)) == "3 loses old-data"
+  expect problems_in(rebuild(wipe, look: "look +backup")) == ""
+}
+
+test "a condition that may have held is lost, but not one that was known to be absent" {
+  expect problems_in(rebuild(step("wipe -old-data"), start: "-old-data")) == ""
+  expect problems_in(rebuild(step("wipe -old-data"), start: "")) == "3 loses old-data"
+  expect problems_in(rebuild(step("wipe -old-data"), look: "look -old-data")) == "2 loses old-data"
+}
+
+test "a loss at the point of no return is only a missing warning" {
+  var drafted = rebuild(step("wipe -old-data"))
+  drafted.safe_states.push(SafeState { name: "as-before", holds: ["old-data", "alerts-on"] })
+  report = check(drafted, saved())
+  expect report.problems is [:missing_warning(problem)] and problem.step == 3
+}
+
+fn loses_with(undo: [Str]) -> Bool {
+  not check(rebuild(step("wipe -old-data +wiped", undo)), saved()).has_passed()
+}
+
+test "to find a loss, a step's undo steps are gone through once, in order, once it's done" {
+  (fetch, put_back) = ("fetch +backup", "put-back ?backup +old-data")
+  expect not loses_with([fetch, put_back]) and loses_with([put_back, fetch])
+  expect not loses_with(["needy ?more", "put-back ?wiped !old-data +old-data"])
+  expect loses_with(["put-back +old-data", "drop -old-data"])
+}
+
+test "another step's undo step doesn't make up for a loss" {
+  var drafted = rebuild(step("wipe -old-data", is_atomic: each(false, true)))
+  drafted.steps[each(1, 3)] = step("other", ["put-back +old-data"])
+  expect problems_in(drafted) == "3 loses old-data"
+}
+
+test "losses come after the other problems, and name each condition once, as written" {
+  report = checked(
+    [normal],
+    [
+      step("stop -up", warning: "It stays down."),
+      step("wipe -z -data -copy -z -a"),
+      step("drop -more"),
+      step("reload ?copy +up +data"),
+      step("stop -up"),
+    ],
+  )
+
+  expect problems_of(report)
+    == "4 needs copy; 5 if_it_fails lacks up; 2 loses z data a; 3 loses more"
+}
+
+test "a step that has its ways back may lose something without a warning" {
+  expect checked([normal], [step("tidy -logs")]).has_passed()
+}
+
 // Each of these steps removes a condition of its own, and its undo step puts that back.
 fn unrelated_steps(count: Size) -> List<Entry> {
   List.filled_by(count, i => step("s{i} -own{i}", ["u{i} +own{i}"]))
@@ -103,6 +182,18 @@ fn expect_as_in_model(report: Report, written_out: Runbook) {
     expect (recovery.if_it_fails is not none) == model.can_recover_if_it_fails(written_out, at)
     expect (recovery.once_done is not none) == model.can_recover_once_done(written_out, at)
   }
+
+  var expected = List<Problem>()
+  for at, entry in written_out.steps {
+    :step(written) = entry else panic("its calls have been written out")
+    lost = model.lost_by(written_out, at)
+    if plan.mark(at) == :past_no_return and written.warning is none and not lost.is_empty() {
+      name = written.action.value.name
+      expected.push(:unwarned_loss(UnwarnedLoss { step: at + 1, name, lost }))
+    }
+  }
+
+  expect report.problems == report.problems.filter(it => it is not :unwarned_loss(_)) + expected
 }
 
 test "the checker agrees with a model that tries every real state" (seed: u64) {

@@ -358,6 +358,57 @@ test "a check that found any problem can't be published" with scenarios {
   })
 }
 
+// It starts in an unsafe state, so its first step is its point of no return.
+fn rebuild(take wipe: Entry) -> Text {
+  silence = step("silence -alerts-on", ["unsilence +alerts-on"], warning: "Alerts go off.")
+  json.encode(
+    samples.runbook(
+      "+old-data +alerts-on -healthy",
+      ["well +healthy +alerts-on"],
+      [silence, step("look"), wipe, step("restore +healthy")],
+    )
+  )
+}
+
+const unwarned_wipe = step("wipe -old-data")
+const warned_wipe = step("wipe -old-data", warning: "The old data goes.")
+const loss_at_wipe = `[{"type":"unwarned_loss","step":3,"name":"wipe","lost":["old-data"]}]`
+
+test "a loss past the point of no return needs its own warning to be published" with scenarios {
+  with_server(() => {
+    (ann, rev) = (member("ann", :author), member("rev", :reviewer))
+    failed = ann.put("/runbooks/rebuild/revisions/1", rebuild(unwarned_wipe))
+    expect rechecked(ann, "rebuild", 1).json_at("problems") == loss_at_wipe
+    refused = publish(rev, "rebuild", 1, failed)
+    expect refused.status() == 409 and refused.text_at("error") == "failed_check"
+
+    passed = ann.put("/runbooks/rebuild/revisions/2", rebuild(warned_wipe))
+    expect publish(rev, "rebuild", 2, passed).status() == 201
+    shown = ann.get("/published/rebuild")
+    expect shown.text_at("plan.steps.2.mark") == "past_no_return"
+    expect shown.json_at("plan.points_of_no_return") == "[1]"
+  })
+}
+
+test "a procedure that drops the warning of its loss fails its callers, unless the call has one"
+    with scenarios {
+  with_server(() => {
+    (ann, rev) = (member("ann", :author), member("rev", :reviewer))
+    _ = ann.put("/procedures/wipe/revisions/1", json.encode(samples.procedure([warned_wipe])))
+    check = ann.put("/runbooks/rebuild/revisions/1", rebuild(call("wipe")))
+    expect publish(rev, "rebuild", 1, check).status() == 201
+
+    _ = ann.put("/procedures/wipe/revisions/2", json.encode(samples.procedure([unwarned_wipe])))
+    expect rechecked(ann, "rebuild", 1).json_at("problems") == loss_at_wipe
+    shown = ann.get("/published/rebuild")
+    expect shown.text_at("standing") == "recheck_failed"
+    expect shown.text_at("plan.steps.2.warnings.1") == "The old data goes."
+
+    mended = ann.put("/runbooks/rebuild/revisions/2", rebuild(call("wipe", "It all goes.")))
+    expect mended.text_at("status") == "passed"
+  })
+}
+
 test "a review doesn't carry over to a changed procedure" with scenarios {
   with_server(() => {
     (ann, rex, check) = drafted()

@@ -89,6 +89,20 @@ pub fn can_recover_once_done(runbook: Runbook, at: Int) -> Bool {
   can_recover(runbook, states_after(runbook, at + 1), at + 1)
 }
 
+// What a step may have taken away that isn't surely back after one pass through its own undo steps.
+pub fn lost_by(runbook: Runbook, at: Int) -> List<Name> {
+  (step, before) = (step_at(runbook, at), states_after(runbook, at))
+  var states = states_after(runbook, at + 1)
+  for undo in step.undo {
+    if can_run(states, undo) { states = run(states, undo, whole) }
+  }
+
+  Set.of(step.action.value.removes).keys().filter(condition => {
+    before.any(state => fits(state, [condition], []))
+      and states.any(state => fits(state, [], [condition]))
+  })
+}
+
 pub fn may_be_published(runbook: Runbook) -> Bool {
   var is_warned = false
   for at in 0..runbook.steps.size {
@@ -97,7 +111,9 @@ pub fn may_be_published(runbook: Runbook) -> Bool {
     if step.warning is not none { is_warned = true }
 
     is_back = can_recover_once_done(runbook, at)
-    if not is_warned and not (is_back and can_recover_if_it_fails(runbook, at)) { return false }
+    is_stuck = not (is_back and can_recover_if_it_fails(runbook, at))
+    if is_stuck and not is_warned { return false }
+    if is_stuck and step.warning is none and not lost_by(runbook, at).is_empty() { return false }
     if is_back { is_warned = false }
   }
 
@@ -118,7 +134,7 @@ fn expect_way_out(runbook: Runbook, take states: List<Int>, begun: Int, told: Wa
   expect states.all(state => fits(state, way.safe_state.holds, way.safe_state.absent))
 }
 
-// Rules 1 and 2, of what the engineer is told and of the steps that the authors wrote.
+// Rules 1, 2 and 6, of what the engineer is told and of the steps that the authors wrote.
 pub fn expect_safe_to_follow(runbook: Runbook, told: Told) {
   expect told.start == runbook.start and told.steps.size == runbook.steps.size
   for at, shown in told.steps {
@@ -133,6 +149,7 @@ pub fn expect_safe_to_follow(runbook: Runbook, told: Told) {
     is_stuck = shown.if_it_fails is none or shown.once_done is none
     was_free = at == 0 or told.steps[at - 1].once_done is not none
     if is_stuck { expect not shown.warnings.is_empty() }
+    if is_stuck and not lost_by(runbook, at).is_empty() { expect step.warning is not none }
     expect told.points_of_no_return.has(at + 1) == (is_stuck and was_free)
   }
 }

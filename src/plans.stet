@@ -3,7 +3,9 @@
 // passing means for a real system.
 import ./documents { Name }
 import ./knowledge { Knowledge }
+import ./losses
 import ./outlines { Outline }
+import ./problems { UnwarnedLoss }
 import ./worlds
 
 // The undo steps to run, in order, and the safe state that they reach, as positions in an outline.
@@ -134,7 +136,10 @@ pub fn Plan.is_publishable(self) -> Bool {
     }
   }
 
-  steps_can_run(@outline) and @has_its_warnings() and @ways_back_work()
+  steps_can_run(@outline)
+    and @has_its_warnings()
+    and @unwarned_losses().is_empty()
+    and @ways_back_work()
 }
 
 fn steps_can_run(outline: Outline) -> Bool {
@@ -173,6 +178,23 @@ fn Plan.has_its_warnings(self) -> Bool {
   }
 
   true
+}
+
+// The warning at a point of no return doesn't cover what a later step destroys.
+pub fn Plan.unwarned_losses(self) -> List<UnwarnedLoss> {
+  var known = Knowledge.of(@outline.start), found = List<UnwarnedLoss>()
+  for at, step in @outline.steps {
+    if @mark(at) == :past_no_return and step.warnings.is_empty() {
+      lost = losses.lost_by(@outline, at, known)
+      if not lost.is_empty() {
+        found.push(UnwarnedLoss { step: at + 1, name: step.action.name, lost })
+      }
+    }
+
+    known.complete(step.action)
+  }
+
+  found
 }
 
 pub fn Plan.ways_back_work(self) -> Bool {

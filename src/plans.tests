@@ -61,6 +61,16 @@ test "a plan isn't publishable unless its author's warning comes before the poin
   expect plan.is_publishable()
 }
 
+test "a plan isn't publishable if a step past the point of no return has a loss and no warning" {
+  var plan = without_ways_back()
+  plan.outline.steps[0].warnings.push("In time.")
+  expect plan.is_publishable()
+  plan.outline.undo_steps[1].action.requires.push("unheard-of")
+  expect not plan.is_publishable()
+  plan.outline.steps[1].warnings.push("It stays down.")
+  expect plan.is_publishable()
+}
+
 test "a plan isn't publishable if a step can't run, or a way back doesn't work" {
   var plan = without_ways_back()
   plan.outline.steps[0].warnings.push("In time.")

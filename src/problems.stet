@@ -8,6 +8,7 @@ pub type Problem =
   | too_large(TooLarge)
   | unmet_requirements(UnmetRequirements)
   | missing_warning(MissingWarning)
+  | unwarned_loss(UnwarnedLoss)
 
 pub Problem is Json { tag = :member("type") }
 
@@ -30,3 +31,7 @@ pub data DeadEnd { safe_state: Name, unmet: List<Name>, search_gave_up: Bool }
 
 // A point of no return that its author hasn't warned of.
 pub data MissingWarning { step: Int, name: Name, no_way_back: Occasion, nearest: DeadEnd }
+
+// A step past a point of no return that loses these conditions, and that its author hasn't warned
+// of.
+pub data UnwarnedLoss { step: Int, name: Name, lost: List<Name> }

@@ -7,6 +7,7 @@ import server/verbs { Verbs }
 import ./checks
 import ./documents { Name }
 import ./expansion { Pin }
+import ./plans { Plan }
 import ./roles { Reviewer, Role }
 import ./state { Edition, State, database }
 import ./validity
@@ -73,7 +74,7 @@ fn approve(state: State, tx: Tx, name: Str, revision: Int, check_id: Str) -> Edi
   }
 
   plan = check.report.plan else fail failed_check()
-  if not plan.is_publishable() { fail failed_check() }
+  if not plan.is_publishable() { fail unpublishable(plan) }
 
   if state.latest_edition(name, edition => edition.check_id == check_id) == true {
     fail error.conflict("That's already published.", code: "already_published")
@@ -92,4 +93,14 @@ fn approve(state: State, tx: Tx, name: Str, revision: Int, check_id: Str) -> Edi
 
 fn failed_check() -> error.Error {
   error.conflict("That check found problems.", code: "failed_check")
+}
+
+// A check from before losses needed warnings doesn't list them, so the reviewer is told here. Only
+// a Name goes into the message, and those are safe to log.
+fn unpublishable(plan: Plan) -> error.Error {
+  loss = plan.unwarned_losses().first() else return failed_check()
+  error.conflict(
+    error.any_text("Step {loss.step} ({loss.name}) loses a condition, and needs a warning."),
+    code: "failed_check",
+  )
 }

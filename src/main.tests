@@ -409,6 +409,110 @@ test "a procedure that drops the warning of its loss fails its callers, unless t
   })
 }
 
+// Ann's runbooks "a" and "b" call her "outer", which calls "inner". `saver` has since saved
+// revision 2 of that. Returns Ann.
+fn with_inner_revised_by(saver: TestClient) -> TestClient {
+  ann = member("ann", :author)
+  _ = ann.put("/procedures/inner/revisions/1", drain)
+  _ = ann.put("/procedures/outer/revisions/1", calling("inner"))
+  for name in ["a", "b"] {
+    _ = ann.put("/runbooks/{name}/revisions/1", runbook_of([call("outer")]))
+  }
+
+  expect saver.put("/procedures/inner/revisions/2", drain).status() == 201
+  for name in ["a", "b"] { expect rechecked(ann, name, 1).text_at("status") == "passed" }
+  ann
+}
+
+fn publish_as_rechecked(reviewer: TestClient, name: Str, revision: Int = 1) -> Reply {
+  publish(reviewer, name, revision, rechecked(reviewer, name, revision))
+}
+
+test "nobody publishes a procedure revision of their own until someone else has" with scenarios {
+  with_server(() => {
+    (rev, sam) = (member("rev", each(Role.reviewer, Role.admin)), member("sam", :reviewer))
+    ann = with_inner_revised_by(rev)
+    refused = publish_as_rechecked(rev, "a")
+    expect refused.status() == 403 and refused.text_at("error") == "own_procedure"
+    expect refused.text_at("message")
+      == "Someone else has to review revision 2 of inner, which you saved."
+    expect ann.get("/published/a").status() == 404
+
+    expect publish_as_rechecked(sam, "a").int_at("edition") == 1
+    if each(false, true) {
+      power_loss()
+      start([])
+    }
+
+    earlier = rechecked(rev, "b", 1)
+    expect publish(rev, "b", 1, earlier).int_at("edition") == 1
+
+    _ = rev.put("/procedures/inner/revisions/3", drain)
+    for name in ["a", "b"] { expect rechecked(ann, name, 1).text_at("status") == "passed" }
+    expect publish(rev, "b", 1, earlier).text_at("error") == "outdated_check"
+    expect publish_as_rechecked(rev, "b").text_at("error") == "own_procedure"
+
+    _ = ann.put("/procedures/inner/revisions/4", drain)
+    expect publish_as_rechecked(rev, "b").int_at("edition") == 2
+  })
+}
+
+test "a superseded edition still counts as a second reading, of just the revisions that it pins"
+    with scenarios {
+  with_server(() => {
+    (rev, sam) = (member("rev", :reviewer), member("sam", :reviewer))
+    ann = with_inner_revised_by(rev)
+    _ = publish_as_rechecked(sam, "a")
+    _ = ann.put("/runbooks/a/revisions/2", runbook_of([step("look")]))
+    expect publish_as_rechecked(sam, "a", 2).int_at("edition") == 2
+    expect publish_as_rechecked(rev, "b").status() == 201
+
+    _ = ann.put("/runbooks/c/revisions/1", runbook_of([call("inner"), call("look")]))
+    _ = rev.put("/procedures/look/revisions/1", json.encode(samples.procedure([step("look")])))
+    expect publish_as_rechecked(rev, "c").text_at("message").contains("revision 1 of look")
+  })
+}
+
+test "every other refusal comes before own_procedure" with scenarios {
+  with_server(() => {
+    (rev, rev_id) = join("rev", :reviewer)
+    ann = with_inner_revised_by(rev)
+    check = rechecked(rev, "a", 1)
+    expect publish(rev, "a", 2, check).status() == 404
+
+    own = rev.put("/runbooks/a/revisions/2", runbook_of([call("outer")]))
+    expect publish(rev, "a", 2, own).text_at("error") == "own_revision"
+    expect publish(rev, "a", 1, check).text_at("error") == "superseded"
+    failed = ann.put("/runbooks/a/revisions/3", runbook_of([call("outer"), step("needy ?more")]))
+    expect publish(rev, "a", 3, failed).text_at("error") == "failed_check"
+
+    _ = log_in("root").put("/members/{rev_id}/role", role_body(:author))
+    expect publish_as_rechecked(rev, "b").text_at("error") == "forbidden"
+  })
+}
+
+test "a procedure's author who races with its second reader publishes only after them"
+    with scenarios {
+  with_server(() => {
+    (rev, sam) = (member("rev", :reviewer), member("sam", :reviewer))
+    ann = with_inner_revised_by(rev)
+    (a, b) = (rechecked(ann, "a", 1), rechecked(ann, "b", 1))
+    replies = simulate(only: [], () => tasks.map_index(3, i => match i {
+      0 => publish(sam, "a", 1, a)
+      1 => publish(rev, "b", 1, b)
+      else => ann.put("/runbooks/a/revisions/2", runbook_of([step("look")]))
+    }))
+
+    // Ann's revision may have superseded the one that Sam read.
+    if replies[0].status() != 201 { expect replies[0].text_at("error") == "superseded" }
+    if replies[1].status() == 201 {
+      expect replies[0].status() == 201
+    } else {
+      expect replies[1].text_at("error") == "own_procedure"
+    }
+  })
+}
+
 test "a review doesn't carry over to a changed procedure" with scenarios {
   with_server(() => {
     (ann, rex, check) = drafted()

@@ -55,6 +55,7 @@ fn approve(state: State, tx: Tx, name: Str, revision: Int, check_id: Str) -> Edi
       and state.rechecks.row((name, revision)) is none
       and check.report.plan is some(plan)
       and plan.is_publishable()
+      and every pin in check.report.pins { not state.needs_second_reader(pin, tx.user_id) }
       and every number: Int { state.editions.row((name, number))?.check_id != check_id } {
     succeeds
   }
@@ -80,6 +81,10 @@ fn approve(state: State, tx: Tx, name: Str, revision: Int, check_id: Str) -> Edi
     fail error.conflict("That's already published.", code: "already_published")
   }
 
+  if check.report.pins.first_where(pin => state.needs_second_reader(pin, tx.user_id)) is some(own) {
+    fail own_procedure(own)
+  }
+
   Edition {
     revision,
     title: runbook.content.title,
@@ -95,12 +100,22 @@ fn failed_check() -> error.Error {
   error.conflict("That check found problems.", code: "failed_check")
 }
 
-// A check from before losses needed warnings doesn't list them, so the reviewer is told here. Only
-// a Name goes into the message, and those are safe to log.
+// The next two put a Name in their messages, which are logged. A Name can't disturb a log.
+
+// A check from before losses needed warnings doesn't list them, so the reviewer is told here.
 fn unpublishable(plan: Plan) -> error.Error {
   loss = plan.unwarned_losses().first() else return failed_check()
   error.conflict(
     error.any_text("Step {loss.step} ({loss.name}) loses a condition, and needs a warning."),
     code: "failed_check",
+  )
+}
+
+fn own_procedure(pin: Pin) -> error.Error {
+  error.forbidden(
+    error.any_text(
+      "Someone else has to review revision {pin.revision} of {pin.procedure}, which you saved."
+    ),
+    code: "own_procedure",
   )
 }

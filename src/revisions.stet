@@ -9,7 +9,8 @@ import ./documents { Procedure }
 import ./paging { Page }
 
 // Rows by name and number. Each name's numbers count up from 1, so its count is its latest number.
-pub type History<Row: Copy + Owned> = store.Table<(Text, Int), Row>
+pub type History<Row: Copy + Owned, By: store.Indexes<(Text, Int), Row> = store.NoIndexes> =
+  store.Table<(Text, Int), Row, store.InMemory, By>
 
 pub data Revision<T> { author_id: Text, saved_at: Moment, content: T }
 
@@ -35,8 +36,8 @@ pub fn add<T: Copy + Owned>(
 }
 
 // A page with an item for each name, in order, which is made from that name's latest number.
-pub fn page_of_latest<Row: Copy + Owned, Item: Owned>(
-  history: History<Row>,
+pub fn page_of_latest<Row: Copy + Owned, By: store.Indexes<(Text, Int), Row>, Item: Owned>(
+  history: History<Row, By>,
   wanted: paging.Wanted,
   to_item: fn(Str, Int) -> Item,
 ) -> Page<Item> {

@@ -38,10 +38,19 @@ pub data Edition {
   plan: Plan,
 }
 
+// `pinned` finds the editions that have a procedure's revision.
+pub data EditionIndexes { pinned: store.Index<(Text, Int)> }
+
+pub EditionIndexes is store.Indexes<(Text, Int), Edition> {
+  fn add_keys(edit self, _key: (Text, Int), edition: Edition) {
+    for pin in edition.pins { @pinned.add((pin.procedure, pin.revision)) }
+  }
+}
+
 pub type State {
   pub procedures: History<Revision<Procedure>> = store.Table(),
   pub runbooks: History<Revision<Runbook>> = store.Table(),
-  pub readonly editions: History<Edition> = store.Table(),
+  pub readonly editions: History<Edition, EditionIndexes> = store.Table(),
 
   // By runbook and revision. A runbook's latest revision has one, and so has its published one.
   pub checks: store.Table<(Text, Int), Check, store.InMemory, CheckIndexes> = store.Table(),
@@ -99,6 +108,14 @@ pub State is saved_state.Stored {
     kept_reviewed = tx.keeps_rule("a reviewer publishes, who isn't the author", are_reviewed)
     proved require kept_reviewed
 
+    are_read = editions.all_changes(before.editions, (_, _, added) => {
+      added is some(edition)
+        and edition.pins.all(pin => not before.needs_second_reader(pin, tx.user_id))
+    })
+
+    kept_read = tx.keeps_rule("nobody publishes their own procedure unread", are_read)
+    proved require kept_read
+
     // A reviewer names a check by its id. Ids only go up, so one never comes to mean another
     // report.
     ids_are_new = checks.all_changes(before.checks, (_, earlier, later) => {
@@ -142,6 +159,21 @@ pub fn State.latest_edition<R: Owned>(self, name: Str, part: fn(Edition) -> R) -
 
 pub fn State.published_revision(self, name: Str) -> Int? {
   @latest_edition(name, edition => edition.revision)
+}
+
+// True if this member saved the procedure's revision, and nobody else has published it yet.
+pub fn State.needs_second_reader(self, pin: Pin, member_id: Str) -> Bool {
+  revision = (pin.procedure, pin.revision)
+  if @procedures.read(revision, saved => saved.author_id == member_id) != true { return false }
+
+  // An older edition may have been published by the procedure's own author.
+  for row in @editions.all_with_key(it => it.pinned, revision) {
+    if @editions.read(row.key(), edition => edition.reviewer_id != member_id) == true {
+      return false
+    }
+  }
+
+  true
 }
 
 pub fn State.checks_that_call(self, procedure: Str) -> List<(Text, Int)> {

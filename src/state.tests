@@ -16,7 +16,7 @@ fn is_allowed_for(user_id: Str, role: Role, before: State, make_edit: fn(edit St
 
 fn procedure_revision(title: documents.Title) -> Revision<Procedure> {
   content = Procedure { title, steps: [samples.step("a")] }
-  Revision { author_id: "ann", saved_at: Moment.epoch(), content }
+  Revision { author_id: "pat", saved_at: Moment.epoch(), content }
 }
 
 test "a procedure's revision never changes" {
@@ -47,7 +47,7 @@ test "a runbook's revision never changes" {
 
 const restart: (Text, Int) = ("restart", 1)
 
-// Bo's runbook calls "drain", and has passed its check.
+// Bo's runbook calls Pat's "drain", and has passed its check.
 fn with_checked_runbook() -> State {
   var state = State {}, tx = saved_state.fake_tx("bo", Moment.epoch())
   state.procedures.put(("drain", 1), procedure_revision("Old"))
@@ -124,6 +124,44 @@ test "an edition is added by the reviewer that it names, who didn't write it" {
   expect not may_publish("ann", :author, before, edition_of(before, "ann"))
   expect not may_publish("ann", :reviewer, before, edition_of(before, "cy"))
   expect not may_publish("bo", :admin, before, edition_of(before, "bo"))
+}
+
+test "a procedure's author can't publish it until someone else has published that revision" {
+  var before = with_checked_runbook()
+  own = edition_of(before, "pat")
+  expect not may_publish("pat", each(Role.reviewer, Role.admin), before, own)
+
+  before.editions.put(("other", 1), own)
+  before.editions.put(("other", 2), Edition {
+    ..own,
+    reviewer_id: "cy",
+    pins: [Pin { procedure: "drain", revision: 2 }, Pin { procedure: "drain-2", revision: 1 }],
+  })
+
+  expect not may_publish("pat", :reviewer, before, own)
+  before.editions.put(("other", 3), edition_of(before, "cy"))
+  expect may_publish("pat", :reviewer, before, own)
+}
+
+test "a plan with an unwarned loss can't be published, whatever its check says" {
+  var before = with_checked_runbook(), tx = saved_state.fake_tx("bo", Moment.epoch())
+  content = samples.runbook(
+    "+up +data",
+    ["normal +up"],
+    [
+      samples.step("stop -up", warning: "It stays down."),
+      samples.step("wipe -data", warning: "The data goes."),
+    ],
+  )
+
+  before.runbooks.put(restart, Revision { ..runbook_revision("bo"), content })
+  checks.run(edit before, edit tx, "restart", 1)
+  expect may_publish("ann", :reviewer, before, edition_of(before, "ann"))
+  _ = before.checks.update(restart, check => {
+    if edit check.report.plan is some(plan) { plan.outline.steps[1].warnings.clear() }
+  })
+
+  expect not may_publish("ann", :reviewer, before, edition_of(before, "ann"))
 }
 
 test "an edition is a copy of a check that's up to date" {

@@ -1,5 +1,6 @@
 // What's true of all the stored data at once. Nothing here runs: it's proved of a new server, and
 // `State.rules` has a proof that each change keeps it true.
+import server/store
 import ./documents { Name }
 import ./revisions { History }
 import ./sources
@@ -16,7 +17,9 @@ pub spec fn is_valid(state: State) -> Bool {
 }
 
 // Each name's numbers count up from 1 with no gaps, so its count is its latest number.
-pub spec fn is_numbered<Row: Copy + Owned>(history: History<Row>) -> Bool {
+pub spec fn is_numbered<Row: Copy + Owned, By: store.Indexes<(Text, Int), Row>>(
+  history: History<Row, By>,
+) -> Bool {
   every name: Text, number: Int {
     (history.row((name, number)) is not none) == (1 <= number <= history.count_in(:under(name)))
   }

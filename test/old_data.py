@@ -122,10 +122,22 @@ def try_old_losses():
         assert send_for_bytes(sam, "GET", f"/published/rebuild{path}") == (OLD_DATA / name).read_bytes()
 
 
+def try_old_readings():
+    """An old edition is a second reading of a procedure, unless its author published that."""
+    ann, rev = log_in("ann"), log_in("rev")
+    publish(rev, save(ann, "runbooks", "also-calls-read", calling("read")))
+    check = save(ann, "runbooks", "also-calls-unread", calling("unread"))
+    assert publish(rev, check, 403)["error"] == "own_procedure"
+
+    published = send(rev, "GET", "/runbooks/calls-unread/revisions/1/check")
+    assert publish(rev, published, 409)["error"] == "already_published"
+
+
 def main():
     shutil.copytree(OLD_DATA / "data", "data")
     with running(os.environ["PROGRAM"]):
         try_old_losses()
+        try_old_readings()
 
 
 if __name__ == "__main__":

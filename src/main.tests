@@ -9,7 +9,7 @@ import server/scenarios {
   Reply, TestClient, anonymous, as_user, becomes_true, kill, move_clock, power_loss, set_disk_fault,
   start, wait,
 }
-import ./documents { Entry }
+import ./documents { Entry, Runbook }
 import ./engineer
 import ./expansion
 import ./model
@@ -765,10 +765,21 @@ fn expect_checks_as_in(team: Team, client: TestClient) {
   }
 }
 
-fn revise_procedure(edit team: Team, edit rng: random.Rng, author: TestClient, which: Size) {
-  (name, steps) = (model.procedure_names[which], model.draw_procedure(edit rng, which))
+data Person { name: Text, client: TestClient }
+
+fn revise_procedure(edit team: Team, edit rng: random.Rng, author: Person, which: Size) {
+  save_procedure(
+    edit team,
+    author,
+    model.procedure_names[which],
+    model.draw_procedure(edit rng, which),
+  )
+}
+
+fn save_procedure(edit team: Team, author: Person, name: Str, steps: List<Entry>) {
   team.latest.increment(name)
-  saved = author.put(
+  team.saved_by[(name, team.latest[name])] = author.name
+  saved = author.client.put(
     "/procedures/{name}/revisions/{team.latest[name]}",
     json.encode(samples.procedure(steps)),
   )
@@ -783,6 +794,10 @@ fn revise_runbook(edit team: Team, edit rng: random.Rng, author: TestClient, nam
     model.draw_publishable(edit rng, team.shelf)
   }
 
+  save_runbook(edit team, author, name, drawn)
+}
+
+fn save_runbook(edit team: Team, author: TestClient, name: Str, drawn: Runbook) {
   edit book = team.books.get_or_insert(name, Book {})
   book.revisions.push(drawn)
   expect author.put("/runbooks/{name}/revisions/{book.revisions.size}", json.encode(drawn)).status()
@@ -791,17 +806,19 @@ fn revise_runbook(edit team: Team, edit rng: random.Rng, author: TestClient, nam
 
 data Review { runbook: Text, check: Reply, verdict: Verdict }
 
-fn try_to_publish(edit team: Team, reviewer: TestClient, review: Review) {
-  reply = publish(reviewer, review.runbook, review.verdict.revision, review.check)
-  if team.refusal(review.runbook, review.verdict) is some(code) {
+fn try_to_publish(edit team: Team, reviewer: Person, review: Review) {
+  reply = publish(reviewer.client, review.runbook, review.verdict.revision, review.check)
+  if team.refusal(reviewer.name, review.runbook, review.verdict) is some(code) {
     expect reply.text_at("error") == code
     return
   }
 
+  team.published.push((reviewer.name, review.verdict))
   edit editions = team.books.get_or_insert(review.runbook, Book {}).editions
   editions.push(review.verdict)
   expect reply.int_at("edition") == editions.size
-  expect reviewer.get("/published/{review.runbook}").json_at("plan") == review.check.json_at("plan")
+  expect reviewer.client.get("/published/{review.runbook}").json_at("plan")
+    == review.check.json_at("plan")
 }
 
 test "the server agrees with a model of a team that revises, reviews and publishes" (seed: u64)
@@ -809,11 +826,16 @@ test "the server agrees with a model of a team that revises, reviews and publish
   set_time_limit(2m)
   with_server(() => {
     (ann, root) = (member("ann", :author), log_in("root"))
+    reviewers = [
+      Person { name: "root", client: root },
+      Person { name: "rev", client: member("rev", :reviewer) },
+    ]
+    authors = [Person { name: "ann", client: ann }, reviewers[0], reviewers[1]]
     var rng = random.new(seed), team = Team {}, reviews = List<Review>()
     for _ in 0..60 {
       name = if rng.below(2) == 0 { "db" } else { "db-2" }
       match rng.below(10) {
-        0..=1 => revise_procedure(edit team, edit rng, ann, rng.below(3))
+        0..=1 => revise_procedure(edit team, edit rng, authors[rng.below(3)], rng.below(3))
         2 => revise_runbook(edit team, edit rng, ann, name)
         3..=5 => if rng.choice(team.in_use(name)) is some(revision) {
           reviews.push(Review {
@@ -823,7 +845,7 @@ test "the server agrees with a model of a team that revises, reviews and publish
           })
         }
         else => if rng.choice(reviews.last_items(3)) is some(review) {
-          try_to_publish(edit team, root, review)
+          try_to_publish(edit team, reviewers[rng.below(2)], review)
         }
       }
 
@@ -842,6 +864,50 @@ test "the server agrees with a model of a team that revises, reviews and publish
         model.expect_safe_to_follow(edition.passed else panic("it was published"), told)
       }
     }
+  })
+}
+
+// A step that changes nothing, and calls to some of these.
+fn draw_harmless(edit rng: random.Rng, callable: [Str]) -> List<Entry> {
+  var steps: List<Entry> = [step("look")]
+  for name in callable {
+    if rng.below(2) == 0 { steps.push(call(name)) }
+  }
+
+  steps
+}
+
+// Above, few published runbooks share a procedure's revision. Here every check passes, so many do.
+test "the server agrees with the model about who may publish whose procedures" (seed: u64)
+    with scenarios {
+  set_time_limit(2m)
+  with_server(() => {
+    ann = member("ann", :author)
+    reviewers = ["rev", "sam"].map(name => Person { name, client: member(name, :reviewer) })
+    var rng = random.new(seed), team = Team {}
+    for turn in 0..40 {
+      if turn < 3 or rng.below(5) == 0 {
+        which = if turn < 3 { turn } else { rng.below(3) }
+        steps = draw_harmless(edit rng, model.procedure_names[which + 1..])
+        save_procedure(edit team, reviewers[rng.below(2)], model.procedure_names[which], steps)
+        continue
+      }
+
+      name = "book{rng.below(3)}"
+      if team.in_use(name).is_empty() or rng.below(3) == 0 {
+        steps = draw_harmless(edit rng, model.procedure_names)
+        save_runbook(edit team, ann, name, samples.runbook("+a", ["safe +a"], steps))
+      }
+
+      revision = rng.choice(team.in_use(name)) else panic("it's been saved")
+      try_to_publish(edit team, reviewers[rng.below(2)], Review {
+        runbook: name,
+        check: rechecked(ann, name, revision),
+        verdict: team.verdict(name, revision),
+      })
+    }
+
+    expect_checks_as_in(team, ann)
   })
 }
 

@@ -16,6 +16,8 @@ pub data Team {
   shelf: Shelf = Map(),
   latest: Map<Text, Int> = Map(),
   books: Map<Text, Book> = Map(),
+  saved_by: Map<(Text, Int), Text> = Map(),  // who saved each revision of a procedure
+  published: List<(Text, Verdict)> = [],     // every runbook's editions, and who published each
 }
 
 fn Team.book(self, name: Str) -> Book { @books.get(name) else Book {} }
@@ -55,11 +57,21 @@ pub fn Team.callers(self, procedure: Str) -> List<Text> {
 }
 
 // The error that a reviewer gets if they now publish a check that they read earlier.
-pub fn Team.refusal(self, name: Str, reviewed: Verdict) -> Text? {
+pub fn Team.refusal(self, reviewer: Str, name: Str, reviewed: Verdict) -> Text? {
   if not @in_use(name).has(reviewed.revision) { return "superseded" }
   if @verdict(name, reviewed.revision) != reviewed { return "outdated_check" }
   if reviewed.passed is none { return "failed_check" }
-  if @book(name).editions.last() == reviewed { "already_published" } else { none }
+  if @book(name).editions.last() == reviewed { return "already_published" }
+
+  for procedure, revision in reviewed.pins() {
+    was_read = @published.any(((publisher, edition)) => {
+      publisher != reviewer and edition.reached.get(procedure) == revision
+    })
+
+    if @saved_by[(procedure, revision)] == reviewer and not was_read { return "own_procedure" }
+  }
+
+  none
 }
 
 pub fn Team.standing(self, name: Str, number: Int) -> Text {

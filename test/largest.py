@@ -2,7 +2,8 @@
 """Sends the built server the largest and hardest runbooks that its limits allow, and then
 changes that make more checks than a small machine has memory for.
 
-CALLERS sets how many runbooks call the procedure that try_many_callers changes.
+CALLERS sets how many runbooks call the procedure that try_many_callers changes, and EDITIONS
+how many pin the procedures in try_most_own_procedures.
 """
 import http.client
 import json
@@ -13,6 +14,7 @@ from concurrent.futures import ProcessPoolExecutor, ThreadPoolExecutor
 from contextlib import contextmanager
 
 CALLERS = int(os.environ.get("CALLERS", "1000"))
+EDITIONS = int(os.environ.get("EDITIONS", "200"))
 FIRST_PORT = int(os.environ["PORT"])
 PASSWORD = "a long password"
 
@@ -92,6 +94,15 @@ def hopeless():
     return runbook(conditions(0, 255), [], conditions(0, 255), steps)
 
 
+def past_no_return(undo_requires):
+    """It's never safe, and only its first step has a warning. Each removes all that a step can."""
+    halves = [conditions(0, 16), conditions(16, 16)]
+    steps = [step([action(requires=undo_requires, establishes=halves[i % 2])] * 2,
+                  warning=None, removes=halves[i % 2], establishes=halves[1 - i % 2]) for i in range(200)]
+    steps[0]["warning"] = "w" * 2000
+    return runbook(conditions(0, 254), [], conditions(0, 255), steps)
+
+
 def wait_for_rechecks(author, procedure):
     began = time.monotonic()
     while True:
@@ -118,6 +129,39 @@ def try_largest(author, reviewer, name, document):
     timed(author, "GET", f"/published/{name}")
     assert "STEP 200" in timed(author, "GET", f"/published/{name}/text")
     return timed(author, "GET", f"/published/{name}/editions/1/steps/200")["if_it_fails"]
+
+
+def try_most_losses(author, reviewer):
+    def save_and_publish(revision, undo_requires, status):
+        path = f"/runbooks/losses/revisions/{revision}"
+        timed(author, "PUT", path, past_no_return(undo_requires), 201)
+        check = timed(reviewer, "GET", f"{path}/check")
+        timed(reviewer, "POST", f"{path}/publish", {"check": check["check"]}, status)
+        return [(problem["type"], len(problem["lost"])) for problem in check["problems"]]
+
+    assert save_and_publish(1, conditions(239, 16), 409) == [("unwarned_loss", 16)] * 199
+    assert save_and_publish(2, conditions(238, 16), 201) == []
+
+
+def try_most_own_procedures(author, reviewer, second_reader):
+    """The reviewer saved all 200 procedures, and publishes all but one edition that pins them."""
+    names = conditions(0, 200)
+    for name in names:
+        procedure = {"title": "T", "steps": [{"type": "step", "name": "s", "instruction": "i"}]}
+        send(reviewer, "PUT", f"/procedures/{name}/revisions/1", procedure, 201)
+
+    def save_and_publish(name, publisher, status, request=send):
+        calling = {"title": "T", "start": {"holds": ["up"]}, "safe_states": [{"name": "up", "holds": ["up"]}],
+                   "steps": [call(procedure) for procedure in names]}
+        path = f"/runbooks/{name}/revisions/1"
+        check = send(author, "PUT", path, calling, 201)["check"]
+        return request(publisher, "POST", f"{path}/publish", {"check": check}, status)
+
+    assert names[0] in save_and_publish("own-refused", reviewer, 403, timed)["message"]
+    save_and_publish("own-z", second_reader, 201, timed)
+    for i in range(EDITIONS):
+        save_and_publish(f"own-{i}", reviewer, 201)
+    save_and_publish("own-last", reviewer, 201, timed)
 
 
 def try_many_callers(author):
@@ -151,9 +195,9 @@ def running(**more):
         server.wait()
 
 
-def add_author():
-    joined = send(None, "POST", "/join", {"name": "ann", "password": PASSWORD})
-    send(log_in("root"), "PUT", f"/members/{joined['id']}/role", {"role": "author"}, 204)
+def add_member(name, role):
+    joined = send(None, "POST", "/join", {"name": name, "password": PASSWORD})
+    send(log_in("root"), "PUT", f"/members/{joined['id']}/role", {"role": role}, 204)
     return joined["token"]
 
 
@@ -192,7 +236,7 @@ def try_filling_memory(number):
 
     settings = dict(DATA=f"small-machine-{number}", STET_MEMORY="256M")
     with running(**settings):
-        author = add_author()
+        author = add_member("ann", "author")
         for name, steps in [("p", small), ("light", small), ("heavy", heaviest()["steps"][:40])]:
             save(name, 1, steps)
         for i in range(callers):
@@ -209,10 +253,12 @@ def try_filling_memory(number):
 
 def main():
     with running():
-        author, reviewer = add_author(), log_in("root")
+        author, reviewer = add_member("ann", "author"), log_in("root")
         assert len(try_largest(author, reviewer, "heaviest", heaviest())["undo_steps"]) == 400
         assert len(try_largest(author, reviewer, "back-to-front", back_to_front())["undo_steps"]) == 400
         assert try_largest(author, reviewer, "hopeless", hopeless()) is None
+        try_most_losses(author, reviewer)
+        try_most_own_procedures(author, reviewer, add_member("sam", "reviewer"))
         try_many_callers(author)
 
     with ProcessPoolExecutor() as pool:

@@ -12,9 +12,18 @@ pub spec fn Knowledge.is_true_of(self, world: SpecSet<Name>) -> Bool {
   }
 }
 
+// What's known of a condition once these are made to hold and those to be absent.
+pub spec fn told(condition: Name, holds: [Name], absent: [Name], earlier: Bool?) -> Bool? {
+  if holds.has(condition) { true } else if absent.has(condition) { false } else { earlier }
+}
+
 pub fn Knowledge.of(situation: Situation) -> Knowledge {
   claim every world: SpecSet<Name> {
     if worlds.meets(world, situation.holds, situation.absent) { result.is_true_of(world) }
+  }
+
+  claim every condition: Name {
+    result.facts.get(condition) == told(condition, situation.holds, situation.absent, none)
   }
 
   var known = Knowledge { facts: Map() }
@@ -41,6 +50,11 @@ pub fn Knowledge.unmet(self, holds: [Name], absent: [Name]) -> List<Name> {
 pub fn Knowledge.complete(edit self, action: Action) {
   claim every world: SpecSet<Name> {
     if (old self).is_true_of(world) { @is_true_of(worlds.after(world, action)) }
+  }
+
+  claim every condition: Name {
+    @facts.get(condition)
+      == told(condition, action.establishes, action.removes, (old @facts).get(condition))
   }
 
   @learn(action.removes, false)

@@ -120,11 +120,23 @@ spec fn is_warned_of(plan: Plan, at: Int) -> Bool {
     or (at > 0 and plan.recoveries[at - 1].once_done is none and is_warned_of(plan, at - 1))
 }
 
+// The step lacks a way back and loses something, and has no warning from its author.
+spec fn has_unwarned_loss(plan: Plan, at: Int) -> Bool {
+  0 <= at < plan.recoveries.size
+    and not has_way_back(plan.recoveries[at])
+    and plan.outline.steps[at].warnings.is_empty()
+    and any condition: Name { losses.is_lost(plan.outline, at, condition) }
+}
+
 // ## The tests
 
 pub fn Plan.is_publishable(self) -> Bool {
   claim if result {
     every at in 0..@recoveries.size { has_way_back(@recoveries[at]) or is_warned_of(self, at) }
+  }
+
+  claim if result {
+    every at in 0..@recoveries.size { not has_unwarned_loss(self, at) }
   }
 
   claim every start: SpecSet<Name> {
@@ -170,6 +182,12 @@ fn steps_can_run(outline: Outline) -> Bool {
 
 fn Plan.has_its_warnings(self) -> Bool {
   claim if result {
+    every at, step in @outline.steps {
+      if @mark(at) == :point_of_no_return { not step.warnings.is_empty() }
+    }
+  }
+
+  claim if result {
     every at in 0..@recoveries.size { has_way_back(@recoveries[at]) or is_warned_of(self, at) }
   }
 
@@ -182,8 +200,17 @@ fn Plan.has_its_warnings(self) -> Bool {
 
 // The warning at a point of no return doesn't cover what a later step destroys.
 pub fn Plan.unwarned_losses(self) -> List<UnwarnedLoss> {
+  claim result.is_empty() == every at in 0..@recoveries.size {
+    not (@mark(at) == :past_no_return and has_unwarned_loss(self, at))
+  }
+
   var known = Knowledge.of(@outline.start), found = List<UnwarnedLoss>()
   for at, step in @outline.steps {
+    invariant losses.is_known_after(known, @outline, at)
+    invariant found.is_empty() == every earlier in 0..at {
+      not (@mark(earlier) == :past_no_return and has_unwarned_loss(self, earlier))
+    }
+
     if @mark(at) == :past_no_return and step.warnings.is_empty() {
       lost = losses.lost_by(@outline, at, known)
       if not lost.is_empty() {

@@ -43,6 +43,12 @@ pub data EditionIndexes { pinned: store.Index<(Text, Int)> }
 
 pub EditionIndexes is store.Indexes<(Text, Int), Edition> {
   fn add_keys(edit self, _key: (Text, Int), edition: Edition) {
+    claim every revision: (Text, Int) {
+      @pinned.has(revision)
+        == ((old @pinned).has(revision)
+          or any pin in edition.pins { pin.procedure == revision.0 and pin.revision == revision.1 })
+    }
+
     for pin in edition.pins { @pinned.add((pin.procedure, pin.revision)) }
   }
 }
@@ -163,6 +169,11 @@ pub fn State.published_revision(self, name: Str) -> Int? {
 
 // True if this member saved the procedure's revision, and nobody else has published it yet.
 pub fn State.needs_second_reader(self, pin: Pin, member_id: Str) -> Bool {
+  // The rules and the route that publishes both call this, so only a claim would notice a slip.
+  claim result
+    == (@procedures.row((pin.procedure, pin.revision))?.author_id == member_id
+      and not validity.is_published_by_another(self, pin, member_id))
+
   revision = (pin.procedure, pin.revision)
   if @procedures.read(revision, saved => saved.author_id == member_id) != true { return false }
 

@@ -2,6 +2,7 @@
 // `State.rules` has a proof that each change keeps it true.
 import server/store
 import ./documents { Name }
+import ./expansion { Pin }
 import ./revisions { History }
 import ./sources
 import ./state { State }
@@ -73,6 +74,15 @@ pub spec fn outdated_checks_wait(state: State) -> Bool {
         or sources.pins_the_latest(check.report.pins, check.report.called, state.procedures)
       none => state.rechecks.row(key) is none
     }
+  }
+}
+
+// Someone other than this member has published an edition that pins the revision.
+pub spec fn is_published_by_another(state: State, pin: Pin, member_id: Str) -> Bool {
+  any key: (Text, Int) {
+    state.editions.row(key) is some(edition)
+      and edition.pins.has(pin)
+      and edition.reviewer_id != member_id
   }
 }
 

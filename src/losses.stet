@@ -21,6 +21,10 @@ pub spec fn known_after(outline: Outline, count: Int, condition: Name) -> Bool? 
 // The same once the step at `at` is done, and those of the outline's first `count` undo steps that
 // are its own have each had a turn.
 spec fn known_undoing(outline: Outline, at: Int, count: Int, condition: Name) -> Bool? {
+  claim if result == true and known_after(outline, at + 1, condition) != true {
+    any undo in outline.undo_steps { undo.undoes == at and undo.action.establishes.has(condition) }
+  }
+
   decreases count
 
   if count <= 0 or count > outline.undo_steps.size {

@@ -294,3 +294,33 @@ fn way_works(outline: Outline, way: WayBack, take known: Knowledge, begun: Int) 
   safe = outline.safe_states.get(way.safe_state) else return false
   known.assures(safe.holds, safe.absent)
 }
+
+// ## The harm that rule 6 is there to prevent
+
+// This is in terms of a real system, and not of how a loss is found. If a step that may have no way
+// back takes away something that was there, its author has warned of it or written how to get it
+// back.
+pub proof fn nothing_goes_unannounced(plan: Plan, start: SpecSet<Name>, at: Size, condition: Name) {
+  require at < plan.recoveries.size,
+    worlds.meets(start, plan.outline.start.holds, plan.outline.start.absent)
+  claim if plan.is_publishable()
+      and not has_way_back(plan.recoveries[at])
+      and after_steps(plan.outline, start, at).has(condition)
+      and not after_steps(plan.outline, start, at + 1).has(condition) {
+    not plan.outline.steps[at].warnings.is_empty() or any undo in plan.outline.undo_steps {
+      undo.undoes == at and undo.action.establishes.has(condition)
+    }
+  }
+
+  known_is_true(plan.outline, start, at, condition)
+  prove if plan.is_publishable() { not has_unwarned_loss(plan, at) }
+}
+
+proof fn known_is_true(outline: Outline, start: SpecSet<Name>, count: Int, condition: Name) {
+  require worlds.meets(start, outline.start.holds, outline.start.absent)
+  claim if losses.known_after(outline, count, condition) is some(holds) {
+    after_steps(outline, start, count).has(condition) == holds
+  }
+
+  if 0 < count <= outline.steps.size { known_is_true(outline, start, count - 1, condition) }
+}

@@ -60,6 +60,10 @@ fn approve(state: State, tx: Tx, name: Str, revision: Int, check_id: Str) -> Edi
     succeeds
   }
 
+  claim if succeeds and validity.is_valid(state) {
+    validity.has_second_readers(state, name, result)
+  }
+
   // The route has tested the role too, but the rules are about this one.
   if tx.role < Role.reviewer.level { fail error.forbidden() }
 

@@ -146,6 +146,14 @@ pub State is saved_state.Stored {
     if not tx.skips_proof {
       proved require if validity.is_valid(before) { validity.is_valid(after) }
       proved require if validity.is_valid(before) { checks_are_fresh }
+      proved require if validity.is_valid(before) {
+        every name: Text, number: Int {
+          if before.editions.row((name, number)) is none
+              and editions.row((name, number)) is some(added) {
+            validity.has_second_readers(before, name, added)
+          }
+        }
+      }
     }
   }
 }

@@ -5,7 +5,7 @@ import ./documents { Name }
 import ./expansion { Pin }
 import ./revisions { History }
 import ./sources
-import ./state { State }
+import ./state { Edition, State }
 
 pub spec fn is_valid(state: State) -> Bool {
   is_numbered(state.procedures)
@@ -84,6 +84,19 @@ pub spec fn is_published_by_another(state: State, pin: Pin, member_id: Str) -> B
       and edition.pins.has(pin)
       and edition.reviewer_id != member_id
   }
+}
+
+// Rule 7, of an edition that's about to be added: whoever saved a revision that it uses, someone
+// else publishes that now or has done before. Older editions may break it, so it isn't in
+// `is_valid`.
+pub spec fn has_second_readers(state: State, name: Str, edition: Edition) -> Bool {
+  state.runbooks.row((name, edition.revision)) is some(runbook)
+    and runbook.author_id != edition.reviewer_id
+    and every pin in edition.pins {
+      state.procedures.row((pin.procedure, pin.revision)) is some(saved)
+        and (saved.author_id != edition.reviewer_id
+          or is_published_by_another(state, pin, saved.author_id))
+    }
 }
 
 // The harm that rule 4 is there to prevent, in terms of the documents and not of the `called`

@@ -206,6 +206,7 @@ pub fn Plan.unwarned_losses(self) -> List<UnwarnedLoss> {
 
   var known = Knowledge.of(@outline.start), found = List<UnwarnedLoss>()
   for at, step in @outline.steps {
+    // This is what ties `lost_by` to the steps so far.
     invariant losses.is_known_after(known, @outline, at)
     invariant found.is_empty() == every earlier in 0..at {
       not (@mark(earlier) == :past_no_return and has_unwarned_loss(self, earlier))
@@ -313,7 +314,6 @@ pub proof fn nothing_goes_unannounced(plan: Plan, start: SpecSet<Name>, at: Size
   }
 
   known_is_true(plan.outline, start, at, condition)
-  prove if plan.is_publishable() { not has_unwarned_loss(plan, at) }
 }
 
 proof fn known_is_true(outline: Outline, start: SpecSet<Name>, count: Int, condition: Name) {

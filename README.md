@@ -17,7 +17,10 @@ It listens on 127.0.0.1:8080 and keeps its data in data/. `HOST`, `PORT` and `DA
 and `HOSTS` lists the names that it answers to. The two `ADMIN_` settings make the first account.
 
 All of the data is held in memory, whose limit `STET_MEMORY` sets. Each check and each edition has
-its own copy of its procedures' steps, which may take up to about 10 MB.
+its own copy of its procedures' steps, which may take up to about 10 MB. There's no quota, and
+nothing is deleted, so allow for every revision and edition that you'll ever save. A limit of 512 MB
+holds about 6,000 published runbooks of 20 short steps, or about 25 that call the largest procedure
+there can be. Once it's full, saves get 507, or 503 if they're large.
 
 This session needs curl and Python. Ann joins, and the admin makes her an author:
 
@@ -89,8 +92,26 @@ Part of that is:
   undo steps of the steps that have begun.
 - A step that lacks either is a point of no return, and needs a `warning`, on itself or on a call
   that it's in. The steps after it are warned automatically, until there's a way back again.
-- A check fails with `unmet_requirements`, `missing_warning`, `unknown_procedure`, `call_cycle` or
-  `too_large`. The draft is still saved.
+- One of those later steps needs a `warning` too if it loses a condition: it removes one that may
+  have held, and one pass through its own undo steps doesn't put that back.
+- A check fails with `unmet_requirements`, `missing_warning`, `unwarned_loss`, `unknown_procedure`,
+  `call_cycle` or `too_large`. The draft is still saved.
+
+**Write anything that's destroyed as a removal.** The check sees a loss in `"removes": ["old-data"]`,
+and none in `"establishes": ["wiped"]` or in an instruction.
+
+**If the state that you start from is stable, declare it safe,** even if it's the fault that you're
+there to mend. That puts the point of no return where it belongs. Otherwise it falls on the first
+step, however harmless that is.
+
+## Who may publish
+A reviewer or an admin publishes, but not their own work. They get 403 `own_revision` for a
+runbook's revision that they saved, and 403 `own_procedure` if its check pins a procedure's revision
+that they saved, however deep the call. Once someone else has published that revision of the
+procedure, in any edition of any runbook, it no longer stands in their way.
+
+**In a team of two,** one saves both the runbook and the procedure, and the other publishes. If each
+has saved one, neither can publish, until one of them reads the other's and saves it again.
 
 ## Routes
 Send JSON, with the token from `/join` or `/login`. An error has an `error` code and a `message`.
@@ -137,6 +158,11 @@ what it says.
 - (5) Only a reviewer or an admin publishes, and never a revision of a runbook that they saved. Only
   the publishing route adds an edition, and that has the plan and the procedure revisions of the
   check whose id the reviewer sent.
+- (6) In a new edition, a step that lacks a way back and loses a condition has an author's warning.
+  So on any system that matches `start`, if such a step takes away a condition that held, either
+  it has that warning or one of its own undo steps establishes the condition.
+- (7) Each procedure revision that a new edition pins was saved by someone other than its publisher,
+  or is pinned by an earlier edition whose publisher didn't save it.
 
 **Proved** of the functions that make the replies:
 - A check is shown with its own id, plan and procedure revisions, and an edition with its own plan
@@ -148,11 +174,13 @@ what it says.
   latest is `rechecking` just when its recheck is queued, and otherwise `recheck_failed` just when
   its stored check has problems. It's `current` only while that's the check it was published from.
 - A reviewer who isn't the author gets approval for a stored check that isn't queued, hasn't been
-  published, and has a plan that passes the replay.
+  published, and has a plan that passes the replay, unless it pins a procedure revision of theirs
+  that nobody else has published.
 
 **Where the proofs stop:**
-- Rules 1 and 2 hold because every plan is replayed before it's published, and the replay is proved.
+- Rules 1, 2 and 6 hold because every plan is replayed before it's published, and the replay is proved.
   The search that finds the ways back isn't, and nor is it proved that a good runbook passes.
+- Editions from before rules 6 and 7 are as they were, and may break either.
 - What ties checks and editions to their documents, and the queue to the checks, is proved of a new
   server and of each change (src/validity.stet). Nothing tests it of data that's read from disk.
 - The proofs about replies end at the values that are sent. They don't cover the JSON or the text
@@ -169,6 +197,9 @@ that they read.
   procedure that it doesn't reach. These are compared with a model that tries every state, on drawn
   runbooks with and without calls, and with 190 unrelated steps added. If dozens of undo steps
   depend on one another, the search may give up. `too_large` is tested at the limits.
+- The step, the conditions and the order of each `unwarned_loss`, which are compared with the same
+  model. Also the order of the refusals to publish, and what their messages name.
+- That data from before rules 6 and 7 opens, and reads as it did (test/old_data.py).
 - That the JSON, the text and the route for one step tell an engineer the same thing. Drawn editions
   are read back from all three, and each way back is followed from every state that it may start in.
 - That a queued recheck does run, and that each reply to a reviewer is the right one. The server is

@@ -890,6 +890,9 @@ test "the server agrees with the model about who may publish whose procedures" (
         which = if turn < 3 { turn } else { rng.below(3) }
         steps = draw_harmless(edit rng, model.procedure_names[which + 1..])
         save_procedure(edit team, reviewers[rng.below(2)], model.procedure_names[which], steps)
+
+        // The model has no queue, and a check that's in it still counts as its old calls' caller.
+        expect_checks_as_in(team, ann)
         continue
       }
 

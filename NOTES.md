@@ -15,6 +15,11 @@ None.
    itself or on a call that it's in.
 7. Each revision that a new edition uses, of the runbook or of a procedure, has been published by
    someone who didn't save it, in that edition or an earlier one.
+8. An incident never tells me to run a step or an undo step whose requirements may be unmet, given
+   the start and all that's been reported.
+9. An incident says `backed_out` only in a declared safe state.
+10. An incident keeps its edition whatever changes later, and an accepted report is never changed
+    or lost.
 
 ## Other rules
 - Everyone on a server is in one team. Any author can revise any document.
@@ -66,3 +71,23 @@ None.
 - A name is 1 to 64 of `a-z`, `0-9`, `-` and `_`. A title may take 200 bytes, an instruction or a
   warning 2,000, and a document 5 MiB. Text needs a visible character, and can't have control
   characters, apart from tabs and, outside a title, line feeds. An unknown field is refused.
+
+## Other rules for incidents
+- An incident takes the edition's `start`, and each report, on trust.
+- A report is refused with 400 first, then 404, `not_next` and `not_allowed`, even on a closed
+  incident. Only `observed` may have `holds` or `absent`. Like a `start`, each takes up to 256
+  names, and may repeat one.
+- A report is shown as it was sent, so a list or a note that was left out stays out. `by` is the
+  member's name.
+- A step that has failed counts as begun from then on, unless it's atomic. Until it's done, the
+  edition's own way back is its `if_it_fails`, even after an observation or a retry.
+- `done` is allowed at once after the failure of something that has no effects.
+- Backing out by a way that has no undo steps makes an incident `backed_out` at once. Once it has
+  begun to back out, an incident never goes forward again.
+- After a failed undo step, a way back that repeats nothing comes first. Failing that, a way keeps
+  only the repeats that it needs to reach its safe state. A series of them that it would work
+  without, such as a stop and a start, goes too.
+- An incident's search for a way back has the effort of a whole check. If it gives up, `way_back` is
+  null.
+- An incident that has 2,000 reports still shows its `next` and its `way_back`.
+- Both lists of incidents are in the order that they were started.

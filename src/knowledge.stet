@@ -1,9 +1,11 @@
 // What an engineer can be sure of partway through a runbook. Each condition is known to hold, known
 // to be absent, or unknown, and an unknown one meets no requirement.
+import server/store
 import ./documents { Action, Name, Situation }
 import ./worlds
 
 pub type Knowledge { pub readonly facts: Map<Name, Bool> }
+pub Knowledge is store.Row
 
 // True if nothing that's known is wrong in this world.
 pub spec fn Knowledge.is_true_of(self, world: SpecSet<Name>) -> Bool {

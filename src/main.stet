@@ -11,6 +11,7 @@ import server/members
 import server/saved_state
 import ./accounts
 import ./checks
+import ./incidents
 import ./procedures
 import ./published
 import ./publishing
@@ -27,6 +28,7 @@ fn add_routes(edit router: http.Router<Text>) {
   runbooks.add_routes(edit router)
   publishing.add_routes(edit router)
   published.add_routes(edit router)
+  incidents.add_routes(edit router)
   checks.recheck_in_background(edit router)
   router.health("/healthz", () => true)
 }

@@ -914,6 +914,63 @@ test "the server agrees with the model about who may publish whose procedures" (
   })
 }
 
+// ## Incidents
+
+const undrain = "undrain ?db-up +serving"
+
+// Ann's runbook is published as edition 1 of "full-disk". Returns her, and Ed, who's a reader.
+fn with_full_disk(runbook: Runbook = samples.full_disk()) -> (TestClient, TestClient) {
+  ann = member("ann", :author)
+  _ = ann.put("/procedures/drain/revisions/1", drain_with([undrain]))
+  check = ann.put("/runbooks/full-disk/revisions/1", json.encode(runbook))
+  expect publish(log_in("root"), "full-disk", 1, check).status() == 201
+  (ann, member("ed", :reader))
+}
+
+fn start_incident(reader: TestClient, name: Str = "full-disk", edition: Int = 1) -> Reply {
+  reader.post("/incidents", json.object().put("runbook", name).put("edition", edition).finish())
+}
+
+test "an incident begins at step 1, knowing what its edition's start says" with scenarios {
+  with_server(() => {
+    var runbook = samples.full_disk()
+    runbook.start.absent = ["paged"]
+    runbook.steps.push(step("tell +told +all-clear"))
+    (ann, ed) = with_full_disk(runbook)
+    started = start_incident(ed)
+    expect started.status() == 201 and started.int_at("id") == 1
+    expect started.text_at("runbook") == "full-disk" and started.int_at("edition") == 1
+    expect started.text_at("standing") == "current" and started.json_at("closed") == "false"
+    expect started.text_at("status") == "running"
+    expect started.json_at("next.step") == ed.get("/published/full-disk").json_at("plan.steps.0")
+    expect started.json_at("conditions")
+      == `{"holds":["db-up","old-logs","serving"],"absent":["paged"],"unknown":["all-clear","told"]}`
+
+    expect ann.get("/incidents/1").body == started.body
+    expect ann.get("/incidents/2").status() == 404
+    expect start_incident(ann).int_at("id") == 2
+  })
+}
+
+test "only the latest edition starts an incident, whatever its standing" with scenarios {
+  with_server(() => {
+    (ann, ed) = with_full_disk()
+    _ = ann.put("/procedures/drain/revisions/2", drain_with([]))
+    _ = rechecked(ann, "full-disk", 1)
+    expect start_incident(ed).text_at("standing") == "recheck_failed"
+
+    _ = ann.put("/procedures/drain/revisions/3", drain)
+    _ = publish_as_rechecked(log_in("root"), "full-disk")
+    refused = start_incident(ed)
+    expect refused.status() == 409 and refused.text_at("error") == "superseded"
+    for edition in [-1, 0, 3] { expect start_incident(ed, edition: edition).status() == 404 }
+    expect start_incident(ed, "missing").status() == 404
+    expect start_incident(ed, edition: 2).int_at("id") == 2
+  })
+}
+
+// ## Every route
+
 // Everyone on a server is in one team, so its "customers" share everything.
 fn set_up_team(name: Str) -> Customer {
   (admin, author) = (member("{name}-admin", :admin), member("{name}-author", :author))
@@ -922,6 +979,7 @@ fn set_up_team(name: Str) -> Customer {
   check = author.put("/runbooks/{name}/revisions/1", runbook_of([call(name)]))
   _ = publish(admin, name, 1, check)
   _ = author.put("/runbooks/{name}/revisions/2", runbook_of([call(name), step("look")]))
+  expect start_incident(reader, name).status() == 201
   same = "{name}-spare password"
   passwords = json.object().put("old_password", same).put("new_password", same).finish()
   expect member("{name}-spare", :waiting).post("/password", passwords).status() == 200
@@ -930,7 +988,7 @@ fn set_up_team(name: Str) -> Customer {
     refused: [
       (author, "/members/*"),
       (author, "POST /runbooks/:name/revisions/:revision/publish"),
-      (reader, "/* except /published/* /join /login /logout /password /healthz"),
+      (reader, "/* except /published/* /incidents/* /join /login /logout /password /healthz"),
       (waiting, "/* except /join /login /logout /password /healthz"),
     ],
   }

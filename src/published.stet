@@ -52,7 +52,7 @@ spec fn is_told_truly(
     and (if told == :current { check?.id == edition.check_id })
 }
 
-fn standing_of(state: State, name: Str, number: Int, edition: Edition) -> Standing {
+pub fn standing_of(state: State, name: Str, number: Int, edition: Edition) -> Standing {
   claim is_told_truly(result, state, name, number, edition)
 
   if number < state.editions.count_under(name) { return :superseded }

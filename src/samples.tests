@@ -74,3 +74,17 @@ pub fn runbook(start: Str, safe_states: [Str], take steps: List<Entry>) -> Runbo
     steps,
   }
 }
+
+// The runbook in README.md, or a copy that differs in one of its first two steps.
+pub fn full_disk(take drain: Entry = call("drain"), is_stop_atomic: Bool = false) -> Runbook {
+  runbook(
+    "+serving +db-up +old-logs",
+    ["as-before +serving +old-logs", "fixed +serving -old-logs"],
+    [
+      drain,
+      step("stop-db !serving -db-up", ["start-db +db-up"], is_atomic: is_stop_atomic),
+      step("purge !db-up -old-logs", warning: "Logs that are half deleted cannot be replayed."),
+      step("resume +db-up +serving"),
+    ],
+  )
+}

@@ -5,6 +5,7 @@ import ./checker { Report }
 import ./documents { Procedure, Runbook, Title }
 import ./expansion { Pin }
 import ./plans { Plan }
+import ./progress { Progress }
 import ./revisions { History, Revision }
 import ./roles { Role }
 import ./sources
@@ -53,6 +54,9 @@ pub EditionIndexes is store.Indexes<(Text, Int), Edition> {
   }
 }
 
+// One use of an edition, which it names by its runbook and its number.
+pub data Incident { runbook: Text, edition: Int, progress: Progress, is_closed: Bool = false }
+
 pub type State {
   pub procedures: History<Revision<Procedure>> = store.Table(),
   pub runbooks: History<Revision<Runbook>> = store.Table(),
@@ -63,6 +67,9 @@ pub type State {
 
   // The checks that a changed procedure has outdated, and since when each has been waiting.
   pub rechecks: store.Table<(Text, Int), Moment> = store.Table(),
+
+  // By id. Ids count up from 1.
+  pub incidents: store.Table<Int, Incident> = store.Table(),
 }
 
 pub State is store.Tables
@@ -76,7 +83,7 @@ pub State is saved_state.Stored {
 
   fn rules(before: State, after: State, edit tx: Tx) {
     // A new table won't compile until it's listed here.
-    State { procedures, runbooks, editions, checks, rechecks } = after
+    State { procedures, runbooks, editions, checks, rechecks, incidents } = after
 
     history_is_fixed = procedures.all_old_rows(before.procedures, _ => false)
       and runbooks.all_old_rows(before.runbooks, _ => false)
@@ -142,6 +149,18 @@ pub State is saved_state.Stored {
       and rechecks.all_changes(before.rechecks, (key, _, _) => after.is_settled(key))
     tx.guard_rule("an outdated check waits for its recheck", checks_are_fresh)
 
+    keep_editions = incidents.all_changes(before.incidents, (_, earlier, later) => {
+      later is some(incident)
+        and editions.has((incident.runbook, incident.edition))
+        and if earlier is some(was) {
+          was.runbook == incident.runbook and was.edition == incident.edition
+        } else {
+          true
+        }
+    })
+
+    tx.guard_rule("an incident keeps its edition", keep_editions)
+
     // These are only proved, and never run. Unlike the rules above, they start from valid data.
     if not tx.skips_proof {
       proved require if validity.is_valid(before) { validity.is_valid(after) }
@@ -169,6 +188,12 @@ pub fn State.add_edition(edit self, name: Str, take edition: Edition) -> Int {
 // Reads from a runbook's latest edition, without copying it. Returns none if it's unpublished.
 pub fn State.latest_edition<R: Owned>(self, name: Str, part: fn(Edition) -> R) -> R? {
   @editions.read((name, @editions.count_under(name)), part)
+}
+
+// Reads from an incident's edition, without copying it.
+pub fn State.edition_of<R: Owned, E>(self, incident: Incident, part: fn(Edition) -> R fails E) -> R
+    fails E {
+  @editions.read((incident.runbook, incident.edition), part) else panic("an edition is kept")
 }
 
 pub fn State.published_revision(self, name: Str) -> Int? {

@@ -199,3 +199,28 @@ test "a check is outdated once a procedure that it lacked is added" {
   state.procedures.put(("drain", 1), procedure_revision("New"))
   expect not state.is_up_to_date(report)
 }
+
+fn with_incident() -> State {
+  var state = with_checked_runbook()
+  edition = edition_of(state, "cy")
+  for key in [("restart", 1), ("restart", 2), ("other", 1)] { state.editions.put(key, edition) }
+  progress = Progress.at_start(edition.plan.outline)
+  state.incidents.put(1, Incident { runbook: "restart", edition: 1, progress })
+  state
+}
+
+test "an incident has an edition, and keeps it" {
+  before = with_incident()
+  incident = before.incidents.get(1) else panic("it's been started")
+  for moved in [Incident { ..incident, edition: 2 }, Incident { ..incident, runbook: "other" }] {
+    expect is_allowed(before, state => state.incidents.put(2, moved))
+    expect not is_allowed(before, state => state.incidents.put(1, moved))
+  }
+
+  expect not is_allowed(before, state => state.incidents.put(2, Incident {
+    ..incident,
+    edition: 3,
+  }))
+
+  expect not is_allowed(before, state => state.incidents.remove(1))
+}

@@ -4,6 +4,7 @@ import json { Json }
 import server/account
 import server/http { Anyone, NoLimit, Request, Response, SignedIn }
 import server/members
+import server/saved_state { Tx }
 import server/verbs { Verbs }
 import ./paging { Page }
 import ./roles { Admin, Role }
@@ -81,6 +82,8 @@ pub type Names { members: Frozen<members.Members> }
 pub fn Names.of(self, id: Str) -> Text {
   @members.get(id)?.name else panic("no account is deleted")
 }
+
+pub fn names_in(tx: Tx) -> Names { Names { members: Frozen.of(copy tx.members) } }
 
 pub fn read_with_names<T: Copy + Owned>(
   request: Request,

@@ -1,13 +1,15 @@
 // Incidents as clients see them.
 import format
 import json { Json }
+import ./accounts { Names }
 import ./documents { Name }
 import ./knowledge { Knowledge }
 import ./outlines { Outline }
 import ./plans { Plan }
-import ./progress { Status, Task }
+import ./progress { Status }
 import ./published { Standing }
-import ./state { Edition, Incident, State }
+import ./reports { Filed, Kind, Sent, Task }
+import ./state { Incident, State }
 import ./views { StepView }
 
 pub data IncidentSummary is Json {
@@ -22,10 +24,14 @@ pub data IncidentSummary is Json {
 pub type NextView = step(StepView)
 pub data ConditionsView { holds: List<Name>, absent: List<Name>, unknown: List<Name> }
 
+pub data ReportView { sent: format.Flat<Sent>, step: Int?, by: Text, at: Moment }
+
 pub data IncidentView {
   summary: format.Flat<IncidentSummary>,
   next: NextView?,
   conditions: ConditionsView,
+  allowed: List<Kind>,
+  reports: List<ReportView>,
 }
 
 pub IncidentView is Json { writes_null = true }
@@ -36,18 +42,20 @@ pub fn summary_of(state: State, id: Int, incident: Incident) -> IncidentSummary 
     runbook: incident.runbook,
     edition: incident.edition,
     standing: published.standing_of(state, incident.runbook, incident.edition, edition),
-    closed: incident.is_closed,
+    closed: incident.progress.is_closed,
     status: incident.progress.status(edition.plan.outline),
   })
 }
 
-pub fn of_incident(state: State, id: Int, incident: Incident) -> IncidentView {
+pub fn of_incident(state: State, names: Names, id: Int, incident: Incident) -> IncidentView {
   state.edition_of(incident, edition => {
     (plan, progress) = (edition.plan, incident.progress)
     IncidentView {
       summary: format.Flat(summary_of(state, id, incident)),
       next: progress.next(plan.outline).map(task => of_task(plan, task)),
       conditions: of_conditions(plan.outline, progress.known),
+      allowed: Kind.all.filter(kind => progress.allows(plan, kind)),
+      reports: state.reports.all().under(id).values().map(report => of_report(report, names)),
     }
   })
 }
@@ -64,5 +72,14 @@ fn of_conditions(outline: Outline, known: Knowledge) -> ConditionsView {
     holds: all.filter(condition => known.facts.get(condition) == true),
     absent: all.filter(condition => known.facts.get(condition) == false),
     unknown: all.filter(condition => not known.facts.has(condition)),
+  }
+}
+
+fn of_report(report: Filed, names: Names) -> ReportView {
+  ReportView {
+    sent: format.Flat(report.sent),
+    step: if report.task is some(:step(at)) { at + 1 } else { none },
+    by: names.of(report.reporter_id),
+    at: report.reported_at,
   }
 }

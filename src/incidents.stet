@@ -2,23 +2,28 @@
 import error
 import json { Json }
 import server/http { Created, Reply, Request, Response }
+import server/saved_state { Tx }
 import server/verbs { Verbs }
+import ./accounts
 import ./documents { Name }
 import ./incident_views { IncidentView }
+import ./legibility
 import ./progress { Progress }
+import ./reports { Filed, Sent }
 import ./roles { Reader }
 import ./state { Incident, State, database }
 
 pub fn add_routes(edit router: http.Router<Text>) {
   router.write("POST /incidents", start)
   router.read("GET /incidents/:id", show)
+  router.write("PUT /incidents/:id/reports/:number", report)
 }
 
 // The engineer names the edition, so that they can't be given steps other than those they read.
 data NewIncident is Json { runbook: Name, edition: Int }
 
 fn start(reader: Reader, request: Request, new: NewIncident) -> Response {
-  database.write(request, reader.caller, (state, _) => {
+  database.write(request, reader.caller, (state, tx) => {
     progress = error.found(state.editions.read((new.runbook, new.edition), edition => {
       Progress.at_start(edition.plan.outline)
     }))
@@ -30,12 +35,49 @@ fn start(reader: Reader, request: Request, new: NewIncident) -> Response {
     id = state.incidents.size() + 1
     incident = Incident { runbook: new.runbook, edition: new.edition, progress }
     state.incidents.insert(id, incident)
-    Created(incident_views.of_incident(state, id, incident)).respond()
+    Created(incident_views.of_incident(state, accounts.names_in(tx), id, incident)).respond()
   })
 }
 
 fn show(_: Reader, request: Request, id: Int) -> IncidentView {
-  database.read(request, state => {
-    incident_views.of_incident(state, id, error.found(state.incidents.get(id)))
+  accounts.read_with_names(request, (state, names) => {
+    incident_views.of_incident(state, names, id, error.found(state.incidents.get(id)))
   })
+}
+
+fn report(reader: Reader, request: Request, id: Int, number: Int, sent: Sent) -> Response {
+  if sent.note is some(note) { legibility.refuse_if_unseen("note", note) }
+  database.write(request, reader.caller, (state, tx) => {
+    incident = add_report(edit state, tx, id, number, sent)
+    Created(incident_views.of_incident(state, accounts.names_in(tx), id, incident)).respond()
+  })
+}
+
+// The engineer names the report's number, so of two who report the same thing, the second is told.
+// Returns the incident as it now is.
+fn add_report(edit state: State, tx: Tx, id: Int, number: Int, sent: Sent) -> Incident {
+  earlier = error.found(state.incidents.get(id))
+  next = earlier.progress.report_count + 1
+  if number != next {
+    fail error.conflict("The next report is {next}.", code: "not_next")
+  }
+
+  var incident = earlier
+  task = state.edition_of(earlier, edition => {
+    if not incident.progress.allows(edition.plan, sent.kind) {
+      fail error.conflict("That can't be reported now.", code: "not_allowed")
+    }
+
+    incident.progress.record(edition.plan, sent)
+  })
+
+  state.reports.insert((id, number), Filed {
+    sent,
+    task,
+    reporter_id: tx.user_id,
+    reported_at: tx.now,
+  })
+
+  state.incidents.put(id, incident)
+  incident
 }

@@ -1,5 +1,6 @@
-// Refuses a new document that has text which nobody could see, such as a warning that's only a
-// zero-width space. Title and Prose can't have this rule, since rows that are saved may break it.
+// Refuses a new document or note that has text which nobody could see, such as a warning that's
+// only a zero-width space. Title and Prose can't have this rule, since rows that are saved may
+// break it.
 import error
 import unicode
 import ./documents { Entry }
@@ -11,7 +12,7 @@ fn is_visible(char: Char) -> Bool {
     and not (char.is_space() or unicode.is_default_ignorable(char) or char == blank_braille)
 }
 
-fn refuse_if_unseen(field: Str, text: Str) {
+pub fn refuse_if_unseen(field: Str, text: Str) {
   if not text.chars.any(char => is_visible(char)) {
     fail error.with_field(error.bad_request("must have a visible character"), field)
   }

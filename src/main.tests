@@ -969,6 +969,123 @@ test "only the latest edition starts an incident, whatever its standing" with sc
   })
 }
 
+fn put_report(reader: TestClient, incident: Reply, body: Str) -> Reply {
+  number = incident.int_at("reports.size") + 1
+  reader.put("/incidents/{incident.int_at("id")}/reports/{number}", body)
+}
+
+fn report_of(kind: Str) -> Text { json.object().put("type", kind).finish() }
+
+// Sends a report of each of these types, and returns the incident as it then is.
+fn report(reader: TestClient, take incident: Reply, kinds: Str) -> Reply {
+  for kind in kinds.words() {
+    incident = put_report(reader, incident, report_of(kind))
+    expect incident.status() == 201
+  }
+
+  incident
+}
+
+fn allowed_in(incident: Reply) -> Text {
+  json.decode<List<Text>>(incident.json_at("allowed")).join(" ")
+}
+
+// The report is refused, and leaves the incident as it was.
+fn expect_not_allowed(reader: TestClient, incident: Reply, body: Str) {
+  refused = put_report(reader, incident, body)
+  expect refused.status() == 409 and refused.text_at("error") == "not_allowed"
+  expect reader.get("/incidents/{incident.int_at("id")}").body == incident.body
+}
+
+test "an incident goes through its steps, and is closed" with scenarios {
+  with_server(() => {
+    (_, ed) = with_full_disk()
+    started = start_incident(ed)
+    expect allowed_in(started) == "done close"
+
+    halfway = report(ed, started, "done done")
+    expect halfway.int_at("next.step.number") == 3
+      and halfway.int_at("next.step.warnings.size") == 2
+
+    finished = report(ed, halfway, "done done")
+    expect finished.text_at("status") == "finished" and finished.json_at("next") == "null"
+    expect_not_allowed(ed, finished, report_of("done"))
+
+    closed = report(ed, finished, "close")
+    expect closed.text_at("status") == "finished" and closed.json_at("closed") == "true"
+    expect allowed_in(closed) == ""
+    expect_not_allowed(ed, closed, report_of("close"))
+  })
+}
+
+test "a report is kept as it was sent, with who sent it and when" with scenarios {
+  with_server(() => {
+    (ann, ed) = with_full_disk()
+    first = put_report(ann, start_incident(ed), `{"type":"done","note":"Slow.\nVery."}`)
+    wait(1h)
+    closed = report(ed, first, "close")
+    (earlier, later) = (closed.text_at("reports.0.at"), closed.text_at("reports.1.at"))
+    expect closed.json_at("reports").replace(earlier, "earlier").replace(later, "later")
+      == `[{"type":"done","note":"Slow.\nVery.","step":1,"by":"ann","at":"earlier"},`
+        + `{"type":"close","by":"ed","at":"later"}]`
+    expect earlier.starts_with("2027-03-01T09:") and later.starts_with("2027-03-01T10:")
+    expect closed.text_at("status") == "running" and closed.json_at("next") == "null"
+  })
+}
+
+test "a report has to be well formed, and the next" with scenarios {
+  with_server(() => {
+    (_, ed) = with_full_disk()
+    started = start_incident(ed)
+    with_note = json.object().put("type", "done").put("note", "?").finish()
+    for note in ["", " ", "\u{200b}", `\u001b[2J`, "x".repeat(2_001)] {
+      expect put_report(ed, started, with_note.replace("?", note)).status() == 400
+    }
+
+    for body in [`{}`, `{"type":"skip"}`, `{"type":"done","step":1}`] {
+      expect put_report(ed, started, body).status() == 400
+    }
+
+    expect ed.put("/incidents/2/reports/1", report_of("done")).status() == 404
+    longest = put_report(ed, started, with_note.replace("?", "x".repeat(2_000)))
+    _ = report(ed, longest, "close")
+    for number in [-1, 0, 1, 2, 4] {
+      refused = ed.put("/incidents/1/reports/{number}", report_of("done"))
+      expect refused.status() == 409 and refused.text_at("error") == "not_next"
+    }
+  })
+}
+
+test "when two readers send the same report, it counts once" with scenarios {
+  with_server(() => {
+    (_, ed) = with_full_disk()
+    (readers, started) = ([ed, member("flo", :reader)], start_incident(ed))
+    expect put_report(member("wes", :waiting), started, report_of("done")).status() == 403
+
+    replies = simulate(only: [], () => tasks.map_index(2, i => {
+      put_report(readers[i], started, report_of("done"))
+    }))
+
+    expect replies.map(reply => reply.status()).sorted() == [201, 409]
+    expect replies.any(reply => reply.status() == 409 and reply.text_at("error") == "not_next")
+    shown = ed.get("/incidents/1")
+    expect shown.int_at("next.step.number") == 2 and shown.int_at("reports.size") == 1
+  })
+}
+
+test "whatever fails, a report that was acknowledged is kept, and counts once" with scenarios {
+  with_server(() => {
+    (_, ed) = with_full_disk()
+    started = start_incident(ed)
+    first_try = simulate(() => put_report(ed, started, report_of("done")))
+    retry = put_report(ed, started, report_of("done"))
+    if first_try.end is :status(201) { expect retry.text_at("error") == "not_next" }
+
+    shown = ed.get("/incidents/1")
+    expect shown.int_at("next.step.number") == 2 and shown.int_at("reports.size") == 1
+  })
+}
+
 // ## Every route
 
 // Everyone on a server is in one team, so its "customers" share everything.
@@ -979,7 +1096,7 @@ fn set_up_team(name: Str) -> Customer {
   check = author.put("/runbooks/{name}/revisions/1", runbook_of([call(name)]))
   _ = publish(admin, name, 1, check)
   _ = author.put("/runbooks/{name}/revisions/2", runbook_of([call(name), step("look")]))
-  expect start_incident(reader, name).status() == 201
+  _ = report(reader, start_incident(reader, name), "done")
   same = "{name}-spare password"
   passwords = json.object().put("old_password", same).put("new_password", same).finish()
   expect member("{name}-spare", :waiting).post("/password", passwords).status() == 200

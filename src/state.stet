@@ -6,6 +6,7 @@ import ./documents { Procedure, Runbook, Title }
 import ./expansion { Pin }
 import ./plans { Plan }
 import ./progress { Progress }
+import ./reports { Filed }
 import ./revisions { History, Revision }
 import ./roles { Role }
 import ./sources
@@ -55,7 +56,7 @@ pub EditionIndexes is store.Indexes<(Text, Int), Edition> {
 }
 
 // One use of an edition, which it names by its runbook and its number.
-pub data Incident { runbook: Text, edition: Int, progress: Progress, is_closed: Bool = false }
+pub data Incident { runbook: Text, edition: Int, progress: Progress }
 
 pub type State {
   pub procedures: History<Revision<Procedure>> = store.Table(),
@@ -70,6 +71,9 @@ pub type State {
 
   // By id. Ids count up from 1.
   pub incidents: store.Table<Int, Incident> = store.Table(),
+
+  // By incident and number. Each incident's numbers count up from 1.
+  pub reports: store.Table<(Int, Int), Filed> = store.Table(),
 }
 
 pub State is store.Tables
@@ -83,7 +87,7 @@ pub State is saved_state.Stored {
 
   fn rules(before: State, after: State, edit tx: Tx) {
     // A new table won't compile until it's listed here.
-    State { procedures, runbooks, editions, checks, rechecks, incidents } = after
+    State { procedures, runbooks, editions, checks, rechecks, incidents, reports } = after
 
     history_is_fixed = procedures.all_old_rows(before.procedures, _ => false)
       and runbooks.all_old_rows(before.runbooks, _ => false)
@@ -160,6 +164,9 @@ pub State is saved_state.Stored {
     })
 
     tx.guard_rule("an incident keeps its edition", keep_editions)
+
+    reports_are_fixed = reports.all_old_rows(before.reports, _ => false)
+    tx.guard_rule("a report never changes", reports_are_fixed)
 
     // These are only proved, and never run. Unlike the rules above, they start from valid data.
     if not tx.skips_proof {

@@ -224,3 +224,22 @@ test "an incident has an edition, and keeps it" {
 
   expect not is_allowed(before, state => state.incidents.remove(1))
 }
+
+test "a report never changes" {
+  var before = with_incident()
+  filed = Filed {
+    sent: reports.Sent { kind: :close },
+    task: none,
+    reporter_id: "ed",
+    reported_at: Moment.epoch(),
+  }
+
+  before.reports.put((1, 1), filed)
+  expect is_allowed(before, state => state.reports.put((1, 2), filed))
+  expect not is_allowed(before, state => state.reports.put((1, 1), Filed {
+    ..filed,
+    reporter_id: "cy",
+  }))
+
+  expect not is_allowed(before, state => state.reports.remove((1, 1)))
+}

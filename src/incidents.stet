@@ -6,8 +6,9 @@ import server/saved_state { Tx }
 import server/verbs { Verbs }
 import ./accounts
 import ./documents { Name }
-import ./incident_views { IncidentView }
+import ./incident_views { IncidentSummary, IncidentView }
 import ./legibility
+import ./paging { Page }
 import ./progress { Progress }
 import ./reports { Filed, Sent }
 import ./roles { Reader }
@@ -15,6 +16,7 @@ import ./state { Incident, State, database }
 
 pub fn add_routes(edit router: http.Router<Text>) {
   router.write("POST /incidents", start)
+  router.read("GET /incidents", list)
   router.read("GET /incidents/:id", show)
   router.write("PUT /incidents/:id/reports/:number", report)
 }
@@ -36,6 +38,26 @@ fn start(reader: Reader, request: Request, new: NewIncident) -> Response {
     incident = Incident { runbook: new.runbook, edition: new.edition, progress }
     state.incidents.insert(id, incident)
     Created(incident_views.of_incident(state, accounts.names_in(tx), id, incident)).respond()
+  })
+}
+
+data Filter is http.Query { closed: Bool = false }
+
+fn list(
+  _: Reader,
+  request: Request,
+  wanted: paging.Wanted,
+  filter: Filter,
+) -> Page<IncidentSummary> {
+  database.read(request, state => {
+    page = state.incidents
+      .all_with_key(it => it.closed, filter.closed)
+      .page(
+        wanted.after,
+        wanted.limit,
+        (id, incident) => incident_views.summary_of(state, id, incident),
+      )
+    Page { items: page.items, next: page.next }
   })
 }
 

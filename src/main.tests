@@ -1018,6 +1018,30 @@ test "an incident goes through its steps, and is closed" with scenarios {
   })
 }
 
+fn ids_in(page: Reply) -> List<Int> {
+  List.filled_by(page.int_at("items.size"), at => page.int_at("items.{at}.id"))
+}
+
+test "open incidents and closed ones are listed apart, oldest first" with scenarios {
+  with_server(() => {
+    (_, ed) = with_full_disk()
+    started = List.filled_by(12, _ => start_incident(ed))
+    for id in [11, 2] { _ = report(ed, started[id - 1], "done done done done close") }
+
+    closed = ed.get("/incidents?closed=true")
+    expect ids_in(closed) == [2, 11] and closed.json_at("next") == "null"
+    expect closed.json_at("items.0")
+      == `{"id":2,"runbook":"full-disk","edition":1,"standing":"current","closed":true,`
+        + `"status":"finished"}`
+
+    first = ed.get("/incidents?limit=3")
+    expect ids_in(first) == [1, 3, 4]
+    _ = report(ed, started[3], "close")
+    second = ed.get("/incidents?closed=false&after={first.text_at("next")}")
+    expect ids_in(second) == [5, 6, 7, 8, 9, 10, 12] and second.json_at("next") == "null"
+  })
+}
+
 test "a report is kept as it was sent, with who sent it and when" with scenarios {
   with_server(() => {
     (ann, ed) = with_full_disk()

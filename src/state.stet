@@ -58,6 +58,13 @@ pub EditionIndexes is store.Indexes<(Text, Int), Edition> {
 // One use of an edition, which it names by its runbook and its number.
 pub data Incident { runbook: Text, edition: Int, progress: Progress }
 
+// `closed` finds the incidents that are closed, or those that are open.
+pub data IncidentIndexes { closed: store.Index<Bool> }
+
+pub IncidentIndexes is store.Indexes<Int, Incident> {
+  fn add_keys(edit self, _id: Int, incident: Incident) { @closed.add(incident.progress.is_closed) }
+}
+
 pub type State {
   pub procedures: History<Revision<Procedure>> = store.Table(),
   pub runbooks: History<Revision<Runbook>> = store.Table(),
@@ -70,7 +77,7 @@ pub type State {
   pub rechecks: store.Table<(Text, Int), Moment> = store.Table(),
 
   // By id. Ids count up from 1.
-  pub incidents: store.Table<Int, Incident> = store.Table(),
+  pub incidents: store.Table<Int, Incident, store.InMemory, IncidentIndexes> = store.Table(),
 
   // By incident and number. Each incident's numbers count up from 1.
   pub reports: store.Table<(Int, Int), Filed> = store.Table(),

@@ -25,7 +25,7 @@ fn is_printable(text: Str) -> Bool {
 
 pub type Conditions = List<Name> where it.size <= 16, "can name at most 16 conditions"
 
-fn are_disjoint(these: [Name], those: [Name]) -> Bool {
+pub fn are_disjoint(these: [Name], those: [Name]) -> Bool {
   these.all(condition => not those.has(condition))
 }
 

@@ -86,7 +86,7 @@ fn add_report(edit state: State, tx: Tx, id: Int, number: Int, sent: Sent) -> In
 
   var incident = earlier
   task = state.edition_of(earlier, edition => {
-    if not incident.progress.allows(edition.plan, sent.kind) {
+    if not incident.progress.accepts(edition.plan, sent) {
       fail error.conflict("That can't be reported now.", code: "not_allowed")
     }
 

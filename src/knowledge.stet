@@ -75,6 +75,11 @@ pub fn Knowledge.interrupt(edit self, action: Action) {
   @doubt(action.establishes, true)
 }
 
+pub fn Knowledge.observe(edit self, seen: Situation) {
+  @learn(seen.absent, false)
+  @learn(seen.holds, true)
+}
+
 fn Knowledge.learn(edit self, conditions: [Name], holds: Bool) {
   claim every other: Name {
     @facts.get(other) == if conditions.has(other) { some(holds) } else { (old @facts).get(other) }

@@ -986,6 +986,24 @@ fn report(reader: TestClient, take incident: Reply, kinds: Str) -> Reply {
   incident
 }
 
+fn reported(reader: TestClient, kinds: Str) -> Reply {
+  report(reader, start_incident(reader), kinds)
+}
+
+// The conditions are written as "+up -frozen".
+fn observation(words: Str) -> Text {
+  seen = samples.action("look {words}")
+  json.object()
+    .put("type", "observed")
+    .put("holds", seen.establishes)
+    .put("absent", seen.removes)
+    .finish()
+}
+
+fn observe(reader: TestClient, incident: Reply, words: Str) -> Reply {
+  put_report(reader, incident, observation(words))
+}
+
 fn allowed_in(incident: Reply) -> Text {
   json.decode<List<Text>>(incident.json_at("allowed")).join(" ")
 }
@@ -1001,7 +1019,7 @@ test "an incident goes through its steps, and is closed" with scenarios {
   with_server(() => {
     (_, ed) = with_full_disk()
     started = start_incident(ed)
-    expect allowed_in(started) == "done close"
+    expect allowed_in(started) == "done failed close"
 
     halfway = report(ed, started, "done done")
     expect halfway.int_at("next.step.number") == 3
@@ -1015,6 +1033,60 @@ test "an incident goes through its steps, and is closed" with scenarios {
     expect closed.text_at("status") == "finished" and closed.json_at("closed") == "true"
     expect allowed_in(closed) == ""
     expect_not_allowed(ed, closed, report_of("close"))
+  })
+}
+
+test "a step that fails leaves its effects unknown, and can be retried" with scenarios {
+  with_server(() => {
+    (_, ed) = with_full_disk()
+    failed = reported(ed, "done failed")
+    expect failed.text_at("status") == "failed" and failed.int_at("reports.1.step") == 2
+    expect failed.json_at("conditions.unknown") == `["db-up"]` and failed.json_at("next") == "null"
+    expect allowed_in(failed) == "retry observed close"
+
+    retried = report(ed, failed, "retry")
+    expect retried.text_at("status") == "running" and retried.int_at("next.step.number") == 2
+  })
+}
+
+test "a step that may have spoiled its own requirement waits for the engineer to look"
+    with scenarios {
+  with_server(() => {
+    (_, ed) = with_full_disk()
+    failed = reported(ed, "failed")
+    expect failed.json_at("conditions.unknown") == `["serving"]`
+    for kind in ["retry", "done"] { expect_not_allowed(ed, failed, report_of(kind)) }
+
+    untouched = put_report(ed, failed, `{"type":"observed","holds":["serving"]}`)
+    expect allowed_in(untouched) == "retry close"
+    expect untouched.json_at("reports.1")
+      .starts_with(`{"type":"observed","holds":["serving"],"by":`)
+
+    drained = observe(ed, reported(ed, "failed"), "-serving")
+    expect allowed_in(drained) == "done close"
+    expect report(ed, drained, "done").int_at("next.step.number") == 2
+  })
+}
+
+test "only what's unknown can be observed" with scenarios {
+  with_server(() => {
+    (_, ed) = with_full_disk()
+    failed = reported(ed, "done done failed")
+    expect allowed_in(failed) == "retry observed close"
+    for words in ["+serving", "-serving", "+old-logs -db-up", "+misspelled"] {
+      expect_not_allowed(ed, failed, observation(words))
+    }
+
+    expect allowed_in(observe(ed, failed, "-old-logs")) == "done retry close"
+  })
+}
+
+test "an atomic step that fails has changed nothing" with scenarios {
+  with_server(() => {
+    (_, ed) = with_full_disk(samples.full_disk(is_stop_atomic: true))
+    failed = reported(ed, "done failed")
+    expect failed.json_at("conditions.unknown") == "[]"
+    expect allowed_in(failed) == "retry close"
   })
 }
 
@@ -1066,7 +1138,15 @@ test "a report has to be well formed, and the next" with scenarios {
       expect put_report(ed, started, with_note.replace("?", note)).status() == 400
     }
 
-    for body in [`{}`, `{"type":"skip"}`, `{"type":"done","step":1}`] {
+    for body in [
+      `{}`,
+      `{"type":"skip"}`,
+      `{"type":"done","step":1}`,
+      `{"type":"done","holds":["serving"]}`,
+      `{"type":"observed"}`,
+      `{"type":"observed","holds":[],"absent":[]}`,
+      `{"type":"observed","holds":["serving"],"absent":["db-up","serving"]}`,
+    ] {
       expect put_report(ed, started, body).status() == 400
     }
 
@@ -1120,7 +1200,7 @@ fn set_up_team(name: Str) -> Customer {
   check = author.put("/runbooks/{name}/revisions/1", runbook_of([call(name)]))
   _ = publish(admin, name, 1, check)
   _ = author.put("/runbooks/{name}/revisions/2", runbook_of([call(name), step("look")]))
-  _ = report(reader, start_incident(reader, name), "done")
+  _ = observe(reader, report(reader, start_incident(reader, name), "failed"), "+serving")
   same = "{name}-spare password"
   passwords = json.object().put("old_password", same).put("new_password", same).finish()
   expect member("{name}-spare", :waiting).post("/password", passwords).status() == 200

@@ -1,15 +1,30 @@
 // What an engineer tells the service during an incident.
 import json { Json }
-import ./documents { Prose }
+import ./documents { ManyConditions, Name, Prose, Situation, are_disjoint }
 
 // `allowed` lists these in this order.
-pub type Kind = done | close
+pub type Kind = done | failed | retry | observed | close
 
-pub data Sent { kind: Kind, note: Prose? = none }
+// The lists are optional so that a report can be shown as it was sent.
+pub data Sent {
+  kind: Kind,
+  note: Prose? = none,
+  holds: ManyConditions? = none,
+  absent: ManyConditions? = none,
+}
+  where kind == :observed or (holds is none and absent is none),
+    "can only have conditions if its type is observed",
+    kind != :observed or (holds?.size else 0) + (absent?.size else 0) > 0,
+    "has to name a condition",
+    are_disjoint(holds else [], absent else []), "has a condition that both holds and is absent"
+
 pub Sent is Json { kind as "type" }
+
+// What the engineer found by looking.
+pub fn Sent.seen(self) -> Situation { Situation { holds: @holds else [], absent: @absent else [] } }
 
 // Something for the engineer to do, as a position in the outline.
 pub type Task = step(Size)
 
-// A report that was accepted. A `done` has the task that it was about.
+// A report that was accepted. A `done` or a `failed` has the task that it was about.
 pub data Filed { sent: Sent, task: Task?, reporter_id: Text, reported_at: Moment }

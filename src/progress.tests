@@ -1,0 +1,31 @@
+import ./checker
+import ./documents { Runbook }
+import ./samples { runbook, saved, step }
+
+fn plan_of(written: Runbook) -> Plan {
+  plan = checker.check(written, saved()).plan else panic("it has no calls")
+  expect plan.is_publishable()
+  plan
+}
+
+// Sends a report of each of these types.
+fn Progress.take_in(edit self, plan: Plan, kinds: Str) {
+  for name in kinds.words() {
+    sent = Sent { kind: Kind.from_name(name) else panic("it's a type of report") }
+    expect @accepts(plan, sent)
+    _ = @record(plan, sent)
+  }
+}
+
+fn Progress.allowed(self, plan: Plan) -> List<Kind> { Kind.all.filter(kind => @allows(plan, kind)) }
+
+test "after 2,000 reports, an incident can only be closed" {
+  plan = plan_of(runbook("+up", ["normal +up"], [step("a"), step("b")]))
+  var progress = Progress.at_start(plan.outline)
+  progress.take_in(plan, "failed retry ".repeat(999) + "failed")
+  expect progress.allowed(plan) == [:done, :retry, :close]
+  progress.take_in(plan, "done")
+  expect progress.allowed(plan) == [:close] and progress.next(plan.outline) == :step(1)
+  progress.take_in(plan, "close")
+  expect progress.allowed(plan).is_empty()
+}

@@ -34,8 +34,13 @@ pub fn Search.new(outline: Outline) -> Search {
 }
 
 // Looks for a way back from what's known, by the undo steps of the first `begun` steps.
-pub fn Search.find(edit self, known: Knowledge, begun: Int) -> Finding {
-  (from, order) = (@numbering.facts_of(known), @latest_first(begun))
+pub fn Search.find(
+  edit self,
+  known: Knowledge,
+  begun: Int,
+  left_out: Set<Size> = Set(),
+) -> Finding {
+  (from, order) = (@numbering.facts_of(known), @latest_first(begun, left_out))
   (path, end) = @unwind(from, order)
   if @safe_state_at(end) is some(safe_state) {
     return :found(WayBack { undo_steps: path, safe_state })
@@ -54,11 +59,50 @@ pub fn Search.find(edit self, known: Knowledge, begun: Int) -> Finding {
   :found(WayBack { ..found, undo_steps: opening + found.undo_steps })
 }
 
+// The same, once some undo steps have been tried. Those that `failed` are left out, and those that
+// are `done` are only repeated if the way needs them.
+pub fn Search.find_again(
+  edit self,
+  known: Knowledge,
+  begun: Int,
+  failed: Set<Size>,
+  done: Set<Size>,
+) -> WayBack? {
+  if @find(known, begun, failed.union(done)) is :found(way) { return way }
+
+  var way = try @find(known, begun, failed).way_back()
+  from = @numbering.facts_of(known)
+  while @needless_repeats(from, way, done) is some((first, last)) {
+    way.undo_steps.remove_range(first, last + 1)
+  }
+
+  way
+}
+
+// The first and last turns of a series of repeats that the way would work without. It isn't enough
+// to try them singly, since a stop and a start each need the other.
+fn Search.needless_repeats(self, from: Facts, way: WayBack, done: Set<Size>) -> (Size, Size)? {
+  var known_at: List<Facts> = [from]
+  for turn, position in way.undo_steps { known_at.push(known_at[turn].after(@moves[position])) }
+
+  var needed = @goals[way.safe_state]
+  for last, position in reverse way.undo_steps {
+    for first in reverse 0..=last {
+      if not done.has(way.undo_steps[first]) { break }
+      if known_at[first].has_all(needed) { return (first, last) }
+    }
+
+    needed = needed.needed_before(@moves[position])
+  }
+
+  none
+}
+
 // The undo steps of the latest step first, and each step's in the order that they were written.
-fn Search.latest_first(self, begun: Int) -> List<Size> {
+fn Search.latest_first(self, begun: Int, left_out: Set<Size>) -> List<Size> {
   var order = List<Size>()
   for position, undo in @outline.undo_steps {
-    if undo.undoes < begun { order.push(position) }
+    if undo.undoes < begun and not left_out.has(position) { order.push(position) }
   }
 
   order.sort_by_int(position => -@undoes(position))

@@ -99,3 +99,41 @@ test "a search that's too large says that it gave up" {
   tangled = step("both -a -b", ["left +a -b {spoils}", "right +b -a"])
   expect way_back(all_hold, [safe], steps + [tangled]) == "gave up"
 }
+
+// Describes a way from `known` to `safe`, by these undo steps, of which some have been tried.
+fn way_again(known: Str, safe: Str, undo: [Str], failed: Str = "", done: Str = "") -> Text {
+  outline = expansion.expand(runbook(known, ["safe {safe}"], [step("a", undo)]), saved()).outline
+  var search = Search(outline)
+  way = search.find_again(
+    Knowledge.of(outline.start),
+    1,
+    named(outline, failed),
+    named(outline, done),
+  ) else return "none"
+  way.undo_steps.map(position => outline.undo_steps[position].action.name).join(" ")
+}
+
+fn named(outline: Outline, names: Str) -> Set<Size> {
+  Set.of(names.words().map(name => {
+    outline.undo_steps.find_where(undo => undo.action.name == name) else panic("it's an undo step")
+  }))
+}
+
+test "an undo step that has failed is left out, even if there's no way without it" {
+  undo = ["gently +up", "force +up", "tell-team"]
+  expect way_again("", "+up", undo, failed: "gently") == "force tell-team"
+  expect way_again("", "+up", undo, failed: "gently force") == "none"
+}
+
+test "an undo step that's been done isn't repeated if another will do" {
+  expect way_again("", "+up", ["gently +up", "force +up", "tell-team"], done: "gently")
+    == "force tell-team"
+}
+
+test "a way that needs one repeat has no others" {
+  undo = ["page", "stop -db", "start !db +db", "unlock +open", "mount ?open +disk", "tell-team"]
+  done = "page stop start unlock mount"
+  expect way_again("+db +open", "+db +disk", undo, done: done) == "mount tell-team"
+  expect way_again("+db", "+db +disk", undo, done: done) == "unlock mount tell-team"
+  expect way_again("+open +disk", "+db +disk", undo, done: done) == "stop start tell-team"
+}

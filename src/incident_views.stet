@@ -10,7 +10,7 @@ import ./progress { Status }
 import ./published { Standing }
 import ./reports { Filed, Kind, Sent, Task }
 import ./state { Incident, State }
-import ./views { StepView }
+import ./views { StepView, UndoStepView, WayBackView }
 
 pub data IncidentSummary is Json {
   id: Int,
@@ -21,15 +21,16 @@ pub data IncidentSummary is Json {
   status: Status,
 }
 
-pub type NextView = step(StepView)
+pub type NextView = step(StepView) | undo_step(UndoStepView)
 pub data ConditionsView { holds: List<Name>, absent: List<Name>, unknown: List<Name> }
 
-pub data ReportView { sent: format.Flat<Sent>, step: Int?, by: Text, at: Moment }
+pub data ReportView { sent: format.Flat<Sent>, step: Int?, undo_step: Int?, by: Text, at: Moment }
 
 pub data IncidentView {
   summary: format.Flat<IncidentSummary>,
   next: NextView?,
   conditions: ConditionsView,
+  way_back: WayBackView?,
   allowed: List<Kind>,
   reports: List<ReportView>,
 }
@@ -54,6 +55,7 @@ pub fn of_incident(state: State, names: Names, id: Int, incident: Incident) -> I
       summary: format.Flat(summary_of(state, id, incident)),
       next: progress.next(plan.outline).map(task => of_task(plan, task)),
       conditions: of_conditions(plan.outline, progress.known),
+      way_back: progress.way_back(plan).map(way => views.of_way_back(plan, way)),
       allowed: Kind.all.filter(kind => progress.allows(plan, kind)),
       reports: state.reports.all().under(id).values().map(report => of_report(report, names)),
     }
@@ -63,6 +65,7 @@ pub fn of_incident(state: State, names: Names, id: Int, incident: Incident) -> I
 fn of_task(plan: Plan, task: Task) -> NextView {
   match task {
     :step(at) => :step(views.of_step(plan, at))
+    :undo_step(at) => :undo_step(views.of_undo_step(plan, at))
   }
 }
 
@@ -79,6 +82,7 @@ fn of_report(report: Filed, names: Names) -> ReportView {
   ReportView {
     sent: format.Flat(report.sent),
     step: if report.task is some(:step(at)) { at + 1 } else { none },
+    undo_step: if report.task is some(:undo_step(at)) { at + 1 } else { none },
     by: names.of(report.reporter_id),
     at: report.reported_at,
   }

@@ -1008,6 +1008,13 @@ fn allowed_in(incident: Reply) -> Text {
   json.decode<List<Text>>(incident.json_at("allowed")).join(" ")
 }
 
+// Such as "2 1 to as-before".
+fn way_in(incident: Reply) -> Text {
+  if incident.json_at("way_back") == "null" { return "none" }
+  numbers = json.decode<List<Int>>(incident.json_at("way_back.undo_steps"))
+  "{numbers.map(number => "{number} ").join("")}to {incident.text_at("way_back.safe_state")}"
+}
+
 // The report is refused, and leaves the incident as it was.
 fn expect_not_allowed(reader: TestClient, incident: Reply, body: Str) {
   refused = put_report(reader, incident, body)
@@ -1019,7 +1026,7 @@ test "an incident goes through its steps, and is closed" with scenarios {
   with_server(() => {
     (_, ed) = with_full_disk()
     started = start_incident(ed)
-    expect allowed_in(started) == "done failed close"
+    expect allowed_in(started) == "done failed back_out close" and way_in(started) == "to as-before"
 
     halfway = report(ed, started, "done done")
     expect halfway.int_at("next.step.number") == 3
@@ -1027,25 +1034,37 @@ test "an incident goes through its steps, and is closed" with scenarios {
 
     finished = report(ed, halfway, "done done")
     expect finished.text_at("status") == "finished" and finished.json_at("next") == "null"
+    expect finished.json_at("way_back") == `{"undo_steps":[],"safe_state":"fixed"}`
     expect_not_allowed(ed, finished, report_of("done"))
 
     closed = report(ed, finished, "close")
     expect closed.text_at("status") == "finished" and closed.json_at("closed") == "true"
-    expect allowed_in(closed) == ""
+    expect allowed_in(closed) == "" and way_in(closed) == "none"
     expect_not_allowed(ed, closed, report_of("close"))
   })
 }
 
-test "a step that fails leaves its effects unknown, and can be retried" with scenarios {
+test "a step that fails leaves its effects unknown, and can be retried or undone" with scenarios {
   with_server(() => {
     (_, ed) = with_full_disk()
     failed = reported(ed, "done failed")
     expect failed.text_at("status") == "failed" and failed.int_at("reports.1.step") == 2
     expect failed.json_at("conditions.unknown") == `["db-up"]` and failed.json_at("next") == "null"
-    expect allowed_in(failed) == "retry observed close"
+    expect allowed_in(failed) == "retry observed back_out close"
+    expect way_in(failed) == "2 1 to as-before"
 
     retried = report(ed, failed, "retry")
     expect retried.text_at("status") == "running" and retried.int_at("next.step.number") == 2
+    expect way_in(retried) == "2 1 to as-before"
+
+    backing = report(ed, retried, "back_out")
+    expect backing.text_at("status") == "backing_out"
+    expect backing.json_at("next.undo_step")
+      == ed.get("/published/full-disk").json_at("plan.undo_steps.1")
+
+    back = report(ed, backing, "done done")
+    expect back.text_at("status") == "backed_out" and allowed_in(back) == "close"
+    expect back.json_at("next") == "null" and way_in(back) == "to as-before"
   })
 }
 
@@ -1058,26 +1077,29 @@ test "a step that may have spoiled its own requirement waits for the engineer to
     for kind in ["retry", "done"] { expect_not_allowed(ed, failed, report_of(kind)) }
 
     untouched = put_report(ed, failed, `{"type":"observed","holds":["serving"]}`)
-    expect allowed_in(untouched) == "retry close"
+    expect allowed_in(untouched) == "retry back_out close"
     expect untouched.json_at("reports.1")
       .starts_with(`{"type":"observed","holds":["serving"],"by":`)
 
     drained = observe(ed, reported(ed, "failed"), "-serving")
-    expect allowed_in(drained) == "done close"
+    expect allowed_in(drained) == "done back_out close"
     expect report(ed, drained, "done").int_at("next.step.number") == 2
   })
 }
 
-test "only what's unknown can be observed" with scenarios {
+test "observing what's unknown can open a way back that the edition lacks" with scenarios {
   with_server(() => {
     (_, ed) = with_full_disk()
     failed = reported(ed, "done done failed")
-    expect allowed_in(failed) == "retry observed close"
+    expect allowed_in(failed) == "retry observed close" and way_in(failed) == "none"
+    expect_not_allowed(ed, failed, report_of("back_out"))
     for words in ["+serving", "-serving", "+old-logs -db-up", "+misspelled"] {
       expect_not_allowed(ed, failed, observation(words))
     }
 
-    expect allowed_in(observe(ed, failed, "-old-logs")) == "done retry close"
+    expect way_in(observe(ed, failed, "+old-logs")) == "2 1 to as-before"
+    purged = observe(ed, reported(ed, "done done failed"), "-old-logs")
+    expect way_in(purged) == "2 1 to fixed" and allowed_in(purged) == "done retry back_out close"
   })
 }
 
@@ -1086,7 +1108,50 @@ test "an atomic step that fails has changed nothing" with scenarios {
     (_, ed) = with_full_disk(samples.full_disk(is_stop_atomic: true))
     failed = reported(ed, "done failed")
     expect failed.json_at("conditions.unknown") == "[]"
-    expect allowed_in(failed) == "retry close"
+    expect allowed_in(failed) == "retry back_out close" and way_in(failed) == "1 to as-before"
+  })
+}
+
+test "an undo step that fails can be retried, or found to have worked" with scenarios {
+  with_server(() => {
+    (_, ed) = with_full_disk()
+    failed = reported(ed, "done done back_out failed")
+    expect failed.json_at("reports.3").starts_with(`{"type":"failed","undo_step":2,"by":`)
+    expect failed.json_at("conditions.unknown") == `["db-up"]` and way_in(failed) == "none"
+    expect report(ed, failed, "retry done done").text_at("status") == "backed_out"
+
+    started = observe(ed, reported(ed, "done done back_out failed"), "+db-up")
+    expect way_in(started) == "1 to as-before"
+  })
+}
+
+test "after an undo step fails, the way back goes around it" with scenarios {
+  with_server(() => {
+    forceful = step("drain ?serving -serving", [undrain, "force +serving"])
+    (_, ed) = with_full_disk(samples.full_disk(forceful))
+    backing = reported(ed, "done done back_out")
+    expect way_in(backing) == "3 1 2 to as-before"
+    failed = report(ed, backing, "done failed")
+    expect way_in(failed) == "2 to as-before"
+    stuck = report(ed, failed, "back_out failed")
+    expect way_in(stuck) == "none" and allowed_in(stuck) == "retry observed close"
+  })
+}
+
+test "an incident keeps its edition's steps through a later edition and a restart" with scenarios {
+  with_server(() => {
+    (ann, ed) = with_full_disk()
+    _ = reported(ed, "done")
+    reworded = drain_with([undrain]).replace("Do undrain.", "Rejoin the pool.")
+    _ = ann.put("/procedures/drain/revisions/2", reworded)
+    expect publish_as_rechecked(log_in("root"), "full-disk").int_at("edition") == 2
+
+    power_loss()
+    start([])
+    shown = ed.get("/incidents/1")
+    expect shown.int_at("reports.size") == 1 and shown.int_at("edition") == 1
+    expect shown.text_at("standing") == "superseded"
+    expect report(ed, shown, "back_out").text_at("next.undo_step.instruction") == "Do undrain."
   })
 }
 
@@ -1200,7 +1265,8 @@ fn set_up_team(name: Str) -> Customer {
   check = author.put("/runbooks/{name}/revisions/1", runbook_of([call(name)]))
   _ = publish(admin, name, 1, check)
   _ = author.put("/runbooks/{name}/revisions/2", runbook_of([call(name), step("look")]))
-  _ = observe(reader, report(reader, start_incident(reader, name), "failed"), "+serving")
+  seen = observe(reader, report(reader, start_incident(reader, name), "failed"), "+serving")
+  _ = report(reader, seen, "back_out")
   same = "{name}-spare password"
   passwords = json.object().put("old_password", same).put("new_password", same).finish()
   expect member("{name}-spare", :waiting).post("/password", passwords).status() == 200

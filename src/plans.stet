@@ -270,7 +270,7 @@ fn recovery_works(outline: Outline, at: Size, recovery: Recovery, known: Knowled
   way_works(outline, way, done, at + 1)
 }
 
-fn way_works(outline: Outline, way: WayBack, take known: Knowledge, begun: Int) -> Bool {
+pub fn way_works(outline: Outline, way: WayBack, take known: Knowledge, begun: Int) -> Bool {
   claim every from: SpecSet<Name> {
     if result and (old known).is_true_of(from) { leads_to_safety(outline, way, from, begun) }
   }

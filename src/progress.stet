@@ -2,16 +2,28 @@
 import ./documents { Action, Name }
 import ./knowledge { Knowledge }
 import ./outlines { Outline }
-import ./plans { Plan }
+import ./plans { Plan, WayBack }
 import ./reports { Kind, Sent, Task }
+import ./search { Search }
 
 const max_reports = 2_000
 
-pub type Status = running | failed | finished
+pub type Status = running | failed | finished | backing_out | backed_out
 
 pub data Progress {
   known: Knowledge,
   steps_done: Size = 0,
+
+  // The step after those has failed, though it may have been retried since.
+  is_step_tried: Bool = false,
+
+  // Once backing out has begun, this is what's left of the way that was last chosen.
+  following: WayBack? = none,
+
+  // The undo steps that have been tried, by how each one's latest try ended.
+  done_undo_steps: Set<Size> = Set(),
+  failed_undo_steps: Set<Size> = Set(),
+
   has_failed: Bool = false,
   report_count: Size = 0,
   is_closed: Bool = false,
@@ -23,12 +35,14 @@ pub fn Progress.at_start(outline: Outline) -> Progress {
 
 // What's next, or else what has failed.
 fn Progress.task(self, outline: Outline) -> Task? {
+  if @following is some(way) { return :undo_step(try way.undo_steps.first()) }
   if @steps_done < outline.steps.size { :step(@steps_done) } else { none }
 }
 
 fn action_of(outline: Outline, task: Task) -> read Action {
   match task {
     :step(at) => outline.steps[at].action
+    :undo_step(at) => outline.undo_steps[at].action
   }
 }
 
@@ -38,12 +52,50 @@ pub fn Progress.next(self, outline: Outline) -> Task? {
 
 pub fn Progress.status(self, outline: Outline) -> Status {
   if @has_failed { return :failed }
-  if @task(outline) is none { :finished } else { :running }
+  match @task(outline) {
+    some(:step(_)) => :running
+    some(:undo_step(_)) => :backing_out
+    none => if @following is none { :finished } else { :backed_out }
+  }
 }
 
 // The outline's conditions that may or may not hold.
 pub fn Progress.unknown(self, outline: Outline) -> List<Name> {
   outline.conditions().keys().filter(condition => not @known.facts.has(condition))
+}
+
+// ## The way back
+
+// Whatever is offered is replayed first, from what's now known.
+pub fn Progress.way_back(self, plan: Plan) -> WayBack? {
+  if @is_closed { return none }
+
+  way = try (@settled_way(plan) else @search(plan.outline))
+  if not plans.way_works(plan.outline, way, @known, @begun(plan.outline)) {
+    panic("an incident's way back doesn't work")
+  }
+
+  way
+}
+
+// The way that's being followed, or before any backing out, the edition's own.
+fn Progress.settled_way(self, plan: Plan) -> WayBack? {
+  if @following is not none {
+    return if @has_failed { none } else { @following }
+  }
+
+  if @is_step_tried { return plan.recoveries[@steps_done].if_it_fails }
+  if @steps_done > 0 { plan.recoveries[@steps_done - 1].once_done } else { none }
+}
+
+fn Progress.search(self, outline: Outline) -> WayBack? {
+  var finder = Search(outline)
+  finder.find_again(@known, @begun(outline), @failed_undo_steps, @done_undo_steps)
+}
+
+// How many steps may need undoing.
+fn Progress.begun(self, outline: Outline) -> Int {
+  if @is_step_tried { outline.begun_at_failure(@steps_done) } else { @steps_done }
 }
 
 // ## Reports
@@ -61,6 +113,7 @@ pub fn Progress.allows(self, plan: Plan, kind: Kind) -> Bool {
     :retry => @failed_action(outline) is some(action)
       and @known.assures(action.requires, action.requires_absent)
     :observed => @has_failed and not @unknown(outline).is_empty()
+    :back_out => @status(outline) is :running | :failed | :finished and @way_back(plan) is not none
     :close => true
   }
 }
@@ -84,6 +137,7 @@ pub fn Progress.record(edit self, plan: Plan, sent: Sent) -> Task? {
     :failed => @interrupt(outline, task else panic("only a task can fail"))
     :retry => @has_failed = false
     :observed => @known.observe(sent.seen())
+    :back_out => @follow(@way_back(plan) else panic("there has to be a way back"))
     :close => @is_closed = true
   }
 
@@ -95,13 +149,35 @@ fn Progress.complete(edit self, outline: Outline, task: Task) {
   @has_failed = false
   @known.complete(action_of(outline, task))
   match task {
-    :step(_) => @steps_done += 1
+    :step(_) => {
+      @steps_done += 1
+      @is_step_tried = false
+    }
+    :undo_step(at) => {
+      if edit @following is some(way) { _ = way.undo_steps.remove(0) }
+      @done_undo_steps.add(at)
+      _ = @failed_undo_steps.swap_remove(at)
+    }
   }
 }
 
 fn Progress.interrupt(edit self, outline: Outline, task: Task) {
   @has_failed = true
   match task {
-    :step(at) => if not outline.steps[at].atomic { @known.interrupt(action_of(outline, task)) }
+    :step(at) => {
+      @is_step_tried = true
+      if outline.steps[at].atomic { return }
+    }
+    :undo_step(at) => {
+      @failed_undo_steps.add(at)
+      _ = @done_undo_steps.swap_remove(at)
+    }
   }
+
+  @known.interrupt(action_of(outline, task))
+}
+
+fn Progress.follow(edit self, take way: WayBack) {
+  @has_failed = false
+  @following = way
 }

@@ -23,7 +23,7 @@ test "after 2,000 reports, an incident can only be closed" {
   plan = plan_of(runbook("+up", ["normal +up"], [step("a"), step("b")]))
   var progress = Progress.at_start(plan.outline)
   progress.take_in(plan, "failed retry ".repeat(999) + "failed")
-  expect progress.allowed(plan) == [:done, :retry, :close]
+  expect progress.allowed(plan) == [:done, :retry, :back_out, :close]
   progress.take_in(plan, "done")
   expect progress.allowed(plan) == [:close] and progress.next(plan.outline) == :step(1)
   progress.take_in(plan, "close")

@@ -3,7 +3,7 @@ import json { Json }
 import ./documents { ManyConditions, Name, Prose, Situation, are_disjoint }
 
 // `allowed` lists these in this order.
-pub type Kind = done | failed | retry | observed | close
+pub type Kind = done | failed | retry | observed | back_out | close
 
 // The lists are optional so that a report can be shown as it was sent.
 pub data Sent {
@@ -24,7 +24,7 @@ pub Sent is Json { kind as "type" }
 pub fn Sent.seen(self) -> Situation { Situation { holds: @holds else [], absent: @absent else [] } }
 
 // Something for the engineer to do, as a position in the outline.
-pub type Task = step(Size)
+pub type Task = step(Size) | undo_step(Size)
 
 // A report that was accepted. A `done` or a `failed` has the task that it was about.
 pub data Filed { sent: Sent, task: Task?, reporter_id: Text, reported_at: Moment }

@@ -45,11 +45,7 @@ pub fn of_plan(plan: Plan) -> PlanView {
       .filter(step => step.mark == :point_of_no_return)
       .map(step => step.number),
     steps,
-    undo_steps: List.filled_by(outline.undo_steps.size, at => UndoStepView {
-      number: at + 1,
-      undoes_step: outline.undo_steps[at].undoes + 1,
-      action: format.Flat(outline.undo_steps[at].action),
-    }),
+    undo_steps: List.filled_by(outline.undo_steps.size, at => of_undo_step(plan, at)),
   }
 }
 
@@ -72,7 +68,12 @@ pub fn of_step(plan: Plan, at: Size) -> StepView {
   }
 }
 
-fn of_way_back(plan: Plan, way: WayBack) -> WayBackView {
+pub fn of_undo_step(plan: Plan, at: Size) -> UndoStepView {
+  undo = plan.outline.undo_steps[at]
+  UndoStepView { number: at + 1, undoes_step: undo.undoes + 1, action: format.Flat(undo.action) }
+}
+
+pub fn of_way_back(plan: Plan, way: WayBack) -> WayBackView {
   WayBackView {
     undo_steps: way.undo_steps.map(position => Int(position) + 1),
     safe_state: plan.outline.safe_states[way.safe_state].name,

@@ -12,9 +12,11 @@ pub data Told { start: Situation, points_of_no_return: List<Int>, steps: List<To
 
 // ## JSON
 
-fn names_at(object: json.Node, field: Str) -> List<Name> { object.at(field).decode<List<Name>>() }
+pub fn names_at(object: json.Node, field: Str) -> List<Name> {
+  object.at(field).decode<List<Name>>()
+}
 
-fn action_in(object: json.Node) -> Action {
+pub fn action_in(object: json.Node) -> Action {
   Action {
     name: Name(object.at("name").text()),
     instruction: Prose(object.at("instruction").text()),

@@ -12,6 +12,7 @@ import server/scenarios {
 import ./documents { Entry, Runbook }
 import ./engineer
 import ./expansion
+import ./incident_model { Night }
 import ./model
 import ./samples { call, step }
 import ./team_model { Book, Team, Verdict }
@@ -1252,6 +1253,31 @@ test "whatever fails, a report that was acknowledged is kept, and counts once" w
 
     shown = ed.get("/incidents/1")
     expect shown.int_at("next.step.number") == 2 and shown.int_at("reports.size") == 1
+  })
+}
+
+test "incidents agree with a model that lists every state the system may be in" (seed: u64)
+    with scenarios {
+  set_time_limit(2m)
+  with_server(() => {
+    (ann, root) = (member("ann", :author), log_in("root"))
+    var rng = random.new(seed)
+    for number in 1..=12 {
+      drawn = model.draw_publishable(edit rng, Map())
+      check = ann.put("/runbooks/drawn/revisions/{number}", json.encode(drawn))
+      expect publish(root, "drawn", number, check).status() == 201
+      edition = ann.get("/published/drawn").body
+      for _ in 0..3 {
+        var night = Night(drawn), shown = start_incident(ann, "drawn", number)
+        for _ in 0..24 {
+          night.expect_shown(shown.body, edition)
+          (body, is_accepted) = night.draw_report(edit rng, shown.body)
+          reply = put_report(ann, shown, body)
+          expect reply.status() == if is_accepted { 201 } else { 409 }
+          if is_accepted { shown = reply } else if allowed_in(shown) is "close" | "" { break }
+        }
+      }
+    }
   })
 }
 

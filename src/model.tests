@@ -16,16 +16,16 @@ fn bits(names: [Name]) -> Int {
   )
 }
 
-fn fits(state: Int, holds: [Name], absent: [Name]) -> Bool {
+pub fn fits(state: Int, holds: [Name], absent: [Name]) -> Bool {
   (state & bits(holds)) == bits(holds) and (state & bits(absent)) == 0
 }
 
-fn can_run(states: [Int], action: Action) -> Bool {
+pub fn can_run(states: [Int], action: Action) -> Bool {
   states.all(state => fits(state, action.requires, action.requires_absent))
 }
 
 // The states after the action's effects on just the conditions in each of `parts`.
-fn run(states: [Int], action: Action, parts: [Int]) -> List<Int> {
+pub fn run(states: [Int], action: Action, parts: [Int]) -> List<Int> {
   var next = List<Int>()
   for state in states {
     for part in parts {
@@ -36,16 +36,16 @@ fn run(states: [Int], action: Action, parts: [Int]) -> List<Int> {
   next.sorted()
 }
 
-const whole = [state_count - 1]
+pub const whole = [state_count - 1]
 
-fn every_state() -> List<Int> { List.filled_by(state_count, state => Int(state)) }
+pub fn every_state() -> List<Int> { List.filled_by(state_count, state => Int(state)) }
 
-fn step_at(runbook: Runbook, at: Int) -> Step {
+pub fn step_at(runbook: Runbook, at: Int) -> Step {
   :step(step) = runbook.steps[at] else panic("its calls have been written out")
   step
 }
 
-fn states_after(runbook: Runbook, count: Int) -> List<Int> {
+pub fn states_after(runbook: Runbook, count: Int) -> List<Int> {
   var states = every_state().filter(state => fits(state, runbook.start.holds, runbook.start.absent))
   for at in 0..count {
     states = run(states, step_at(runbook, at).action.value, whole)
@@ -55,7 +55,7 @@ fn states_after(runbook: Runbook, count: Int) -> List<Int> {
 }
 
 // Whether one series of undo steps takes all of these states to the same safe state.
-fn can_recover(runbook: Runbook, take states: List<Int>, begun: Int) -> Bool {
+pub fn can_recover(runbook: Runbook, take states: List<Int>, begun: Int) -> Bool {
   var seen: List<List<Int>> = [states], next = 0
   while next < seen.size {
     now = seen[next]

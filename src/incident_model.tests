@@ -1,0 +1,249 @@
+// A slow, plain model of an incident, on the runbooks of model.tests. It lists every state that the
+// system may be in, and reads the server's replies as a client would.
+import json
+import random
+import ./documents { Action, Name, Runbook }
+import ./engineer
+import ./model
+
+data Way { undo_steps: List<Int>, safe_state: Text }
+Way is json.Json
+
+// `point` is where the edition has its way back for now, as a step's number and a field's name.
+// `tries` has the number of each undo step that's been tried, and whether it worked.
+pub type Night {
+  runbook: Runbook,
+  states: List<Int>,
+  status: Text = "running",
+  is_closed: Bool = false,
+  step: Int = 1,
+  begun: Int = 0,
+  point: (Int, Text)? = none,
+  course: Way? = none,
+  tries: List<(Int, Bool)> = [],
+}
+
+pub fn Night.new(take runbook: Runbook) -> Night {
+  Night { states: model.states_after(runbook, 0), runbook }
+}
+
+// The undo steps of the first `count` steps. U1 comes first.
+fn Night.undo_steps(self, count: Int) -> List<Action> {
+  var all = List<Action>()
+  for at in 0..count { all.extend(model.step_at(@runbook, at).undo) }
+  all
+}
+
+// What's next, or has failed.
+fn Night.action(self) -> Action {
+  if @course is some(way) { return @undo_steps(@begun)[way.undo_steps[0] - 1] }
+  model.step_at(@runbook, @step - 1).action.value
+}
+
+fn Night.is_sure(self, holds: [Name], absent: [Name]) -> Bool {
+  @states.all(state => model.fits(state, holds, absent))
+}
+
+fn Night.conditions(self) -> List<Name> {
+  var named = @runbook.start.holds + @runbook.start.absent
+  for safe in @runbook.safe_states { named.extend(safe.holds + safe.absent) }
+  var actions = @undo_steps(@runbook.steps.size)
+  for at in 0..@runbook.steps.size { actions.push(model.step_at(@runbook, at).action.value) }
+  for it in actions {
+    named.extend(it.requires + it.requires_absent + it.establishes + it.removes)
+  }
+
+  Set.of(named).keys().sorted()
+}
+
+fn Night.unknown(self) -> List<Name> {
+  @conditions().filter(name => not @is_sure([name], []) and not @is_sure([], [name]))
+}
+
+fn Night.allowed(self, has_way_back: Bool) -> List<Text> {
+  if @is_closed { return [] }
+
+  var kinds = List<Text>()
+  if @status is "running" | "backing_out" { kinds = ["done", "failed"] }
+  if @status == "failed" {
+    if @is_sure(@action().establishes, @action().removes) { kinds.push("done") }
+    if model.can_run(@states, @action()) { kinds.push("retry") }
+    if not @unknown().is_empty() { kinds.push("observed") }
+  }
+
+  if has_way_back and @status is "running" | "failed" | "finished" { kinds.push("back_out") }
+  kinds + ["close"]
+}
+
+// ## The way back
+
+fn Night.works(self, way: Way) -> Bool {
+  var states = @states
+  for number in way.undo_steps {
+    undo = @undo_steps(@begun).get(number - 1) else return false
+    if not model.can_run(states, undo) { return false }
+    states = model.run(states, undo, model.whole)
+  }
+
+  @runbook.safe_states.any(safe => {
+    safe.name == way.safe_state and states.all(state => model.fits(state, safe.holds, safe.absent))
+  })
+}
+
+// Whether an undo step's latest try worked, if it's had one.
+fn Night.outcome(self, number: Int) -> Bool? { @tries.last_where(it => it.0 == number)?.1 }
+
+fn Night.can_recover_by(self, is_usable: fn(Int) -> Bool) -> Bool {
+  var runbook = @runbook, number = 0
+  for edit entry in runbook.steps {
+    if edit entry is :step(step) {
+      var kept = List<Action>()
+      for undo in step.undo {
+        number += 1
+        if is_usable(number) { kept.push(undo) }
+      }
+
+      step.undo = kept
+    }
+  }
+
+  model.can_recover(runbook, @states, @begun)
+}
+
+fn way_at(node: json.Node) -> Way? {
+  if node.has_value() { node.decode<Way>() } else { none }
+}
+
+fn Night.editions_own(self, plan: json.Node) -> Way? {
+  (step, field) = try @point
+  way_at(plan.at("steps").item(step - 1).at(field))
+}
+
+fn Night.expect_way_back(self, shown: Way?, plan: json.Node) {
+  if shown is some(way) { expect @works(way) }
+  if @is_closed {
+    expect shown is none
+  } else if @status is "backing_out" | "backed_out" {
+    expect shown == @course
+  } else if @course is none and @editions_own(plan) is some(own) {
+    expect shown == own
+  } else {
+    @expect_searched(shown)
+  }
+}
+
+// The rules leave a choice of ways, so this tests the one that's shown.
+fn Night.expect_searched(self, shown: Way?) {
+  expect (shown is not none) == @can_recover_by(number => @outcome(number) != false)
+  way = shown else return
+  for turn, number in way.undo_steps {
+    if @outcome(number) is some(has_worked) {
+      expect has_worked and not @can_recover_by(other => @outcome(other) is none)
+      expect not @works(Way {
+        ..way,
+        undo_steps: way.undo_steps[..turn] + way.undo_steps[turn + 1..],
+      })
+    }
+  }
+}
+
+// ## Replies and reports
+
+// Compares a reply with the model. `edition` is what the route for the whole edition sent.
+pub fn Night.expect_shown(self, reply: Str, edition: Str) {
+  (shown, published) = (json.parse(reply), json.parse(edition))
+  expect shown.at("status").text() == @status and shown.at("closed").bool() == @is_closed
+
+  (all, conditions) = (@conditions(), shown.at("conditions"))
+  expect engineer.names_at(conditions, "holds") == all.filter(name => @is_sure([name], []))
+  expect engineer.names_at(conditions, "absent") == all.filter(name => @is_sure([], [name]))
+  expect engineer.names_at(conditions, "unknown") == @unknown()
+
+  way = way_at(shown.at("way_back"))
+  @expect_way_back(way, published.at("plan"))
+  expect shown.at("allowed").decode<List<Text>>() == @allowed(way is not none)
+
+  // Rules 8 and 9.
+  if not @is_closed and @status is "running" | "backing_out" {
+    next = shown.at("next").at(if @status == "running" { "step" } else { "undo_step" })
+    expect engineer.action_in(next) == @action() and model.can_run(@states, @action())
+  } else {
+    expect not shown.at("next").has_value()
+  }
+
+  if @status == "backed_out" {
+    expect @runbook.safe_states.any(safe => @is_sure(safe.holds, safe.absent))
+  }
+}
+
+// Draws a report in answer to a reply. Returns it, and whether it should be accepted. If so, the
+// model has taken it in.
+pub fn Night.draw_report(edit self, edit rng: random.Rng, reply: Str) -> (Text, Bool) {
+  way = way_at(json.parse(reply).at("way_back"))
+  allowed = @allowed(way is not none)
+  var kind = ["done", "failed", "retry", "observed", "back_out", "close"][rng.below(6)]
+
+  // Most are allowed, and few end the incident early, so that undo steps get to fail.
+  for _ in 0..4 {
+    is_early = kind == "back_out" and @status == "running"
+    if allowed.has(kind) and kind != "close" and not is_early { break }
+    kind = ["done", "done", "failed", "retry", "observed", "back_out"][rng.below(6)]
+  }
+
+  if kind == "observed" { return @draw_observation(edit rng, allowed.has(kind)) }
+  if allowed.has(kind) { @take_in(kind, way) }
+  (json.object().put("type", kind).finish(), allowed.has(kind))
+}
+
+fn Night.draw_observation(edit self, edit rng: random.Rng, is_allowed: Bool) -> (Text, Bool) {
+  var holds = List<Name>(), absent = List<Name>()
+  names = Set.of([@conditions(), @unknown(), @unknown()].filter_map(some_names => {
+    if rng.below(3) == 0 { none } else { Name(try rng.choice(some_names)) }
+  }))
+
+  for name in if names.is_empty() { [@conditions()[0]] } else { names.keys() } {
+    if rng.below(2) == 0 { holds.push(name) } else { absent.push(name) }
+  }
+
+  is_accepted = is_allowed and (holds + absent).all(name => @unknown().has(name))
+  if is_accepted { @states.retain(state => model.fits(state, holds, absent)) }
+  body = json.object().put("type", "observed").put("holds", holds).put("absent", absent).finish()
+  (body, is_accepted)
+}
+
+fn Night.take_in(edit self, kind: Str, way: Way?) {
+  match kind {
+    "done" => @finish_task()
+    "failed" => @fail_task()
+    "back_out" => @course = way
+    "close" => @is_closed = true
+    else => {}
+  }
+
+  if kind == "close" { return }
+  @status = match @course {
+    _ if kind == "failed" => "failed"
+    some(left) => if left.undo_steps.is_empty() { "backed_out" } else { "backing_out" }
+    none => if @step > @runbook.steps.size { "finished" } else { "running" }
+  }
+}
+
+fn Night.finish_task(edit self) {
+  @states = model.run(@states, @action(), model.whole)
+  if edit @course is some(way) { return @tries.push((way.undo_steps.remove(0), true)) }
+  @begun = @step
+  @point = (@step, "once_done")
+  @step += 1
+}
+
+fn Night.fail_task(edit self) {
+  if @course is some(way) {
+    @tries.push((way.undo_steps[0], false))
+  } else {
+    @point = (@step, "if_it_fails")
+    if model.step_at(@runbook, @step - 1).atomic { return }
+    @begun = @step
+  }
+
+  @states = model.run(@states, @action(), model.every_state())
+}

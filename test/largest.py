@@ -1,6 +1,6 @@
 #!/usr/bin/env python3
-"""Sends the built server the largest and hardest runbooks that its limits allow, and then
-changes that make more checks than a small machine has memory for.
+"""Sends the built server the largest and hardest runbooks and incidents that its limits allow, and
+then changes that make more checks than a small machine has memory for.
 
 CALLERS sets how many runbooks call the procedure that try_many_callers changes, and EDITIONS
 how many pin the procedures in try_most_own_procedures.
@@ -131,6 +131,53 @@ def try_largest(author, reviewer, name, document):
     return timed(author, "GET", f"/published/{name}/editions/1/steps/200")["if_it_fails"]
 
 
+class Incident:
+    """Sends reports, and keeps the latest reply and the longest wait for one."""
+
+    def __init__(self, reader, name):
+        self.reader, self.slowest = reader, 0
+        self.shown = timed(reader, "POST", "/incidents", {"runbook": name, "edition": 1}, 201)
+
+    def report(self, *kinds, **fields):
+        for kind in kinds:
+            path = f"/incidents/{self.shown['id']}/reports/{len(self.shown['reports']) + 1}"
+            began = time.monotonic()
+            self.shown = send(self.reader, "PUT", path, {"type": kind, **fields}, 201)
+            self.slowest = max(self.slowest, time.monotonic() - began)
+        return self.shown
+
+    def close(self):
+        timed(self.reader, "GET", f"/incidents/{self.shown['id']}")
+        assert self.report("close")["closed"]
+        print(f"{self.slowest:6.3f} s  the slowest of {len(self.shown['reports'])} reports")
+
+
+def try_longest_incident(reader):
+    """It has all the reports that it can, and each has the longest note."""
+    incident = Incident(reader, "heaviest")
+    kinds = ["done"] * 200 + ["back_out"] + ["done"] * 399 + ["failed", "retry"] * 700
+    assert incident.report(*kinds, note="n" * 2000)["allowed"] == ["close"]
+    incident.close()
+
+
+def try_hardest_searches(author, reviewer):
+    incident = Incident(author, "hopeless")
+    assert incident.report(*["done"] * 199, "failed")["way_back"] is None
+    incident.close()
+
+    # After 397 undo steps, one fails, and leaves a condition unknown that only a repeat restores.
+    steps = [step([action(establishes=conditions(i, 1))] * 2, removes=conditions(i, 1)) for i in range(200)]
+    steps[1]["undo"][1] = action(removes=conditions(100, 1))
+    steps[0]["undo"][0] = action(requires_absent=conditions(100, 1), establishes=conditions(100, 1))
+    document = runbook(conditions(0, 255), [], conditions(0, 200), steps)
+    check = send(author, "PUT", "/runbooks/spoiled/revisions/1", document, 201)["check"]
+    send(reviewer, "POST", "/runbooks/spoiled/revisions/1/publish", {"check": check}, 201)
+    incident = Incident(author, "spoiled")
+    shown = incident.report(*["done"] * 200, "back_out", *["done"] * 397, "failed")
+    assert shown["way_back"]["undo_steps"] == [201, 2]
+    incident.close()
+
+
 def try_most_losses(author, reviewer):
     def save_and_publish(revision, undo_requires, status):
         path = f"/runbooks/losses/revisions/{revision}"
@@ -257,6 +304,8 @@ def main():
         assert len(try_largest(author, reviewer, "heaviest", heaviest())["undo_steps"]) == 400
         assert len(try_largest(author, reviewer, "back-to-front", back_to_front())["undo_steps"]) == 400
         assert try_largest(author, reviewer, "hopeless", hopeless()) is None
+        try_longest_incident(author)
+        try_hardest_searches(author, reviewer)
         try_most_losses(author, reviewer)
         try_most_own_procedures(author, reviewer, add_member("sam", "reviewer"))
         try_many_callers(author)

@@ -75,8 +75,8 @@ None.
 ## Other rules for incidents
 - An incident takes the edition's `start`, and each report, on trust.
 - A report is refused with 400 first, then 404, `not_next` and `not_allowed`, even on a closed
-  incident. Only `observed` may have `holds` or `absent`. Like a `start`, each takes up to 256
-  names, and may repeat one.
+  incident. Only `observed` may have `holds` or `absent`. They may repeat a name, and between them
+  take up to 256, which is as many conditions as an edition can have.
 - A report is shown as it was sent, so a list or a note that was left out stays out. `by` is the
   member's name.
 - A step that has failed counts as begun from then on, unless it's atomic. Until it's done, the

@@ -1216,6 +1216,10 @@ test "a report has to be well formed, and the next" with scenarios {
       expect put_report(ed, started, body).status() == 400
     }
 
+    most = json.object().put("type", "observed").put("holds", List.filled(255, Text("serving")))
+    expect put_report(ed, started, (copy most).put("absent", ["a"]).finish()).status() == 409
+    expect put_report(ed, started, most.put("absent", ["a", "a"]).finish()).status() == 400
+
     expect ed.put("/incidents/2/reports/1", report_of("done")).status() == 404
     longest = put_report(ed, started, with_note.replace("?", "x".repeat(2_000)))
     _ = report(ed, longest, "close")

@@ -1,6 +1,6 @@
 // What an engineer tells the service during an incident.
 import json { Json }
-import ./documents { ManyConditions, Name, Prose, Situation, are_disjoint }
+import ./documents { ManyConditions, Name, Prose, Situation, are_disjoint, max_conditions }
 
 // `allowed` lists these in this order.
 pub type Kind = done | failed | retry | observed | back_out | close
@@ -14,8 +14,8 @@ pub data Sent {
 }
   where kind == :observed or (holds is none and absent is none),
     "can only have conditions if its type is observed",
-    kind != :observed or (holds?.size else 0) + (absent?.size else 0) > 0,
-    "has to name a condition",
+    kind != :observed or 1 <= (holds?.size else 0) + (absent?.size else 0) <= max_conditions,
+    "has to name 1 to 256 conditions",
     are_disjoint(holds else [], absent else []), "has a condition that both holds and is absent"
 
 pub Sent is Json { kind as "type" }

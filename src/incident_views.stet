@@ -3,6 +3,7 @@ import format
 import json { Json }
 import ./accounts { Names }
 import ./documents { Name }
+import ./histories { History }
 import ./knowledge { Knowledge }
 import ./outlines { Outline }
 import ./plans { Plan }
@@ -11,6 +12,7 @@ import ./published { Standing }
 import ./reports { Filed, Kind, Sent, Task }
 import ./state { Incident, State }
 import ./views { StepView, UndoStepView, WayBackView }
+import ./worlds
 
 pub data IncidentSummary is Json {
   id: Int,
@@ -48,7 +50,29 @@ pub fn summary_of(state: State, id: Int, incident: Incident) -> IncidentSummary 
   })
 }
 
+// Rules 8 and 9, of what the engineer is shown and of the world that they're really in.
+spec fn IncidentView.is_safe_in(self, world: SpecSet<Name>, outline: Outline) -> Bool {
+  (if @next is some(:step(step)) { worlds.can_run(world, step.action.value) })
+    and (if @next is some(:undo_step(undo)) { worlds.can_run(world, undo.action.value) })
+    and (if @summary.value.status == :backed_out {
+      any safe in outline.safe_states { worlds.meets(world, safe.holds, safe.absent) }
+    })
+    and worlds.meets(world, @conditions.holds, @conditions.absent)
+}
+
 pub fn of_incident(state: State, names: Names, id: Int, incident: Incident) -> IncidentView {
+  claim if histories.are_valid(state)
+      and state.incidents.row(id) is some(stored)
+      and identical(stored, incident)
+      and state.editions.row((incident.runbook, incident.edition)) is some(edition) {
+    spec count = incident.progress.report_count
+    every history: History {
+      if histories.fits(history, state, id, edition.plan.outline, count) {
+        result.is_safe_in(history[count], edition.plan.outline)
+      }
+    }
+  }
+
   state.edition_of(incident, edition => {
     (plan, progress) = (edition.plan, incident.progress)
     IncidentView {
@@ -63,6 +87,13 @@ pub fn of_incident(state: State, names: Names, id: Int, incident: Incident) -> I
 }
 
 fn of_task(plan: Plan, task: Task) -> NextView {
+  claim match task {
+    :step(at) => result is :step(step) and step.shows(plan, at)
+    :undo_step(at) => result is :undo_step(undo)
+      and undo.number == at + 1
+      and plan.outline.undo_steps.get(at)?.action == undo.action.value
+  }
+
   match task {
     :step(at) => :step(views.of_step(plan, at))
     :undo_step(at) => :undo_step(views.of_undo_step(plan, at))

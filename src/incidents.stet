@@ -78,6 +78,14 @@ fn report(reader: Reader, request: Request, id: Int, number: Int, sent: Sent) ->
 // The engineer names the report's number, so of two who report the same thing, the second is told.
 // Returns the incident as it now is.
 fn add_report(edit state: State, tx: Tx, id: Int, number: Int, sent: Sent) -> Incident {
+  claim if succeeds {
+    state.reports.row((id, number)) is some(filed)
+      and filed.sent == sent
+      and filed.reporter_id == tx.user_id
+      and state.incidents.row(id) is some(stored)
+      and identical(stored, result)
+  }
+
   earlier = error.found(state.incidents.get(id))
   next = earlier.progress.report_count + 1
   if number != next {

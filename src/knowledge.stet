@@ -76,6 +76,12 @@ pub fn Knowledge.interrupt(edit self, action: Action) {
 }
 
 pub fn Knowledge.observe(edit self, seen: Situation) {
+  claim every world: SpecSet<Name> {
+    if (old self).is_true_of(world) and worlds.meets(world, seen.holds, seen.absent) {
+      @is_true_of(world)
+    }
+  }
+
   @learn(seen.absent, false)
   @learn(seen.holds, true)
 }

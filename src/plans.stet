@@ -80,7 +80,12 @@ spec fn after_undoing(
 
 // Each undo step belongs to one of the first `begun` steps, and has its requirements met when its
 // turn comes. The last one leaves the world in a safe state.
-spec fn leads_to_safety(outline: Outline, way: WayBack, from: SpecSet<Name>, begun: Int) -> Bool {
+pub spec fn leads_to_safety(
+  outline: Outline,
+  way: WayBack,
+  from: SpecSet<Name>,
+  begun: Int,
+) -> Bool {
   every turn in 0..way.undo_steps.size {
     outline.undo_steps.get(way.undo_steps[turn]) is some(undo)
       and undo.undoes < begun

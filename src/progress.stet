@@ -1,5 +1,6 @@
 // How far an incident has got through its edition's plan, and what the engineer may do next.
 import ./documents { Action, Name }
+import ./histories
 import ./knowledge { Knowledge }
 import ./outlines { Outline }
 import ./plans { Plan, WayBack }
@@ -46,8 +47,20 @@ fn action_of(outline: Outline, task: Task) -> read Action {
   }
 }
 
+// The edition's check and `allows` see to it that the requirements are met, and this makes sure.
 pub fn Progress.next(self, outline: Outline) -> Task? {
-  if @is_closed or @has_failed { none } else { @task(outline) }
+  // `record` takes the next `done` or `failed` to be about the same task.
+  claim result == if @is_closed or @has_failed { none } else { @task(outline) }
+
+  if @is_closed or @has_failed { return none }
+
+  task = try @task(outline)
+  action = action_of(outline, task)
+  if not @known.assures(action.requires, action.requires_absent) {
+    panic("an incident's next step may have unmet requirements")
+  }
+
+  task
 }
 
 pub fn Progress.status(self, outline: Outline) -> Status {
@@ -55,7 +68,15 @@ pub fn Progress.status(self, outline: Outline) -> Status {
   match @task(outline) {
     some(:step(_)) => :running
     some(:undo_step(_)) => :backing_out
-    none => if @following is none { :finished } else { :backed_out }
+    none => {
+      way = @following else return :finished
+      safe = outline.safe_states[way.safe_state]
+      if not @known.assures(safe.holds, safe.absent) {
+        panic("a way back may not have ended safely")
+      }
+
+      :backed_out
+    }
   }
 }
 
@@ -68,6 +89,12 @@ pub fn Progress.unknown(self, outline: Outline) -> List<Name> {
 
 // Whatever is offered is replayed first, from what's now known.
 pub fn Progress.way_back(self, plan: Plan) -> WayBack? {
+  claim every world: SpecSet<Name> {
+    if result is some(way) and @known.is_true_of(world) {
+      plans.leads_to_safety(plan.outline, way, world, @begun(plan.outline))
+    }
+  }
+
   if @is_closed { return none }
 
   way = try (@settled_way(plan) else @search(plan.outline))
@@ -130,6 +157,16 @@ pub fn Progress.accepts(self, plan: Plan, sent: Sent) -> Bool {
 
 // Takes in a report that it accepts. Returns the task that's been done or has failed, if any.
 pub fn Progress.record(edit self, plan: Plan, sent: Sent) -> Task? {
+  claim every before: SpecSet<Name>, after: SpecSet<Name> {
+    if (old @known).is_true_of(before)
+        and histories.may_follow(plan.outline, sent, result, before, after) {
+      @known.is_true_of(after)
+    }
+  }
+
+  claim result == if sent.kind is :done | :failed { (old self).task(plan.outline) } else { none }
+  claim @report_count == old @report_count + 1
+
   outline = plan.outline
   task = @task(outline)
   match sent.kind {

@@ -4,6 +4,7 @@ import server/store
 import ./checker { Report }
 import ./documents { Procedure, Runbook, Title }
 import ./expansion { Pin }
+import ./histories
 import ./plans { Plan }
 import ./progress { Progress }
 import ./reports { Filed }
@@ -85,7 +86,9 @@ pub type State {
 
 pub State is store.Tables
 
-pub proof fn a_new_state_is_valid() { claim validity.is_valid(State {}) }
+pub proof fn a_new_state_is_valid() {
+  claim validity.is_valid(State {}) and histories.are_valid(State {})
+}
 
 pub const database = saved_state.Database<State>.new()
 
@@ -170,15 +173,18 @@ pub State is saved_state.Stored {
         }
     })
 
-    tx.guard_rule("an incident keeps its edition", keep_editions)
+    kept_editions = tx.keeps_rule("an incident keeps its edition", keep_editions)
+    proved require kept_editions
 
     reports_are_fixed = reports.all_old_rows(before.reports, _ => false)
-    tx.guard_rule("a report never changes", reports_are_fixed)
+    kept_reports = tx.keeps_rule("a report never changes", reports_are_fixed)
+    proved require kept_reports
 
     // These are only proved, and never run. Unlike the rules above, they start from valid data.
     if not tx.skips_proof {
       proved require if validity.is_valid(before) { validity.is_valid(after) }
       proved require if validity.is_valid(before) { checks_are_fresh }
+      proved require if histories.are_valid(before) { histories.are_valid(after) }
       proved require if validity.is_valid(before) {
         every name: Text, number: Int {
           if before.editions.row((name, number)) is none

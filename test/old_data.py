@@ -133,11 +133,22 @@ def try_old_readings():
     assert publish(rev, published, 409)["error"] == "already_published"
 
 
+def try_old_incident():
+    """An old edition can be followed, even though it couldn't be published now."""
+    ann = log_in("ann")
+    send(ann, "POST", "/incidents", {"runbook": "rebuild", "edition": 1}, 201)
+    for number in range(1, 5):
+        shown = send(ann, "PUT", f"/incidents/1/reports/{number}", {"type": "done"}, 201)
+    assert shown["status"] == "finished"
+    assert shown["way_back"] == {"undo_steps": [1], "safe_state": "well"}
+
+
 def main():
     shutil.copytree(OLD_DATA / "data", "data")
     with running(os.environ["PROGRAM"]):
         try_old_losses()
         try_old_readings()
+        try_old_incident()
 
 
 if __name__ == "__main__":

@@ -6,7 +6,8 @@ from a failure at each step. SPEC.md is the brief, and NOTES.md has the rules.
 Authors draft steps that require, establish or remove named conditions, with undo steps and calls
 to shared procedures. The service tries a failure at each step, builds the way back to a safe
 state, and marks the points of no return. A reviewer publishes the result. Changing a procedure
-rechecks every runbook that calls it, and leaves what's published as it was.
+rechecks every runbook that calls it, and leaves what's published as it was. During an incident, the
+service follows what an engineer reports, and says what's next.
 
 ## Running it
 
@@ -20,7 +21,8 @@ All of the data is held in memory, whose limit `STET_MEMORY` sets. Each check an
 its own copy of its procedures' steps, which may take up to about 10 MB. There's no quota, and
 nothing is deleted, so allow for every revision and edition that you'll ever save. A limit of 512 MB
 holds about 6,000 published runbooks of 20 short steps, or about 25 that call the largest procedure
-there can be. Once it's full, saves get 507, or 503 if they're large.
+there can be. Once it's full, saves get 507, or 503 if they're large. That goes for incidents and
+their reports too, so leave room for them.
 
 This session needs curl and Python. Ann joins, and the admin makes her an author:
 
@@ -83,6 +85,57 @@ Part of that is:
       WARNING: This is a point of no return. Once you begin, there may be no way back.
       WARNING: Logs that are half deleted cannot be replayed.
 
+## An incident
+An engineer starts one on the latest edition, and sends numbered reports. Here `drain` works and
+`stop-db` fails:
+
+```sh
+report() { as $ANN /incidents/1/reports/$1 -X PUT --json "$2"; echo; }
+
+as $ANN /incidents --json '{"runbook": "full-disk", "edition": 1}'
+report 1 '{"type": "done"}'
+report 2 '{"type": "failed", "note": "It hung."}'
+```
+
+Each reply is the whole incident, which is now:
+
+```json
+{"id": 1, "runbook": "full-disk", "edition": 1, "standing": "current", "closed": false,
+ "status": "failed", "next": null,
+ "conditions": {"holds": ["old-logs"], "absent": ["serving"], "unknown": ["db-up"]},
+ "way_back": {"undo_steps": [2, 1], "safe_state": "as-before"},
+ "allowed": ["retry", "observed", "back_out", "close"],
+ "reports": [{"type": "done", "step": 1, "by": "ann", "at": "…"},
+             {"type": "failed", "note": "It hung.", "step": 2, "by": "ann", "at": "…"}]}
+```
+
+She looks, finds that the database is down, and decides to back out:
+
+```sh
+report 3 '{"type": "observed", "absent": ["db-up"]}'
+report 4 '{"type": "back_out"}'  # next is {"undo_step": …}, which is U2, start-db
+report 5 '{"type": "done"}'      # next is U1, undrain
+report 6 '{"type": "done"}'      # status is backed_out
+report 7 '{"type": "close"}'
+```
+
+| Report | Allowed | What it does |
+|-|-|-|
+| `done` | While something's next, or while `failed` once all the effects of what failed are known to be in place | Goes on, until it's `finished` or `backed_out` |
+| `failed` | While something's next | Makes its effects unknown, unless it's an atomic step. An undo step never is |
+| `retry` | While `failed`, if the requirements of what failed are known to be met | Makes it next again, on the same course |
+| `observed` | While `failed`, of conditions that are unknown | Takes `holds` and `absent`, which the engineer found by looking |
+| `back_out` | While `running`, `failed` or `finished`, if there's a `way_back` | Follows that way. Send it only if you haven't started on what's next |
+| `close` | Until it's closed. After 2,000 reports, nothing else is | Ends the incident, and keeps its status |
+
+Any report may have a `note`. One whose number isn't the next gets 409 `not_next`, and one that isn't
+allowed gets 409 `not_allowed`.
+
+The `way_back` is what's left of the one being followed, or before any backing out, the edition's
+own. If there's no such way, as after a failed undo step, the service looks for one from what's now
+known, so an observation may open one. It leaves out an undo step that has failed and hasn't been
+done since, and repeats one that's been done only if the way needs it.
+
 ## How a runbook is checked
 - A condition is known to hold, known to be absent, or unknown. One that `start` doesn't mention is
   unknown, and an unknown one meets no requirement.
@@ -103,6 +156,13 @@ and none in `"establishes": ["wiped"]` or in an instruction.
 **If the state that you start from is stable, declare it safe,** even if it's the fault that you're
 there to mend. That puts the point of no return where it belongs. Otherwise it falls on the first
 step, however harmless that is.
+
+**If a step isn't safe to run twice, have it require something that it changes.** Only requirements
+keep a step or an undo step from being retried, and an instruction or a warning doesn't. `drain`
+requires `serving` and removes it, so once it has failed, `retry` is refused until the engineer has
+observed that `serving` still holds. `stop-db` requires nothing that it changes, so it can be retried
+at once, and so can any atomic step. For a step that adds something, put the same condition in its
+`establishes` and its `requires_absent`, and under `absent` in the runbook's `start`.
 
 ## Who may publish
 A reviewer or an admin publishes, but not their own work. They get 403 `own_revision` for a
@@ -125,6 +185,9 @@ Each role includes those above it, and a new member is `waiting` until an admin 
 | reader | `GET /published` | Lists the latest editions |
 | reader | `GET /published/:name`, `…/editions/:n` | The latest edition, or any. Add `/text` for plain text |
 | reader | `GET /published/:name/editions/:n/steps/:step` | One step, with its ways back in full, and the edition's `standing` |
+| reader | `POST /incidents` | Takes `runbook` and `edition`, and starts an incident. An older edition gets 409 `superseded` |
+| reader | `GET /incidents`, `…/:id` | The open ones, or with `closed=true` the closed ones, up to their `status`. Or anyone's incident, whole |
+| reader | `PUT /incidents/:id/reports/:n` | Adds report n, which has to be the next, and returns the incident |
 | author | `PUT /runbooks/:name/revisions/:n` | Saves and checks revision n, which has to be the next |
 | author | `PUT /procedures/:name/revisions/:n` | Saves revision n, and queues its callers' rechecks |
 | author | `GET /runbooks`, `…/:name`, `…/:name/revisions/:n` | The list, the latest revision, or any. The same for `/procedures` |
@@ -133,13 +196,13 @@ Each role includes those above it, and a new member is `waiting` until an admin 
 | reviewer | `POST /runbooks/:name/revisions/:n/publish` | Takes the `check` that was reviewed, and makes the next edition |
 | admin | `GET /members`, `PUT /members/:id/role` | The second takes `role` |
 
-The lists of editions, runbooks, procedures and members take `limit` and `after`, which is the last
-page's `next`. An edition's `standing` is `current` or `superseded`, or once one of its procedures
-has changed, `rechecking`, `recheck_passed` or `recheck_failed`.
+The lists of editions, incidents, runbooks, procedures and members take `limit` and `after`, which is
+the last page's `next`. An edition's `standing` is `current` or `superseded`, or once one of its
+procedures has changed, `rechecking`, `recheck_passed` or `recheck_failed`.
 
 ## What's proved, and what isn't
 All of this is about the conditions that authors declare. Nothing can check that a step really does
-what it says.
+what it says, or that a report is true.
 
 **Proved,** for every route and job. The numbers are those of the rules in NOTES.md.
 - (1) Each step of a published plan has its requirements met when it's reached, on every system that
@@ -163,6 +226,10 @@ what it says.
   it has that warning or one of its own undo steps establishes the condition.
 - (7) Each procedure revision that a new edition pins was saved by someone other than its publisher,
   or is pinned by an earlier edition whose publisher didn't save it.
+- (8, 9) What an incident has stored as known is true of every system that began as its edition's
+  `start` says and agrees with its reports, however much of each failure took effect.
+- (10) An incident is never removed, and never changes its edition. A stored report is never changed
+  or removed, and an incident's reports are numbered from 1 with no gaps.
 
 **Proved** of the functions that make the replies:
 - A check is shown with its own id, plan and procedure revisions, and an edition with its own plan
@@ -176,13 +243,18 @@ what it says.
 - A reviewer who isn't the author gets approval for a stored check that isn't queued, hasn't been
   published, and has a plan that passes the replay, unless it pins a procedure revision of theirs
   that nobody else has published.
+- An accepted report is stored under its number, as it was sent and with who sent it.
+- (8, 9) On every system that fits an incident's start and reports, the conditions that it shows as
+  holding or absent are so, what it shows as `next` has its requirements met, and `backed_out` means
+  a declared safe state. The last two rest on tests that are made on every call, as below.
 
 **Where the proofs stop:**
 - Rules 1, 2 and 6 hold because every plan is replayed before it's published, and the replay is proved.
   The search that finds the ways back isn't, and nor is it proved that a good runbook passes.
 - Editions from before rules 6 and 7 are as they were, and may break either.
-- What ties checks and editions to their documents, and the queue to the checks, is proved of a new
-  server and of each change (src/validity.stet). Nothing tests it of data that's read from disk.
+- What ties checks and editions to their documents, the queue to the checks, and incidents to their
+  reports, is proved of a new server and of each change (src/validity.stet, src/histories.stet).
+  Nothing tests it of data that's read from disk.
 - The proofs about replies end at the values that are sent. They don't cover the JSON or the text
   that's written from those, or that a handler asks for the name and numbers in its path.
 - They assume that the store and its indexes work as their authors say, and that sign-in finds the
@@ -190,7 +262,9 @@ what it says.
 
 **Checked on every call or change:** that a draft's ways back pass the same replay, and that a
 check which changes gets a higher id. That's why the id that a reviewer sends still means the check
-that they read.
+that they read. Also that an incident's `next` is known to have its requirements met, that its
+`way_back` passes the replay from what's known, and that `backed_out` is known to be safe. If one of
+those failed, the request would get 500 and save nothing.
 
 **Only tested:**
 - That a way back is found if there is one, that a good runbook passes, and that a check pins no
@@ -199,11 +273,15 @@ that they read.
   depend on one another, the search may give up. `too_large` is tested at the limits.
 - The step, the conditions and the order of each `unwarned_loss`, which are compared with the same
   model. Also the order of the refusals to publish, and what their messages name.
+- That an incident never fails those checks, which reports it allows, its status, that it knows all
+  that it could, and which way back it gives. These are compared with a model that lists every state,
+  on drawn runbooks and reports. The lists, the refusals, the limit of 2,000 reports and how reports
+  are shown are tested by example.
 - That data from before rules 6 and 7 opens, and reads as it did (test/old_data.py).
 - That the JSON, the text and the route for one step tell an engineer the same thing. Drawn editions
   are read back from all three, and each way back is followed from every state that it may start in.
 - That a queued recheck does run, and that each reply to a reviewer is the right one. The server is
   compared with a model of a team that revises, reviews and publishes, through power cuts.
-- Who may use the other routes, and that rechecks and editions survive crashes and disk faults,
-  and rechecks a jump of the clock.
+- Who may use the other routes, and that rechecks, editions and reports survive crashes and disk
+  faults, and rechecks a jump of the clock.
 - That people can still sign in, and take a change back, when its rechecks don't fit in memory.

@@ -249,8 +249,9 @@ what it says, or that a report is true.
   a declared safe state. The last two rest on tests that are made on every call, as below.
 
 **Where the proofs stop:**
-- Rules 1, 2 and 6 hold because every plan is replayed before it's published, and the replay is proved.
-  The search that finds the ways back isn't, and nor is it proved that a good runbook passes.
+- Rules 1, 2 and 6 hold because every plan is replayed before it's published, and the replay is
+  proved. The search that finds the ways back isn't, and nor is it proved that a good runbook
+  passes.
 - Editions from before rules 6 and 7 are as they were, and may break either.
 - What ties checks and editions to their documents, the queue to the checks, and incidents to their
   reports, is proved of a new server and of each change (src/validity.stet, src/histories.stet).

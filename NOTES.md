@@ -1,7 +1,11 @@
 # Notes
 
 ## Open questions about the spec
-None.
+- **May a step be skipped if a later one needs it?** The ticket for `skip` would allow that, but the
+  incident would then come to a step whose requirements may be unmet, against rule 8. So that skip
+  is refused at once, before the engineer is led to a dead end. The cost is that two steps can't
+  both be skipped if the second requires what the first does, such as a notice and an all-clear that
+  requires it. Allowing that needs a new state, in which a step can be skipped but not run.
 
 ## Rules that must always hold
 1. Every published step has a checked way back to a declared safe state, or a warning before it.
@@ -20,6 +24,8 @@ None.
 9. An incident says `backed_out` only in a declared safe state.
 10. An incident keeps its edition whatever changes later, and an accepted report is never changed
     or lost.
+11. A skipped step is never taken as done, and an incident never tells me to undo it.
+12. Every skip is on the record, with who sent it and why.
 
 ## Other rules
 - Everyone on a server is in one team. Any author can revise any document.
@@ -81,6 +87,13 @@ None.
   member's name.
 - A step that has failed counts as begun from then on, unless it's atomic. Until it's done, the
   edition's own way back is its `if_it_fails`, even after an observation or a retry.
+- A skip is refused unless every later step would still have its requirements met, from what's known
+  now and with the steps between them done. One that only costs a way back is allowed.
+- After a skip, the edition's own way back stands only if it still works and undoes no skipped step.
+  Otherwise the service looks for one. A step that's just been skipped offers its `once_done`.
+- After a skip, the step that's `next` shows the ways back that the incident would give if it failed
+  or was done, with the `mark` and the automatic warning that go with those (rules 1, 2 and 11). It's
+  `past_no_return` only if an earlier step has been done, and there's no way back now.
 - `done` is allowed at once after the failure of something that has no effects.
 - Backing out by a way that has no undo steps makes an incident `backed_out` at once. Once it has
   begun to back out, an incident never goes forward again.

@@ -34,7 +34,8 @@ spec fn may_leave(
   after: SpecSet<Name>,
 ) -> Bool {
   if sent.kind == :done { return after == worlds.after(before, action) }
-  if is_atomic { after == before } else { worlds.is_partly_done(before, action, after) }
+  if sent.kind == :skip or is_atomic { return after == before }
+  worlds.is_partly_done(before, action, after)
 }
 
 // The history begins as the edition says, and agrees with the incident's first `count` reports.

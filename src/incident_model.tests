@@ -65,6 +65,7 @@ fn Night.allowed(self, has_way_back: Bool) -> List<Text> {
 
   var kinds = List<Text>()
   if @status is "running" | "backing_out" { kinds = ["done", "failed"] }
+  if @status == "running" and @point != (@step, "if_it_fails") { kinds.push("skip") }
   if @status == "failed" {
     if @is_sure(@action().establishes, @action().removes) { kinds.push("done") }
     if model.can_run(@states, @action()) { kinds.push("retry") }

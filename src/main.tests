@@ -975,7 +975,10 @@ fn put_report(reader: TestClient, incident: Reply, body: Str) -> Reply {
   reader.put("/incidents/{incident.int_at("id")}/reports/{number}", body)
 }
 
-fn report_of(kind: Str) -> Text { json.object().put("type", kind).finish() }
+fn report_of(kind: Str) -> Text {
+  if kind == "skip" { return `{"type":"skip","note":"No customers are affected."}` }
+  json.object().put("type", kind).finish()
+}
 
 // Sends a report of each of these types, and returns the incident as it then is.
 fn report(reader: TestClient, take incident: Reply, kinds: Str) -> Reply {
@@ -1027,7 +1030,8 @@ test "an incident goes through its steps, and is closed" with scenarios {
   with_server(() => {
     (_, ed) = with_full_disk()
     started = start_incident(ed)
-    expect allowed_in(started) == "done failed back_out close" and way_in(started) == "to as-before"
+    expect allowed_in(started) == "done failed skip back_out close"
+    expect way_in(started) == "to as-before"
 
     halfway = report(ed, started, "done done")
     expect halfway.int_at("next.step.number") == 3
@@ -1206,7 +1210,7 @@ test "a report has to be well formed, and the next" with scenarios {
 
     for body in [
       `{}`,
-      `{"type":"skip"}`,
+      `{"type":"pause"}`,
       `{"type":"done","step":1}`,
       `{"type":"done","holds":["serving"]}`,
       `{"type":"observed"}`,
@@ -1282,6 +1286,135 @@ test "incidents agree with a model that lists every state the system may be in" 
         }
       }
     }
+  })
+}
+
+// ## Skipping a step
+
+// Publishes the runbook as edition 1 of "bounce". Returns Ed, who's a reader.
+fn with_bounce(runbook: Runbook = samples.bounce()) -> TestClient {
+  check = member("ann", :author).put("/runbooks/bounce/revisions/1", json.encode(runbook))
+  expect publish(log_in("root"), "bounce", 1, check).status() == 201
+  member("ed", :reader)
+}
+
+fn bounced(reader: TestClient, kinds: Str) -> Reply {
+  report(reader, start_incident(reader, "bounce"), kinds)
+}
+
+test "a skip moves on, changes no condition, and is recorded with who sent it and why"
+    with scenarios {
+  with_server(() => {
+    ed = with_bounce()
+    started = bounced(ed, "")
+    expect allowed_in(started) == "done failed skip back_out close"
+
+    skipped = report(ed, started, "skip")
+    expect skipped.text_at("status") == "running" and skipped.int_at("next.step.number") == 2
+    expect skipped.json_at("conditions")
+      == `{"holds":["cache-up"],"absent":["notice"],"unknown":[]}`
+    expect way_in(skipped) == "to normal"
+    expect skipped.json_at("reports").replace(skipped.text_at("reports.0.at"), "now")
+      == `[{"type":"skip","note":"No customers are affected.","step":1,"by":"ed","at":"now"}]`
+  })
+}
+
+test "a skipped step isn't undone, and an undo step can't be skipped" with scenarios {
+  with_server(() => {
+    ed = with_bounce()
+    stopped = bounced(ed, "skip done")
+    expect way_in(stopped) == "2 to normal"
+
+    backing = report(ed, stopped, "back_out")
+    expect backing.int_at("next.undo_step.number") == 2
+    expect_not_allowed(ed, backing, report_of("skip"))
+    expect report(ed, backing, "done").text_at("status") == "backed_out"
+  })
+}
+
+test "the steps before a skipped one are still undone" with scenarios {
+  with_server(() => {
+    ed = with_bounce()
+    skipped = bounced(ed, "done skip")
+    expect skipped.int_at("next.step.number") == 3 and way_in(skipped) == "1 to normal"
+    expect skipped.json_at("conditions.holds") == `["cache-up","notice"]`
+
+    later = report(ed, skipped, "done")
+    expect later.int_at("next.step.number") == 4 and way_in(later) == "1 to normal"
+  })
+}
+
+test "a step that has failed can't be skipped, even after a retry" with scenarios {
+  with_server(() => {
+    ed = with_bounce()
+    failed = bounced(ed, "skip failed")
+    expect failed.json_at("conditions.unknown") == `["cache-up"]`
+      and way_in(failed) == "2 to normal"
+    expect_not_allowed(ed, failed, report_of("skip"))
+
+    retried = report(ed, failed, "retry")
+    expect retried.int_at("next.step.number") == 2
+    expect allowed_in(retried) == "done failed back_out close"
+    expect_not_allowed(ed, retried, report_of("skip"))
+
+    done = report(ed, retried, "done")
+    expect done.int_at("next.step.number") == 3
+    expect allowed_in(done) == "done failed skip back_out close"
+  })
+}
+
+test "skipping every step finishes an incident, which reads the same after a restart"
+    with scenarios {
+  with_server(() => {
+    ed = with_bounce()
+    finished = bounced(ed, "skip skip skip skip")
+    expect finished.text_at("status") == "finished" and way_in(finished) == "to normal"
+    for at in 0..4 { expect finished.int_at("reports.{at}.step") == at + 1 }
+    expect_not_allowed(ed, finished, report_of("skip"))
+
+    stopped = bounced(ed, "skip done")
+    power_loss()
+    start([])
+    expect ed.get("/incidents/1").body == finished.body
+    expect ed.get("/incidents/2").body == stopped.body
+  })
+}
+
+test "a skip needs a note, no conditions, and the next number" with scenarios {
+  with_server(() => {
+    ed = with_bounce()
+    started = bounced(ed, "")
+    for body in [
+      `{"type":"skip"}`,
+      `{"type":"skip","note":null}`,
+      `{"type":"skip","note":""}`,
+      `{"type":"skip","note":"\u200b"}`,
+      `{"type":"skip","note":"Why.","holds":["notice"]}`,
+      `{"type":"skip","note":"Why.","absent":[]}`,
+    ] {
+      expect put_report(ed, started, body).status() == 400
+    }
+
+    early = ed.put("/incidents/1/reports/2", report_of("skip"))
+    expect early.status() == 409 and early.text_at("error") == "not_next"
+    shown = ed.get("/incidents/1")
+    expect shown.int_at("reports.size") == 0 and shown.int_at("next.step.number") == 1
+  })
+}
+
+test "when one reader skips a step as another reports it done, only one of them counts"
+    with scenarios {
+  with_server(() => {
+    readers = [with_bounce(), member("flo", :reader)]
+    started = bounced(readers[0], "")
+    replies = simulate(only: [], () => tasks.map_index(2, i => {
+      put_report(readers[i], started, report_of(["skip", "done"][i]))
+    }))
+
+    expect replies.map(reply => reply.status()).sorted() == [201, 409]
+    shown = readers[0].get("/incidents/1")
+    expect shown.int_at("next.step.number") == 2 and shown.int_at("reports.size") == 1
+    expect way_in(shown) == if replies[0].status() == 201 { "to normal" } else { "1 to normal" }
   })
 }
 

@@ -1,4 +1,5 @@
 // How far an incident has got through its edition's plan, and what the engineer may do next.
+import server/store
 import ./documents { Action, Name }
 import ./histories
 import ./knowledge { Knowledge }
@@ -13,7 +14,10 @@ pub type Status = running | failed | finished | backing_out | backed_out
 
 pub data Progress {
   known: Knowledge,
-  steps_done: Size = 0,
+
+  // How many steps have been done or skipped, and which of them were skipped.
+  steps_passed: Size = 0,
+  skipped: Set<Size> = Set(),
 
   // The step after those has failed, though it may have been retried since.
   is_step_tried: Bool = false,
@@ -30,6 +34,8 @@ pub data Progress {
   is_closed: Bool = false,
 }
 
+pub Progress is store.Row { steps_passed as "steps_done" }
+
 pub fn Progress.at_start(outline: Outline) -> Progress {
   Progress { known: Knowledge.of(outline.start) }
 }
@@ -37,7 +43,7 @@ pub fn Progress.at_start(outline: Outline) -> Progress {
 // What's next, or else what has failed.
 fn Progress.task(self, outline: Outline) -> Task? {
   if @following is some(way) { return :undo_step(try way.undo_steps.first()) }
-  if @steps_done < outline.steps.size { :step(@steps_done) } else { none }
+  if @steps_passed < outline.steps.size { :step(@steps_passed) } else { none }
 }
 
 fn action_of(outline: Outline, task: Task) -> read Action {
@@ -49,7 +55,7 @@ fn action_of(outline: Outline, task: Task) -> read Action {
 
 // The edition's check and `allows` see to it that the requirements are met, and this makes sure.
 pub fn Progress.next(self, outline: Outline) -> Task? {
-  // `record` takes the next `done` or `failed` to be about the same task.
+  // `record` takes the next `done`, `failed` or `skip` to be about the same task.
   claim result == if @is_closed or @has_failed { none } else { @task(outline) }
 
   if @is_closed or @has_failed { return none }
@@ -98,11 +104,13 @@ pub fn Progress.way_back(self, plan: Plan) -> WayBack? {
   if @is_closed { return none }
 
   way = try (@settled_way(plan) else @search(plan.outline))
-  if not plans.way_works(plan.outline, way, @known, @begun(plan.outline)) {
-    panic("an incident's way back doesn't work")
-  }
-
+  if not @can_follow(plan.outline, way) { panic("an incident's way back doesn't work") }
   way
+}
+
+fn Progress.can_follow(self, outline: Outline, way: WayBack) -> Bool {
+  plans.way_works(outline, way, @known, @begun(outline))
+    and way.undo_steps.all(position => not @skipped.has(outline.undo_steps[position].undoes))
 }
 
 // The way that's being followed, or before any backing out, the edition's own.
@@ -111,18 +119,28 @@ fn Progress.settled_way(self, plan: Plan) -> WayBack? {
     return if @has_failed { none } else { @following }
   }
 
-  if @is_step_tried { return plan.recoveries[@steps_done].if_it_fails }
-  if @steps_done > 0 { plan.recoveries[@steps_done - 1].once_done } else { none }
+  // The edition's check took every step to be done.
+  way = try @editions_way(plan)
+  if @skipped.is_empty() or @can_follow(plan.outline, way) { way } else { none }
+}
+
+fn Progress.editions_way(self, plan: Plan) -> WayBack? {
+  if @is_step_tried { return plan.recoveries[@steps_passed].if_it_fails }
+  if @steps_passed > 0 { plan.recoveries[@steps_passed - 1].once_done } else { none }
 }
 
 fn Progress.search(self, outline: Outline) -> WayBack? {
-  var finder = Search(outline)
-  finder.find_again(@known, @begun(outline), @failed_undo_steps, @done_undo_steps)
+  var finder = Search(outline), left_out = @failed_undo_steps
+  for position, undo in outline.undo_steps {
+    if @skipped.has(undo.undoes) { left_out.add(position) }
+  }
+
+  finder.find_again(@known, @begun(outline), left_out, @done_undo_steps)
 }
 
-// How many steps may need undoing.
+// How many steps may need undoing, unless they were skipped.
 fn Progress.begun(self, outline: Outline) -> Int {
-  if @is_step_tried { outline.begun_at_failure(@steps_done) } else { @steps_done }
+  if @is_step_tried { outline.begun_at_failure(@steps_passed) } else { @steps_passed }
 }
 
 // ## Reports
@@ -137,6 +155,7 @@ pub fn Progress.allows(self, plan: Plan, kind: Kind) -> Bool {
       or (@failed_action(outline) is some(action)
         and @known.assures(action.establishes, action.removes))
     :failed => @next(outline) is not none
+    :skip => @next(outline) is some(:step(_)) and not @is_step_tried
     :retry => @failed_action(outline) is some(action)
       and @known.assures(action.requires, action.requires_absent)
     :observed => @has_failed and not @unknown(outline).is_empty()
@@ -155,7 +174,7 @@ pub fn Progress.accepts(self, plan: Plan, sent: Sent) -> Bool {
   @allows(plan, sent.kind) and (seen.holds + seen.absent).all(condition => unknown.has(condition))
 }
 
-// Takes in a report that it accepts. Returns the task that's been done or has failed, if any.
+// Takes in a report that it accepts. Returns the task that it's about, if any.
 pub fn Progress.record(edit self, plan: Plan, sent: Sent) -> Task? {
   claim every before: SpecSet<Name>, after: SpecSet<Name> {
     if (old @known).is_true_of(before)
@@ -164,7 +183,8 @@ pub fn Progress.record(edit self, plan: Plan, sent: Sent) -> Task? {
     }
   }
 
-  claim result == if sent.kind is :done | :failed { (old self).task(plan.outline) } else { none }
+  claim result
+    == if sent.kind is :done | :failed | :skip { (old self).task(plan.outline) } else { none }
   claim @report_count == old @report_count + 1
 
   outline = plan.outline
@@ -172,6 +192,7 @@ pub fn Progress.record(edit self, plan: Plan, sent: Sent) -> Task? {
   match sent.kind {
     :done => @complete(outline, task else panic("only a task can be done"))
     :failed => @interrupt(outline, task else panic("only a task can fail"))
+    :skip => @skip()
     :retry => @has_failed = false
     :observed => @known.observe(sent.seen())
     :back_out => @follow(@way_back(plan) else panic("there has to be a way back"))
@@ -179,7 +200,7 @@ pub fn Progress.record(edit self, plan: Plan, sent: Sent) -> Task? {
   }
 
   @report_count += 1
-  if sent.kind is :done | :failed { task } else { none }
+  if sent.kind is :done | :failed | :skip { task } else { none }
 }
 
 fn Progress.complete(edit self, outline: Outline, task: Task) {
@@ -187,7 +208,7 @@ fn Progress.complete(edit self, outline: Outline, task: Task) {
   @known.complete(action_of(outline, task))
   match task {
     :step(_) => {
-      @steps_done += 1
+      @steps_passed += 1
       @is_step_tried = false
     }
     :undo_step(at) => {
@@ -212,6 +233,11 @@ fn Progress.interrupt(edit self, outline: Outline, task: Task) {
   }
 
   @known.interrupt(action_of(outline, task))
+}
+
+fn Progress.skip(edit self) {
+  @skipped.add(@steps_passed)
+  @steps_passed += 1
 }
 
 fn Progress.follow(edit self, take way: WayBack) {

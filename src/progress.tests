@@ -11,7 +11,7 @@ fn plan_of(written: Runbook) -> Plan {
 // Sends a report of each of these types.
 fn Progress.take_in(edit self, plan: Plan, kinds: Str) {
   for name in kinds.words() {
-    sent = Sent { kind: Kind.from_name(name) else panic("it's a type of report") }
+    sent = Sent { kind: Kind.from_name(name) else panic("it's a type of report"), note: "A note." }
     expect @accepts(plan, sent)
     _ = @record(plan, sent)
   }
@@ -28,4 +28,11 @@ test "after 2,000 reports, an incident can only be closed" {
   expect progress.allowed(plan) == [:close] and progress.next(plan.outline) == :step(1)
   progress.take_in(plan, "close")
   expect progress.allowed(plan).is_empty()
+}
+
+test "a skip counts toward the 2,000 reports" {
+  plan = plan_of(runbook("+up", ["normal +up"], [step("a"), step("b"), step("c")]))
+  var progress = Progress.at_start(plan.outline)
+  progress.take_in(plan, "failed retry ".repeat(999) + "done skip")
+  expect progress.allowed(plan) == [:close] and progress.next(plan.outline) == :step(2)
 }

@@ -3,7 +3,7 @@ import json { Json }
 import ./documents { ManyConditions, Name, Prose, Situation, are_disjoint, max_conditions }
 
 // `allowed` lists these in this order.
-pub type Kind = done | failed | retry | observed | back_out | close
+pub type Kind = done | failed | skip | retry | observed | back_out | close
 
 // The lists are optional so that a report can be shown as it was sent.
 pub data Sent {
@@ -16,7 +16,8 @@ pub data Sent {
     "can only have conditions if its type is observed",
     kind != :observed or 1 <= (holds?.size else 0) + (absent?.size else 0) <= max_conditions,
     "has to name 1 to 256 conditions",
-    are_disjoint(holds else [], absent else []), "has a condition that both holds and is absent"
+    are_disjoint(holds else [], absent else []), "has a condition that both holds and is absent",
+    kind != :skip or note is not none, "needs a note that says why the step is skipped"
 
 pub Sent is Json { kind as "type" }
 
@@ -26,5 +27,5 @@ pub fn Sent.seen(self) -> Situation { Situation { holds: @holds else [], absent:
 // Something for the engineer to do, as a position in the outline.
 pub type Task = step(Size) | undo_step(Size)
 
-// A report that was accepted. A `done` or a `failed` has the task that it was about.
+// A report that was accepted. A `done`, a `failed` or a `skip` has the task that it was about.
 pub data Filed { sent: Sent, task: Task?, reporter_id: Text, reported_at: Moment }

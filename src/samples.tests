@@ -88,3 +88,17 @@ pub fn full_disk(take drain: Entry = call("drain"), is_stop_atomic: Bool = false
     ],
   )
 }
+
+// The runbook in the ticket for `skip`.
+pub fn bounce() -> Runbook {
+  runbook(
+    "+cache-up -notice",
+    ["normal +cache-up -notice"],
+    [
+      step("notify +notice", ["retract -notice"]),
+      step("stop -cache-up", ["revive +cache-up"]),
+      step("start +cache-up"),
+      step("all-clear -notice"),
+    ],
+  )
+}

@@ -59,18 +59,18 @@ pub fn Search.find(
   :found(WayBack { ..found, undo_steps: opening + found.undo_steps })
 }
 
-// The same, once some undo steps have been tried. Those that `failed` are left out, and those that
-// are `done` are only repeated if the way needs them.
+// The same, during an incident. The undo steps that are `done` are only repeated if the way needs
+// them.
 pub fn Search.find_again(
   edit self,
   known: Knowledge,
   begun: Int,
-  failed: Set<Size>,
+  left_out: Set<Size>,
   done: Set<Size>,
 ) -> WayBack? {
-  if @find(known, begun, failed.union(done)) is :found(way) { return way }
+  if @find(known, begun, left_out.union(done)) is :found(way) { return way }
 
-  var way = try @find(known, begun, failed).way_back()
+  var way = try @find(known, begun, left_out).way_back()
   from = @numbering.facts_of(known)
   while @needless_repeats(from, way, done) is some((first, last)) {
     way.undo_steps.remove_range(first, last + 1)

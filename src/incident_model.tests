@@ -60,12 +60,24 @@ fn Night.unknown(self) -> List<Name> {
   @conditions().filter(name => not @is_sure([name], []) and not @is_sure([], [name]))
 }
 
+// The step hasn't failed, and rule 8 could be kept to the end without it.
+fn Night.can_skip(self) -> Bool {
+  var states = @states
+  for at in @step..@runbook.steps.size {
+    later = model.step_at(@runbook, at).action.value
+    if not model.can_run(states, later) { return false }
+    states = model.run(states, later, model.whole)
+  }
+
+  @point != (@step, "if_it_fails")
+}
+
 fn Night.allowed(self, has_way_back: Bool) -> List<Text> {
   if @is_closed { return [] }
 
   var kinds = List<Text>()
   if @status is "running" | "backing_out" { kinds = ["done", "failed"] }
-  if @status == "running" and @point != (@step, "if_it_fails") { kinds.push("skip") }
+  if @status == "running" and @can_skip() { kinds.push("skip") }
   if @status == "failed" {
     if @is_sure(@action().establishes, @action().removes) { kinds.push("done") }
     if model.can_run(@states, @action()) { kinds.push("retry") }

@@ -1030,8 +1030,7 @@ test "an incident goes through its steps, and is closed" with scenarios {
   with_server(() => {
     (_, ed) = with_full_disk()
     started = start_incident(ed)
-    expect allowed_in(started) == "done failed skip back_out close"
-    expect way_in(started) == "to as-before"
+    expect allowed_in(started) == "done failed back_out close" and way_in(started) == "to as-before"
 
     halfway = report(ed, started, "done done")
     expect halfway.int_at("next.step.number") == 3
@@ -1360,6 +1359,17 @@ test "a step that has failed can't be skipped, even after a retry" with scenario
     done = report(ed, retried, "done")
     expect done.int_at("next.step.number") == 3
     expect allowed_in(done) == "done failed skip back_out close"
+  })
+}
+
+test "a step can't be skipped if the one after it needs it" with scenarios {
+  with_server(() => {
+    (_, ed) = with_full_disk()
+    expect_not_allowed(ed, start_incident(ed), report_of("skip"))
+    expect_not_allowed(ed, reported(ed, "done"), report_of("skip"))
+
+    unpurged = reported(ed, "done done skip")
+    expect unpurged.int_at("next.step.number") == 4 and way_in(unpurged) == "2 1 to as-before"
   })
 }
 

@@ -3,7 +3,7 @@ import server/store
 import ./documents { Action, Name }
 import ./histories
 import ./knowledge { Knowledge }
-import ./outlines { Outline }
+import ./outlines { Outline, OutlineStep }
 import ./plans { Plan, WayBack }
 import ./reports { Kind, Sent, Task }
 import ./search { Search }
@@ -155,13 +155,27 @@ pub fn Progress.allows(self, plan: Plan, kind: Kind) -> Bool {
       or (@failed_action(outline) is some(action)
         and @known.assures(action.establishes, action.removes))
     :failed => @next(outline) is not none
-    :skip => @next(outline) is some(:step(_)) and not @is_step_tried
+    :skip => @next(outline) is some(:step(at))
+      and not @is_step_tried
+      and @can_run_all(outline.steps[at + 1..])
     :retry => @failed_action(outline) is some(action)
       and @known.assures(action.requires, action.requires_absent)
     :observed => @has_failed and not @unknown(outline).is_empty()
     :back_out => @status(outline) is :running | :failed | :finished and @way_back(plan) is not none
     :close => true
   }
+}
+
+// True if each of these steps would have its requirements met, were they done in turn from here. A
+// failure can't spoil that, since a step is only left behind once all its effects are in place.
+fn Progress.can_run_all(self, steps: [OutlineStep]) -> Bool {
+  var known = copy @known
+  for step in steps {
+    if not known.assures(step.action.requires, step.action.requires_absent) { return false }
+    known.complete(step.action)
+  }
+
+  true
 }
 
 fn Progress.failed_action(self, outline: Outline) -> read Action? {

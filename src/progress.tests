@@ -36,3 +36,27 @@ test "a skip counts toward the 2,000 reports" {
   progress.take_in(plan, "failed retry ".repeat(999) + "done skip")
   expect progress.allowed(plan) == [:close] and progress.next(plan.outline) == :step(2)
 }
+
+// Whether the next of these steps may be skipped, after these reports.
+fn may_skip(start: Str, steps: [Str], kinds: Str = "") -> Bool {
+  plan = plan_of(runbook("+up {start}", ["normal +up"], steps.map(words => step(words))))
+  var progress = Progress.at_start(plan.outline)
+  progress.take_in(plan, kinds)
+  progress.allows(plan, :skip)
+}
+
+test "a skip is refused just when some later step would have unmet requirements" {
+  expect not may_skip("-copy", ["save +copy", "look", "look", "use ?copy"])
+  expect not may_skip("", ["unlock -lock", "look", "use !lock"])
+  expect may_skip("+copy", ["save +copy", "look", "use ?copy"])
+  expect may_skip("-copy", ["save +copy", "save-again +copy", "use ?copy"])
+  expect may_skip("-copy", ["save +copy", "save-again +copy", "use ?copy"], "done")
+  expect not may_skip("-copy", ["save +copy", "save-again +copy", "use ?copy"], "skip")
+}
+
+test "an atomic step that has failed can't be skipped, though it changed nothing" {
+  plan = plan_of(runbook("+up", ["normal +up"], [step("a +a", is_atomic: true)]))
+  var progress = Progress.at_start(plan.outline)
+  progress.take_in(plan, "failed retry")
+  expect progress.allowed(plan) == [:done, :failed, :back_out, :close]
+}

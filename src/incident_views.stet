@@ -7,7 +7,7 @@ import ./histories { History }
 import ./knowledge { Knowledge }
 import ./outlines { Outline }
 import ./plans { Plan }
-import ./progress { Status }
+import ./progress { Progress, Status }
 import ./published { Standing }
 import ./reports { Filed, Kind, Sent, Task }
 import ./state { Incident, State }
@@ -77,7 +77,7 @@ pub fn of_incident(state: State, names: Names, id: Int, incident: Incident) -> I
     (plan, progress) = (edition.plan, incident.progress)
     IncidentView {
       summary: format.Flat(summary_of(state, id, incident)),
-      next: progress.next(plan.outline).map(task => of_task(plan, task)),
+      next: progress.next(plan.outline).map(task => of_task(plan, progress, task)),
       conditions: of_conditions(plan.outline, progress.known),
       way_back: progress.way_back(plan).map(way => views.of_way_back(plan, way)),
       allowed: Kind.all.filter(kind => progress.allows(plan, kind)),
@@ -86,16 +86,23 @@ pub fn of_incident(state: State, names: Names, id: Int, incident: Incident) -> I
   })
 }
 
-fn of_task(plan: Plan, task: Task) -> NextView {
+fn of_task(plan: Plan, progress: Progress, task: Task) -> NextView {
   claim match task {
-    :step(at) => result is :step(step) and step.shows(plan, at)
+    :step(at) => result is :step(step)
+      and step.number == at + 1
+      and plan.outline.steps.get(at)?.action == step.action.value
+      and (if progress.skipped.is_empty() { step.shows(plan, at) })
     :undo_step(at) => result is :undo_step(undo)
       and undo.number == at + 1
       and plan.outline.undo_steps.get(at)?.action == undo.action.value
   }
 
   match task {
-    :step(at) => :step(views.of_step(plan, at))
+    :step(at) if progress.skipped.is_empty() => :step(views.of_step(plan, at))
+    :step(at) => {
+      (recovery, mark) = progress.outlook(plan)
+      :step(views.of_step_with(plan, at, recovery, mark))
+    }
     :undo_step(at) => :undo_step(views.of_undo_step(plan, at))
   }
 }

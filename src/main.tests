@@ -1013,10 +1013,10 @@ fn allowed_in(incident: Reply) -> Text {
 }
 
 // Such as "2 1 to as-before".
-fn way_in(incident: Reply) -> Text {
-  if incident.json_at("way_back") == "null" { return "none" }
-  numbers = json.decode<List<Int>>(incident.json_at("way_back.undo_steps"))
-  "{numbers.map(number => "{number} ").join("")}to {incident.text_at("way_back.safe_state")}"
+fn way_in(incident: Reply, field: Str = "way_back") -> Text {
+  if incident.json_at(field) == "null" { return "none" }
+  numbers = json.decode<List<Int>>(incident.json_at("{field}.undo_steps"))
+  "{numbers.map(number => "{number} ").join("")}to {incident.text_at("{field}.safe_state")}"
 }
 
 // The report is refused, and leaves the incident as it was.
@@ -1370,6 +1370,71 @@ test "a step can't be skipped if the one after it needs it" with scenarios {
 
     unpurged = reported(ed, "done done skip")
     expect unpurged.int_at("next.step.number") == 4 and way_in(unpurged) == "2 1 to as-before"
+  })
+}
+
+test "the step that's next doesn't say to undo a skipped one, though its edition does"
+    with scenarios {
+  with_server(() => {
+    ed = with_bounce()
+    (skipped, edition) = (bounced(ed, "skip"), ed.get("/published/bounce"))
+    for occasion in ["if_it_fails", "once_done"] {
+      expect way_in(edition, "plan.steps.1.{occasion}") == "2 1 to normal"
+      expect way_in(skipped, "next.step.{occasion}") == "2 to normal"
+    }
+
+    expect skipped.text_at("next.step.mark") == "recoverable"
+    expect skipped.json_at("next.step.warnings") == "[]"
+  })
+}
+
+test "a step whose way back needed a skipped one is warned of as a point of no return"
+    with scenarios {
+  with_server(() => {
+    ed = with_bounce(
+      samples.runbook(
+        "+data -backup",
+        ["normal +data"],
+        [
+          step("back-up +backup"),
+          step("wipe -data", ["restore ?backup +data"]),
+          step("load +data"),
+        ],
+      )
+    )
+
+    expect bounced(ed, "done").text_at("next.step.mark") == "recoverable"
+
+    skipped = bounced(ed, "skip")
+    expect skipped.text_at("next.step.mark") == "point_of_no_return"
+    expect skipped.text_at("next.step.warnings.0").starts_with("This is a point of no return.")
+    expect way_in(skipped) == "to normal" and way_in(skipped, "next.step.if_it_fails") == "none"
+
+    wiped = report(ed, skipped, "done")
+    expect wiped.text_at("next.step.mark") == "past_no_return" and way_in(wiped) == "none"
+    expect allowed_in(wiped) == "done failed skip close"
+  })
+}
+
+test "skipping a point of no return doesn't put the incident past it" with scenarios {
+  with_server(() => {
+    ed = with_bounce(
+      samples.runbook(
+        "+data +up",
+        ["normal +data +up"],
+        [
+          step("wipe -data", warning: "The data goes."),
+          step("stop -up", ["start +up"], warning: "Tell the team."),
+        ],
+      )
+    )
+
+    expect bounced(ed, "done").text_at("next.step.mark") == "past_no_return"
+
+    skipped = bounced(ed, "skip")
+    expect skipped.text_at("next.step.mark") == "recoverable"
+    expect skipped.json_at("next.step.warnings") == `["Tell the team."]`
+    expect way_in(skipped, "next.step.once_done") == "1 to normal"
   })
 }
 

@@ -4,7 +4,7 @@
 import ./documents { Name }
 import ./knowledge { Knowledge }
 import ./losses
-import ./outlines { Outline }
+import ./outlines { Outline, OutlineStep }
 import ./problems { UnwarnedLoss }
 import ./worlds
 
@@ -21,26 +21,24 @@ pub data Plan { outline: Outline, recoveries: List<Recovery> }
 pub type Mark = recoverable | point_of_no_return | past_no_return
 
 // A step that lacks a way back is a point of no return, unless there was none before it either.
+pub fn Recovery.mark(self, is_past_no_return: Bool) -> Mark {
+  if @if_it_fails is not none and @once_done is not none { return :recoverable }
+  if is_past_no_return { :past_no_return } else { :point_of_no_return }
+}
+
 pub fn Plan.mark(self, at: Size) -> Mark {
   require at < @recoveries.size
   claim (result == :recoverable) == has_way_back(@recoveries[at])
 
-  recovery = @recoveries[at]
-  if recovery.if_it_fails is not none and recovery.once_done is not none { return :recoverable }
-  if at > 0 and @recoveries[at - 1].once_done is none {
-    :past_no_return
-  } else {
-    :point_of_no_return
-  }
+  @recoveries[at].mark(at > 0 and @recoveries[at - 1].once_done is none)
 }
 
 // What the engineer is told before a step.
-pub fn Plan.warnings_before(self, at: Size) -> List<Text> {
-  require at < @recoveries.size
-  claim has_way_back(@recoveries[at]) or not result.is_empty()
-  claim every warning in @outline.steps[at].warnings { result.has(warning) }
+pub fn warnings_before(step: OutlineStep, mark: Mark) -> List<Text> {
+  claim mark == :recoverable or not result.is_empty()
+  claim every warning in step.warnings { result.has(warning) }
 
-  var warnings: List<Text> = match @mark(at) {
+  var warnings: List<Text> = match mark {
     :recoverable => []
     :point_of_no_return => [
       "This is a point of no return. Once you begin, there may be no way back.",
@@ -50,7 +48,7 @@ pub fn Plan.warnings_before(self, at: Size) -> List<Text> {
     ]
   }
 
-  for warning in @outline.steps[at].warnings { warnings.push(warning) }
+  for warning in step.warnings { warnings.push(warning) }
   warnings
 }
 

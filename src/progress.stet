@@ -4,7 +4,7 @@ import ./documents { Action, Name }
 import ./histories
 import ./knowledge { Knowledge }
 import ./outlines { Outline, OutlineStep }
-import ./plans { Plan, WayBack }
+import ./plans { Mark, Plan, Recovery, WayBack }
 import ./reports { Kind, Sent, Task }
 import ./search { Search }
 
@@ -141,6 +141,17 @@ fn Progress.search(self, outline: Outline) -> WayBack? {
 // How many steps may need undoing, unless they were skipped.
 fn Progress.begun(self, outline: Outline) -> Int {
   if @is_step_tried { outline.begun_at_failure(@steps_passed) } else { @steps_passed }
+}
+
+// The ways back that the step that's next would have, and its mark. After a skip, the edition's may
+// undo a step that was never begun, or rely on one that was never done.
+pub fn Progress.outlook(self, plan: Plan) -> (Recovery, Mark) {
+  var failed = copy self, done = copy self
+  failed.interrupt(plan.outline, :step(@steps_passed))
+  done.complete(plan.outline, :step(@steps_passed))
+  recovery = Recovery { if_it_fails: failed.way_back(plan), once_done: done.way_back(plan) }
+  has_done_any = @steps_passed > @skipped.size
+  (recovery, recovery.mark(has_done_any and @way_back(plan) is none))
 }
 
 // ## Reports

@@ -3,7 +3,7 @@ import format
 import json { Json }
 import ./documents { Action, Name, SafeState, Situation }
 import ./expansion { Pin }
-import ./plans { Mark, Plan, WayBack }
+import ./plans { Mark, Plan, Recovery, WayBack }
 import ./problems { Problem }
 import ./state { Check, State }
 
@@ -55,16 +55,21 @@ pub fn of_step(plan: Plan, at: Size) -> StepView {
     or not result.warnings.is_empty()
   claim result.shows(plan, at)
 
+  of_step_with(plan, at, plan.recoveries[at], plan.mark(at))
+}
+
+// A step, with ways back that needn't be the plan's own.
+pub fn of_step_with(plan: Plan, at: Size, recovery: Recovery, mark: Mark) -> StepView {
   step = plan.outline.steps[at]
   StepView {
     number: at + 1,
-    mark: plan.mark(at),
-    warnings: plan.warnings_before(at),
+    mark,
+    warnings: plans.warnings_before(step, mark),
     action: format.Flat(step.action),
     atomic: step.atomic,
     via: step.via,
-    if_it_fails: plan.recoveries[at].if_it_fails.map(way => of_way_back(plan, way)),
-    once_done: plan.recoveries[at].once_done.map(way => of_way_back(plan, way)),
+    if_it_fails: recovery.if_it_fails.map(way => of_way_back(plan, way)),
+    once_done: recovery.once_done.map(way => of_way_back(plan, way)),
   }
 }
 

@@ -10,7 +10,8 @@ data Way { undo_steps: List<Int>, safe_state: Text }
 Way is json.Json
 
 // `point` is where the edition has its way back for now, as a step's number and a field's name.
-// `tries` has the number of each undo step that's been tried, and whether it worked.
+// `tries` has the number of each undo step that's been tried, and whether it worked. `skipped` has
+// the numbers of steps.
 pub type Night {
   runbook: Runbook,
   states: List<Int>,
@@ -18,6 +19,7 @@ pub type Night {
   is_closed: Bool = false,
   step: Int = 1,
   begun: Int = 0,
+  skipped: List<Int> = [],
   point: (Int, Text)? = none,
   course: Way? = none,
   tries: List<(Int, Bool)> = [],
@@ -32,6 +34,10 @@ fn Night.undo_steps(self, count: Int) -> List<Action> {
   var all = List<Action>()
   for at in 0..count { all.extend(model.step_at(@runbook, at).undo) }
   all
+}
+
+fn Night.undoes_a_skip(self, number: Int) -> Bool {
+  @skipped.any(step => @undo_steps(step - 1).size < number <= @undo_steps(step).size)
 }
 
 // What's next, or has failed.
@@ -94,7 +100,7 @@ fn Night.works(self, way: Way) -> Bool {
   var states = @states
   for number in way.undo_steps {
     undo = @undo_steps(@begun).get(number - 1) else return false
-    if not model.can_run(states, undo) { return false }
+    if @undoes_a_skip(number) or not model.can_run(states, undo) { return false }
     states = model.run(states, undo, model.whole)
   }
 
@@ -113,7 +119,7 @@ fn Night.can_recover_by(self, is_usable: fn(Int) -> Bool) -> Bool {
       var kept = List<Action>()
       for undo in step.undo {
         number += 1
-        if is_usable(number) { kept.push(undo) }
+        if is_usable(number) and not @undoes_a_skip(number) { kept.push(undo) }
       }
 
       step.undo = kept
@@ -129,7 +135,8 @@ fn way_at(node: json.Node) -> Way? {
 
 fn Night.editions_own(self, plan: json.Node) -> Way? {
   (step, field) = try @point
-  way_at(plan.at("steps").item(step - 1).at(field))
+  own = try way_at(plan.at("steps").item(step - 1).at(field))
+  if @skipped.is_empty() or @works(own) { own } else { none }
 }
 
 fn Night.expect_way_back(self, shown: Way?, plan: json.Node) {
@@ -160,6 +167,30 @@ fn Night.expect_searched(self, shown: Way?) {
   }
 }
 
+// Rules 1, 2 and 11, of the ways back and the warnings that come with the step that's next.
+fn Night.expect_step(self, shown: json.Node, plan: json.Node, has_way_back: Bool) {
+  expect shown.at("number").int() == @step
+  if @skipped.is_empty() {
+    expect shown.json() == plan.at("steps").item(@step - 1).json()
+    return
+  }
+
+  var is_stuck = false
+  for (kind, field) in [("failed", "if_it_fails"), ("done", "once_done")] {
+    var later = copy self
+    later.take_in(kind, none)
+    later.expect_way_back(way_at(shown.at(field)), plan)
+    if not shown.at(field).has_value() { is_stuck = true }
+  }
+
+  is_past = not has_way_back and any earlier in 1..@step { not @skipped.has(earlier) }
+  (mark, warnings) = (shown.at("mark").text(), shown.at("warnings").decode<List<Text>>())
+  expect (mark == "recoverable") == not is_stuck
+  expect (mark == "past_no_return") == (is_stuck and is_past)
+  expect warnings.any(warning => warning.contains("point of no return")) == is_stuck
+  if model.step_at(@runbook, @step - 1).warning is some(own) { expect warnings.has(own) }
+}
+
 // ## Replies and reports
 
 // Compares a reply with the model. `edition` is what the route for the whole edition sent.
@@ -180,6 +211,7 @@ pub fn Night.expect_shown(self, reply: Str, edition: Str) {
   if not @is_closed and @status is "running" | "backing_out" {
     next = shown.at("next").at(if @status == "running" { "step" } else { "undo_step" })
     expect engineer.action_in(next) == @action() and model.can_run(@states, @action())
+    if @status == "running" { @expect_step(next, published.at("plan"), way is not none) }
   } else {
     expect not shown.at("next").has_value()
   }
@@ -194,18 +226,20 @@ pub fn Night.expect_shown(self, reply: Str, edition: Str) {
 pub fn Night.draw_report(edit self, edit rng: random.Rng, reply: Str) -> (Text, Bool) {
   way = way_at(json.parse(reply).at("way_back"))
   allowed = @allowed(way is not none)
-  var kind = ["done", "failed", "retry", "observed", "back_out", "close"][rng.below(6)]
+  var kind = ["done", "failed", "skip", "retry", "observed", "back_out", "close"][rng.below(7)]
 
   // Most are allowed, and few end the incident early, so that undo steps get to fail.
   for _ in 0..4 {
     is_early = kind == "back_out" and @status == "running"
     if allowed.has(kind) and kind != "close" and not is_early { break }
-    kind = ["done", "done", "failed", "retry", "observed", "back_out"][rng.below(6)]
+    kind = ["done", "done", "failed", "skip", "retry", "observed", "back_out"][rng.below(7)]
   }
 
   if kind == "observed" { return @draw_observation(edit rng, allowed.has(kind)) }
   if allowed.has(kind) { @take_in(kind, way) }
-  (json.object().put("type", kind).finish(), allowed.has(kind))
+  var body = json.object().put("type", kind)
+  if kind == "skip" { body = body.put("note", "It doesn't apply.") }
+  (body.finish(), allowed.has(kind))
 }
 
 fn Night.draw_observation(edit self, edit rng: random.Rng, is_allowed: Bool) -> (Text, Bool) {
@@ -228,6 +262,7 @@ fn Night.take_in(edit self, kind: Str, way: Way?) {
   match kind {
     "done" => @finish_task()
     "failed" => @fail_task()
+    "skip" => @skip_step()
     "back_out" => @course = way
     "close" => @is_closed = true
     else => {}
@@ -245,6 +280,12 @@ fn Night.finish_task(edit self) {
   @states = model.run(@states, @action(), model.whole)
   if edit @course is some(way) { return @tries.push((way.undo_steps.remove(0), true)) }
   @begun = @step
+  @point = (@step, "once_done")
+  @step += 1
+}
+
+fn Night.skip_step(edit self) {
+  @skipped.push(@step)
   @point = (@step, "once_done")
   @step += 1
 }

@@ -1274,7 +1274,7 @@ test "incidents agree with a model that lists every state the system may be in" 
       check = ann.put("/runbooks/drawn/revisions/{number}", json.encode(drawn))
       expect publish(root, "drawn", number, check).status() == 201
       edition = ann.get("/published/drawn").body
-      for _ in 0..3 {
+      for _ in 0..4 {
         var night = Night(drawn), shown = start_incident(ann, "drawn", number)
         for _ in 0..24 {
           night.expect_shown(shown.body, edition)

@@ -2,7 +2,7 @@
 // reports. Nothing here runs: `State.rules` has a proof that each change keeps it true.
 import ./documents { Action, Name }
 import ./outlines { Outline }
-import ./reports { Filed, Sent, Task }
+import ./reports { Filed, Kind, Sent, Task }
 import ./state { State }
 import ./worlds
 
@@ -49,7 +49,7 @@ pub spec fn fits(history: History, state: State, id: Int, outline: Outline, coun
 }
 
 pub spec fn are_valid(state: State) -> Bool {
-  reports_are_counted(state) and knowledge_is_true(state)
+  reports_are_counted(state) and knowledge_is_true(state) and skips_are_kept(state)
 }
 
 pub spec fn reports_are_counted(state: State) -> Bool {
@@ -69,6 +69,32 @@ pub spec fn knowledge_is_true(state: State) -> Bool {
           if fits(history, state, id, edition.plan.outline, incident.progress.report_count) {
             incident.progress.known.is_true_of(history[incident.progress.report_count])
           }
+        }
+    }
+  }
+}
+
+// The incident's report with this number is of this kind, and about the step at `at`.
+pub spec fn says(state: State, id: Int, number: Int, kind: Kind, at: Size) -> Bool {
+  state.reports.row((id, number)) is some(report)
+    and report.sent.kind == kind
+    and report.task is some(:step(step))
+    and step == at
+}
+
+// A step that was reported as skipped is stored as skipped, and one that was reported done isn't.
+// The incident has left both behind, so no later report is about either.
+pub spec fn skips_are_kept(state: State) -> Bool {
+  every id: Int {
+    if state.incidents.row(id) is some(incident) {
+      every at: Size {
+        if incident.progress.skipped.has(at) { at < incident.progress.steps_passed }
+      }
+        and every number: Int, at: Size {
+          (if says(state, id, number, :skip, at) { incident.progress.skipped.has(at) })
+            and (if says(state, id, number, :done, at) {
+              at < incident.progress.steps_passed and not incident.progress.skipped.has(at)
+            })
         }
     }
   }

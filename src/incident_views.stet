@@ -60,6 +60,18 @@ spec fn IncidentView.is_safe_in(self, world: SpecSet<Name>, outline: Outline) ->
     and worlds.meets(world, @conditions.holds, @conditions.absent)
 }
 
+// The reply says to run this undo step, now or as part of any of its ways back.
+spec fn IncidentView.offers(self, undo_number: Int) -> Bool {
+  is_in(@way_back, undo_number)
+    or (@next is some(:undo_step(undo)) and undo.number == undo_number)
+    or (@next is some(:step(step))
+      and (is_in(step.if_it_fails, undo_number) or is_in(step.once_done, undo_number)))
+}
+
+spec fn is_in(way: WayBackView?, undo_number: Int) -> Bool {
+  way is some(shown) and any number in shown.undo_steps { number == undo_number }
+}
+
 pub fn of_incident(state: State, names: Names, id: Int, incident: Incident) -> IncidentView {
   claim if histories.are_valid(state)
       and state.incidents.row(id) is some(stored)
@@ -69,6 +81,18 @@ pub fn of_incident(state: State, names: Names, id: Int, incident: Incident) -> I
     every history: History {
       if histories.fits(history, state, id, edition.plan.outline, count) {
         result.is_safe_in(history[count], edition.plan.outline)
+      }
+    }
+  }
+
+  // Rule 11, in terms of the stored reports.
+  claim if histories.are_valid(state)
+      and state.incidents.row(id) is some(stored)
+      and identical(stored, incident)
+      and state.editions.row((incident.runbook, incident.edition)) is some(edition) {
+    every position, undo in edition.plan.outline.undo_steps {
+      every number: Int {
+        if histories.says(state, id, number, :skip, undo.undoes) { not result.offers(position + 1) }
       }
     }
   }
@@ -95,6 +119,16 @@ fn of_task(plan: Plan, progress: Progress, task: Task) -> NextView {
     :undo_step(at) => result is :undo_step(undo)
       and undo.number == at + 1
       and plan.outline.undo_steps.get(at)?.action == undo.action.value
+  }
+
+  claim if result is :step(step) {
+    (step.if_it_fails is not none and step.once_done is not none) or not step.warnings.is_empty()
+  }
+
+  claim every position, undo in plan.outline.undo_steps {
+    if result is :step(step) and progress.skipped.has(undo.undoes) {
+      not is_in(step.if_it_fails, position + 1) and not is_in(step.once_done, position + 1)
+    }
   }
 
   match task {

@@ -82,6 +82,7 @@ fn add_report(edit state: State, tx: Tx, id: Int, number: Int, sent: Sent) -> In
     state.reports.row((id, number)) is some(filed)
       and filed.sent == sent
       and filed.reporter_id == tx.user_id
+      and (if sent.kind == :skip { filed.sent.note is not none and filed.task is some(:step(_)) })
       and state.incidents.row(id) is some(stored)
       and identical(stored, result)
   }

@@ -98,7 +98,7 @@ pub spec fn leads_to_safety(
 }
 
 // The ways back from a step that began in the world `before` work, however much of it took effect.
-spec fn recovers(outline: Outline, at: Int, recovery: Recovery, before: SpecSet<Name>) -> Bool {
+pub spec fn recovers(outline: Outline, at: Int, recovery: Recovery, before: SpecSet<Name>) -> Bool {
   step = outline.steps.get(at) else return false
   (if recovery.once_done is some(way) {
     leads_to_safety(outline, way, worlds.after(before, step.action), at + 1)

@@ -93,6 +93,12 @@ pub fn Progress.unknown(self, outline: Outline) -> List<Name> {
 
 // ## The way back
 
+pub spec fn Progress.undoes_no_skip(self, outline: Outline, way: WayBack) -> Bool {
+  every position in way.undo_steps {
+    outline.undo_steps.get(position) is some(undo) and not @skipped.has(undo.undoes)
+  }
+}
+
 // Whatever is offered is replayed first, from what's now known.
 pub fn Progress.way_back(self, plan: Plan) -> WayBack? {
   claim every world: SpecSet<Name> {
@@ -100,6 +106,8 @@ pub fn Progress.way_back(self, plan: Plan) -> WayBack? {
       plans.leads_to_safety(plan.outline, way, world, @begun(plan.outline))
     }
   }
+
+  claim if result is some(way) { @undoes_no_skip(plan.outline, way) }
 
   if @is_closed { return none }
 
@@ -146,6 +154,13 @@ fn Progress.begun(self, outline: Outline) -> Int {
 // The ways back that the step that's next would have, and its mark. After a skip, the edition's may
 // undo a step that was never begun, or rely on one that was never done.
 pub fn Progress.outlook(self, plan: Plan) -> (Recovery, Mark) {
+  claim every world: SpecSet<Name> {
+    if @known.is_true_of(world) { plans.recovers(plan.outline, @steps_passed, result.0, world) }
+  }
+
+  claim if result.0.if_it_fails is some(way) { @undoes_no_skip(plan.outline, way) }
+  claim if result.0.once_done is some(way) { @undoes_no_skip(plan.outline, way) }
+
   var failed = copy self, done = copy self
   failed.interrupt(plan.outline, :step(@steps_passed))
   done.complete(plan.outline, :step(@steps_passed))

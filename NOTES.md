@@ -87,8 +87,8 @@
   member's name.
 - A step that has failed counts as begun from then on, unless it's atomic. Until it's done, the
   edition's own way back is its `if_it_fails`, even after an observation or a retry.
-- A skip is refused unless every later step would still have its requirements met, from what's known
-  now and with the steps between them done. One that only costs a way back is allowed.
+- To allow a skip, the later steps' requirements are tried from what's known now, taking each of
+  those steps as done in its turn. A skip that only costs a later step its way back is allowed.
 - After a skip, the edition's own way back stands only if it still works and undoes no skipped step.
   Otherwise the service looks for one. A step that's just been skipped offers its `once_done`.
 - After a skip, the step that's `next` shows the ways back that the incident would give if it failed

@@ -123,6 +123,7 @@ report 7 '{"type": "close"}'
 |-|-|-|
 | `done` | While something's next, or while `failed` once all the effects of what failed are known to be in place | Goes on, until it's `finished` or `backed_out` |
 | `failed` | While something's next | Makes its effects unknown, unless it's an atomic step. An undo step never is |
+| `skip` | While `running`, if the step that's next has never failed, and every later step would still have its requirements met | Leaves that step out, changes no condition, and goes on. It needs a `note` that says why |
 | `retry` | While `failed`, if the requirements of what failed are known to be met | Makes it next again, on the same course |
 | `observed` | While `failed`, of conditions that are unknown | Takes `holds` and `absent`, which the engineer found by looking |
 | `back_out` | While `running`, `failed` or `finished`, if there's a `way_back` | Follows that way. Send it only if you haven't started on what's next |
@@ -135,6 +136,12 @@ The `way_back` is what's left of the one being followed, or before any backing o
 own. If there's no such way, as after a failed undo step, the service looks for one from what's now
 known, so an observation may open one. It leaves out an undo step that has failed and hasn't been
 done since, and repeats one that's been done only if the way needs it.
+
+**After a skip, go by the incident and not by the edition.** A skipped step hasn't begun, so none of
+the incident's ways back has its undo steps. The step that's `next` shows its `if_it_fails`,
+`once_done`, `mark` and warnings as they now stand. So if you skip a backup, a later step that could
+have been undone becomes a point of no return, and says so when it's next. In `full-disk`, `purge` can
+be skipped, but `drain` can't, since `stop-db` requires what it does.
 
 ## How a runbook is checked
 - A condition is known to hold, known to be absent, or unknown. One that `start` doesn't mention is
@@ -230,6 +237,8 @@ what it says, or that a report is true.
   `start` says and agrees with its reports, however much of each failure took effect.
 - (10) An incident is never removed, and never changes its edition. A stored report is never changed
   or removed, and an incident's reports are numbered from 1 with no gaps.
+- (11) No step of an incident has both a `skip` and a `done`. What's stored as known is true of a
+  system that the skipped steps left unchanged.
 
 **Proved** of the functions that make the replies:
 - A check is shown with its own id, plan and procedure revisions, and an edition with its own plan
@@ -243,10 +252,14 @@ what it says, or that a report is true.
 - A reviewer who isn't the author gets approval for a stored check that isn't queued, hasn't been
   published, and has a plan that passes the replay, unless it pins a procedure revision of theirs
   that nobody else has published.
-- An accepted report is stored under its number, as it was sent and with who sent it.
+- (12) An accepted report is stored under its number, as it was sent and with who sent it. A `skip`
+  has a note and a step.
 - (8, 9) On every system that fits an incident's start and reports, the conditions that it shows as
   holding or absent are so, what it shows as `next` has its requirements met, and `backed_out` means
   a declared safe state. The last two rest on tests that are made on every call, as below.
+- (11) An incident never shows an undo step of a step that was reported as skipped: not as `next`, in
+  its `way_back`, or in the ways back of the step that's next. That rests on such a test too.
+- (1) If the step that's `next` is shown without both ways back, it has a warning, even after a skip.
 
 **Where the proofs stop:**
 - Rules 1, 2 and 6 hold because every plan is replayed before it's published, and the replay is
@@ -264,7 +277,8 @@ what it says, or that a report is true.
 **Checked on every call or change:** that a draft's ways back pass the same replay, and that a
 check which changes gets a higher id. That's why the id that a reviewer sends still means the check
 that they read. Also that an incident's `next` is known to have its requirements met, that its
-`way_back` passes the replay from what's known, and that `backed_out` is known to be safe. If one of
+`way_back` passes the replay from what's known and undoes no skipped step, and that `backed_out` is
+known to be safe. After a skip, the ways back of the step that's next are replayed too. If one of
 those failed, the request would get 500 and save nothing.
 
 **Only tested:**
@@ -275,10 +289,11 @@ those failed, the request would get 500 and save nothing.
 - The step, the conditions and the order of each `unwarned_loss`, which are compared with the same
   model. Also the order of the refusals to publish, and what their messages name.
 - That an incident never fails those checks, which reports it allows, its status, that it knows all
-  that it could, and which way back it gives. These are compared with a model that lists every state,
-  on drawn runbooks and reports. The lists, the refusals, the limit of 2,000 reports and how reports
-  are shown are tested by example.
-- That data from before rules 6 and 7 opens, and reads as it did (test/old_data.py).
+  that it could, which way back it gives, and a step's `mark` after a skip. These are compared with a
+  model that lists every state, on drawn runbooks and reports. The lists, the refusals, the limit of
+  2,000 reports and how reports are shown are tested by example.
+- That data from before rules 6 and 7 opens, and reads as it did (test/old_data.py), and that an
+  incident from before `skip` can use it (test/old_incident.py).
 - That the JSON, the text and the route for one step tell an engineer the same thing. Drawn editions
   are read back from all three, and each way back is followed from every state that it may start in.
 - That a queued recheck does run, and that each reply to a reviewer is the right one. The server is

@@ -114,7 +114,11 @@ fn of_task(plan: Plan, progress: Progress, task: Task) -> NextView {
   claim match task {
     :step(at) => result is :step(step)
       and step.number == at + 1
-      and plan.outline.steps.get(at)?.action == step.action.value
+      and plan.outline.steps.get(at) is some(written)
+      and step.action.value == written.action
+      and step.atomic == written.atomic
+      and step.via == written.via
+      and every warning in written.warnings { step.warnings.has(warning) }
       and (if progress.skipped.is_empty() { step.shows(plan, at) })
     :undo_step(at) => result is :undo_step(undo)
       and undo.number == at + 1
@@ -122,7 +126,8 @@ fn of_task(plan: Plan, progress: Progress, task: Task) -> NextView {
   }
 
   claim if result is :step(step) {
-    (step.if_it_fails is not none and step.once_done is not none) or not step.warnings.is_empty()
+    (step.mark == :recoverable) == (step.if_it_fails is not none and step.once_done is not none)
+      and (step.mark == :recoverable or not step.warnings.is_empty())
   }
 
   claim every position, undo in plan.outline.undo_steps {

@@ -178,22 +178,6 @@ def try_hardest_searches(author, reviewer):
     incident.close()
 
 
-def try_skips(reader):
-    """After a skip, each reply may search for three ways back: now, and from the step that's next."""
-    for name, count in [("heaviest", 398), ("back-to-front", 398), ("hopeless", None)]:
-        incident = Incident(reader, name)
-        incident.report(*["done"] * 100, "skip", note="n" * 2000)
-        way = incident.report(*["done"] * 98)["next"]["step"]["once_done"]
-        assert (way and len(way["undo_steps"])) == count
-        assert not way or not {201, 202} & set(way["undo_steps"])
-        incident.close()
-
-    incident = Incident(reader, "heaviest")
-    shown = incident.report(*["skip"] * 200, note="n" * 2000)
-    assert shown["status"] == "finished" and shown["way_back"]["undo_steps"] == []
-    incident.close()
-
-
 def try_most_losses(author, reviewer):
     def save_and_publish(revision, undo_requires, status):
         path = f"/runbooks/losses/revisions/{revision}"
@@ -322,7 +306,6 @@ def main():
         assert try_largest(author, reviewer, "hopeless", hopeless()) is None
         try_longest_incident(author)
         try_hardest_searches(author, reviewer)
-        try_skips(author)
         try_most_losses(author, reviewer)
         try_most_own_procedures(author, reviewer, add_member("sam", "reviewer"))
         try_many_callers(author)

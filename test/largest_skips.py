@@ -1,0 +1,32 @@
+#!/usr/bin/env python3
+"""Skips steps of the largest and hardest runbooks, on the built server.
+
+After a skip, each reply may search for three ways back: the present one, and both of the next step's.
+"""
+from largest import Incident, add_member, back_to_front, heaviest, hopeless, log_in, running, send
+
+
+def main():
+    with running():
+        author, reviewer = add_member("ann", "author"), log_in("root")
+        for name, document, count in [("heaviest", heaviest(), 398), ("back-to-front", back_to_front(), 398),
+                                      ("hopeless", hopeless(), None)]:
+            path = f"/runbooks/{name}/revisions/1"
+            check = send(author, "PUT", path, document, 201)["check"]
+            send(reviewer, "POST", f"{path}/publish", {"check": check}, 201)
+
+            incident = Incident(author, name)
+            incident.report(*["done"] * 100, "skip", note="n" * 2000)
+            way = incident.report(*["done"] * 98)["next"]["step"]["once_done"]
+            assert (way and len(way["undo_steps"])) == count
+            assert not way or not {201, 202} & set(way["undo_steps"])
+            incident.close()
+
+        incident = Incident(author, "heaviest")
+        shown = incident.report(*["skip"] * 200, note="n" * 2000)
+        assert shown["status"] == "finished" and shown["way_back"]["undo_steps"] == []
+        incident.close()
+
+
+if __name__ == "__main__":
+    main()

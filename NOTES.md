@@ -92,8 +92,8 @@
 - After a skip, the edition's own way back stands only if it still works and undoes no skipped step.
   Otherwise the service looks for one. A step that's just been skipped offers its `once_done`.
 - After a skip, the step that's `next` shows the ways back that the incident would give if it failed
-  or was done, with the `mark` and the automatic warning that go with those (rules 1, 2 and 11). It's
-  `past_no_return` only if an earlier step has been done, and there's no way back now.
+  or was done, with the `mark` and the automatic warning that go with those (rules 1, 2 and 11).
+  It's `past_no_return` only if an earlier step has been done, and there's no way back now.
 - `done` is allowed at once after the failure of something that has no effects.
 - Backing out by a way that has no undo steps makes an incident `backed_out` at once. Once it has
   begun to back out, an incident never goes forward again.

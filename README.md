@@ -140,8 +140,8 @@ done since, and repeats one that's been done only if the way needs it.
 **After a skip, go by the incident and not by the edition.** A skipped step hasn't begun, so none of
 the incident's ways back has its undo steps. The step that's `next` shows its `if_it_fails`,
 `once_done`, `mark` and warnings as they now stand. So if you skip a backup, a later step that could
-have been undone becomes a point of no return, and says so when it's next. In `full-disk`, `purge` can
-be skipped, but `drain` can't, since `stop-db` requires what it does.
+have been undone becomes a point of no return, and says so when it's next. In `full-disk`, `purge`
+can be skipped, but `drain` can't, since `stop-db` requires what it does.
 
 ## How a runbook is checked
 - A condition is known to hold, known to be absent, or unknown. One that `start` doesn't mention is

@@ -139,9 +139,10 @@ done since, and repeats one that's been done only if the way needs it.
 
 **After a skip, go by the incident and not by the edition.** A skipped step hasn't begun, so none of
 the incident's ways back has its undo steps. The step that's `next` shows its `if_it_fails`,
-`once_done`, `mark` and warnings as they now stand. So if you skip a backup, a later step that could
-have been undone becomes a point of no return, and says so when it's next. In `full-disk`, `purge`
-can be skipped, but `drain` can't, since `stop-db` requires what it does.
+`once_done`, `mark` and warnings as they now stand. So if you skip a backup, a later step whose undo
+step `requires` it becomes a point of no return, and says so when it's next. If its author left that
+requirement out, the way back still says to restore the backup. In `full-disk`, `purge` can be
+skipped, but `drain` can't, since `stop-db` requires what it does.
 
 ## How a runbook is checked
 - A condition is known to hold, known to be absent, or unknown. One that `start` doesn't mention is
@@ -209,7 +210,11 @@ procedures has changed, `rechecking`, `recheck_passed` or `recheck_failed`.
 
 ## What's proved, and what isn't
 All of this is about the conditions that authors declare. Nothing can check that a step really does
-what it says, or that a report is true.
+what it says, that a report is true, or that nothing else changes the system meanwhile.
+
+To *replay* a plan or a way back is to go through it on paper, testing each requirement and that each
+way back ends in a safe state. A plan's replay also looks for its warnings. A check or an edition
+*pins* the procedure revisions that it was made with.
 
 **Proved,** for every route and job. The numbers are those of the rules in NOTES.md.
 - (1) Each step of a published plan has its requirements met when it's reached, on every system that
@@ -249,22 +254,28 @@ what it says, or that a report is true.
 - An edition, whole or a step at a time, is shown as `superseded` just when there's a later one. The
   latest is `rechecking` just when its recheck is queued, and otherwise `recheck_failed` just when
   its stored check has problems. It's `current` only while that's the check it was published from.
-- A reviewer who isn't the author gets approval for a stored check that isn't queued, hasn't been
-  published, and has a plan that passes the replay, unless it pins a procedure revision of theirs
-  that nobody else has published.
+- If a check is up to date and unpublished, and its plan passes the replay, a reviewer is refused it
+  only for being an author, as in "Who may publish".
 - (12) An accepted report is stored under its number, as it was sent and with who sent it. A `skip`
   has a note and a step.
 - (8, 9) On every system that fits an incident's start and reports, the conditions that it shows as
   holding or absent are so, what it shows as `next` has its requirements met, and `backed_out` means
-  a declared safe state. The last two rest on tests that are made on every call, as below.
+  a declared safe state. The last two hold because they're checked on every call, as below.
 - (11) An incident never shows an undo step of a step that was reported as skipped: not as `next`, in
-  its `way_back`, or in the ways back of the step that's next. That rests on such a test too.
-- (1) If the step that's `next` is shown without both ways back, it has a warning, even after a skip.
+  its `way_back`, or in the ways back of the step that's next. That's checked on every call too.
+- (1) If the step that's `next` is shown without both ways back, it has a warning. After a skip, that
+  may be only the automatic one.
 
 **Where the proofs stop:**
 - Rules 1, 2 and 6 hold because every plan is replayed before it's published, and the replay is
-  proved. The search that finds the ways back isn't, and nor is it proved that a good runbook
-  passes.
+  proved. The search that finds the ways back isn't.
+- **The search can miss a way back.** It may give up if dozens of undo steps have requirements, even
+  in small, separate groups, as in a rolling upgrade of 18 hosts. A check's `missing_warning` then
+  says `search_gave_up`, but an incident just shows no way back. REVIEWS.md has an example.
+- The proofs about an edition take every earlier step to be done, and every undo step to work. After
+  a skip, a step may lack a way back, and lose something, with no warning from its author.
+- Rules 5 and 7 go by the author that's stored with a revision. That a revision is stored as it was
+  sent, under the member who sent it, is only tested.
 - Editions from before rules 6 and 7 are as they were, and may break either.
 - What ties checks and editions to their documents, the queue to the checks, and incidents to their
   reports, is proved of a new server and of each change (src/validity.stet, src/histories.stet).
@@ -282,16 +293,16 @@ known to be safe. After a skip, the ways back of the step that's next are replay
 those failed, the request would get 500 and save nothing.
 
 **Only tested:**
-- That a way back is found if there is one, that a good runbook passes, and that a check pins no
-  procedure that it doesn't reach. These are compared with a model that tries every state, on drawn
-  runbooks with and without calls, and with 190 unrelated steps added. If dozens of undo steps
-  depend on one another, the search may give up. `too_large` is tested at the limits.
+- That a way back is found if there is one, that a check says `passed` just when its runbook is good,
+  and that it pins no procedure that it doesn't reach. These are compared with a model that tries
+  every state, on drawn runbooks with and without calls, and with 190 unrelated steps added.
+  `too_large` is tested at the limits.
 - The step, the conditions and the order of each `unwarned_loss`, which are compared with the same
   model. Also the order of the refusals to publish, and what their messages name.
-- That an incident never fails those checks, which reports it allows, its status, that it knows all
-  that it could, which way back it gives, and a step's `mark` after a skip. These are compared with a
-  model that lists every state, on drawn runbooks and reports. The lists, the refusals, the limit of
-  2,000 reports and how reports are shown are tested by example.
+- That an incident never fails those checks, which step is next, which reports it allows, its status,
+  that it knows all that it could, which way back it gives, and a step's `mark` after a skip. These
+  are compared with a model that lists every state, on drawn runbooks and reports. The lists, the
+  refusals, the limit of 2,000 reports and how reports are shown are tested by example.
 - That data from before rules 6 and 7 opens, and reads as it did (test/old_data.py), and that an
   incident from before `skip` can use it (test/old_incident.py).
 - That the JSON, the text and the route for one step tell an engineer the same thing. Drawn editions

@@ -173,6 +173,12 @@ test "a long runbook passes, though one of its undo steps has to be left out" {
   expect problems_of(check(drafted, saved())).first_bytes(60) == ""
 }
 
+test "a long rolling upgrade passes, though its all-clear mustn't be undone" {
+  report = check(samples.rolling(each(17, 39), notify: step("notify")), saved())
+  expect problems_of(report).first_bytes(60) == ""
+  expect marks_of(report).all(mark => mark == :recoverable)
+}
+
 fn expect_as_in_model(report: Report, written_out: Runbook) {
   plan = report.plan else panic("the model could write out its calls")
   expect report.has_passed() == plan.is_publishable()

@@ -102,3 +102,32 @@ pub fn bounce() -> Runbook {
     ],
   )
 }
+
+// The steps that upgrade one host.
+fn host_upgrade(n: Int) -> List<Entry> {
+  [
+    step("drain-{n} -pool-{n}", ["undrain-{n} ?up-{n} +pool-{n}"]),
+    step("stop-{n} !pool-{n} -up-{n}", ["unstop-{n} +up-{n}"]),
+    step("upgrade-{n} !up-{n} +new-{n}", ["downgrade-{n} !up-{n} -new-{n}"]),
+    step("start-{n} +up-{n}", ["unstart-{n} !pool-{n} -up-{n}"]),
+    step("rejoin-{n} ?up-{n} +pool-{n}", ["unjoin-{n} -pool-{n}"]),
+  ]
+}
+
+// A rolling upgrade, whose all-clear comes after this many of the hosts' steps, or else last. The
+// limit on steps allows 39 hosts.
+pub fn rolling(
+  hosts: Size,
+  all_clear_after: Size? = none,
+  take notify: Entry = step("notify +notice", ["retract -notice"]),
+) -> Runbook {
+  var normal = "-notice", steps = List<Entry>()
+  for n in 1..=hosts {
+    normal.add(" +pool-{n} +up-{n} -new-{n}")
+    steps.append(host_upgrade(n))
+  }
+
+  steps.insert(all_clear_after else steps.size, step("all-clear -notice", ["renotify +notice"]))
+  steps.insert(0, notify)
+  runbook(normal, ["normal {normal}"], steps)
+}

@@ -1,5 +1,6 @@
+import json
 import random
-import ./documents { Entry, SafeState }
+import ./documents { Entry, SafeState, are_disjoint }
 import ./model
 import ./problems { UnwarnedLoss }
 import ./samples { call, runbook, saved, step }
@@ -254,4 +255,118 @@ test "unrelated steps, however many, don't change which ways back there are" (se
 
     expect (recovery.once_done is not none) == has_way_back
   }
+}
+
+// Whether the model has a way back to each of a runbook's safe states, if each step fails and once
+// it's done. The first entry is for before any step.
+fn ways_by_safe_state(drawn: Runbook) -> List<List<Bool>> {
+  drawn.safe_states.map(safe => {
+    only = Runbook { ..drawn, safe_states: [safe] }
+    var ways: List<Bool> = [model.can_recover(only, model.states_after(only, 0), 0)]
+    for at in 0..only.steps.size {
+      ways.push(model.can_recover_if_it_fails(only, at))
+      ways.push(model.can_recover_once_done(only, at))
+    }
+
+    ways
+  })
+}
+
+// One of many small runbooks that share no condition, and how many of its steps have been used.
+data Part { runbook: Runbook, ways: List<List<Bool>>, used: Size = 0 }
+
+// Its start is its second safe state, and it always has a way back to that. In the end, the way has
+// to spoil something that the state needs before it can mend the rest, so it takes a real search.
+fn draw_roundabout(edit rng: random.Rng) -> Runbook {
+  loop {
+    var drawn = model.draw_runbook(edit rng)
+    (holds, absent) = (drawn.start.holds, drawn.start.absent)
+    if holds.size + absent.size < 3 { continue }
+    drawn.safe_states = [SafeState { name: "start", holds, absent }]
+    if is_roundabout(drawn) and not ways_by_safe_state(drawn)[0].has(false) {
+      drawn.safe_states.insert(0, model.draw_runbook(edit rng).safe_states[0])
+      return drawn
+    }
+  }
+}
+
+fn is_roundabout(drawn: Runbook) -> Bool {
+  (safe, count) = (drawn.safe_states[0], drawn.steps.size)
+  var direct = copy drawn
+  for edit entry in direct.steps {
+    if edit entry is :step(step) {
+      step.undo = step.undo.filter(undo => {
+        are_disjoint(undo.removes, safe.holds) and are_disjoint(undo.establishes, safe.absent)
+      })
+    }
+  }
+
+  model.can_recover_once_done(drawn, count - 1)
+    and not model.can_recover_once_done(direct, count - 1)
+}
+
+fn part_of(drawn: Runbook, number: Int) -> Part {
+  var renamed = json.encode(drawn)
+  for name in ["a", "b", "c", "d"] {
+    renamed = renamed.replace("\"{name}\"", "\"{name}{number}\"")
+  }
+
+  Part { runbook: json.decode<Runbook>(renamed), ways: ways_by_safe_state(drawn) }
+}
+
+test "many unrelated runbooks, shuffled into one, have a way back just when they all do" (
+  seed: u64,
+) {
+  var rng = random.new(seed)
+  kinds = List.filled_by(3, _ => draw_roundabout(edit rng))
+  var parts = List.filled_by(25, number => part_of(kinds[number % 3], number))
+
+  // This one may lose its way back, and then so does the whole.
+  var last = model.draw_runbook(edit rng)
+  last.safe_states = List.filled_by(2, i => {
+    SafeState { ..last.safe_states[rng.below(last.safe_states.size)], name: Name("safe{i}") }
+  })
+
+  if rng.below(2) == 0 { parts.push(part_of(last, parts.size)) }
+  var whole = copy parts[0].runbook, turns = List<Size>()
+  for number, part in parts {
+    turns.grow_by(part.runbook.steps.size, number)
+    if number == 0 { continue }
+    whole.start.holds.extend(part.runbook.start.holds)
+    whole.start.absent.extend(part.runbook.start.absent)
+    whole.safe_states = List.filled_by(2, i => {
+      (safe, more) = (whole.safe_states[i], part.runbook.safe_states[i])
+      SafeState { ..safe, holds: safe.holds + more.holds, absent: safe.absent + more.absent }
+    })
+  }
+
+  rng.shuffle(edit turns)
+  var steps = List<Entry>(), expected = List<(Bool, Bool)>()
+  for turn in turns {
+    steps.push(parts[turn].runbook.steps[parts[turn].used])
+    parts[turn].used += 1
+    expected.push((all_have_a_way(parts, failed: turn), all_have_a_way(parts)))
+  }
+
+  whole.steps = steps
+  plan = check(whole, saved()).plan else panic("it's within the limits")
+  for at, recovery in plan.recoveries {
+    expect (recovery.if_it_fails is not none, recovery.once_done is not none) == expected[at]
+  }
+}
+
+// Whether the parts can all reach the same safe state. The latest step of one may have failed.
+fn all_have_a_way(parts: [Part], failed: Size? = none) -> Bool {
+  any safe in 0..2 {
+    every number, part in parts {
+      part.ways[safe][2 * part.used - if failed == number { 1 } else { 0 }]
+    }
+  }
+}
+
+test "a rolling upgrade has all its ways back, wherever its all-clear comes" (seed: u64) {
+  var rng = random.new(seed)
+  hosts = 39 - rng.below(2) * rng.below(39)
+  drafted = samples.rolling(hosts, rng.below(5 * hosts + 1), step("notify"))
+  expect marks_of(check(drafted, saved())).all(mark => mark == :recoverable)
 }

@@ -55,8 +55,10 @@
 - A way back undoes the latest step first, puts off an undo step that can't run yet, and stops at
   the first safe state. If that fails, it may reorder, repeat or leave out undo steps.
 - That wider search first runs the undo steps that can spoil nothing and that nothing can spoil. It
-  has a fixed effort for the rest. If it gives up, the step counts as having no way back, and a
-  `missing_warning` says `search_gave_up`.
+  then undoes one group of the rest after another, the latest first, so one host is back before the
+  next is touched. README.md says what a group is, and how much effort the search has.
+- If that effort runs out, the usual order is tried once more, without the undo steps that can't
+  help. Failing that, the step counts as having no way back.
 - A runbook needn't start or end in a safe state. Its last step needs ways back like any other.
 - The service finds where a warning is needed, and the author writes it. One is needed at each point
   of no return, and at each step past one that loses a condition.

@@ -158,6 +158,15 @@ skipped, but `drain` can't, since `stop-db` requires what it does.
 - A check fails with `unmet_requirements`, `missing_warning`, `unwarned_loss`, `unknown_procedure`,
   `call_cycle` or `too_large`. The draft is still saved.
 
+**The search for a way back can give up, but only where many undo steps depend on one another.** Two
+do if one changes a condition that the other changes or requires, and that a safe state or an undo
+step needs. Those that are linked like that form a *group*, such as one host's five in a rolling
+upgrade, and each group is ordered by itself. With one safe state, a group of m undo steps that
+change c conditions takes at most m × 3^c tries, and the groups' tries add up. A check has 400,000,
+and one way back may use half of what's left. An incident has at least 100,000 for each way back,
+which is enough for a group of 40 undo steps and 7 conditions, or for 50 groups of 8 and 5. If the
+search gives up, a `missing_warning` says `search_gave_up`, but an incident just shows no way back.
+
 **Write anything that's destroyed as a removal.** The check sees a loss in `"removes": ["old-data"]`,
 and none in `"establishes": ["wiped"]` or in an instruction.
 
@@ -269,9 +278,7 @@ way back ends in a safe state. A plan's replay also looks for its warnings. A ch
 **Where the proofs stop:**
 - Rules 1, 2 and 6 hold because every plan is replayed before it's published, and the replay is
   proved. The search that finds the ways back isn't.
-- **The search can miss a way back.** It may give up if dozens of undo steps have requirements, even
-  in small, separate groups, as in a rolling upgrade of 18 hosts. A check's `missing_warning` then
-  says `search_gave_up`, but an incident just shows no way back. REVIEWS.md has an example.
+- **The search can miss a way back,** past the limit in "How a runbook is checked".
 - The proofs about an edition take every earlier step to be done, and every undo step to work. After
   a skip, a step may lack a way back, and lose something, with no warning from its author.
 - Rules 5 and 7 go by the author that's stored with a revision. That a revision is stored as it was
@@ -295,8 +302,8 @@ those failed, the request would get 500 and save nothing.
 **Only tested:**
 - That a way back is found if there is one, that a check says `passed` just when its runbook is good,
   and that it pins no procedure that it doesn't reach. These are compared with a model that tries
-  every state, on drawn runbooks with and without calls, and with 190 unrelated steps added.
-  `too_large` is tested at the limits.
+  every state, on drawn runbooks with and without calls, with 190 unrelated steps added, and with
+  25 of them shuffled into one. `too_large` and rolling upgrades are tested at the limits.
 - The step, the conditions and the order of each `unwarned_loss`, which are compared with the same
   model. Also the order of the refusals to publish, and what their messages name.
 - That an incident never fails those checks, which step is next, which reports it allows, its status,

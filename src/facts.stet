@@ -27,6 +27,18 @@ pub fn Facts.add_all(edit self, more: Facts) {
   for i in 0..word_count { @words[i] |= more.words[i] }
 }
 
+pub fn Facts.within(self, others: Facts) -> Facts {
+  var common = Facts {}
+  for i in 0..word_count { common.words[i] = @words[i] & others.words[i] }
+  common
+}
+
+pub fn Facts.without(self, others: Facts) -> Facts {
+  var rest = Facts {}
+  for i in 0..word_count { rest.words[i] = @words[i] & ~others.words[i] }
+  rest
+}
+
 pub fn Facts.count_missing(self, wanted: Facts) -> Int {
   var count = 0
   for i in 0..word_count { count += (wanted.words[i] & ~@words[i]).count_ones() }

@@ -17,13 +17,15 @@ pub fn Finding.way_back(self) -> WayBack? {
   if self is :found(way) { way } else { none }
 }
 
-// `moves` and `goals` are the outline's undo steps and safe states.
+// `moves` and `goals` are the outline's undo steps and safe states. A step changes few groups, so
+// `solved` keeps the others from being explored again at each step of a check.
 pub type Search {
   outline: read Outline,
   numbering: Numbering,
   moves: List<Move>,
   goals: List<Facts>,
   effort_left: Int = shared_effort,
+  solved: Map<Puzzle, List<Size>?> = Map(),
 }
 
 pub fn Search.new(outline: Outline) -> Search {
@@ -42,9 +44,7 @@ pub fn Search.find(
 ) -> Finding {
   (from, order) = (@numbering.facts_of(known), @latest_first(begun, left_out))
   (path, end) = @unwind(from, order)
-  if @safe_state_at(end) is some(safe_state) {
-    return :found(WayBack { undo_steps: path, safe_state })
-  }
+  if @way_to(end, path) is some(way) { return :found(way) }
 
   // Most undo steps of a long runbook are harmless, and ordering them would use up the effort.
   usable = @helpful(from, order)
@@ -53,10 +53,20 @@ pub fn Search.find(
 
   allowance = @effort_left / 2 + own_effort
   var spent = 0
-  way = @explore(midway, rest, allowance, edit spent)
+  way = @by_groups(midway, rest, allowance, edit spent)
   @effort_left -= max(spent - own_effort, 0)
-  found = way else return :dead_end(@dead_end(end, spent >= allowance))
-  :found(WayBack { ..found, undo_steps: opening + found.undo_steps })
+  if way is some(found) {
+    return :found(WayBack { ..found, undo_steps: opening + found.undo_steps })
+  }
+
+  // However tangled the undo steps are, their usual order may work without those that can't help.
+  has_given_up = spent >= allowance
+  if has_given_up {
+    (trimmed, trimmed_end) = @unwind(from, usable)
+    if @way_to(trimmed_end, trimmed) is some(found) { return :found(found) }
+  }
+
+  :dead_end(@dead_end(end, has_given_up))
 }
 
 // The same, during an incident. The undo steps that are `done` are only repeated if the way needs
@@ -115,6 +125,11 @@ fn Search.safe_state_at(self, facts: Facts) -> Size? {
   @goals.find_where(goal => facts.has_all(goal))
 }
 
+// These undo steps are a way back if the facts that they end in are safe.
+fn Search.way_to(self, end: Facts, undo_steps: [Size]) -> WayBack? {
+  WayBack { undo_steps, safe_state: try @safe_state_at(end) }
+}
+
 // Does what an engineer would expect, and not what's shortest: undoes one step after another until
 // the system is safe. An undo step that can't run yet waits for the next pass. Returns the undo
 // steps that ran, and where they led.
@@ -166,16 +181,21 @@ fn Search.helpful(self, from: Facts, order: [Size]) -> List<Size> {
 // The undo steps that take away nothing that's needed, and give nothing that another takes away. If
 // there's a way back, there's one that runs these first, as far as they can run, and never again.
 fn Search.harmless(self, usable: [Size]) -> List<Size> {
-  var needed = Facts {}, at_risk = Facts {}
-  for goal in @goals { needed.add_all(goal) }
-  for position in usable {
-    needed.add_all(@moves[position].needs)
-    at_risk.add_all(@moves[position].takes)
-  }
+  needed = @needed_by(usable)
+  var at_risk = Facts {}
+  for position in usable { at_risk.add_all(@moves[position].takes) }
 
   usable.filter(position => {
     not needed.has_any(@moves[position].takes) and not at_risk.has_any(@moves[position].gives)
   })
+}
+
+// What any of these undo steps needs, or any safe state does.
+fn Search.needed_by(self, usable: [Size]) -> Facts {
+  var needed = Facts {}
+  for goal in @goals { needed.add_all(goal) }
+  for position in usable { needed.add_all(@moves[position].needs) }
+  needed
 }
 
 // Offers each undo step to `accepts` until it takes no more, and returns those that it took.
@@ -189,38 +209,134 @@ fn Search.closure(self, order: [Size], accepts: fn(Move) -> Bool) -> List<Size> 
   }
 }
 
-// How the search first came to some facts: from which earlier visit, and by which undo step.
-data Arrival { visit: Size, undo_step: Size }
-
-// Tries the undo steps in any order, going on from whatever is nearest to a safe state. It stops
-// once it has spent its allowance, and otherwise finds a way back if there is one.
-fn Search.explore(self, from: Facts, usable: [Size], allowance: Int, edit spent: Int) -> WayBack? {
-  var visits = Map<Facts, Arrival?>(), frontier = Heap<(Int, Size)>()
-  visits[from] = none
-  frontier.push((@distance(from), 0), (a, b) => a < b)
-  loop {
-    (_, visit) = try frontier.pop((a, b) => a < b)
-    facts = copy visits.key_at(visit)
-    if @safe_state_at(facts) is some(safe_state) {
-      return WayBack { undo_steps: path_to(visits, visit), safe_state }
-    }
-
-    if spent >= allowance { return none }
-    spent += usable.size
-    for undo_step in usable {
-      if not facts.has_all(@moves[undo_step].needs) { continue }
-      next = facts.after(@moves[undo_step])
-      if visits.has(next) { continue }
-      frontier.push((@distance(next), visits.size), (a, b) => a < b)
-      visits[next] = Arrival { visit, undo_step }
-    }
+fn Search.dead_end(self, end: Facts, search_gave_up: Bool) -> DeadEnd {
+  nearest = @goals.find_min_by(goal => end.count_missing(goal)) else panic("there's a safe state")
+  state = @outline.safe_states[nearest]
+  DeadEnd {
+    safe_state: state.name,
+    unmet: @numbering.unmet(end, state.holds, state.absent),
+    search_gave_up,
   }
 }
 
-fn Search.distance(self, facts: Facts) -> Int {
+// ## Groups
+
+// Undo steps that depend on one another, such as one host's, and the facts that matter to them.
+// Nothing in one group can help or hinder another.
+data Group { undo_steps: List<Size>, scope: Facts }
+
+// Two undo steps are in one group if they share a fact that's needed and that can still change. The
+// groups are in the order of their first undo steps.
+fn Search.groups(self, from: Facts, usable: [Size]) -> List<Group> {
+  var changeable = Facts {}
+  for position in usable {
+    changeable.add_all(@moves[position].takes)
+    changeable.add_all(@moves[position].gives.without(from))
+  }
+
+  in_play = changeable.within(@needed_by(usable))
+  var groups = List<Group>()
+  for position in reverse usable {
+    move = @moves[position]
+    var scope = move.needs, undo_steps: List<Size> = [position]
+    scope.add_all(move.gives.within(in_play))
+    scope.add_all(move.takes.within(in_play))
+
+    links = scope.within(in_play)
+    while groups.find_where(group => group.scope.has_any(links)) is some(at) {
+      linked = groups.remove(at)
+      scope.add_all(linked.scope)
+      undo_steps.append(linked.undo_steps)
+    }
+
+    groups.push(Group { undo_steps, scope })
+  }
+
+  for edit group in groups {
+    group.undo_steps.sort_by(position => (-@undoes(position), position))
+  }
+
+  groups.reversed()
+}
+
+// Undoes one group after another, so that their efforts add up and don't multiply. They all have to
+// reach the same safe state, so each narrows the choice for the rest. If one can reach none of
+// those that are left, they're ruled out, and it starts again.
+fn Search.by_groups(
+  edit self,
+  from: Facts,
+  usable: [Size],
+  allowance: Int,
+  edit spent: Int,
+) -> WayBack? {
+  groups = @groups(from, usable)
+  var possible = from
+  for group in groups { possible.add_all(group.scope) }
+
+  var hopeful = @goals.filter(goal => possible.has_all(goal))
+  while not hopeful.is_empty() {
+    var facts = from, path = List<Size>(), goals = copy hopeful
+    for group in groups {
+      part = @solve(Puzzle(group, from, goals), allowance, edit spent) else break
+      for position in part { facts = facts.after(@moves[position]) }
+      path.append(part)
+      goals.retain(goal => facts.has_all(goal.within(group.scope)))
+    }
+
+    if @way_to(facts, path) is some(way) { return way }
+    hopeful.retain(goal => not goals.has(goal))
+  }
+
+  none
+}
+
+// A group's share of a search, which is to get from these facts to any one of these goals.
+data Puzzle { group: Group, from: Facts, goals: List<Facts> }
+
+fn Puzzle.new(group: Group, from: Facts, goals: [Facts]) -> Puzzle {
+  var shares = List<Facts>()
+  for goal in goals { shares.push_unique(goal.within(group.scope)) }
+  Puzzle { group, from: from.within(group.scope), goals: shares }
+}
+
+fn Puzzle.distance(self, facts: Facts) -> Int {
   var least = Int.max_value()
   for goal in @goals { least = min(least, facts.count_missing(goal)) }
   least
+}
+
+fn Search.solve(edit self, take puzzle: Puzzle, allowance: Int, edit spent: Int) -> List<Size>? {
+  if @solved.get(puzzle) is some(path) { return path }
+
+  path = @explore(puzzle, allowance, edit spent)
+  if spent < allowance { @solved[puzzle] = path }
+  path
+}
+
+// How the search first came to some facts: from which earlier visit, and by which undo step.
+data Arrival { visit: Size, undo_step: Size }
+
+// Tries the undo steps in any order, going on from whatever is nearest to a goal. It stops once it
+// has spent its allowance, and otherwise finds a path if there is one.
+fn Search.explore(self, puzzle: Puzzle, allowance: Int, edit spent: Int) -> List<Size>? {
+  var visits = Map<Facts, Arrival?>(), frontier = Heap<(Int, Size)>()
+  visits[puzzle.from] = none
+  frontier.push((puzzle.distance(puzzle.from), 0), (a, b) => a < b)
+  loop {
+    (distance, visit) = try frontier.pop((a, b) => a < b)
+    if distance == 0 { return path_to(visits, visit) }
+    if spent >= allowance { return none }
+
+    spent += puzzle.group.undo_steps.size
+    facts = copy visits.key_at(visit)
+    for undo_step in puzzle.group.undo_steps {
+      if not facts.has_all(@moves[undo_step].needs) { continue }
+      next = facts.after(@moves[undo_step]).within(puzzle.group.scope)
+      if visits.has(next) { continue }
+      frontier.push((puzzle.distance(next), visits.size), (a, b) => a < b)
+      visits[next] = Arrival { visit, undo_step }
+    }
+  }
 }
 
 fn path_to(visits: Map<Facts, Arrival?>, last: Size) -> List<Size> {
@@ -231,14 +347,4 @@ fn path_to(visits: Map<Facts, Arrival?>, last: Size) -> List<Size> {
   }
 
   path.reversed()
-}
-
-fn Search.dead_end(self, end: Facts, search_gave_up: Bool) -> DeadEnd {
-  nearest = @goals.find_min_by(goal => end.count_missing(goal)) else panic("there's a safe state")
-  state = @outline.safe_states[nearest]
-  DeadEnd {
-    safe_state: state.name,
-    unmet: @numbering.unmet(end, state.holds, state.absent),
-    search_gave_up,
-  }
 }

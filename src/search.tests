@@ -100,6 +100,36 @@ test "a search that's too large says that it gave up" {
   expect way_back(all_hold, [safe], steps + [tangled]) == "gave up"
 }
 
+test "a safe state that one group can't reach is given up for another" {
+  // The later group is already as "mixed" wants it, but the earlier one can't be.
+  expect way_back(
+    "+a +b +c +d",
+    ["mixed +a +b -c", "normal +a -b +c +d"],
+    [
+      step("first -a", ["left +a -b", "right +b -a"]),
+      step("second -c", ["redo-c +c -d", "redo-d +d", "drop-c -c"]),
+    ],
+  ) == "redo-c redo-d left => normal"
+}
+
+test "undo steps that are too tangled to search are still tried in their usual order" {
+  var start = "+idle -notice", steps = List<Entry>()
+  for i in 0..40 {
+    start.add(" +up{i} -new{i}")
+    steps.push(step("stop{i} -up{i} -idle", ["unstop{i} +up{i} +idle"]))
+    steps.push(step("swap{i} +new{i}", [
+      "ready{i} !up{i} +ready",
+      "back{i} ?ready !up{i} -new{i} -ready",
+    ]))
+    steps.push(step("start{i} +up{i} +idle", ["unstart{i} ?idle -up{i} -idle"]))
+  }
+
+  steps.push(step("all-clear -notice", ["renotify +notice"]))
+  way = way_back(start, ["normal {start}"], steps)
+  expect way.starts_with("unstart39 ready39 back39 unstop39 unstart38 ")
+    and way.words().count() == 162
+}
+
 // Describes a way from `known` to `safe`, by these undo steps, of which some have been tried.
 fn way_again(known: Str, safe: Str, undo: [Str], failed: Str = "", done: Str = "") -> Text {
   outline = expansion.expand(runbook(known, ["safe {safe}"], [step("a", undo)]), saved()).outline

@@ -94,6 +94,26 @@ def hopeless():
     return runbook(conditions(0, 255), [], conditions(0, 255), steps)
 
 
+def many_groups():
+    """Each pair of steps is a group of its own, and the first step spoils every safe state."""
+    seesaw = [action(establishes=conditions(200, 1), removes=conditions(201, 1)),
+              action(establishes=conditions(201, 1), removes=conditions(200, 1))]
+    steps = [step(seesaw + [action(establishes=conditions(202, 16), removes=conditions(200, 2))],
+                  removes=conditions(200, 16))]
+    for i in range(0, 198, 2):
+        a, b = conditions(i, 1), conditions(i + 1, 1)
+        steps += [step([action(requires_absent=b, establishes=a), action(removes=b)], removes=a),
+                  step([action(establishes=b), action(removes=a)], removes=b)]
+    steps.append(step([]))
+    document = runbook(conditions(0, 220), [], conditions(0, 1), steps)
+
+    # The pairs tell the safe states apart, so each has to be ruled out by itself.
+    document["safe_states"] = [
+        {"name": f"s{i}", "absent": conditions(2 * i, 1),
+         "holds": [name for name in conditions(0, 202) if name != condition(2 * i)]} for i in range(16)]
+    return document
+
+
 def past_no_return(undo_requires):
     """It's never safe, and only its first step has a warning. Each removes all that a step can."""
     halves = [conditions(0, 16), conditions(16, 16)]
@@ -304,6 +324,7 @@ def main():
         assert len(try_largest(author, reviewer, "heaviest", heaviest())["undo_steps"]) == 400
         assert len(try_largest(author, reviewer, "back-to-front", back_to_front())["undo_steps"]) == 400
         assert try_largest(author, reviewer, "hopeless", hopeless()) is None
+        assert try_largest(author, reviewer, "many-groups", many_groups()) is None
         try_longest_incident(author)
         try_hardest_searches(author, reviewer)
         try_most_losses(author, reviewer)

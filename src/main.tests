@@ -1529,6 +1529,35 @@ test "a host that's down after a skipped notice and an early all-clear has a way
   })
 }
 
+// ## Repeating an undo step
+
+test "after an undo step fails, the way back doesn't stop a healthy database" with scenarios {
+  with_server(() => {
+    ed = with_bounce(
+      samples.runbook(
+        "+agent +db -new-config",
+        ["normal +agent +db -new-config"],
+        [
+          step("stop-agent -agent", ["start-agent +agent"]),
+          step("configure !agent +new-config", ["unconfigure !agent -new-config"]),
+          step("start-agent +agent", ["stop-agent -agent"]),
+          step("stop-db -db", ["start-db !db +db"], is_atomic: true),
+          step("stop-agent -agent", ["start-agent +agent"]),
+          step("start-agent +agent", ["stop-agent -agent"]),
+          step("start-db +db", ["stop-db -db"]),
+        ],
+      )
+    )
+
+    failed = bounced(ed, "{"done ".repeat(7)} back_out {"done ".repeat(6)} failed")
+    expect failed.int_at("reports.14.undo_step") == 1 and way_in(failed) == "5 to normal"
+
+    backing = report(ed, failed, "back_out")
+    expect backing.int_at("next.undo_step.number") == 5
+    expect report(ed, backing, "done").text_at("status") == "backed_out"
+  })
+}
+
 // ## Every route
 
 // Everyone on a server is in one team, so its "customers" share everything.

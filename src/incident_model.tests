@@ -156,14 +156,14 @@ fn Night.expect_way_back(self, shown: Way?, plan: json.Node) {
 fn Night.expect_searched(self, shown: Way?) {
   expect (shown is not none) == @can_recover_by(number => @outcome(number) != false)
   way = shown else return
-  for turn, number in way.undo_steps {
+  for number in way.undo_steps {
     if @outcome(number) is some(has_worked) {
       expect has_worked and not @can_recover_by(other => @outcome(other) is none)
-      expect not @works(Way {
-        ..way,
-        undo_steps: way.undo_steps[..turn] + way.undo_steps[turn + 1..],
-      })
     }
+  }
+
+  for undo_steps in model.with_fewer(way.undo_steps, number => @outcome(number) is not none) {
+    expect not @works(Way { ..way, undo_steps })
   }
 }
 

@@ -74,6 +74,17 @@ pub fn can_recover(runbook: Runbook, take states: List<Int>, begun: Int) -> Bool
   false
 }
 
+// Every series that's left when one or more of the repeats are taken out of this one.
+pub fn with_fewer(series: [Int], is_repeat: fn(Int) -> Bool) -> List<List<Int>> {
+  var all: List<List<Int>> = [[]]
+  for item in series {
+    longer = all.map(start => start + [item])
+    all = if is_repeat(item) { all + longer } else { longer }
+  }
+
+  all.filter(left => left.size < series.size)
+}
+
 // The states that a failure may leave, and how many steps have then begun.
 fn after_failure(runbook: Runbook, at: Int) -> (List<Int>, Int) {
   (step, before) = (step_at(runbook, at), states_after(runbook, at))

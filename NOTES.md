@@ -100,8 +100,9 @@
 - Backing out by a way that has no undo steps makes an incident `backed_out` at once. Once it has
   begun to back out, an incident never goes forward again.
 - After a failed undo step, a way back that repeats nothing comes first. Failing that, a way keeps
-  only the repeats that it needs to reach its safe state. A series of them that it would work
-  without, such as a stop and a start, goes too.
+  only the repeats that it needs to reach its safe state. Any set of them that it would work
+  without, such as a stop and a start, goes, whatever lies between them. README.md has the limit.
+- In a way that an incident has searched for, an undo step that comes twice is a repeat too.
 - An incident's search for a way back has the effort of a whole check. If it gives up, `way_back` is
   null.
 - An incident that has 2,000 reports still shows its `next` and its `way_back`.

@@ -135,7 +135,10 @@ allowed gets 409 `not_allowed`.
 The `way_back` is what's left of the one being followed, or before any backing out, the edition's
 own. If there's no such way, as after a failed undo step, the service looks for one from what's now
 known, so an observation may open one. It leaves out an undo step that has failed and hasn't been
-done since, and repeats one that's been done only if the way needs it.
+done since, and repeats one that's been done only if the way needs it. So a stop and a start that
+it would work without both go, whatever lies between them. That's certain unless more than 10 of the
+repeats that it might make depend on one another. The service then tries 512 sets of them for each
+one, and may keep some that are needless.
 
 **After a skip, go by the incident and not by the edition.** A skipped step hasn't begun, so none of
 the incident's ways back has its undo steps. The step that's `next` shows its `if_it_fails`,
@@ -308,8 +311,9 @@ those failed, the request would get 500 and save nothing.
   model. Also the order of the refusals to publish, and what their messages name.
 - That an incident never fails those checks, which step is next, which reports it allows, its status,
   that it knows all that it could, which way back it gives, and a step's `mark` after a skip. These
-  are compared with a model that lists every state, on drawn runbooks and reports. The lists, the
-  refusals, the limit of 2,000 reports and how reports are shown are tested by example.
+  are compared with a model that lists every state, on drawn runbooks and reports. So is that a way
+  needs its repeats, in every combination. The lists, the refusals, the limit of 2,000 reports and
+  how reports are shown are tested by example.
 - That data from before rules 6 and 7 opens, and reads as it did (test/old_data.py), and that an
   incident from before `skip` can use it (test/old_incident.py).
 - That the JSON, the text and the route for one step tell an engineer the same thing. Drawn editions

@@ -57,17 +57,6 @@ pub fn Facts.after(self, move: Move) -> Facts {
   next
 }
 
-// What has to be known before a move, for it to run and to leave these facts. It mustn't take any
-// of them away.
-pub fn Facts.needed_before(self, move: Move) -> Facts {
-  var needed = Facts {}
-  for i in 0..word_count {
-    needed.words[i] = (@words[i] & ~move.gives.words[i]) | move.needs.words[i]
-  }
-
-  needed
-}
-
 // Which bits stand for which of an outline's conditions.
 pub type Numbering { conditions: Set<Name> }
 

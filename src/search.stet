@@ -4,6 +4,7 @@ import ./knowledge { Knowledge }
 import ./outlines { Outline }
 import ./plans { WayBack }
 import ./problems { DeadEnd }
+import ./repeats { Course }
 
 // Ordering undo steps is a puzzle that can take exponential time, and other writers wait for a
 // check. So a check has a fixed effort to spend, counted in undo steps tried and not in time, which
@@ -69,8 +70,8 @@ pub fn Search.find(
   :dead_end(@dead_end(end, has_given_up))
 }
 
-// The same, during an incident. The undo steps that are `done` are only repeated if the way needs
-// them.
+// The same, during an incident. An undo step that's `done`, or that's in the way already, is only
+// repeated if the way needs it.
 pub fn Search.find_again(
   edit self,
   known: Knowledge,
@@ -78,34 +79,24 @@ pub fn Search.find_again(
   left_out: Set<Size>,
   done: Set<Size>,
 ) -> WayBack? {
-  if @find(known, begun, left_out.union(done)) is :found(way) { return way }
-
-  var way = try @find(known, begun, left_out).way_back()
-  from = @numbering.facts_of(known)
-  while @needless_repeats(from, way, done) is some((first, last)) {
-    way.undo_steps.remove_range(first, last + 1)
+  WayBack { undo_steps, safe_state } = try (@find(known, begun, left_out.union(done)).way_back()
+    else @find(known, begun, left_out).way_back())
+  course = Course {
+    from: @numbering.facts_of(known),
+    moves: undo_steps.map(position => @moves[position]),
+    goal: @goals[safe_state],
   }
 
-  way
-}
+  is_repeat = undo_steps.map(position => {
+    done.has(position) or undo_steps.count(other => other == position) > 1
+  })
 
-// The first and last turns of a series of repeats that the way would work without. It isn't enough
-// to try them singly, since a stop and a start each need the other.
-fn Search.needless_repeats(self, from: Facts, way: WayBack, done: Set<Size>) -> (Size, Size)? {
-  var known_at: List<Facts> = [from]
-  for turn, position in way.undo_steps { known_at.push(known_at[turn].after(@moves[position])) }
-
-  var needed = @goals[way.safe_state]
-  for last, position in reverse way.undo_steps {
-    for first in reverse 0..=last {
-      if not done.has(way.undo_steps[first]) { break }
-      if known_at[first].has_all(needed) { return (first, last) }
-    }
-
-    needed = needed.needed_before(@moves[position])
+  var needed = List<Size>()
+  for turn, stays in course.needed_turns(is_repeat) {
+    if stays { needed.push(undo_steps[turn]) }
   }
 
-  none
+  WayBack { undo_steps: needed, safe_state }
 }
 
 // The undo steps of the latest step first, and each step's in the order that they were written.

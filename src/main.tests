@@ -1558,6 +1558,53 @@ test "after an undo step fails, the way back doesn't stop a healthy database" wi
   })
 }
 
+// ## After an observation
+
+fn migration() -> Runbook {
+  samples.runbook(
+    "+serving +old-schema",
+    ["normal +serving +old-schema"],
+    [
+      step("drain -serving", ["undrain +serving"]),
+      step("migrate -old-schema", ["restore +old-schema"]),
+    ],
+  )
+}
+
+test "a step that's seen to have changed nothing isn't undone" with scenarios {
+  with_server(() => {
+    ed = with_bounce(migration())
+    failed = bounced(ed, "done failed")
+    expect way_in(failed) == "2 1 to normal"
+
+    intact = observe(ed, failed, "+old-schema")
+    expect way_in(intact) == "1 to normal"
+    backing = report(ed, intact, "back_out")
+    expect backing.int_at("next.undo_step.number") == 1
+    expect report(ed, backing, "done").text_at("status") == "backed_out"
+
+    expect way_in(observe(ed, bounced(ed, "done failed"), "-old-schema")) == "2 1 to normal"
+  })
+}
+
+test "that lasts through a retry and a restart, until the step is done or fails again"
+    with scenarios {
+  with_server(() => {
+    ed = with_bounce(migration())
+    retried = report(ed, observe(ed, bounced(ed, "done failed"), "+old-schema"), "retry")
+    expect way_in(retried) == "1 to normal" and retried.int_at("next.step.number") == 2
+    expect_not_allowed(ed, retried, report_of("skip"))
+    for occasion in ["if_it_fails", "once_done"] {
+      expect way_in(retried, "next.step.{occasion}") == "2 1 to normal"
+    }
+
+    power_loss()
+    start([])
+    expect ed.get("/incidents/1").body == retried.body
+    expect way_in(report(ed, retried, each("failed", "done"))) == "2 1 to normal"
+  })
+}
+
 // ## Every route
 
 // Everyone on a server is in one team, so its "customers" share everything.

@@ -11,7 +11,8 @@ Way is json.Json
 
 // `point` is where the edition has its way back for now, as a step's number and a field's name.
 // `tries` has the number of each undo step that's been tried, and whether it worked. `skipped` has
-// the numbers of steps.
+// the numbers of steps. Once a step has failed, `untried` has the states from before its first try,
+// and `is_untouched` says that it's been seen to have changed nothing.
 pub type Night {
   runbook: Runbook,
   states: List<Int>,
@@ -23,6 +24,8 @@ pub type Night {
   point: (Int, Text)? = none,
   course: Way? = none,
   tries: List<(Int, Bool)> = [],
+  untried: List<Int>? = none,
+  is_untouched: Bool = false,
 }
 
 pub fn Night.new(take runbook: Runbook) -> Night {
@@ -139,12 +142,34 @@ fn Night.editions_own(self, plan: json.Node) -> Way? {
   if @skipped.is_empty() or @works(own) { own } else { none }
 }
 
+fn Night.as_if_untried(self) -> Night {
+  point = if @step > 1 { (@step - 1, Text("once_done")) } else { none }
+  Night { ..self, begun: @step - 1, point, is_untouched: false }
+}
+
+fn Night.has_way_back(self, plan: json.Node) -> Bool {
+  (@course is none and @editions_own(plan) is not none)
+    or @can_recover_by(number => @outcome(number) != false)
+}
+
+// Each condition that the failed step would have changed was known before it, and is so again.
+fn Night.is_as_before(self) -> Bool {
+  before = Night { ..self, states: @untried else return false }
+  established = @action().establishes.filter(name => not before.is_sure([name], []))
+  removed = @action().removes.filter(name => not before.is_sure([], [name]))
+  established.size + removed.size > 0
+    and before.is_sure(removed, established)
+    and @is_sure(removed, established)
+}
+
 fn Night.expect_way_back(self, shown: Way?, plan: json.Node) {
   if shown is some(way) { expect @works(way) }
   if @is_closed {
     expect shown is none
   } else if @status is "backing_out" | "backed_out" {
     expect shown == @course
+  } else if @is_untouched and @as_if_untried().has_way_back(plan) {
+    @as_if_untried().expect_way_back(shown, plan)
   } else if @course is none and @editions_own(plan) is some(own) {
     expect shown == own
   } else {
@@ -252,8 +277,18 @@ fn Night.draw_observation(edit self, edit rng: random.Rng, is_allowed: Bool) -> 
     if rng.below(2) == 0 { holds.push(name) } else { absent.push(name) }
   }
 
+  // By chance alone, a failed step would seldom be seen to have changed nothing.
+  if rng.below(2) == 0 and @untried is some(before) and not @unknown().is_empty() {
+    holds = @unknown().filter(name => model.fits(before[0], [name], []))
+    absent = @unknown().filter(name => not holds.has(name))
+  }
+
   is_accepted = is_allowed and (holds + absent).all(name => @unknown().has(name))
-  if is_accepted { @states.retain(state => model.fits(state, holds, absent)) }
+  if is_accepted {
+    @states.retain(state => model.fits(state, holds, absent))
+    if @course is none { @is_untouched = @is_as_before() }
+  }
+
   body = json.object().put("type", "observed").put("holds", holds).put("absent", absent).finish()
   (body, is_accepted)
 }
@@ -282,6 +317,8 @@ fn Night.finish_task(edit self) {
   @begun = @step
   @point = (@step, "once_done")
   @step += 1
+  @untried = none
+  @is_untouched = false
 }
 
 fn Night.skip_step(edit self) {
@@ -295,6 +332,8 @@ fn Night.fail_task(edit self) {
     @tries.push((way.undo_steps[0], false))
   } else {
     @point = (@step, "if_it_fails")
+    @untried = @untried else @states
+    @is_untouched = false
     if model.step_at(@runbook, @step - 1).atomic { return }
     @begun = @step
   }

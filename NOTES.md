@@ -87,8 +87,13 @@
   take up to 256, which is as many conditions as an edition can have.
 - A report is shown as it was sent, so a list or a note that was left out stays out. `by` is the
   member's name.
-- A step that has failed counts as begun from then on, unless it's atomic. Until it's done, the
-  edition's own way back is its `if_it_fails`, even after an observation or a retry.
+- A step that has failed counts as begun from then on, unless it's atomic or it's been seen to have
+  changed nothing. Until it's done, the edition's own way back is its `if_it_fails`, even after a
+  retry.
+- A step has been seen to have changed nothing once each condition that it would have changed has been
+  observed, since its latest failure and before any backing out, to be as it was before its first
+  try. There has to be such a condition, and each has to have been known then, if only from an
+  earlier step's observation.
 - To allow a skip, the later steps' requirements are tried from what's known now, taking each of
   those steps as done in its turn. A skip that only costs a later step its way back is allowed.
 - After a skip, the edition's own way back stands only if it still works and undoes no skipped step.

@@ -140,6 +140,12 @@ it would work without both go, whatever lies between them. That's certain unless
 repeats that it might make depend on one another. The service then tries 512 sets of them for each
 one, and may keep some that are needless.
 
+**If a step fails, look at what it would have changed.** Once you've observed that all of that is as
+it was before the step was first tried, the way back is found as if the step hadn't begun, even if an
+undo step later fails. Its own undo steps are only used if there's no way without them. That lasts
+until it's done or fails again, and it still can't be skipped. Look before you back out. It doesn't
+apply to a step that would have changed nothing, or something that was unknown before it.
+
 **After a skip, go by the incident and not by the edition.** A skipped step hasn't begun, so none of
 the incident's ways back has its undo steps. The step that's `next` shows its `if_it_fails`,
 `once_done`, `mark` and warnings as they now stand. So if you skip a backup, a later step whose undo

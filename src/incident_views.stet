@@ -10,6 +10,7 @@ import ./plans { Plan }
 import ./progress { Progress, Status }
 import ./published { Standing }
 import ./reports { Filed, Kind, Sent, Task }
+import ./sightings { Sightings }
 import ./state { Incident, State }
 import ./views { StepView, UndoStepView, WayBackView }
 import ./worlds
@@ -99,18 +100,20 @@ pub fn of_incident(state: State, names: Names, id: Int, incident: Incident) -> I
 
   state.edition_of(incident, edition => {
     (plan, progress) = (edition.plan, incident.progress)
+    reports = state.reports_of(id)
+    sightings = Sightings.of(plan.outline, reports)
     IncidentView {
       summary: format.Flat(summary_of(state, id, incident)),
-      next: progress.next(plan.outline).map(task => of_task(plan, progress, task)),
+      next: progress.next(plan.outline).map(task => of_task(plan, progress, sightings, task)),
       conditions: of_conditions(plan.outline, progress.known),
-      way_back: progress.way_back(plan).map(way => views.of_way_back(plan, way)),
-      allowed: Kind.all.filter(kind => progress.allows(plan, kind)),
-      reports: state.reports.all().under(id).values().map(report => of_report(report, names)),
+      way_back: progress.way_back(plan, sightings).map(way => views.of_way_back(plan, way)),
+      allowed: Kind.all.filter(kind => progress.allows(plan, sightings, kind)),
+      reports: reports.map(report => of_report(report, names)),
     }
   })
 }
 
-fn of_task(plan: Plan, progress: Progress, task: Task) -> NextView {
+fn of_task(plan: Plan, progress: Progress, sightings: Sightings, task: Task) -> NextView {
   claim match task {
     :step(at) => result is :step(step)
       and step.number == at + 1
@@ -139,7 +142,7 @@ fn of_task(plan: Plan, progress: Progress, task: Task) -> NextView {
   match task {
     :step(at) if progress.skipped.is_empty() => :step(views.of_step(plan, at))
     :step(at) => {
-      (recovery, mark) = progress.outlook(plan)
+      (recovery, mark) = progress.outlook(plan, sightings)
       :step(views.of_step_with(plan, at, recovery, mark))
     }
     :undo_step(at) => :undo_step(views.of_undo_step(plan, at))

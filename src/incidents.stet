@@ -12,6 +12,7 @@ import ./paging { Page }
 import ./progress { Progress }
 import ./reports { Filed, Sent }
 import ./roles { Reader }
+import ./sightings { Sightings }
 import ./state { Incident, State, database }
 
 pub fn add_routes(edit router: http.Router<Text>) {
@@ -95,11 +96,12 @@ fn add_report(edit state: State, tx: Tx, id: Int, number: Int, sent: Sent) -> In
 
   var incident = earlier
   task = state.edition_of(earlier, edition => {
-    if not incident.progress.accepts(edition.plan, sent) {
+    sightings = Sightings.of(edition.plan.outline, state.reports_of(id))
+    if not incident.progress.accepts(edition.plan, sightings, sent) {
       fail error.conflict("That can't be reported now.", code: "not_allowed")
     }
 
-    incident.progress.record(edition.plan, sent)
+    incident.progress.record(edition.plan, sightings, sent)
   })
 
   state.reports.insert((id, number), Filed {

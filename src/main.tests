@@ -1605,6 +1605,69 @@ test "that lasts through a retry and a restart, until the step is done or fails 
   })
 }
 
+// Ed has done the first of these two steps, and the second has failed.
+fn with_second_failed(start: Str, first: Entry, second: Entry) -> (TestClient, Reply) {
+  ed = with_bounce(samples.runbook("+serving {start}", ["normal +serving"], [first, second]))
+  (ed, bounced(ed, "done failed"))
+}
+
+const drain_step = step("drain -serving", ["undrain +serving"])
+
+test "every change of the failed step has to be seen undone since it last failed" with scenarios {
+  with_server(() => {
+    (ed, failed) =
+      with_second_failed("+old -new +up", drain_step, step("migrate -old +new +up", ["restore"]))
+    half_seen = observe(ed, failed, "+old")
+    expect way_in(half_seen) == "2 1 to normal"
+
+    again = observe(ed, report(ed, half_seen, "retry failed"), "-new")
+    expect way_in(again) == "2 1 to normal"
+    expect way_in(observe(ed, again, "+old")) == "1 to normal"
+  })
+}
+
+test "a step that changes nothing, or what was unknown before it, is still undone" with scenarios {
+  with_server(() => {
+    (start, words, seen) =
+      each(("+old", "migrate +old", "+other"), ("+old", "migrate -old -other", "+old +other"))
+
+    (ed, failed) = with_second_failed(start, drain_step, step(words, ["restore -other"]))
+    looked = observe(ed, failed, seen)
+    expect way_in(looked) == "2 1 to normal"
+    if seen.contains("old") {
+      expect way_in(observe(ed, report(ed, looked, "retry failed"), seen)) == "2 1 to normal"
+    }
+  })
+}
+
+test "what was observed at an earlier step counts as known before a later one" with scenarios {
+  with_server(() => {
+    (ed, _) = with_second_failed("", drain_step, step("migrate -old", ["restore +old"]))
+    failed = report(ed, observe(ed, bounced(ed, "failed"), "+old"), "retry done failed")
+    expect way_in(observe(ed, failed, "+old")) == "1 to normal"
+  })
+}
+
+test "after an undo step fails, an untouched step is only undone if nothing else will do"
+    with scenarios {
+  with_server(() => {
+    twice = step("drain -serving", ["undrain +serving", "force +serving"])
+    (ed, failed) =
+      with_second_failed("+old", twice, step("migrate -old", ["restore +old +serving"]))
+    forced = report(ed, observe(ed, failed, "+old"), "back_out failed")
+    expect way_in(forced) == "2 to normal"
+    expect way_in(report(ed, forced, "back_out failed")) == "3 to normal"
+  })
+}
+
+test "an observation made while backing out doesn't leave the failed step out" with scenarios {
+  with_server(() => {
+    (ed, failed) = with_second_failed("+old", drain_step, step("migrate -old", ["tell", "restore"]))
+    looked = observe(ed, report(ed, failed, "back_out failed"), "+old")
+    expect way_in(looked) == "3 1 to normal"
+  })
+}
+
 // ## Every route
 
 // Everyone on a server is in one team, so its "customers" share everything.

@@ -7,6 +7,7 @@ import ./outlines { Outline, OutlineStep }
 import ./plans { Mark, Plan, Recovery, WayBack }
 import ./reports { Kind, Sent, Task }
 import ./search { Search }
+import ./sightings { Sightings }
 
 const max_reports = 2_000
 
@@ -100,7 +101,7 @@ pub spec fn Progress.undoes_no_skip(self, outline: Outline, way: WayBack) -> Boo
 }
 
 // Whatever is offered is replayed first, from what's now known.
-pub fn Progress.way_back(self, plan: Plan) -> WayBack? {
+pub fn Progress.way_back(self, plan: Plan, sightings: Sightings) -> WayBack? {
   claim every world: SpecSet<Name> {
     if result is some(way) and @known.is_true_of(world) {
       plans.leads_to_safety(plan.outline, way, world, @begun(plan.outline))
@@ -111,9 +112,20 @@ pub fn Progress.way_back(self, plan: Plan) -> WayBack? {
 
   if @is_closed { return none }
 
-  way = try (@settled_way(plan) else @search(plan.outline))
+  way = try (@way_without_failed_step(plan, sightings) else @usual_way(plan))
   if not @can_follow(plan.outline, way) { panic("an incident's way back doesn't work") }
   way
+}
+
+fn Progress.usual_way(self, plan: Plan) -> WayBack? {
+  @settled_way(plan) else @search(plan.outline)
+}
+
+// A step that's been seen to have changed nothing is taken as not begun, if there's a way like
+// that.
+fn Progress.way_without_failed_step(self, plan: Plan, sightings: Sightings) -> WayBack? {
+  if not sightings.is_step_untouched { return none }
+  Progress { ..self, is_step_tried: false }.usual_way(plan)
 }
 
 fn Progress.can_follow(self, outline: Outline, way: WayBack) -> Bool {
@@ -153,7 +165,7 @@ fn Progress.begun(self, outline: Outline) -> Int {
 
 // The ways back that the step that's next would have, and its mark. After a skip, the edition's may
 // undo a step that was never begun, or rely on one that was never done.
-pub fn Progress.outlook(self, plan: Plan) -> (Recovery, Mark) {
+pub fn Progress.outlook(self, plan: Plan, sightings: Sightings) -> (Recovery, Mark) {
   claim every world: SpecSet<Name> {
     if @known.is_true_of(world) { plans.recovers(plan.outline, @steps_passed, result.0, world) }
   }
@@ -164,14 +176,19 @@ pub fn Progress.outlook(self, plan: Plan) -> (Recovery, Mark) {
   var failed = copy self, done = copy self
   failed.interrupt(plan.outline, :step(@steps_passed))
   done.complete(plan.outline, :step(@steps_passed))
-  recovery = Recovery { if_it_fails: failed.way_back(plan), once_done: done.way_back(plan) }
+  later = Sightings { ..sightings, is_step_untouched: false }
+  recovery = Recovery {
+    if_it_fails: failed.way_back(plan, later),
+    once_done: done.way_back(plan, later),
+  }
+
   has_done_any = @steps_passed > @skipped.size
-  (recovery, recovery.mark(has_done_any and @way_back(plan) is none))
+  (recovery, recovery.mark(has_done_any and @way_back(plan, sightings) is none))
 }
 
 // ## Reports
 
-pub fn Progress.allows(self, plan: Plan, kind: Kind) -> Bool {
+pub fn Progress.allows(self, plan: Plan, sightings: Sightings, kind: Kind) -> Bool {
   if @is_closed { return false }
   if @report_count >= max_reports { return kind == :close }
 
@@ -187,7 +204,8 @@ pub fn Progress.allows(self, plan: Plan, kind: Kind) -> Bool {
     :retry => @failed_action(outline) is some(action)
       and @known.assures(action.requires, action.requires_absent)
     :observed => @has_failed and not @unknown(outline).is_empty()
-    :back_out => @status(outline) is :running | :failed | :finished and @way_back(plan) is not none
+    :back_out =>
+      @status(outline) is :running | :failed | :finished and @way_back(plan, sightings) is not none
     :close => true
   }
 }
@@ -209,13 +227,14 @@ fn Progress.failed_action(self, outline: Outline) -> read Action? {
 }
 
 // An observation can settle what's unknown, but can't contradict or repeat what's known.
-pub fn Progress.accepts(self, plan: Plan, sent: Sent) -> Bool {
+pub fn Progress.accepts(self, plan: Plan, sightings: Sightings, sent: Sent) -> Bool {
   (seen, unknown) = (sent.seen(), @unknown(plan.outline))
-  @allows(plan, sent.kind) and (seen.holds + seen.absent).all(condition => unknown.has(condition))
+  @allows(plan, sightings, sent.kind)
+    and (seen.holds + seen.absent).all(condition => unknown.has(condition))
 }
 
 // Takes in a report that it accepts. Returns the task that it's about, if any.
-pub fn Progress.record(edit self, plan: Plan, sent: Sent) -> Task? {
+pub fn Progress.record(edit self, plan: Plan, sightings: Sightings, sent: Sent) -> Task? {
   claim every before: SpecSet<Name>, after: SpecSet<Name> {
     if (old @known).is_true_of(before)
         and histories.may_follow(plan.outline, sent, result, before, after) {
@@ -235,7 +254,7 @@ pub fn Progress.record(edit self, plan: Plan, sent: Sent) -> Task? {
     :skip => @skip()
     :retry => @has_failed = false
     :observed => @known.observe(sent.seen())
-    :back_out => @follow(@way_back(plan) else panic("there has to be a way back"))
+    :back_out => @follow(@way_back(plan, sightings) else panic("there has to be a way back"))
     :close => @is_closed = true
   }
 

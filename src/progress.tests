@@ -8,16 +8,18 @@ fn plan_of(written: Runbook) -> Plan {
   plan
 }
 
-// Sends a report of each of these types.
+// Sends a report of each of these types. None is an observation.
 fn Progress.take_in(edit self, plan: Plan, kinds: Str) {
   for name in kinds.words() {
     sent = Sent { kind: Kind.from_name(name) else panic("it's a type of report"), note: "A note." }
-    expect @accepts(plan, sent)
-    _ = @record(plan, sent)
+    expect @accepts(plan, Sightings {}, sent)
+    _ = @record(plan, Sightings {}, sent)
   }
 }
 
-fn Progress.allowed(self, plan: Plan) -> List<Kind> { Kind.all.filter(kind => @allows(plan, kind)) }
+fn Progress.allowed(self, plan: Plan) -> List<Kind> {
+  Kind.all.filter(kind => @allows(plan, Sightings {}, kind))
+}
 
 test "after 2,000 reports, an incident can only be closed" {
   plan = plan_of(runbook("+up", ["normal +up"], [step("a"), step("b")]))
@@ -42,7 +44,7 @@ fn may_skip(start: Str, steps: [Str], kinds: Str = "") -> Bool {
   plan = plan_of(runbook("+up {start}", ["normal +up"], steps.map(words => step(words))))
   var progress = Progress.at_start(plan.outline)
   progress.take_in(plan, kinds)
-  progress.allows(plan, :skip)
+  progress.allows(plan, Sightings {}, :skip)
 }
 
 test "a skip is refused just when some later step would have unmet requirements" {

@@ -216,6 +216,10 @@ pub fn State.edition_of<R: Owned, E>(self, incident: Incident, part: fn(Edition)
   @editions.read((incident.runbook, incident.edition), part) else panic("an edition is kept")
 }
 
+pub fn State.reports_of(self, incident_id: Int) -> List<Filed> {
+  @reports.all().under(incident_id).values()
+}
+
 pub fn State.published_revision(self, name: Str) -> Int? {
   @latest_edition(name, edition => edition.revision)
 }

@@ -1668,6 +1668,41 @@ test "an observation made while backing out doesn't leave the failed step out" w
   })
 }
 
+// The mark, the two ways back and the warnings of the step that's next.
+fn outlook_in(incident: Reply) -> Text {
+  ways = ["if_it_fails", "once_done"].map(occasion => way_in(incident, "next.step.{occasion}"))
+  "{incident.text_at("next.step.mark")}; {ways.join("; ")}; {incident.json_at("next.step.warnings")}"
+}
+
+test "after an observation, the point of no return is where the way back is really lost"
+    with scenarios {
+  with_server(() => {
+    ed = with_bounce(
+      samples.runbook(
+        "+data",
+        ["normal +data"],
+        [
+          step("migrate -data", ["restore ?snapshot +data"], warning: "Needs a snapshot."),
+          step("verify"),
+          step("delete -snapshot", warning: "Gone."),
+        ],
+      )
+    )
+
+    retried = report(ed, observe(ed, bounced(ed, "failed"), "+snapshot"), "retry")
+    expect outlook_in(retried) == `recoverable; 1 to normal; 1 to normal; ["Needs a snapshot."]`
+    migrated = report(ed, retried, "done")
+    expect outlook_in(migrated) == "recoverable; 1 to normal; 1 to normal; []"
+    expect outlook_in(report(ed, migrated, "done"))
+      == `point_of_no_return; none; none; `
+        + `["This is a point of no return. Once you begin, there may be no way back.","Gone."]`
+
+    edition = ed.get("/published/bounce")
+    expect [0, 1, 2].map(at => edition.text_at("plan.steps.{at}.mark")).join(" ")
+      == "point_of_no_return past_no_return past_no_return"
+  })
+}
+
 // ## Every route
 
 // Everyone on a server is in one team, so its "customers" share everything.

@@ -26,6 +26,7 @@ pub type Night {
   tries: List<(Int, Bool)> = [],
   untried: List<Int>? = none,
   is_untouched: Bool = false,
+  has_observed: Bool = false,
 }
 
 pub fn Night.new(take runbook: Runbook) -> Night {
@@ -193,19 +194,21 @@ fn Night.expect_searched(self, shown: Way?) {
 }
 
 // Rules 1, 2 and 11, of the ways back and the warnings that come with the step that's next.
+// Whatever has been reported, they're what the incident will say once that step has failed or been
+// done.
 fn Night.expect_step(self, shown: json.Node, plan: json.Node, has_way_back: Bool) {
   expect shown.at("number").int() == @step
-  if @skipped.is_empty() {
-    expect shown.json() == plan.at("steps").item(@step - 1).json()
-    return
-  }
-
   var is_stuck = false
   for (kind, field) in [("failed", "if_it_fails"), ("done", "once_done")] {
     var later = copy self
     later.take_in(kind, none)
     later.expect_way_back(way_at(shown.at(field)), plan)
     if not shown.at(field).has_value() { is_stuck = true }
+  }
+
+  if @skipped.is_empty() and not @has_observed {
+    expect shown.json() == plan.at("steps").item(@step - 1).json()
+    return
   }
 
   is_past = not has_way_back and any earlier in 1..@step { not @skipped.has(earlier) }
@@ -286,6 +289,7 @@ fn Night.draw_observation(edit self, edit rng: random.Rng, is_allowed: Bool) -> 
   is_accepted = is_allowed and (holds + absent).all(name => @unknown().has(name))
   if is_accepted {
     @states.retain(state => model.fits(state, holds, absent))
+    @has_observed = true
     if @course is none { @is_untouched = @is_as_before() }
   }
 

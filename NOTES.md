@@ -1,11 +1,7 @@
 # Notes
 
 ## Open questions about the spec
-- **May a step be skipped if a later one needs it?** The ticket for `skip` would allow that, but the
-  incident would then come to a step whose requirements may be unmet, against rule 8. So that skip
-  is refused at once, before the engineer is led to a dead end. The cost is that two steps can't
-  both be skipped if the second requires what the first does, such as a notice and an all-clear that
-  requires it. Allowing that needs a new state, in which a step can be skipped but not run.
+None.
 
 ## Rules that must always hold
 1. Every published step has a checked way back to a declared safe state, or a warning before it.
@@ -26,6 +22,7 @@
     or lost.
 11. A skipped step is never taken as done, and an incident never tells me to undo it.
 12. Every skip is on the record, with who sent it and why.
+13. A step that's shown without both ways back has a warning.
 
 ## Other rules
 - Everyone on a server is in one team. Any author can revise any document.
@@ -94,13 +91,15 @@
   observed, since its latest failure and before any backing out, to be as it was before its first
   try. There has to be such a condition, and each has to have been known then, if only from an
   earlier step's observation.
+- A step that a later one needs can't be skipped, even if that one would be skipped too.
 - To allow a skip, the later steps' requirements are tried from what's known now, taking each of
   those steps as done in its turn. A skip that only costs a later step its way back is allowed.
 - After a skip, the edition's own way back stands only if it still works and undoes no skipped step.
   Otherwise the service looks for one. A step that's just been skipped offers its `once_done`.
-- After a skip, the step that's `next` shows the ways back that the incident would give if it failed
-  or was done, with the `mark` and the automatic warning that go with those (rules 1, 2 and 11).
-  It's `past_no_return` only if an earlier step has been done, and there's no way back now.
+- After a skip or an observation, the step that's `next` shows the ways back that the incident would
+  give if it failed or was done, with the `mark` and the automatic warning that go with those (rules
+  1, 2 and 11). It's `past_no_return` only if an earlier step has been done, and there's no way back
+  now, which may be because this step has already failed.
 - `done` is allowed at once after the failure of something that has no effects.
 - Backing out by a way that has no undo steps makes an incident `backed_out` at once. Once it has
   begun to back out, an incident never goes forward again.

@@ -146,12 +146,15 @@ undo step later fails. Its own undo steps are only used if there's no way withou
 until it's done or fails again, and it still can't be skipped. Look before you back out. It doesn't
 apply to a step that would have changed nothing, or something that was unknown before it.
 
-**After a skip, go by the incident and not by the edition.** A skipped step hasn't begun, so none of
-the incident's ways back has its undo steps. The step that's `next` shows its `if_it_fails`,
-`once_done`, `mark` and warnings as they now stand. So if you skip a backup, a later step whose undo
-step `requires` it becomes a point of no return, and says so when it's next. If its author left that
-requirement out, the way back still says to restore the backup. In `full-disk`, `purge` can be
-skipped, but `drain` can't, since `stop-db` requires what it does.
+**After a skip or an observation, go by the incident and not by the edition.** The step that's `next`
+shows its `if_it_fails`, `once_done`, `mark` and automatic warning as they now stand, and keeps its
+authors' warnings. So if you observe a snapshot that an undo step requires, the point of no return
+may move to the step that deletes it.
+
+A skipped step hasn't begun, so none of the incident's ways back has its undo steps. If you skip a
+backup, a later step whose undo step `requires` it becomes a point of no return, and says so when
+it's next. If its author left that requirement out, the way back still says to restore the backup. In
+`full-disk`, `purge` can be skipped, but `drain` can't, since `stop-db` requires what it does.
 
 ## How a runbook is checked
 - A condition is known to hold, known to be absent, or unknown. One that `start` doesn't mention is
@@ -281,8 +284,8 @@ way back ends in a safe state. A plan's replay also looks for its warnings. A ch
   a declared safe state. The last two hold because they're checked on every call, as below.
 - (11) An incident never shows an undo step of a step that was reported as skipped: not as `next`, in
   its `way_back`, or in the ways back of the step that's next. That's checked on every call too.
-- (1) If the step that's `next` is shown without both ways back, it has a warning. After a skip, that
-  may be only the automatic one.
+- (1, 13) If the step that's `next` is shown without both ways back, it has a warning. That may be
+  only the automatic one.
 
 **Where the proofs stop:**
 - Rules 1, 2 and 6 hold because every plan is replayed before it's published, and the replay is
@@ -305,8 +308,8 @@ way back ends in a safe state. A plan's replay also looks for its warnings. A ch
 check which changes gets a higher id. That's why the id that a reviewer sends still means the check
 that they read. Also that an incident's `next` is known to have its requirements met, that its
 `way_back` passes the replay from what's known and undoes no skipped step, and that `backed_out` is
-known to be safe. After a skip, the ways back of the step that's next are replayed too. If one of
-those failed, the request would get 500 and save nothing.
+known to be safe. After a skip or an observation, the ways back of the step that's next are replayed
+too. If one of those failed, the request would get 500 and save nothing.
 
 **Only tested:**
 - That a way back is found if there is one, that a check says `passed` just when its runbook is good,
@@ -316,10 +319,10 @@ those failed, the request would get 500 and save nothing.
 - The step, the conditions and the order of each `unwarned_loss`, which are compared with the same
   model. Also the order of the refusals to publish, and what their messages name.
 - That an incident never fails those checks, which step is next, which reports it allows, its status,
-  that it knows all that it could, which way back it gives, and a step's `mark` after a skip. These
-  are compared with a model that lists every state, on drawn runbooks and reports. So is that a way
-  needs its repeats, in every combination. The lists, the refusals, the limit of 2,000 reports and
-  how reports are shown are tested by example.
+  that it knows all that it could, which way back it gives, when a failed step is left out of that,
+  and a step's `mark` after a skip or an observation. These are compared with a model that lists every
+  state, on drawn runbooks and reports. So is that a way needs its repeats, in every combination. The
+  lists, the refusals, the limit of 2,000 reports and how reports are shown are tested by example.
 - That data from before rules 6 and 7 opens, and reads as it did (test/old_data.py), and that an
   incident from before `skip` can use it (test/old_incident.py).
 - That the JSON, the text and the route for one step tell an engineer the same thing. Drawn editions

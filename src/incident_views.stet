@@ -122,7 +122,7 @@ fn of_task(plan: Plan, progress: Progress, sightings: Sightings, task: Task) -> 
       and step.atomic == written.atomic
       and step.via == written.via
       and every warning in written.warnings { step.warnings.has(warning) }
-      and (if progress.skipped.is_empty() { step.shows(plan, at) })
+      and (if progress.skipped.is_empty() and not sightings.has_observed { step.shows(plan, at) })
     :undo_step(at) => result is :undo_step(undo)
       and undo.number == at + 1
       and plan.outline.undo_steps.get(at)?.action == undo.action.value
@@ -140,7 +140,9 @@ fn of_task(plan: Plan, progress: Progress, sightings: Sightings, task: Task) -> 
   }
 
   match task {
-    :step(at) if progress.skipped.is_empty() => :step(views.of_step(plan, at))
+    :step(at) if progress.skipped.is_empty() and not sightings.has_observed => {
+      :step(views.of_step(plan, at))
+    }
     :step(at) => {
       (recovery, mark) = progress.outlook(plan, sightings)
       :step(views.of_step_with(plan, at, recovery, mark))

@@ -164,7 +164,8 @@ fn Progress.begun(self, outline: Outline) -> Int {
 }
 
 // The ways back that the step that's next would have, and its mark. After a skip, the edition's may
-// undo a step that was never begun, or rely on one that was never done.
+// undo a step that was never begun, or rely on one that was never done. After an observation,
+// there may be a way that the edition lacks.
 pub fn Progress.outlook(self, plan: Plan, sightings: Sightings) -> (Recovery, Mark) {
   claim every world: SpecSet<Name> {
     if @known.is_true_of(world) { plans.recovers(plan.outline, @steps_passed, result.0, world) }

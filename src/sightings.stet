@@ -7,6 +7,8 @@ import ./outlines { Outline }
 import ./reports { Filed }
 
 pub data Sightings {
+  has_observed: Bool = false,
+
   // A step has failed, and before any backing out, it was seen to have changed nothing. It hasn't
   // been done or failed again since.
   is_step_untouched: Bool = false,
@@ -14,7 +16,10 @@ pub data Sightings {
 
 pub fn Sightings.of(outline: Outline, reports: [Filed]) -> Sightings {
   backing_out = reports.find_where(report => report.sent.kind == :back_out) else reports.size
-  Sightings { is_step_untouched: is_step_untouched(outline, reports[..backing_out]) }
+  Sightings {
+    has_observed: reports.any(report => report.sent.kind == :observed),
+    is_step_untouched: is_step_untouched(outline, reports[..backing_out]),
+  }
 }
 
 fn is_step_untouched(outline: Outline, reports: [Filed]) -> Bool {

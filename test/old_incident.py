@@ -57,6 +57,9 @@ def main():
         ann = log_in("ann")
         expected = json.loads((OLD_INCIDENT / "shown.json").read_text())
         expected[0]["allowed"] = ["done", "failed", "skip", "back_out", "close"]
+
+        # This one's failed step was seen to have changed nothing, which that build took no notice of.
+        expected[1]["way_back"]["undo_steps"] = [1]
         assert read_incidents(ann) == expected
 
         shown = send(ann, "PUT", "/incidents/1/reports/2", {"type": "skip", "note": "It's stopped."}, 201)

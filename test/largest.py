@@ -28,7 +28,7 @@ def send(token, method, path, body=None, status=200):
     reply = connection.getresponse()
     text = reply.read().decode()
     connection.close()
-    assert reply.status == status, (method, path, reply.status, text[:300])
+    assert reply.status in (status if isinstance(status, tuple) else [status]), (method, path, reply.status, text[:300])
     return json.loads(text) if "json" in reply.getheader("content-type", "") else text
 
 

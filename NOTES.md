@@ -23,6 +23,7 @@ None.
 11. A skipped step is never taken as done, and an incident never tells me to undo it.
 12. Every skip is on the record, with who sent it and why.
 13. A step that's shown without both ways back has a warning.
+14. Drafts never take the room that's kept for incidents.
 
 ## Other rules
 - Everyone on a server is in one team. Any author can revise any document.
@@ -41,8 +42,9 @@ None.
 - Rechecks run in the background, just after the procedure is saved. Each has a new id, so a review
   of the earlier check no longer counts.
 - A failed recheck leaves the edition published, and its readers are told.
-- Once memory is nearly 70% full, a recheck that would make its check larger stays `rechecking`
-  until there's room. That leaves enough to sign in, and to take the procedure's change back.
+- A save or an edition is counted at twice its size, so a large one is refused a little sooner than
+  it has to be. One that frees at least that much is never refused for the sake of incidents.
+- Any revision of a procedure counts as taking a change back while a caller's recheck is waiting.
 - A failed step may have done any part of its work, unless it's atomic.
 - A check takes undo steps to succeed.
 - A way back is one series of undo steps, to one safe state, that works for every partial failure.

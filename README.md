@@ -17,12 +17,25 @@ service follows what an engineer reports, and says what's next.
 It listens on 127.0.0.1:8080 and keeps its data in data/. `HOST`, `PORT` and `DATA` change those,
 and `HOSTS` lists the names that it answers to. The two `ADMIN_` settings make the first account.
 
-All of the data is held in memory, whose limit `STET_MEMORY` sets. Each check and each edition has
-its own copy of its procedures' steps, which may take up to about 10 MB. There's no quota, and
-nothing is deleted, so allow for every revision and edition that you'll ever save. A limit of 512 MB
-holds about 6,000 published runbooks of 20 short steps, or about 25 that call the largest procedure
-there can be. Once it's full, saves get 507, or 503 if they're large. That goes for incidents and
-their reports too, so leave room for them.
+All of the data is held in memory, whose limit `STET_MEMORY` sets. Give it at least 128 MB. Each check
+and each edition has its own copy of its procedures' steps, which may take up to about 10 MB. There's
+no quota, and nothing is deleted, so allow for every revision and edition that you'll ever save. A
+limit of 512 MB holds about 5,000 published runbooks of 20 short steps, or about 20 that call the
+largest procedure there can be.
+
+**5% of the limit is kept for incidents, and at least 32 MB.** That's enough to start one and send it
+2,000 reports with the longest notes. Data may take 75% of the limit in all, and each kind of write
+stops at its own point on the way there:
+
+| What stops | Where | With 512 MB | Then it |
+|-|-|-|-|
+| A recheck that would make its check larger | 24 MB short of the room that's kept | 328 MB | Stays `rechecking` until there's room |
+| Saving and publishing | 16 MB short of it | 336 MB | Gets 507, or 503 if it's large |
+| Saving a procedure whose callers' rechecks are waiting, as to take a change back | At it | 352 MB | The same |
+| Incidents and their reports | At 75% | 384 MB | The same |
+
+People can sign in even then. Incidents may use up their room, and closing one doesn't free it. If an
+earlier build has already filled that room with drafts, raise `STET_MEMORY`.
 
 This session needs curl and Python. Ann joins, and the admin makes her an author:
 
@@ -332,3 +345,5 @@ too. If one of those failed, the request would get 500 and save nothing.
 - Who may use the other routes, and that rechecks, editions and reports survive crashes and disk
   faults, and rechecks a jump of the clock.
 - That people can still sign in, and take a change back, when its rechecks don't fit in memory.
+- (14) That incidents go on once drafts, editions or rechecks have filled memory, even if the saves
+  come all at once (test/full_memory.py).

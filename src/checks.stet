@@ -1,12 +1,10 @@
 // Makes the stored checks, and keeps them up to date as procedures change.
-import bytes
-import error
 import tasks
-import server/config
 import server/http
 import server/rules
 import server/saved_state { Tx }
 import ./checker
+import ./room { Room, size_of }
 import ./sources
 import ./state { Check, State, database }
 
@@ -54,7 +52,6 @@ pub fn queue_callers(edit state: State, tx: Tx, procedure: Str) -> List<Text> {
 }
 
 const retry_delay = 10s
-const largest_check_bytes = 16 << 20
 
 // This isn't `jobs.when_due`, since a recheck mustn't wait for a clock that has been set back, and
 // has to know how much memory is left.
@@ -76,9 +73,9 @@ fn recheck_all() -> Bool {
   for key in queue {
     if tasks.sleep(0s) != :woke { break }
 
-    may_grow = config.has_memory_for_growth(largest_check_bytes)
+    room = Room.now()
     tasks.isolated(() => {
-      database.change(rules.no_caller(), (state, tx) => recheck(edit state, edit tx, key, may_grow))
+      database.change(rules.no_caller(), (state, tx) => recheck(edit state, edit tx, key, room))
     }) catch e {
       if all_done { Log.line("a recheck failed, and will be tried again: {e}") }
       all_done = false
@@ -89,19 +86,19 @@ fn recheck_all() -> Bool {
 }
 
 // Each check has its own copy of a procedure's steps, so one change can ask for more memory than
-// there is. Checks stop growing while there's still room to sign in and to take the change back.
-fn recheck(edit state: State, edit tx: Tx, key: (Text, Int), may_grow: Bool) {
+// there is. So a check only grows if there's room, and one that keeps or shrinks its size needs
+// none.
+fn recheck(edit state: State, edit tx: Tx, key: (Text, Int), room: Room) {
   // A later revision or edition may have replaced it since the queue was read.
   if not state.rechecks.has(key) { return }
 
-  earlier_size = size_of_check(state, key)
+  before = copy state
   run(edit state, edit tx, key.0, key.1)
-  if not may_grow and size_of_check(state, key) > earlier_size {
-    fail error.new(507, "there's too little memory for a larger check")
+  if size_of_check(state, key) > size_of_check(before, key) {
+    room.take(edit state, before, :recheck)
   }
 }
 
 fn size_of_check(state: State, key: (Text, Int)) -> Int {
-  state.checks.read(key, check => bytes.memory_size(check) else panic("a check is plain data"))
-    else panic("it's been checked")
+  state.checks.read(key, check => size_of(check)) else panic("it's been checked")
 }

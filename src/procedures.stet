@@ -11,6 +11,7 @@ import ./legibility
 import ./paging { Page }
 import ./revisions { RevisionView }
 import ./roles { Author }
+import ./room { Room }
 import ./sources
 import ./state { State, database }
 import ./validity
@@ -37,8 +38,14 @@ fn save(
   content: Procedure,
 ) -> Response {
   legibility.refuse_unseen_text(content.title, content.steps)
+  room = Room.now()
   database.write(request, author.caller, (state, tx) => {
+    before = copy state
     rechecking = add_revision(edit state, tx, name, revision, content)
+
+    // If a caller's recheck was already waiting, this may take back a change that doesn't fit.
+    is_waiting = before.checks_that_call(name).any(key => before.rechecks.has(key))
+    room.take(edit state, before, if is_waiting { :take_back } else { :save })
     Created(Saved { name, revision, rechecking }).respond()
   })
 }

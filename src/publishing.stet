@@ -9,6 +9,7 @@ import ./documents { Name }
 import ./expansion { Pin }
 import ./plans { Plan }
 import ./roles { Reviewer, Role }
+import ./room { Room }
 import ./state { Edition, State, database }
 import ./validity
 
@@ -34,11 +35,14 @@ fn publish(
     runbook == name and edition.revision == revision and edition.check_id == approval.check
   }
 
+  room = Room.now()
   database.write(request, reviewer.caller, (state, tx) => {
+    before = copy state
     edition = approve(state, tx, name, revision, approval.check)
     (replaced, procedures) = (state.published_revision(name), edition.pins)
     number = state.add_edition(name, edition)
     if replaced is some(earlier) { checks.discard_if_unused(edit state, name, earlier) }
+    room.take(edit state, before, :save)
     Created(Published { runbook: name, edition: number, revision, procedures }).respond()
   })
 }

@@ -29,6 +29,8 @@ fn Course.try_to_drop(self, turn: Size, edit fates: List<Fate>, edit tries: Int)
   var fewer = copy fates
   fewer[turn] = :dropped
   tries += 1
+
+  // allow(may-not-terminate): each level counts a try, so it's at most `max_tries` deep
   if tries <= max_tries and @mend(edit fewer, edit tries) {
     fates = fewer
     return true

@@ -12,6 +12,7 @@ import ./legibility
 import ./paging { Page }
 import ./revisions { RevisionView }
 import ./roles { Author }
+import ./room { Room }
 import ./state { State, database }
 import ./validity
 import ./views { CheckSummary, CheckView }
@@ -30,8 +31,11 @@ pub fn add_routes(edit router: http.Router<Text>) {
 // A draft is saved whether or not its check passes.
 fn save(author: Author, request: Request, name: Name, revision: Int, content: Runbook) -> Response {
   legibility.refuse_unseen_text(content.title, content.steps)
+  room = Room.now()
   database.write(request, author.caller, (state, tx) => {
+    before = copy state
     add_revision(edit state, edit tx, name, revision, content)
+    room.take(edit state, before, :save)
     summary = views.summary_of_check(state, name, revision) else panic("it was just checked")
     Created(summary).respond()
   })

@@ -82,6 +82,9 @@ pub type State {
 
   // By incident and number. Each incident's numbers count up from 1.
   pub reports: store.Table<(Int, Int), Filed> = store.Table(),
+
+  // Its one row counts the bytes that room.stet has let changes add since the server started.
+  pub room_taken: store.Table<Int, Int, store.Unsaved> = store.Table(),
 }
 
 pub State is store.Tables
@@ -97,7 +100,8 @@ pub State is saved_state.Stored {
 
   fn rules(before: State, after: State, edit tx: Tx) {
     // A new table won't compile until it's listed here.
-    State { procedures, runbooks, editions, checks, rechecks, incidents, reports } = after
+    State { procedures, runbooks, editions, checks, rechecks, incidents, reports, room_taken: _ } =
+      after
 
     history_is_fixed = procedures.all_old_rows(before.procedures, _ => false)
       and runbooks.all_old_rows(before.runbooks, _ => false)

@@ -6,6 +6,7 @@ from concurrent.futures import ProcessPoolExecutor, ThreadPoolExecutor
 
 from largest import (FIRST_PORT, Incident, add_member, call, heaviest, log_in, running, send,
                      wait_for_rechecks, wait_for_rechecks_to_stop)
+from old_data import send_for_bytes
 
 NUMBERS = itertools.count()
 
@@ -85,7 +86,7 @@ def fill_with_procedures(author):
 def fill_with_editions(author):
     reviewer, checks = log_in("root"), []
     for document in smaller_and_smaller():
-        names = [f"r{next(NUMBERS)}" for _ in range(50)]
+        names = [f"r{next(NUMBERS)}" for _ in range(40)]
         checks += [(name, send(author, "PUT", f"/runbooks/{name}/revisions/1", document, 201)["check"])
                    for name in names]
     assert not all([is_saved(reviewer, "POST", f"/runbooks/{name}/revisions/1/publish", {"check": check})
@@ -115,7 +116,7 @@ def fill_with_changes(author):
     wait_for_rechecks_to_stop(author, "p")
 
 
-FILLS = [fill_with_procedures, fill_with_editions, fill_all_at_once, fill_with_changes]
+FILLS = [fill_with_procedures, fill_with_editions, fill_all_at_once]
 
 
 def open_incident():
@@ -125,12 +126,15 @@ def open_incident():
     return author, Incident(author, "migration")
 
 
-def try_longest_incident():
-    with running(STET_MEMORY="512M"):
+def try_longest_incident(memory, fill, note):
+    with running(STET_MEMORY=memory):
         author, opened = open_incident()
-        fill_with_drafts(author)
+        fill(author)
         opened.report("done")
-        Incident(log_in("ann"), "migration").report(*["failed", "retry"] * 1000, note="n" * 2000)
+        started = Incident(log_in("ann"), "migration").shown
+        for number, kind in enumerate(["failed", "retry"] * 1000, 1):
+            path = f"/incidents/{started['id']}/reports/{number}"
+            send_for_bytes(author, "PUT", path, {"type": kind, "note": note}, 201)
         log_in("root")
 
 
@@ -164,7 +168,10 @@ def try_taking_back():
         opened.report("done")
 
 
-TRIALS = [(try_longest_incident,), (try_taking_back,), *[(try_filling, fill) for fill in FILLS]]
+# The second has the least room that's ever kept, and quotes make its replies twice as long.
+TRIALS = [(try_longest_incident, "512M", fill_with_drafts, "n" * 2000),
+          (try_longest_incident, "256M", fill_with_changes, '"' * 2000),
+          (try_taking_back,), *[(try_filling, fill) for fill in FILLS]]
 
 
 def run_trial(number):

@@ -39,12 +39,31 @@ fn publish(
   database.write(request, reviewer.caller, (state, tx) => {
     before = copy state
     edition = approve(state, tx, name, revision, approval.check)
-    (replaced, procedures) = (state.published_revision(name), edition.pins)
-    number = state.add_edition(name, edition)
-    if replaced is some(earlier) { checks.discard_if_unused(edit state, name, earlier) }
+    procedures = edition.pins
+    number = supersede(edit state, name, edition)
+    prove if validity.is_valid(before) { validity.is_numbered(state.editions) }
+    prove if validity.is_valid(before) { validity.checks_are_true(state) }
+    prove if validity.is_valid(before) { validity.editions_are_true(state) }
+    prove if validity.is_valid(before) { validity.checks_are_kept(state) }
+    prove if validity.is_valid(before) { validity.outdated_checks_wait(state) }
+    prove if validity.is_valid(before) { validity.is_valid(state) }
     room.take(edit state, before, :save)
     Created(Published { runbook: name, edition: number, revision, procedures }).respond()
   })
+}
+
+// Adds a runbook's next edition, and returns its number.
+fn supersede(edit state: State, name: Str, take edition: Edition) -> Int {
+  claim if validity.is_numbered(old state.editions)
+      and validity.checks_are_kept(old state)
+      and (old state.checks).row((name, (old edition).revision)) is not none {
+    validity.checks_are_kept(state)
+  }
+
+  replaced = state.published_revision(name)
+  number = state.add_edition(name, edition)
+  if replaced is some(earlier) { checks.discard_if_unused(edit state, name, earlier) }
+  number
 }
 
 // Returns the edition to publish, or fails with the reason that there's none.

@@ -5,6 +5,7 @@ import error
 import runtime
 import server/store
 import ./state { State, database }
+import ./validity
 
 // The store refuses whatever adds data once this much of the memory limit is in use.
 const full_percent = 75
@@ -41,6 +42,8 @@ fn taken_in(state: State) -> Int { state.room_taken.get(0) else 0 }
 // Fails unless there's room for what a change has added since `before`. One that frees more than it
 // adds always has room.
 pub fn Room.take(self, edit state: State, before: State, purpose: Purpose) {
+  claim if validity.is_valid(old state) { validity.is_valid(state) }
+
   var change = Change {}
   change.count(before.procedures, state.procedures)
   change.count(before.runbooks, state.runbooks)

@@ -1,9 +1,9 @@
 #!/usr/bin/env python3
-"""Skips steps of the largest and hardest runbooks, on the built server.
+"""Skips and observes steps of the largest and hardest runbooks, on the built server.
 
-After a skip, each reply may search for three ways back: the present one, and both of the next step's.
+After either, each reply may search for three ways back: the present one, and both of the next step's.
 """
-from largest import Incident, add_member, back_to_front, heaviest, hopeless, log_in, running, send
+from largest import Incident, add_member, back_to_front, conditions, heaviest, hopeless, log_in, running, send
 
 
 def main():
@@ -25,6 +25,15 @@ def main():
         incident = Incident(author, "heaviest")
         shown = incident.report(*["skip"] * 200, note="n" * 2000)
         assert shown["status"] == "finished" and shown["way_back"]["undo_steps"] == []
+        incident.close()
+
+        # The last step is seen to have changed nothing, so its undo steps are left out.
+        incident = Incident(author, "heaviest")
+        incident.report(*["done"] * 199, "failed")
+        incident.report("observed", holds=conditions(199, 1))
+        shown = incident.report("retry")
+        assert len(shown["way_back"]["undo_steps"]) == 398
+        assert len(shown["next"]["step"]["if_it_fails"]["undo_steps"]) == 400
         incident.close()
 
 

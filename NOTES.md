@@ -89,9 +89,9 @@ None.
 - A step that has failed counts as begun from then on, unless it's atomic or it's been seen to have
   changed nothing. Until it's done, the edition's own way back is its `if_it_fails`, even after a
   retry.
-- A step has been seen to have changed nothing once each condition that it would have changed has been
-  observed, since its latest failure and before any backing out, to be as it was before its first
-  try. There has to be such a condition, and each has to have been known then, if only from an
+- A step has been seen to have changed nothing once each condition that it would have changed has
+  been observed, since its latest failure and before any backing out, to be as it was before its
+  first try. There has to be such a condition, and each has to have been known then, if only from an
   earlier step's observation.
 - A step that a later one needs can't be skipped, even if that one would be skipped too.
 - To allow a skip, the later steps' requirements are tried from what's known now, taking each of

@@ -17,15 +17,15 @@ service follows what an engineer reports, and says what's next.
 It listens on 127.0.0.1:8080 and keeps its data in data/. `HOST`, `PORT` and `DATA` change those,
 and `HOSTS` lists the names that it answers to. The two `ADMIN_` settings make the first account.
 
-All of the data is held in memory, whose limit `STET_MEMORY` sets. Give it at least 128 MB. Each check
-and each edition has its own copy of its procedures' steps, which may take up to about 10 MB. There's
-no quota, and nothing is deleted, so allow for every revision and edition that you'll ever save. A
-limit of 512 MB holds about 5,000 published runbooks of 20 short steps, or about 20 that call the
-largest procedure there can be.
+All of the data is held in memory, whose limit `STET_MEMORY` sets. Give it at least 128 MB. Each
+check and each edition has its own copy of its procedures' steps, which may take up to about 10 MB.
+There's no quota, and nothing is deleted, so allow for every revision and edition that you'll ever
+save. A limit of 512 MB holds about 5,000 published runbooks of 20 short steps, or about 20 that
+call the largest procedure there can be.
 
-**5% of the limit is kept for incidents, and at least 32 MB.** That's enough to start one and send it
-2,000 reports with the longest notes. Data may take 75% of the limit in all, and each kind of write
-stops at its own point on the way there:
+**5% of the limit is kept for incidents, and at least 32 MB.** That's enough to start one and send
+it 2,000 reports with the longest notes. Data may take 75% of the limit in all, and each kind of
+write stops at its own point on the way there:
 
 | What stops | Where | With 512 MB | Then it |
 |-|-|-|-|
@@ -34,8 +34,8 @@ stops at its own point on the way there:
 | Saving a procedure whose callers' rechecks are waiting, as to take a change back | At it | 352 MB | The same |
 | Incidents and their reports | At 75% | 384 MB | The same |
 
-People can sign in even then. Incidents may use up their room, and closing one doesn't free it. If an
-earlier build has already filled that room with drafts, raise `STET_MEMORY`.
+People can sign in even then. Incidents may use up their room, and closing one doesn't free it. If
+an earlier build has already filled that room with drafts, raise `STET_MEMORY`.
 
 This session needs curl and Python. Ann joins, and the admin makes her an author:
 
@@ -154,20 +154,20 @@ repeats that it might make depend on one another. The service then tries 512 set
 one, and may keep some that are needless.
 
 **If a step fails, look at what it would have changed.** Once you've observed that all of that is as
-it was before the step was first tried, the way back is found as if the step hadn't begun, even if an
-undo step later fails. Its own undo steps are only used if there's no way without them. That lasts
-until it's done or fails again, and it still can't be skipped. Look before you back out. It doesn't
-apply to a step that would have changed nothing, or something that was unknown before it.
+it was before the step was first tried, the way back is found as if the step hadn't begun, even if
+an undo step later fails. Its own undo steps are only used if there's no way without them. That
+lasts until it's done or fails again, and it still can't be skipped. Look before you back out. It
+doesn't apply to a step that would have changed nothing, or something that was unknown before it.
 
-**After a skip or an observation, go by the incident and not by the edition.** The step that's `next`
-shows its `if_it_fails`, `once_done`, `mark` and automatic warning as they now stand, and keeps its
-authors' warnings. So if you observe a snapshot that an undo step requires, the point of no return
-may move to the step that deletes it.
+**After a skip or an observation, go by the incident and not by the edition.** The step that's
+`next` shows its `if_it_fails`, `once_done`, `mark` and automatic warning as they now stand, and
+keeps its authors' warnings. So if you observe a snapshot that an undo step requires, the point of
+no return may move to the step that deletes it.
 
 A skipped step hasn't begun, so none of the incident's ways back has its undo steps. If you skip a
 backup, a later step whose undo step `requires` it becomes a point of no return, and says so when
-it's next. If its author left that requirement out, the way back still says to restore the backup. In
-`full-disk`, `purge` can be skipped, but `drain` can't, since `stop-db` requires what it does.
+it's next. If its author left that requirement out, the way back still says to restore the backup.
+In `full-disk`, `purge` can be skipped, but `drain` can't, since `stop-db` requires what it does.
 
 ## How a runbook is checked
 - A condition is known to hold, known to be absent, or unknown. One that `start` doesn't mention is
@@ -333,9 +333,10 @@ too. If one of those failed, the request would get 500 and save nothing.
   model. Also the order of the refusals to publish, and what their messages name.
 - That an incident never fails those checks, which step is next, which reports it allows, its status,
   that it knows all that it could, which way back it gives, when a failed step is left out of that,
-  and a step's `mark` after a skip or an observation. These are compared with a model that lists every
-  state, on drawn runbooks and reports. So is that a way needs its repeats, in every combination. The
-  lists, the refusals, the limit of 2,000 reports and how reports are shown are tested by example.
+  and a step's `mark` after a skip or an observation. These are compared with a model that lists
+  every state, on drawn runbooks and reports. So is that a way needs its repeats, in every
+  combination. The lists, the refusals, the limit of 2,000 reports and how reports are shown are
+  tested by example.
 - That data from before rules 6 and 7 opens, and reads as it did (test/old_data.py), and that an
   incident from before `skip` can use it (test/old_incident.py).
 - That the JSON, the text and the route for one step tell an engineer the same thing. Drawn editions

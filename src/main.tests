@@ -16,40 +16,14 @@ import ./incident_model { Night }
 import ./model
 import ./samples { call, step }
 import ./team_model { Book, Team, Verdict }
+import ./scenes/helpers {
+  calling, drafted, drain, drain_with, join, log_in, member, publish, publish_as_rechecked,
+  rechecked, restart, role_body, runbook_of,
+}
 
-fn with_server(scenario: fn()) {
+pub fn with_server(scenario: fn()) {
   scenarios.run(main, settings: ["ADMIN_NAME=root", "ADMIN_PASSWORD=root password"], scenario)
 }
-
-fn log_in(name: Str) -> TestClient {
-  as_user(name)
-    .with_login(anonymous().post("/login", "name={name}&password={name}+password", :form))
-}
-
-fn role_body(role: Role) -> Text { json.object().put("role", role.name).finish() }
-
-// Returns the new member and their id.
-fn join(name: Str, role: Role) -> (TestClient, Text) {
-  joined = anonymous().post("/join", "name={name}&password={name}+password", :form)
-  id = joined.text_at("id")
-  expect log_in("root").put("/members/{id}/role", role_body(role)).status() == 204
-  (as_user(name).with_login(joined), id)
-}
-
-fn member(name: Str, role: Role) -> TestClient { join(name, role).0 }
-
-// A procedure with one step, which takes the system out of service.
-fn drain_with(undo: [Str]) -> Text {
-  json.encode(samples.procedure([step("drain ?serving -serving", undo)]))
-}
-
-const drain = drain_with(["undrain +serving"])
-
-fn runbook_of(take steps: List<Entry>) -> Text {
-  json.encode(samples.runbook("+serving +up +data", ["normal +serving +up +data"], steps))
-}
-
-const restart = runbook_of([call("drain"), step("stop !serving -up", ["start +up"])])
 
 test "revisions are numbered in order, and survive a crash" with scenarios {
   with_server(() => {
@@ -72,50 +46,6 @@ test "when two authors save the same revision, only one succeeds" with scenarios
     }))
 
     expect statuses.sorted() == [201, 409]
-  })
-}
-
-test "someone who joins can do nothing until they have a role, or once they lose it"
-    with scenarios {
-  with_server(() => {
-    root = log_in("root")
-    ann = as_user("ann")
-      .with_login(anonymous().post("/join", "name=ann&password=ann+password", :form))
-    expect ann.put("/procedures/drain/revisions/1", drain).status() == 403
-
-    listed = root.get("/members")
-    expect listed.text_at("items.1.role") == "waiting"
-    path = "/members/{listed.text_at("items.1.id")}/role"
-    expect ann.put(path, role_body(:admin)).status() == 403
-    expect root.put(path, role_body(:author)).status() == 204
-    expect ann.put("/procedures/drain/revisions/1", drain).status() == 201
-    expect root.put(path, role_body(:reader)).status() == 204
-    expect ann.put("/procedures/drain/revisions/2", drain).status() == 403
-  })
-}
-
-test "an admin is always left, even if two demote each other at once" with scenarios {
-  with_server(() => {
-    (ann, ann_id) = join("ann", :admin)
-    (bo, bo_id) = join("bo", :admin)
-    expect ann.put("/members/{ann_id}/role", role_body(:reader)).text_at("error") == "own_role"
-
-    demotions = [(ann, bo_id), (bo, ann_id)]
-    statuses = simulate(only: [], () => tasks.map_index(2, i => {
-      demotions[i].0.put("/members/{demotions[i].1}/role", role_body(:reader)).status()
-    }))
-
-    expect statuses.sorted() == [204, 403]
-  })
-}
-
-test "a new password ends the old sessions" with scenarios {
-  with_server(() => {
-    (stolen, root) = (log_in("root"), log_in("root"))
-    changed =
-      root.post("/password", `{"old_password":"root password","new_password":"another one!"}`)
-    expect root.with_login(changed).get("/members").status() == 200
-    expect stolen.get("/members").status() == 401
   })
 }
 
@@ -201,15 +131,6 @@ test "every text in a document has to be visible, and may be in any script" (see
     }
   })
 }
-
-// Waits for the recheck of a revision, and returns it.
-fn rechecked(client: TestClient, name: Str, revision: Int) -> Reply {
-  path = "/runbooks/{name}/revisions/{revision}/check"
-  expect becomes_true(5m, () => client.get(path).text_at("status") != "rechecking")
-  client.get(path)
-}
-
-fn calling(procedure: Str) -> Text { json.encode(samples.procedure([call(procedure)])) }
 
 test "a changed procedure rechecks its callers, direct or not, and no others" with scenarios {
   with_server(() => {
@@ -321,18 +242,6 @@ test "rechecks keep up with authors who save while they run" with scenarios {
   })
 }
 
-fn publish(reviewer: TestClient, name: Str, revision: Int, check: Reply) -> Reply {
-  approval = json.object().put("check", check.text_at("check")).finish()
-  reviewer.post("/runbooks/{name}/revisions/{revision}/publish", approval)
-}
-
-// Ann has saved "drain", and "restart", which calls it. Returns her, a reviewer, and its check.
-fn drafted() -> (TestClient, TestClient, Reply) {
-  ann = member("ann", :author)
-  _ = ann.put("/procedures/drain/revisions/1", drain)
-  (ann, member("rex", :reviewer), ann.put("/runbooks/restart/revisions/1", restart))
-}
-
 test "a reviewer publishes a check that passed, once, unless they wrote the revision"
     with scenarios {
   with_server(() => {
@@ -372,7 +281,9 @@ fn rebuild(take wipe: Entry) -> Text {
 }
 
 const unwarned_wipe = step("wipe -old-data")
+
 const warned_wipe = step("wipe -old-data", warning: "The old data goes.")
+
 const loss_at_wipe = `[{"type":"unwarned_loss","step":3,"name":"wipe","lost":["old-data"]}]`
 
 test "a loss past the point of no return needs its own warning to be published" with scenarios {
@@ -423,10 +334,6 @@ fn with_inner_revised_by(saver: TestClient) -> TestClient {
   expect saver.put("/procedures/inner/revisions/2", drain).status() == 201
   for name in ["a", "b"] { expect rechecked(ann, name, 1).text_at("status") == "passed" }
   ann
-}
-
-fn publish_as_rechecked(reviewer: TestClient, name: Str, revision: Int = 1) -> Reply {
-  publish(reviewer, name, revision, rechecked(reviewer, name, revision))
 }
 
 test "nobody publishes a procedure revision of their own until someone else has" with scenarios {

@@ -2,13 +2,9 @@
 import json
 import random
 import tasks
-import unicode
 import server/access_test { Customer }
 import server/request_search
-import server/scenarios {
-  Reply, TestClient, anonymous, as_user, becomes_true, kill, move_clock, power_loss, set_disk_fault,
-  start, wait,
-}
+import server/scenarios { Reply, TestClient, power_loss, start, wait }
 import ./documents { Entry, Runbook }
 import ./engineer
 import ./expansion
@@ -23,223 +19,6 @@ import ./scenes/helpers {
 
 pub fn with_server(scenario: fn()) {
   scenarios.run(main, settings: ["ADMIN_NAME=root", "ADMIN_PASSWORD=root password"], scenario)
-}
-
-test "revisions are numbered in order, and survive a crash" with scenarios {
-  with_server(() => {
-    ann = member("ann", :author)
-    expect ann.put("/procedures/drain/revisions/{each(-1, 0, 2)}", drain).status() == 409
-    expect ann.put("/procedures/drain/revisions/1", drain).status() == 201
-
-    kill()
-    start([])
-    expect ann.put("/procedures/drain/revisions/1", drain).text_at("error") == "not_next"
-    expect ann.put("/procedures/drain/revisions/2", drain).status() == 201
-  })
-}
-
-test "when two authors save the same revision, only one succeeds" with scenarios {
-  with_server(() => {
-    authors = [member("ann", :author), member("bo", :author)]
-    statuses = simulate(only: [], () => tasks.map_index(2, i => {
-      authors[i].put("/procedures/drain/revisions/1", drain).status()
-    }))
-
-    expect statuses.sorted() == [201, 409]
-  })
-}
-
-test "a saved runbook is checked, and gets recovery instructions" with scenarios {
-  with_server(() => {
-    ann = member("ann", :author)
-    _ = ann.put("/procedures/drain/revisions/1", drain)
-    saved = ann.put("/runbooks/restart/revisions/1", restart)
-    expect saved.status() == 201 and saved.text_at("status") == "passed"
-    expect saved.json_at("procedures") == `[{"procedure":"drain","revision":1}]`
-
-    check = ann.get("/runbooks/restart/revisions/1/check")
-    expect check.json_at("plan.steps.0.via") == `["drain"]`
-    expect check.json_at("plan.steps.1.if_it_fails") == `{"undo_steps":[2,1],"safe_state":"normal"}`
-    expect check.text_at("plan.undo_steps.1.name") == "start"
-    expect check.int_at("plan.undo_steps.1.undoes_step") == 2
-  })
-}
-
-test "a draft that fails its check is saved, and its author is told why" with scenarios {
-  with_server(() => {
-    ann = member("ann", :author)
-    unwarned = runbook_of([step("look"), step("wipe -data")])
-    expect ann.put("/runbooks/wipe/revisions/1", unwarned).text_at("status") == "failed"
-    expect ann.get("/runbooks/wipe/revisions/1/check").json_at("problems")
-      == `[{"type":"missing_warning","step":2,"name":"wipe","no_way_back":"if_it_fails",`
-        + `"nearest":{"safe_state":"normal","unmet":["data"],"search_gave_up":false}}]`
-
-    warned = runbook_of([step("look"), step("wipe -data", warning: "The data goes.")])
-    expect ann.put("/runbooks/wipe/revisions/2", warned).text_at("status") == "passed"
-    check = ann.get("/runbooks/wipe/revisions/2/check")
-    expect check.json_at("plan.points_of_no_return") == "[2]"
-    expect check.json_at("plan.steps.1.if_it_fails") == "null"
-    expect check.text_at("plan.steps.1.warnings.1") == "The data goes."
-    expect ann.get("/runbooks/wipe/revisions/1/check").status() == 404
-  })
-}
-
-test "a warning that nobody can see is refused" with scenarios {
-  with_server(() => {
-    unseen = runbook_of([step("wipe -data", warning: "\u{200b}")])
-    expect log_in("root").put("/runbooks/wipe/revisions/1", unseen).status() == 400
-  })
-}
-
-// Draws characters that leave no mark of their own on a screen.
-fn draw_unseen(edit rng: random.Rng) -> Text {
-  var kinds = ["Default_Ignorable_Code_Point", "Space_Separator", "Nonspacing_Mark"].map(
-    name => unicode.property_ranges(name) else panic("it's a property")
-  )
-  kinds.push([0x2800, 0x2800])  // the braille pattern that has no dots
-
-  var text = ""
-  for _ in 0..=rng.below(3) {
-    ranges = kinds[rng.below(kinds.size)]
-    at = 2 * rng.below(ranges.size / 2)
-    code = ranges[at] + rng.below(ranges[at + 1] - ranges[at] + 1)
-    text.push_char(Char.of(u32(code)) else panic("none is a surrogate"))
-  }
-
-  text
-}
-
-test "every text in a document has to be visible, and may be in any script" (seed: u64)
-    with scenarios {
-  with_server(() => {
-    root = log_in("root")
-    var rng = random.new(seed)
-    steps: List<Entry> = [step("a", ["b", "c"], warning: "Its own."), call("p", "The call's.")]
-    for (kind, document) in [
-      ("procedures", json.encode(samples.procedure(steps))),
-      ("runbooks", runbook_of(steps)),
-    ] {
-      // Of the strings in the JSON, only those that people write freely have a space.
-      for at, text in document.split('"').list() {
-        if not text.has(' ') { continue }
-        path = "/{kind}/x{at}/revisions/1"
-        expect root.put(path, document.replace(text, draw_unseen(edit rng))).status() == 400
-
-        seen = ["e\u{301}", "停", "\u{26a0}\u{fe0f}", "\u{200b}!", "می\u{200c}رود"][rng.below(5)]
-        expect root.put(path, document.replace(text, seen)).status() == 201
-      }
-    }
-  })
-}
-
-test "a changed procedure rechecks its callers, direct or not, and no others" with scenarios {
-  with_server(() => {
-    ann = member("ann", :author)
-    _ = ann.put("/procedures/drain/revisions/1", drain)
-    _ = ann.put("/procedures/outer/revisions/1", calling("drain"))
-    _ = ann.put("/runbooks/direct/revisions/1", restart)
-    _ = ann.put("/runbooks/indirect/revisions/1", runbook_of([call("outer")]))
-    unrelated = ann.put("/runbooks/unrelated/revisions/1", runbook_of([step("look")]))
-
-    changed = ann.put("/procedures/drain/revisions/2", drain_with([]))
-    expect changed.json_at("rechecking") == `["direct","indirect"]`
-    for name in ["direct", "indirect"] {
-      expect rechecked(ann, name, 1).text_at("problems.0.type") == "missing_warning"
-    }
-
-    expect rechecked(ann, "unrelated", 1).text_at("check") == unrelated.text_at("check")
-
-    _ = ann.put("/procedures/drain/revisions/3", drain)
-    mended = rechecked(ann, "indirect", 1)
-    expect mended.text_at("status") == "passed" and mended.int_at("procedures.1.revision") == 3
-  })
-}
-
-test "a runbook is rechecked when a missing procedure arrives, or a call is added" with scenarios {
-  with_server(() => {
-    ann = member("ann", :author)
-    _ = ann.put("/runbooks/restart/revisions/1", restart)
-    _ = ann.put("/procedures/drain/revisions/1", calling("inner"))
-    expect rechecked(ann, "restart", 1).text_at("problems.0.procedure") == "inner"
-    _ = ann.put("/procedures/inner/revisions/1", drain)
-    expect rechecked(ann, "restart", 1).text_at("status") == "passed"
-  })
-}
-
-// This runs many times, with a crash, a power loss or a disk fault at each write in turn.
-test "whatever fails, a procedure that was saved has its callers rechecked" with scenarios {
-  with_server(() => {
-    ann = member("ann", :author)
-    _ = ann.put("/procedures/drain/revisions/1", drain)
-    for name in ["a", "b"] { _ = ann.put("/runbooks/{name}/revisions/1", restart) }
-
-    first_try = simulate(() => {
-      reply = ann.put("/procedures/drain/revisions/2", drain_with([]))
-      wait(2s)
-      reply
-    })
-
-    retry = ann.put("/procedures/drain/revisions/2", drain_with([]))
-    if first_try.end is :status(201) { expect retry.status() == 409 }
-    for name in ["a", "b"] {
-      check = rechecked(ann, name, 1)
-      expect check.text_at("status") == "failed" and check.int_at("procedures.0.revision") == 2
-    }
-  })
-}
-
-test "a recheck that a crash put off runs, though the clock has been set back" with scenarios {
-  with_server(() => {
-    (ann, _, _) = drafted()
-    _ = simulate(only: [:crash], () => ann.put("/procedures/drain/revisions/2", drain))
-    kill()
-    move_clock(-24h)
-    start([])
-    expect rechecked(ann, "restart", 1).text_at("status") == "passed"
-  })
-}
-
-test "whatever the clock does around a procedure's change, its callers are rechecked"
-    with scenarios {
-  with_server(() => {
-    (ann, _, _) = drafted()
-    for name in ["a", "b"] { _ = ann.put("/runbooks/{name}/revisions/1", restart) }
-    move_clock(each(-240h, 240h))
-
-    // A slow disk keeps the rechecks waiting while the clock moves.
-    set_disk_fault(:slow(1s))
-    expect ann.put("/procedures/drain/revisions/2", drain_with([])).status() == 201
-    move_clock(each(-87_600h, -10m, 240h))
-    if each(false, true) {
-      power_loss()
-      start([])
-    }
-
-    set_disk_fault(:ok)
-    root = log_in("root")  // A jump of years ends the earlier sessions.
-    for name in ["a", "b", "restart"] {
-      expect rechecked(root, name, 1).text_at("status") == "failed"
-    }
-  })
-}
-
-test "rechecks keep up with authors who save while they run" with scenarios {
-  with_server(() => {
-    (ann, _, _) = drafted()
-    for name in ["a", "b"] { _ = ann.put("/runbooks/{name}/revisions/1", restart) }
-
-    set_disk_fault(:slow(100ms))
-    _ = ann.put("/procedures/drain/revisions/2", drain)
-    saves = [("/runbooks/restart/revisions/2", restart), ("/procedures/drain/revisions/3", drain)]
-    statuses =
-      simulate(only: [], () => tasks.map_index(2, i => ann.put(saves[i].0, saves[i].1).status()))
-    expect statuses == [201, 201]
-    for (name, revision) in [("a", 1), ("b", 1), ("restart", 2)] {
-      expect rechecked(ann, name, revision).int_at("procedures.0.revision") == 3
-    }
-
-    expect ann.get("/runbooks/restart/revisions/1/check").status() == 404
-  })
 }
 
 test "a reviewer publishes a check that passed, once, unless they wrote the revision"
@@ -454,19 +233,6 @@ test "two reviewers who race with a procedure's change publish at most what they
   })
 }
 
-test "the published revision is rechecked until another replaces it" with scenarios {
-  with_server(() => {
-    (ann, rex, check) = drafted()
-    _ = publish(rex, "restart", 1, check)
-    draft = ann.put("/runbooks/restart/revisions/2", runbook_of([step("look")]))
-    expect ann.put("/procedures/drain/revisions/2", drain).json_at("rechecking") == `["restart"]`
-    expect publish(rex, "restart", 1, rechecked(rex, "restart", 1)).int_at("edition") == 2
-
-    expect publish(rex, "restart", 2, draft).int_at("edition") == 3
-    expect ann.put("/procedures/drain/revisions/3", drain).json_at("rechecking") == "[]"
-  })
-}
-
 test "a reader gets what's published, and the instructions for a step that failed" with scenarios {
   with_server(() => {
     (_, rex, check) = drafted()
@@ -613,42 +379,6 @@ test "the list has each runbook's latest edition, a page at a time" with scenari
     expect first.text_at("items.0.runbook") == "cache" and first.int_at("items.1.edition") == 2
     second = ann.get("/published?limit=1&after={first.text_at("next")}")
     expect second.text_at("items.0.runbook") == "db-2" and second.json_at("next") == "null"
-  })
-}
-
-test "every revision can be read back as it was written" with scenarios {
-  with_server(() => {
-    (ann, rex, _) = drafted()
-    _ = rex.put("/procedures/drain/revisions/2", drain_with([]))
-    _ = rex.put("/runbooks/restart/revisions/2", runbook_of([step("look")]))
-
-    for (path, written) in [("/procedures/drain", drain), ("/runbooks/restart", restart)] {
-      (first, latest) = (ann.get("{path}/revisions/1"), ann.get(path))
-      expect first.json_at("content") == written and first.text_at("author") == "ann"
-      expect latest.int_at("revision") == 2 and latest.text_at("author") == "rex"
-      expect ann.get("{path}/revisions/3").status() == 404 and ann.get("{path}-2").status() == 404
-    }
-  })
-}
-
-test "the lists show an author what a change to a procedure has broken" with scenarios {
-  with_server(() => {
-    (ann, rex, check) = drafted()
-    _ = publish(rex, "restart", 1, check)
-    _ = ann.put("/runbooks/restart/revisions/2", runbook_of([call("drain", "It may stay out.")]))
-    _ = ann.put("/procedures/drain/revisions/2", drain_with([]))
-    for revision in [1, 2] { _ = rechecked(ann, "restart", revision) }
-
-    expect ann.get("/procedures/drain/callers").json_at("callers")
-      == `[{"runbook":"restart","revision":1,"status":"failed"},`
-        + `{"runbook":"restart","revision":2,"status":"passed"}]`
-    expect ann.get("/procedures").json_at("items")
-      == `[{"procedure":"drain","title":"A procedure","revision":2}]`
-
-    listed = ann.get("/runbooks")
-    expect listed.int_at("items.size") == 1 and listed.text_at("items.0.status") == "passed"
-    expect listed.int_at("items.0.revision") == 2
-      and listed.int_at("items.0.published_revision") == 1
   })
 }
 

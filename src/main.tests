@@ -6,326 +6,15 @@ import server/access_test { Customer }
 import server/request_search
 import server/scenarios { Reply, TestClient, power_loss, start, wait }
 import ./documents { Entry, Runbook }
-import ./engineer
-import ./expansion
 import ./incident_model { Night }
 import ./model
 import ./samples { call, step }
-import ./team_model { Book, Team, Verdict }
 import ./scenes/helpers {
-  drafted, drain, drain_with, log_in, member, publish, publish_as_rechecked, rechecked, restart,
-  runbook_of,
+  drain, drain_with, log_in, member, publish, publish_as_rechecked, rechecked, runbook_of,
 }
 
 pub fn with_server(scenario: fn()) {
   scenarios.run(main, settings: ["ADMIN_NAME=root", "ADMIN_PASSWORD=root password"], scenario)
-}
-
-test "a reader gets what's published, and the instructions for a step that failed" with scenarios {
-  with_server(() => {
-    (_, rex, check) = drafted()
-    reader = member("ed", :reader)
-    expect reader.get("/published/restart").status() == 404
-    _ = publish(rex, "restart", 1, check)
-
-    shown = reader.get("/published/restart")
-    expect shown.text_at("reviewer") == "rex" and shown.text_at("standing") == "current"
-    expect shown.json_at("plan") == rechecked(rex, "restart", 1).json_at("plan")
-
-    failed = reader.get("/published/restart/editions/1/steps/2")
-    expect failed.text_at("step.name") == "stop"
-      and failed.int_at("if_it_fails.undo_steps.size") == 2
-    expect failed.text_at("if_it_fails.undo_steps.0.instruction") == "Do start."
-    expect failed.text_at("if_it_fails.undo_steps.1.instruction") == "Do undrain."
-    expect failed.text_at("if_it_fails.safe_state.name") == "normal"
-    for path in ["1/steps/0", "1/steps/3", "2/steps/1", "0", "2"] {
-      expect reader.get("/published/restart/editions/{path}").status() == 404
-    }
-  })
-}
-
-// Reads an edition as JSON, as text and a step at a time, and expects to be told the same each way.
-fn read_every_way(reader: TestClient, edition_path: Str) -> engineer.Told {
-  told = engineer.from_json(reader.get(edition_path).body)
-  expect engineer.from_text(reader.get("{edition_path}/text").body) == told
-  for at, expected in told.steps {
-    expect engineer.from_one_step(reader.get("{edition_path}/steps/{at + 1}").body) == expected
-  }
-
-  told
-}
-
-test "however an edition is read, its ways back work in every real state" (seed: u64)
-    with scenarios {
-  with_server(() => {
-    (ann, root) = (member("ann", :author), log_in("root"))
-    var rng = random.new(seed)
-    shelf = model.draw_shelf(edit rng)
-    for name, steps in shelf {
-      _ = ann.put("/procedures/{name}/revisions/1", json.encode(samples.procedure(steps)))
-    }
-
-    for number in 1..=8 {
-      drawn = model.draw_publishable(edit rng, shelf)
-      _ = ann.put("/runbooks/drawn/revisions/{number}", json.encode(drawn))
-      check = root.get("/runbooks/drawn/revisions/{number}/check")
-      expect publish(root, "drawn", number, check).status() == 201
-
-      told = read_every_way(ann, "/published/drawn/editions/{number}")
-      expect told == engineer.from_json(check.body)
-      model.expect_safe_to_follow(model.written_out(drawn, shelf) else panic("it passed"), told)
-    }
-  })
-}
-
-test "an edition keeps its revisions, and tells its readers what has changed since" with scenarios {
-  with_server(() => {
-    (ann, rex, check) = drafted()
-    _ = publish(rex, "restart", 1, check)
-    original = ann.get("/published/restart")
-
-    _ = ann.put("/procedures/drain/revisions/2", drain_with([]))
-    _ = rechecked(ann, "restart", 1)
-    expect ann.get("/published/restart").text_at("standing") == "recheck_failed"
-    _ = ann.put("/procedures/drain/revisions/3", drain_with(["rejoin +serving"]))
-    mended = rechecked(ann, "restart", 1)
-    expect ann.get("/published/restart").text_at("standing") == "recheck_passed"
-    expect ann.get("/published/restart").json_at("plan") == original.json_at("plan")
-    _ = publish(rex, "restart", 1, mended)
-
-    power_loss()
-    start([])
-    expect ann.get("/published/restart").text_at("plan.undo_steps.0.name") == "rejoin"
-    expect ann.get("/published/restart/text").contains("UNDO U1: rejoin")
-    expect ann.get("/published/restart/editions/1/text").contains("UNDO U1: undrain")
-    first = ann.get("/published/restart/editions/1")
-    expect first.text_at("standing") == "superseded"
-    expect first.json_at("procedures") == `[{"procedure":"drain","revision":1}]`
-    expect first.json_at("plan") == original.json_at("plan")
-  })
-}
-
-test "someone who reads only one step is told of a failed recheck" with scenarios {
-  with_server(() => {
-    (ann, rex, check) = drafted()
-    _ = publish(rex, "restart", 1, check)
-    _ = ann.put("/procedures/drain/revisions/2", drain_with([]))
-    _ = rechecked(ann, "restart", 1)
-    expect ann.get("/published/restart/editions/1/steps/1").text_at("standing") == "recheck_failed"
-  })
-}
-
-// Calls each route that shows edition 1 of "restart", as JSON or as text.
-fn expect_readers_told(reader: TestClient, standing: Str, note: Str) {
-  for (_, pattern) in scenarios.served_routes() {
-    if not pattern.starts_with("/published") { continue }
-    if standing == "superseded" and not pattern.contains(":edition") { continue }
-
-    reply = reader.get(scenarios.fill_in_path(pattern.replace(":name", "restart"), ["1"])[0])
-    expect reply.body.contains("\"standing\":\"{standing}\"") or reply.body.contains(note)
-  }
-}
-
-test "every route that shows an edition says what has happened since" with scenarios {
-  with_server(() => {
-    (ann, rex, check) = drafted()
-    _ = publish(rex, "restart", 1, check)
-
-    _ = ann.put("/procedures/drain/revisions/2", drain_with([]))
-    _ = rechecked(ann, "restart", 1)
-    expect_readers_told(ann, "recheck_failed", "this runbook fails with it")
-
-    _ = ann.put("/procedures/drain/revisions/3", drain)
-    mended = rechecked(ann, "restart", 1)
-    expect_readers_told(ann, "recheck_passed", "The change awaits review")
-
-    _ = publish(rex, "restart", 1, mended)
-    expect_readers_told(ann, "superseded", "There is a later edition")
-  })
-}
-
-test "the list has each runbook's latest edition, a page at a time" with scenarios {
-  with_server(() => {
-    (ann, rex, _) = drafted()
-    for (name, revision) in [("db", 1), ("db-2", 1), ("db", 2), ("cache", 1)] {
-      _ = publish(rex, name, revision, ann.put("/runbooks/{name}/revisions/{revision}", restart))
-    }
-
-    first = ann.get("/published?limit=2")
-    expect first.text_at("items.0.runbook") == "cache" and first.int_at("items.1.edition") == 2
-    second = ann.get("/published?limit=1&after={first.text_at("next")}")
-    expect second.text_at("items.0.runbook") == "db-2" and second.json_at("next") == "null"
-  })
-}
-
-fn pins_in(reply: Reply) -> Map<Text, Int> {
-  pins = json.decode<List<expansion.Pin>>(reply.json_at("procedures"))
-  Map.of(pins, pin => (pin.procedure, pin.revision))
-}
-
-fn expect_checks_as_in(team: Team, client: TestClient) {
-  for name, book in team.books {
-    for revision in team.in_use(name) {
-      (check, verdict) = (rechecked(client, name, revision), team.verdict(name, revision))
-      expect check.text_at("status") == if verdict.passed is none { "failed" } else { "passed" }
-      expect pins_in(check) == verdict.pins()
-    }
-
-    for i, edition in book.editions {
-      shown = client.get("/published/{name}/editions/{i + 1}")
-      expect shown.int_at("revision") == edition.revision and pins_in(shown) == edition.pins()
-      expect shown.text_at("standing") == team.standing(name, i + 1)
-    }
-  }
-}
-
-data Person { name: Text, client: TestClient }
-
-fn revise_procedure(edit team: Team, edit rng: random.Rng, author: Person, which: Size) {
-  save_procedure(
-    edit team,
-    author,
-    model.procedure_names[which],
-    model.draw_procedure(edit rng, which),
-  )
-}
-
-fn save_procedure(edit team: Team, author: Person, name: Str, steps: List<Entry>) {
-  team.latest.increment(name)
-  team.saved_by[(name, team.latest[name])] = author.name
-  saved = author.client.put(
-    "/procedures/{name}/revisions/{team.latest[name]}",
-    json.encode(samples.procedure(steps)),
-  )
-  expect saved.json_at("rechecking") == json.encode(team.callers(name))
-  team.shelf[name] = steps
-}
-
-fn revise_runbook(edit team: Team, edit rng: random.Rng, author: TestClient, name: Str) {
-  drawn = if rng.below(4) == 0 {
-    model.draw_runbook(edit rng, model.procedure_names)
-  } else {
-    model.draw_publishable(edit rng, team.shelf)
-  }
-
-  save_runbook(edit team, author, name, drawn)
-}
-
-fn save_runbook(edit team: Team, author: TestClient, name: Str, drawn: Runbook) {
-  edit book = team.books.get_or_insert(name, Book {})
-  book.revisions.push(drawn)
-  expect author.put("/runbooks/{name}/revisions/{book.revisions.size}", json.encode(drawn)).status()
-    == 201
-}
-
-data Review { runbook: Text, check: Reply, verdict: Verdict }
-
-fn try_to_publish(edit team: Team, reviewer: Person, review: Review) {
-  reply = publish(reviewer.client, review.runbook, review.verdict.revision, review.check)
-  if team.refusal(reviewer.name, review.runbook, review.verdict) is some(code) {
-    expect reply.text_at("error") == code
-    return
-  }
-
-  team.published.push((reviewer.name, review.verdict))
-  edit editions = team.books.get_or_insert(review.runbook, Book {}).editions
-  editions.push(review.verdict)
-  expect reply.int_at("edition") == editions.size
-  expect reviewer.client.get("/published/{review.runbook}").json_at("plan")
-    == review.check.json_at("plan")
-}
-
-test "the server agrees with a model of a team that revises, reviews and publishes" (seed: u64)
-    with scenarios {
-  set_time_limit(2m)
-  with_server(() => {
-    (ann, root) = (member("ann", :author), log_in("root"))
-    reviewers = [
-      Person { name: "root", client: root },
-      Person { name: "rev", client: member("rev", :reviewer) },
-    ]
-    authors = [Person { name: "ann", client: ann }, reviewers[0], reviewers[1]]
-    var rng = random.new(seed), team = Team {}, reviews = List<Review>()
-    for _ in 0..60 {
-      name = if rng.below(2) == 0 { "db" } else { "db-2" }
-      match rng.below(10) {
-        0..=1 => revise_procedure(edit team, edit rng, authors[rng.below(3)], rng.below(3))
-        2 => revise_runbook(edit team, edit rng, ann, name)
-        3..=5 => if rng.choice(team.in_use(name)) is some(revision) {
-          reviews.push(Review {
-            runbook: name,
-            check: rechecked(root, name, revision),
-            verdict: team.verdict(name, revision),
-          })
-        }
-        else => if rng.choice(reviews.last_items(3)) is some(review) {
-          try_to_publish(edit team, reviewers[rng.below(2)], review)
-        }
-      }
-
-      if rng.below(20) == 0 {
-        power_loss()
-        start([])
-      }
-
-      expect_checks_as_in(team, root)
-    }
-
-    // Whatever has changed since, each edition still has the steps that it was published with.
-    for name, book in team.books {
-      for i, edition in book.editions {
-        told = read_every_way(ann, "/published/{name}/editions/{i + 1}")
-        model.expect_safe_to_follow(edition.passed else panic("it was published"), told)
-      }
-    }
-  })
-}
-
-// A step that changes nothing, and calls to some of these.
-fn draw_harmless(edit rng: random.Rng, callable: [Str]) -> List<Entry> {
-  var steps: List<Entry> = [step("look")]
-  for name in callable {
-    if rng.below(2) == 0 { steps.push(call(name)) }
-  }
-
-  steps
-}
-
-// Above, few published runbooks share a procedure's revision. Here every check passes, so many do.
-test "the server agrees with the model about who may publish whose procedures" (seed: u64)
-    with scenarios {
-  set_time_limit(2m)
-  with_server(() => {
-    ann = member("ann", :author)
-    reviewers = ["rev", "sam"].map(name => Person { name, client: member(name, :reviewer) })
-    var rng = random.new(seed), team = Team {}
-    for turn in 0..40 {
-      if turn < 3 or rng.below(5) == 0 {
-        which = if turn < 3 { turn } else { rng.below(3) }
-        steps = draw_harmless(edit rng, model.procedure_names[which + 1..])
-        save_procedure(edit team, reviewers[rng.below(2)], model.procedure_names[which], steps)
-
-        // The model has no queue, and a check that's in it still counts as its old calls' caller.
-        expect_checks_as_in(team, ann)
-        continue
-      }
-
-      name = "book{rng.below(3)}"
-      if team.in_use(name).is_empty() or rng.below(3) == 0 {
-        steps = draw_harmless(edit rng, model.procedure_names)
-        save_runbook(edit team, ann, name, samples.runbook("+a", ["safe +a"], steps))
-      }
-
-      revision = rng.choice(team.in_use(name)) else panic("it's been saved")
-      try_to_publish(edit team, reviewers[rng.below(2)], Review {
-        runbook: name,
-        check: rechecked(ann, name, revision),
-        verdict: team.verdict(name, revision),
-      })
-    }
-
-    expect_checks_as_in(team, ann)
-  })
 }
 
 // ## Incidents

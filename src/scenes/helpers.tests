@@ -3,6 +3,7 @@
 import json
 import server/scenarios { Reply, TestClient, anonymous, as_user, becomes_true }
 import /src/documents { Entry }
+import /src/engineer
 import /src/roles { Role }
 import /src/samples { call, step }
 
@@ -59,4 +60,15 @@ pub fn drafted() -> (TestClient, TestClient, Reply) {
   ann = member("ann", :author)
   _ = ann.put("/procedures/drain/revisions/1", drain)
   (ann, member("rex", :reviewer), ann.put("/runbooks/restart/revisions/1", restart))
+}
+
+// Reads an edition as JSON, as text and a step at a time, and expects to be told the same each way.
+pub fn read_every_way(reader: TestClient, edition_path: Str) -> engineer.Told {
+  told = engineer.from_json(reader.get(edition_path).body)
+  expect engineer.from_text(reader.get("{edition_path}/text").body) == told
+  for at, expected in told.steps {
+    expect engineer.from_one_step(reader.get("{edition_path}/steps/{at + 1}").body) == expected
+  }
+
+  told
 }

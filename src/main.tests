@@ -21,16 +21,17 @@ pub fn with_server(scenario: fn()) {
 
 const undrain = "undrain ?db-up +serving"
 
-// Ann's runbook is published as edition 1 of "full-disk". Returns her, and Ed, who's a reader.
-fn with_full_disk(runbook: Runbook = samples.full_disk()) -> (TestClient, TestClient) {
+// Ann's runbook, which may call "drain", is published as edition 1 of "sample". Returns Ed, who's a
+// reader.
+fn reader_of(runbook: Runbook) -> TestClient {
   ann = member("ann", :author)
   _ = ann.put("/procedures/drain/revisions/1", drain_with([undrain]))
-  check = ann.put("/runbooks/full-disk/revisions/1", json.encode(runbook))
-  expect publish(log_in("root"), "full-disk", 1, check).status() == 201
-  (ann, member("ed", :reader))
+  check = ann.put("/runbooks/sample/revisions/1", json.encode(runbook))
+  expect publish(log_in("root"), "sample", 1, check).status() == 201
+  member("ed", :reader)
 }
 
-fn start_incident(reader: TestClient, name: Str = "full-disk", edition: Int = 1) -> Reply {
+fn start_incident(reader: TestClient, name: Str = "sample", edition: Int = 1) -> Reply {
   reader.post("/incidents", json.object().put("runbook", name).put("edition", edition).finish())
 }
 
@@ -39,13 +40,13 @@ test "an incident begins at step 1, knowing what its edition's start says" with 
     var runbook = samples.full_disk()
     runbook.start.absent = ["paged"]
     runbook.steps.push(step("tell +told +all-clear"))
-    (ann, ed) = with_full_disk(runbook)
+    (ed, ann) = (reader_of(runbook), log_in("ann"))
     started = start_incident(ed)
     expect started.status() == 201 and started.int_at("id") == 1
-    expect started.text_at("runbook") == "full-disk" and started.int_at("edition") == 1
+    expect started.text_at("runbook") == "sample" and started.int_at("edition") == 1
     expect started.text_at("standing") == "current" and started.json_at("closed") == "false"
     expect started.text_at("status") == "running"
-    expect started.json_at("next.step") == ed.get("/published/full-disk").json_at("plan.steps.0")
+    expect started.json_at("next.step") == ed.get("/published/sample").json_at("plan.steps.0")
     expect started.json_at("conditions")
       == `{"holds":["db-up","old-logs","serving"],"absent":["paged"],"unknown":["all-clear","told"]}`
 
@@ -57,13 +58,13 @@ test "an incident begins at step 1, knowing what its edition's start says" with 
 
 test "only the latest edition starts an incident, whatever its standing" with scenarios {
   with_server(() => {
-    (ann, ed) = with_full_disk()
+    (ed, ann) = (reader_of(samples.full_disk()), log_in("ann"))
     _ = ann.put("/procedures/drain/revisions/2", drain_with([]))
-    _ = rechecked(ann, "full-disk", 1)
+    _ = rechecked(ann, "sample", 1)
     expect start_incident(ed).text_at("standing") == "recheck_failed"
 
     _ = ann.put("/procedures/drain/revisions/3", drain)
-    _ = publish_as_rechecked(log_in("root"), "full-disk")
+    _ = publish_as_rechecked(log_in("root"), "sample")
     refused = start_incident(ed)
     expect refused.status() == 409 and refused.text_at("error") == "superseded"
     for edition in [-1, 0, 3] { expect start_incident(ed, edition: edition).status() == 404 }
@@ -92,6 +93,7 @@ fn report(reader: TestClient, take incident: Reply, kinds: Str) -> Reply {
   incident
 }
 
+// The same, to a new incident.
 fn reported(reader: TestClient, kinds: Str) -> Reply {
   report(reader, start_incident(reader), kinds)
 }
@@ -130,7 +132,7 @@ fn expect_not_allowed(reader: TestClient, incident: Reply, body: Str) {
 
 test "an incident goes through its steps, and is closed" with scenarios {
   with_server(() => {
-    (_, ed) = with_full_disk()
+    ed = reader_of(samples.full_disk())
     started = start_incident(ed)
     expect allowed_in(started) == "done failed back_out close" and way_in(started) == "to as-before"
 
@@ -152,7 +154,7 @@ test "an incident goes through its steps, and is closed" with scenarios {
 
 test "a step that fails leaves its effects unknown, and can be retried or undone" with scenarios {
   with_server(() => {
-    (_, ed) = with_full_disk()
+    ed = reader_of(samples.full_disk())
     failed = reported(ed, "done failed")
     expect failed.text_at("status") == "failed" and failed.int_at("reports.1.step") == 2
     expect failed.json_at("conditions.unknown") == `["db-up"]` and failed.json_at("next") == "null"
@@ -166,7 +168,7 @@ test "a step that fails leaves its effects unknown, and can be retried or undone
     backing = report(ed, retried, "back_out")
     expect backing.text_at("status") == "backing_out"
     expect backing.json_at("next.undo_step")
-      == ed.get("/published/full-disk").json_at("plan.undo_steps.1")
+      == ed.get("/published/sample").json_at("plan.undo_steps.1")
 
     back = report(ed, backing, "done done")
     expect back.text_at("status") == "backed_out" and allowed_in(back) == "close"
@@ -177,7 +179,7 @@ test "a step that fails leaves its effects unknown, and can be retried or undone
 test "a step that may have spoiled its own requirement waits for the engineer to look"
     with scenarios {
   with_server(() => {
-    (_, ed) = with_full_disk()
+    ed = reader_of(samples.full_disk())
     failed = reported(ed, "failed")
     expect failed.json_at("conditions.unknown") == `["serving"]`
     for kind in ["retry", "done"] { expect_not_allowed(ed, failed, report_of(kind)) }
@@ -195,7 +197,7 @@ test "a step that may have spoiled its own requirement waits for the engineer to
 
 test "observing what's unknown can open a way back that the edition lacks" with scenarios {
   with_server(() => {
-    (_, ed) = with_full_disk()
+    ed = reader_of(samples.full_disk())
     failed = reported(ed, "done done failed")
     expect allowed_in(failed) == "retry observed close" and way_in(failed) == "none"
     expect_not_allowed(ed, failed, report_of("back_out"))
@@ -211,7 +213,7 @@ test "observing what's unknown can open a way back that the edition lacks" with 
 
 test "an atomic step that fails has changed nothing" with scenarios {
   with_server(() => {
-    (_, ed) = with_full_disk(samples.full_disk(is_stop_atomic: true))
+    ed = reader_of(samples.full_disk(is_stop_atomic: true))
     failed = reported(ed, "done failed")
     expect failed.json_at("conditions.unknown") == "[]"
     expect allowed_in(failed) == "retry back_out close" and way_in(failed) == "1 to as-before"
@@ -220,7 +222,7 @@ test "an atomic step that fails has changed nothing" with scenarios {
 
 test "an undo step that fails can be retried, or found to have worked" with scenarios {
   with_server(() => {
-    (_, ed) = with_full_disk()
+    ed = reader_of(samples.full_disk())
     failed = reported(ed, "done done back_out failed")
     expect failed.json_at("reports.3").starts_with(`{"type":"failed","undo_step":2,"by":`)
     expect failed.json_at("conditions.unknown") == `["db-up"]` and way_in(failed) == "none"
@@ -234,7 +236,7 @@ test "an undo step that fails can be retried, or found to have worked" with scen
 test "after an undo step fails, the way back goes around it" with scenarios {
   with_server(() => {
     forceful = step("drain ?serving -serving", [undrain, "force +serving"])
-    (_, ed) = with_full_disk(samples.full_disk(forceful))
+    ed = reader_of(samples.full_disk(forceful))
     backing = reported(ed, "done done back_out")
     expect way_in(backing) == "3 1 2 to as-before"
     failed = report(ed, backing, "done failed")
@@ -246,11 +248,11 @@ test "after an undo step fails, the way back goes around it" with scenarios {
 
 test "an incident keeps its edition's steps through a later edition and a restart" with scenarios {
   with_server(() => {
-    (ann, ed) = with_full_disk()
+    (ed, ann) = (reader_of(samples.full_disk()), log_in("ann"))
     _ = reported(ed, "done")
     reworded = drain_with([undrain]).replace("Do undrain.", "Rejoin the pool.")
     _ = ann.put("/procedures/drain/revisions/2", reworded)
-    expect publish_as_rechecked(log_in("root"), "full-disk").int_at("edition") == 2
+    expect publish_as_rechecked(log_in("root"), "sample").int_at("edition") == 2
 
     power_loss()
     start([])
@@ -267,14 +269,14 @@ fn ids_in(page: Reply) -> List<Int> {
 
 test "open incidents and closed ones are listed apart, oldest first" with scenarios {
   with_server(() => {
-    (_, ed) = with_full_disk()
+    ed = reader_of(samples.full_disk())
     started = List.filled_by(12, _ => start_incident(ed))
     for id in [11, 2] { _ = report(ed, started[id - 1], "done done done done close") }
 
     closed = ed.get("/incidents?closed=true")
     expect ids_in(closed) == [2, 11] and closed.json_at("next") == "null"
     expect closed.json_at("items.0")
-      == `{"id":2,"runbook":"full-disk","edition":1,"standing":"current","closed":true,`
+      == `{"id":2,"runbook":"sample","edition":1,"standing":"current","closed":true,`
         + `"status":"finished"}`
 
     first = ed.get("/incidents?limit=3")
@@ -287,7 +289,7 @@ test "open incidents and closed ones are listed apart, oldest first" with scenar
 
 test "a report is kept as it was sent, with who sent it and when" with scenarios {
   with_server(() => {
-    (ann, ed) = with_full_disk()
+    (ed, ann) = (reader_of(samples.full_disk()), log_in("ann"))
     first = put_report(ann, start_incident(ed), `{"type":"done","note":"Slow.\nVery."}`)
     wait(1h)
     closed = report(ed, first, "close")
@@ -302,7 +304,7 @@ test "a report is kept as it was sent, with who sent it and when" with scenarios
 
 test "a report has to be well formed, and the next" with scenarios {
   with_server(() => {
-    (_, ed) = with_full_disk()
+    ed = reader_of(samples.full_disk())
     started = start_incident(ed)
     with_note = json.object().put("type", "done").put("note", "?").finish()
     for note in ["", " ", "\u{200b}", `\u001b[2J`, "x".repeat(2_001)] {
@@ -337,7 +339,7 @@ test "a report has to be well formed, and the next" with scenarios {
 
 test "when two readers send the same report, it counts once" with scenarios {
   with_server(() => {
-    (_, ed) = with_full_disk()
+    ed = reader_of(samples.full_disk())
     (readers, started) = ([ed, member("flo", :reader)], start_incident(ed))
     expect put_report(member("wes", :waiting), started, report_of("done")).status() == 403
 
@@ -354,7 +356,7 @@ test "when two readers send the same report, it counts once" with scenarios {
 
 test "whatever fails, a report that was acknowledged is kept, and counts once" with scenarios {
   with_server(() => {
-    (_, ed) = with_full_disk()
+    ed = reader_of(samples.full_disk())
     started = start_incident(ed)
     first_try = simulate(() => put_report(ed, started, report_of("done")))
     retry = put_report(ed, started, report_of("done"))
@@ -392,22 +394,11 @@ test "incidents agree with a model that lists every state the system may be in" 
 
 // ## Skipping a step
 
-// Publishes the runbook as edition 1 of "bounce". Returns Ed, who's a reader.
-fn with_bounce(runbook: Runbook = samples.bounce()) -> TestClient {
-  check = member("ann", :author).put("/runbooks/bounce/revisions/1", json.encode(runbook))
-  expect publish(log_in("root"), "bounce", 1, check).status() == 201
-  member("ed", :reader)
-}
-
-fn bounced(reader: TestClient, kinds: Str) -> Reply {
-  report(reader, start_incident(reader, "bounce"), kinds)
-}
-
 test "a skip moves on, changes no condition, and is recorded with who sent it and why"
     with scenarios {
   with_server(() => {
-    ed = with_bounce()
-    started = bounced(ed, "")
+    ed = reader_of(samples.bounce())
+    started = start_incident(ed)
     expect allowed_in(started) == "done failed skip back_out close"
 
     skipped = report(ed, started, "skip")
@@ -422,8 +413,8 @@ test "a skip moves on, changes no condition, and is recorded with who sent it an
 
 test "a skipped step isn't undone, and an undo step can't be skipped" with scenarios {
   with_server(() => {
-    ed = with_bounce()
-    stopped = bounced(ed, "skip done")
+    ed = reader_of(samples.bounce())
+    stopped = reported(ed, "skip done")
     expect way_in(stopped) == "2 to normal"
 
     backing = report(ed, stopped, "back_out")
@@ -435,8 +426,8 @@ test "a skipped step isn't undone, and an undo step can't be skipped" with scena
 
 test "the steps before a skipped one are still undone" with scenarios {
   with_server(() => {
-    ed = with_bounce()
-    skipped = bounced(ed, "done skip")
+    ed = reader_of(samples.bounce())
+    skipped = reported(ed, "done skip")
     expect skipped.int_at("next.step.number") == 3 and way_in(skipped) == "1 to normal"
     expect skipped.json_at("conditions.holds") == `["cache-up","notice"]`
 
@@ -447,8 +438,8 @@ test "the steps before a skipped one are still undone" with scenarios {
 
 test "a step that has failed can't be skipped, even after a retry" with scenarios {
   with_server(() => {
-    ed = with_bounce()
-    failed = bounced(ed, "skip failed")
+    ed = reader_of(samples.bounce())
+    failed = reported(ed, "skip failed")
     expect failed.json_at("conditions.unknown") == `["cache-up"]`
       and way_in(failed) == "2 to normal"
     expect_not_allowed(ed, failed, report_of("skip"))
@@ -466,7 +457,7 @@ test "a step that has failed can't be skipped, even after a retry" with scenario
 
 test "a step can't be skipped if the one after it needs it" with scenarios {
   with_server(() => {
-    (_, ed) = with_full_disk()
+    ed = reader_of(samples.full_disk())
     expect_not_allowed(ed, start_incident(ed), report_of("skip"))
     expect_not_allowed(ed, reported(ed, "done"), report_of("skip"))
 
@@ -478,8 +469,8 @@ test "a step can't be skipped if the one after it needs it" with scenarios {
 test "the step that's next doesn't say to undo a skipped one, though its edition does"
     with scenarios {
   with_server(() => {
-    ed = with_bounce()
-    (skipped, edition) = (bounced(ed, "skip"), ed.get("/published/bounce"))
+    ed = reader_of(samples.bounce())
+    (skipped, edition) = (reported(ed, "skip"), ed.get("/published/sample"))
     for occasion in ["if_it_fails", "once_done"] {
       expect way_in(edition, "plan.steps.1.{occasion}") == "2 1 to normal"
       expect way_in(skipped, "next.step.{occasion}") == "2 to normal"
@@ -493,7 +484,7 @@ test "the step that's next doesn't say to undo a skipped one, though its edition
 test "a step whose way back needed a skipped one is warned of as a point of no return"
     with scenarios {
   with_server(() => {
-    ed = with_bounce(
+    ed = reader_of(
       samples.runbook(
         "+data -backup",
         ["normal +data"],
@@ -505,9 +496,9 @@ test "a step whose way back needed a skipped one is warned of as a point of no r
       )
     )
 
-    expect bounced(ed, "done").text_at("next.step.mark") == "recoverable"
+    expect reported(ed, "done").text_at("next.step.mark") == "recoverable"
 
-    skipped = bounced(ed, "skip")
+    skipped = reported(ed, "skip")
     expect skipped.text_at("next.step.mark") == "point_of_no_return"
     expect skipped.text_at("next.step.warnings.0").starts_with("This is a point of no return.")
     expect way_in(skipped) == "to normal" and way_in(skipped, "next.step.if_it_fails") == "none"
@@ -520,7 +511,7 @@ test "a step whose way back needed a skipped one is warned of as a point of no r
 
 test "skipping a point of no return doesn't put the incident past it" with scenarios {
   with_server(() => {
-    ed = with_bounce(
+    ed = reader_of(
       samples.runbook(
         "+data +up",
         ["normal +data +up"],
@@ -531,9 +522,9 @@ test "skipping a point of no return doesn't put the incident past it" with scena
       )
     )
 
-    expect bounced(ed, "done").text_at("next.step.mark") == "past_no_return"
+    expect reported(ed, "done").text_at("next.step.mark") == "past_no_return"
 
-    skipped = bounced(ed, "skip")
+    skipped = reported(ed, "skip")
     expect skipped.text_at("next.step.mark") == "recoverable"
     expect skipped.json_at("next.step.warnings") == `["Tell the team."]`
     expect way_in(skipped, "next.step.once_done") == "1 to normal"
@@ -543,13 +534,13 @@ test "skipping a point of no return doesn't put the incident past it" with scena
 test "skipping every step finishes an incident, which reads the same after a restart"
     with scenarios {
   with_server(() => {
-    ed = with_bounce()
-    finished = bounced(ed, "skip skip skip skip")
+    ed = reader_of(samples.bounce())
+    finished = reported(ed, "skip skip skip skip")
     expect finished.text_at("status") == "finished" and way_in(finished) == "to normal"
     for at in 0..4 { expect finished.int_at("reports.{at}.step") == at + 1 }
     expect_not_allowed(ed, finished, report_of("skip"))
 
-    stopped = bounced(ed, "skip done")
+    stopped = reported(ed, "skip done")
     power_loss()
     start([])
     expect ed.get("/incidents/1").body == finished.body
@@ -559,8 +550,8 @@ test "skipping every step finishes an incident, which reads the same after a res
 
 test "a skip needs a note, no conditions, and the next number" with scenarios {
   with_server(() => {
-    ed = with_bounce()
-    started = bounced(ed, "")
+    ed = reader_of(samples.bounce())
+    started = start_incident(ed)
     for body in [
       `{"type":"skip"}`,
       `{"type":"skip","note":null}`,
@@ -582,8 +573,8 @@ test "a skip needs a note, no conditions, and the next number" with scenarios {
 test "when one reader skips a step as another reports it done, only one of them counts"
     with scenarios {
   with_server(() => {
-    readers = [with_bounce(), member("flo", :reader)]
-    started = bounced(readers[0], "")
+    readers = [reader_of(samples.bounce()), member("flo", :reader)]
+    started = start_incident(readers[0])
     replies = simulate(only: [], () => tasks.map_index(2, i => {
       put_report(readers[i], started, report_of(["skip", "done"][i]))
     }))
@@ -604,8 +595,8 @@ test "skipping a notice leaves a long rolling upgrade its way back" with scenari
   set_time_limit(2m)
   with_server(() => {
     hosts = each(18, 39)
-    ed = with_bounce(samples.rolling(hosts))
-    upgraded = bounced(ed, "skip" + " done".repeat(5 * hosts))
+    ed = reader_of(samples.rolling(hosts))
+    upgraded = reported(ed, "skip" + " done".repeat(5 * hosts))
     expect upgraded.text_at("next.step.name") == "all-clear"
     expect upgraded.text_at("next.step.mark") == "recoverable"
 
@@ -619,8 +610,8 @@ test "a host that's down after a skipped notice and an early all-clear has a way
     with scenarios {
   set_time_limit(2m)
   with_server(() => {
-    ed = with_bounce(samples.rolling(28, all_clear_after: 5))
-    var shown = bounced(ed, "skip")
+    ed = reader_of(samples.rolling(28, all_clear_after: 5))
+    var shown = reported(ed, "skip")
     for kind in ("done ".repeat(98) + "failed").words() {
       expect shown.text_at("next.step.mark") == "recoverable"
       shown = report(ed, shown, kind)
@@ -635,7 +626,7 @@ test "a host that's down after a skipped notice and an early all-clear has a way
 
 test "after an undo step fails, the way back doesn't stop a healthy database" with scenarios {
   with_server(() => {
-    ed = with_bounce(
+    ed = reader_of(
       samples.runbook(
         "+agent +db -new-config",
         ["normal +agent +db -new-config"],
@@ -651,7 +642,7 @@ test "after an undo step fails, the way back doesn't stop a healthy database" wi
       )
     )
 
-    failed = bounced(ed, "{"done ".repeat(7)} back_out {"done ".repeat(6)} failed")
+    failed = reported(ed, "{"done ".repeat(7)} back_out {"done ".repeat(6)} failed")
     expect failed.int_at("reports.14.undo_step") == 1 and way_in(failed) == "5 to normal"
 
     backing = report(ed, failed, "back_out")
@@ -675,8 +666,8 @@ fn migration() -> Runbook {
 
 test "a step that's seen to have changed nothing isn't undone" with scenarios {
   with_server(() => {
-    ed = with_bounce(migration())
-    failed = bounced(ed, "done failed")
+    ed = reader_of(migration())
+    failed = reported(ed, "done failed")
     expect way_in(failed) == "2 1 to normal"
 
     intact = observe(ed, failed, "+old-schema")
@@ -685,15 +676,15 @@ test "a step that's seen to have changed nothing isn't undone" with scenarios {
     expect backing.int_at("next.undo_step.number") == 1
     expect report(ed, backing, "done").text_at("status") == "backed_out"
 
-    expect way_in(observe(ed, bounced(ed, "done failed"), "-old-schema")) == "2 1 to normal"
+    expect way_in(observe(ed, reported(ed, "done failed"), "-old-schema")) == "2 1 to normal"
   })
 }
 
-test "that lasts through a retry and a restart, until the step is done or fails again"
+test "an untouched step stays out through a retry and a restart, until it's done or fails again"
     with scenarios {
   with_server(() => {
-    ed = with_bounce(migration())
-    retried = report(ed, observe(ed, bounced(ed, "done failed"), "+old-schema"), "retry")
+    ed = reader_of(migration())
+    retried = report(ed, observe(ed, reported(ed, "done failed"), "+old-schema"), "retry")
     expect way_in(retried) == "1 to normal" and retried.int_at("next.step.number") == 2
     expect_not_allowed(ed, retried, report_of("skip"))
     for occasion in ["if_it_fails", "once_done"] {
@@ -709,8 +700,8 @@ test "that lasts through a retry and a restart, until the step is done or fails 
 
 // Ed has done the first of these two steps, and the second has failed.
 fn with_second_failed(start: Str, first: Entry, second: Entry) -> (TestClient, Reply) {
-  ed = with_bounce(samples.runbook("+serving {start}", ["normal +serving"], [first, second]))
-  (ed, bounced(ed, "done failed"))
+  ed = reader_of(samples.runbook("+serving {start}", ["normal +serving"], [first, second]))
+  (ed, reported(ed, "done failed"))
 }
 
 const drain_step = step("drain -serving", ["undrain +serving"])
@@ -745,7 +736,7 @@ test "a step that changes nothing, or what was unknown before it, is still undon
 test "what was observed at an earlier step counts as known before a later one" with scenarios {
   with_server(() => {
     (ed, _) = with_second_failed("", drain_step, step("migrate -old", ["restore +old"]))
-    failed = report(ed, observe(ed, bounced(ed, "failed"), "+old"), "retry done failed")
+    failed = report(ed, observe(ed, reported(ed, "failed"), "+old"), "retry done failed")
     expect way_in(observe(ed, failed, "+old")) == "1 to normal"
   })
 }
@@ -779,7 +770,7 @@ fn outlook_in(incident: Reply) -> Text {
 test "after an observation, the point of no return is where the way back is really lost"
     with scenarios {
   with_server(() => {
-    ed = with_bounce(
+    ed = reader_of(
       samples.runbook(
         "+data",
         ["normal +data"],
@@ -791,7 +782,7 @@ test "after an observation, the point of no return is where the way back is real
       )
     )
 
-    retried = report(ed, observe(ed, bounced(ed, "failed"), "+snapshot"), "retry")
+    retried = report(ed, observe(ed, reported(ed, "failed"), "+snapshot"), "retry")
     expect outlook_in(retried) == `recoverable; 1 to normal; 1 to normal; ["Needs a snapshot."]`
     migrated = report(ed, retried, "done")
     expect outlook_in(migrated) == "recoverable; 1 to normal; 1 to normal; []"
@@ -799,7 +790,7 @@ test "after an observation, the point of no return is where the way back is real
       == `point_of_no_return; none; none; `
         + `["This is a point of no return. Once you begin, there may be no way back.","Gone."]`
 
-    edition = ed.get("/published/bounce")
+    edition = ed.get("/published/sample")
     expect [0, 1, 2].map(at => edition.text_at("plan.steps.{at}.mark")).join(" ")
       == "point_of_no_return past_no_return past_no_return"
   })

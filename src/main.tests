@@ -4,35 +4,20 @@ import random
 import tasks
 import server/access_test { Customer }
 import server/request_search
-import server/scenarios { Reply, TestClient, power_loss, start, wait }
-import ./documents { Entry, Runbook }
+import server/scenarios { Reply, power_loss, start, wait }
 import ./incident_model { Night }
 import ./model
 import ./samples { call, step }
 import ./scenes/helpers {
   drain, drain_with, log_in, member, publish, publish_as_rechecked, rechecked, runbook_of,
 }
+import ./scenes/incident_helpers {
+  allowed_in, expect_not_allowed, observe, put_report, reader_of, report, report_of, reported,
+  start_incident, undrain, way_in,
+}
 
 pub fn with_server(scenario: fn()) {
   scenarios.run(main, settings: ["ADMIN_NAME=root", "ADMIN_PASSWORD=root password"], scenario)
-}
-
-// ## Incidents
-
-const undrain = "undrain ?db-up +serving"
-
-// Ann's runbook, which may call "drain", is published as edition 1 of "sample". Returns Ed, who's a
-// reader.
-fn reader_of(runbook: Runbook) -> TestClient {
-  ann = member("ann", :author)
-  _ = ann.put("/procedures/drain/revisions/1", drain_with([undrain]))
-  check = ann.put("/runbooks/sample/revisions/1", json.encode(runbook))
-  expect publish(log_in("root"), "sample", 1, check).status() == 201
-  member("ed", :reader)
-}
-
-fn start_incident(reader: TestClient, name: Str = "sample", edition: Int = 1) -> Reply {
-  reader.post("/incidents", json.object().put("runbook", name).put("edition", edition).finish())
 }
 
 test "an incident begins at step 1, knowing what its edition's start says" with scenarios {
@@ -73,63 +58,6 @@ test "only the latest edition starts an incident, whatever its standing" with sc
   })
 }
 
-fn put_report(reader: TestClient, incident: Reply, body: Str) -> Reply {
-  number = incident.int_at("reports.size") + 1
-  reader.put("/incidents/{incident.int_at("id")}/reports/{number}", body)
-}
-
-fn report_of(kind: Str) -> Text {
-  if kind == "skip" { return `{"type":"skip","note":"No customers are affected."}` }
-  json.object().put("type", kind).finish()
-}
-
-// Sends a report of each of these types, and returns the incident as it then is.
-fn report(reader: TestClient, take incident: Reply, kinds: Str) -> Reply {
-  for kind in kinds.words() {
-    incident = put_report(reader, incident, report_of(kind))
-    expect incident.status() == 201
-  }
-
-  incident
-}
-
-// The same, to a new incident.
-fn reported(reader: TestClient, kinds: Str) -> Reply {
-  report(reader, start_incident(reader), kinds)
-}
-
-// The conditions are written as "+up -frozen".
-fn observation(words: Str) -> Text {
-  seen = samples.action("look {words}")
-  json.object()
-    .put("type", "observed")
-    .put("holds", seen.establishes)
-    .put("absent", seen.removes)
-    .finish()
-}
-
-fn observe(reader: TestClient, incident: Reply, words: Str) -> Reply {
-  put_report(reader, incident, observation(words))
-}
-
-fn allowed_in(incident: Reply) -> Text {
-  json.decode<List<Text>>(incident.json_at("allowed")).join(" ")
-}
-
-// Such as "2 1 to as-before".
-fn way_in(incident: Reply, field: Str = "way_back") -> Text {
-  if incident.json_at(field) == "null" { return "none" }
-  numbers = json.decode<List<Int>>(incident.json_at("{field}.undo_steps"))
-  "{numbers.map(number => "{number} ").join("")}to {incident.text_at("{field}.safe_state")}"
-}
-
-// The report is refused, and leaves the incident as it was.
-fn expect_not_allowed(reader: TestClient, incident: Reply, body: Str) {
-  refused = put_report(reader, incident, body)
-  expect refused.status() == 409 and refused.text_at("error") == "not_allowed"
-  expect reader.get("/incidents/{incident.int_at("id")}").body == incident.body
-}
-
 test "an incident goes through its steps, and is closed" with scenarios {
   with_server(() => {
     ed = reader_of(samples.full_disk())
@@ -149,100 +77,6 @@ test "an incident goes through its steps, and is closed" with scenarios {
     expect closed.text_at("status") == "finished" and closed.json_at("closed") == "true"
     expect allowed_in(closed) == "" and way_in(closed) == "none"
     expect_not_allowed(ed, closed, report_of("close"))
-  })
-}
-
-test "a step that fails leaves its effects unknown, and can be retried or undone" with scenarios {
-  with_server(() => {
-    ed = reader_of(samples.full_disk())
-    failed = reported(ed, "done failed")
-    expect failed.text_at("status") == "failed" and failed.int_at("reports.1.step") == 2
-    expect failed.json_at("conditions.unknown") == `["db-up"]` and failed.json_at("next") == "null"
-    expect allowed_in(failed) == "retry observed back_out close"
-    expect way_in(failed) == "2 1 to as-before"
-
-    retried = report(ed, failed, "retry")
-    expect retried.text_at("status") == "running" and retried.int_at("next.step.number") == 2
-    expect way_in(retried) == "2 1 to as-before"
-
-    backing = report(ed, retried, "back_out")
-    expect backing.text_at("status") == "backing_out"
-    expect backing.json_at("next.undo_step")
-      == ed.get("/published/sample").json_at("plan.undo_steps.1")
-
-    back = report(ed, backing, "done done")
-    expect back.text_at("status") == "backed_out" and allowed_in(back) == "close"
-    expect back.json_at("next") == "null" and way_in(back) == "to as-before"
-  })
-}
-
-test "a step that may have spoiled its own requirement waits for the engineer to look"
-    with scenarios {
-  with_server(() => {
-    ed = reader_of(samples.full_disk())
-    failed = reported(ed, "failed")
-    expect failed.json_at("conditions.unknown") == `["serving"]`
-    for kind in ["retry", "done"] { expect_not_allowed(ed, failed, report_of(kind)) }
-
-    untouched = put_report(ed, failed, `{"type":"observed","holds":["serving"]}`)
-    expect allowed_in(untouched) == "retry back_out close"
-    expect untouched.json_at("reports.1")
-      .starts_with(`{"type":"observed","holds":["serving"],"by":`)
-
-    drained = observe(ed, reported(ed, "failed"), "-serving")
-    expect allowed_in(drained) == "done back_out close"
-    expect report(ed, drained, "done").int_at("next.step.number") == 2
-  })
-}
-
-test "observing what's unknown can open a way back that the edition lacks" with scenarios {
-  with_server(() => {
-    ed = reader_of(samples.full_disk())
-    failed = reported(ed, "done done failed")
-    expect allowed_in(failed) == "retry observed close" and way_in(failed) == "none"
-    expect_not_allowed(ed, failed, report_of("back_out"))
-    for words in ["+serving", "-serving", "+old-logs -db-up", "+misspelled"] {
-      expect_not_allowed(ed, failed, observation(words))
-    }
-
-    expect way_in(observe(ed, failed, "+old-logs")) == "2 1 to as-before"
-    purged = observe(ed, reported(ed, "done done failed"), "-old-logs")
-    expect way_in(purged) == "2 1 to fixed" and allowed_in(purged) == "done retry back_out close"
-  })
-}
-
-test "an atomic step that fails has changed nothing" with scenarios {
-  with_server(() => {
-    ed = reader_of(samples.full_disk(is_stop_atomic: true))
-    failed = reported(ed, "done failed")
-    expect failed.json_at("conditions.unknown") == "[]"
-    expect allowed_in(failed) == "retry back_out close" and way_in(failed) == "1 to as-before"
-  })
-}
-
-test "an undo step that fails can be retried, or found to have worked" with scenarios {
-  with_server(() => {
-    ed = reader_of(samples.full_disk())
-    failed = reported(ed, "done done back_out failed")
-    expect failed.json_at("reports.3").starts_with(`{"type":"failed","undo_step":2,"by":`)
-    expect failed.json_at("conditions.unknown") == `["db-up"]` and way_in(failed) == "none"
-    expect report(ed, failed, "retry done done").text_at("status") == "backed_out"
-
-    started = observe(ed, reported(ed, "done done back_out failed"), "+db-up")
-    expect way_in(started) == "1 to as-before"
-  })
-}
-
-test "after an undo step fails, the way back goes around it" with scenarios {
-  with_server(() => {
-    forceful = step("drain ?serving -serving", [undrain, "force +serving"])
-    ed = reader_of(samples.full_disk(forceful))
-    backing = reported(ed, "done done back_out")
-    expect way_in(backing) == "3 1 2 to as-before"
-    failed = report(ed, backing, "done failed")
-    expect way_in(failed) == "2 to as-before"
-    stuck = report(ed, failed, "back_out failed")
-    expect way_in(stuck) == "none" and allowed_in(stuck) == "retry observed close"
   })
 }
 
@@ -619,180 +453,6 @@ test "a host that's down after a skipped notice and an early all-clear has a way
 
     expect shown.int_at("reports.99.step") == 100
     expect way_in(shown) == countdown(100, 2).replace(" 7 ", " ")
-  })
-}
-
-// ## Repeating an undo step
-
-test "after an undo step fails, the way back doesn't stop a healthy database" with scenarios {
-  with_server(() => {
-    ed = reader_of(
-      samples.runbook(
-        "+agent +db -new-config",
-        ["normal +agent +db -new-config"],
-        [
-          step("stop-agent -agent", ["start-agent +agent"]),
-          step("configure !agent +new-config", ["unconfigure !agent -new-config"]),
-          step("start-agent +agent", ["stop-agent -agent"]),
-          step("stop-db -db", ["start-db !db +db"], is_atomic: true),
-          step("stop-agent -agent", ["start-agent +agent"]),
-          step("start-agent +agent", ["stop-agent -agent"]),
-          step("start-db +db", ["stop-db -db"]),
-        ],
-      )
-    )
-
-    failed = reported(ed, "{"done ".repeat(7)} back_out {"done ".repeat(6)} failed")
-    expect failed.int_at("reports.14.undo_step") == 1 and way_in(failed) == "5 to normal"
-
-    backing = report(ed, failed, "back_out")
-    expect backing.int_at("next.undo_step.number") == 5
-    expect report(ed, backing, "done").text_at("status") == "backed_out"
-  })
-}
-
-// ## After an observation
-
-fn migration() -> Runbook {
-  samples.runbook(
-    "+serving +old-schema",
-    ["normal +serving +old-schema"],
-    [
-      step("drain -serving", ["undrain +serving"]),
-      step("migrate -old-schema", ["restore +old-schema"]),
-    ],
-  )
-}
-
-test "a step that's seen to have changed nothing isn't undone" with scenarios {
-  with_server(() => {
-    ed = reader_of(migration())
-    failed = reported(ed, "done failed")
-    expect way_in(failed) == "2 1 to normal"
-
-    intact = observe(ed, failed, "+old-schema")
-    expect way_in(intact) == "1 to normal"
-    backing = report(ed, intact, "back_out")
-    expect backing.int_at("next.undo_step.number") == 1
-    expect report(ed, backing, "done").text_at("status") == "backed_out"
-
-    expect way_in(observe(ed, reported(ed, "done failed"), "-old-schema")) == "2 1 to normal"
-  })
-}
-
-test "an untouched step stays out through a retry and a restart, until it's done or fails again"
-    with scenarios {
-  with_server(() => {
-    ed = reader_of(migration())
-    retried = report(ed, observe(ed, reported(ed, "done failed"), "+old-schema"), "retry")
-    expect way_in(retried) == "1 to normal" and retried.int_at("next.step.number") == 2
-    expect_not_allowed(ed, retried, report_of("skip"))
-    for occasion in ["if_it_fails", "once_done"] {
-      expect way_in(retried, "next.step.{occasion}") == "2 1 to normal"
-    }
-
-    power_loss()
-    start([])
-    expect ed.get("/incidents/1").body == retried.body
-    expect way_in(report(ed, retried, each("failed", "done"))) == "2 1 to normal"
-  })
-}
-
-// Ed has done the first of these two steps, and the second has failed.
-fn with_second_failed(start: Str, first: Entry, second: Entry) -> (TestClient, Reply) {
-  ed = reader_of(samples.runbook("+serving {start}", ["normal +serving"], [first, second]))
-  (ed, reported(ed, "done failed"))
-}
-
-const drain_step = step("drain -serving", ["undrain +serving"])
-
-test "every change of the failed step has to be seen undone since it last failed" with scenarios {
-  with_server(() => {
-    (ed, failed) =
-      with_second_failed("+old -new +up", drain_step, step("migrate -old +new +up", ["restore"]))
-    half_seen = observe(ed, failed, "+old")
-    expect way_in(half_seen) == "2 1 to normal"
-
-    again = observe(ed, report(ed, half_seen, "retry failed"), "-new")
-    expect way_in(again) == "2 1 to normal"
-    expect way_in(observe(ed, again, "+old")) == "1 to normal"
-  })
-}
-
-test "a step that changes nothing, or what was unknown before it, is still undone" with scenarios {
-  with_server(() => {
-    (start, words, seen) =
-      each(("+old", "migrate +old", "+other"), ("+old", "migrate -old -other", "+old +other"))
-
-    (ed, failed) = with_second_failed(start, drain_step, step(words, ["restore -other"]))
-    looked = observe(ed, failed, seen)
-    expect way_in(looked) == "2 1 to normal"
-    if seen.contains("old") {
-      expect way_in(observe(ed, report(ed, looked, "retry failed"), seen)) == "2 1 to normal"
-    }
-  })
-}
-
-test "what was observed at an earlier step counts as known before a later one" with scenarios {
-  with_server(() => {
-    (ed, _) = with_second_failed("", drain_step, step("migrate -old", ["restore +old"]))
-    failed = report(ed, observe(ed, reported(ed, "failed"), "+old"), "retry done failed")
-    expect way_in(observe(ed, failed, "+old")) == "1 to normal"
-  })
-}
-
-test "after an undo step fails, an untouched step is only undone if nothing else will do"
-    with scenarios {
-  with_server(() => {
-    twice = step("drain -serving", ["undrain +serving", "force +serving"])
-    (ed, failed) =
-      with_second_failed("+old", twice, step("migrate -old", ["restore +old +serving"]))
-    forced = report(ed, observe(ed, failed, "+old"), "back_out failed")
-    expect way_in(forced) == "2 to normal"
-    expect way_in(report(ed, forced, "back_out failed")) == "3 to normal"
-  })
-}
-
-test "an observation made while backing out doesn't leave the failed step out" with scenarios {
-  with_server(() => {
-    (ed, failed) = with_second_failed("+old", drain_step, step("migrate -old", ["tell", "restore"]))
-    looked = observe(ed, report(ed, failed, "back_out failed"), "+old")
-    expect way_in(looked) == "3 1 to normal"
-  })
-}
-
-// The mark, the two ways back and the warnings of the step that's next.
-fn outlook_in(incident: Reply) -> Text {
-  ways = ["if_it_fails", "once_done"].map(occasion => way_in(incident, "next.step.{occasion}"))
-  "{incident.text_at("next.step.mark")}; {ways.join("; ")}; {incident.json_at("next.step.warnings")}"
-}
-
-test "after an observation, the point of no return is where the way back is really lost"
-    with scenarios {
-  with_server(() => {
-    ed = reader_of(
-      samples.runbook(
-        "+data",
-        ["normal +data"],
-        [
-          step("migrate -data", ["restore ?snapshot +data"], warning: "Needs a snapshot."),
-          step("verify"),
-          step("delete -snapshot", warning: "Gone."),
-        ],
-      )
-    )
-
-    retried = report(ed, observe(ed, reported(ed, "failed"), "+snapshot"), "retry")
-    expect outlook_in(retried) == `recoverable; 1 to normal; 1 to normal; ["Needs a snapshot."]`
-    migrated = report(ed, retried, "done")
-    expect outlook_in(migrated) == "recoverable; 1 to normal; 1 to normal; []"
-    expect outlook_in(report(ed, migrated, "done"))
-      == `point_of_no_return; none; none; `
-        + `["This is a point of no return. Once you begin, there may be no way back.","Gone."]`
-
-    edition = ed.get("/published/sample")
-    expect [0, 1, 2].map(at => edition.text_at("plan.steps.{at}.mark")).join(" ")
-      == "point_of_no_return past_no_return past_no_return"
   })
 }
 

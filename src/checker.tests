@@ -3,7 +3,7 @@ import random
 import ./documents { Entry, SafeState, are_disjoint }
 import ./model
 import ./problems { UnwarnedLoss }
-import ./samples { call, runbook, saved, step }
+import ./samples { call, rebuild, runbook, saved, step, unrelated_steps }
 
 fn checked(safe_states: [Str], take steps: List<Entry>) -> Report {
   procedures = saved([("wipe", [step("wipe -data")])])
@@ -84,16 +84,6 @@ test "a runbook that calls a missing procedure has no plan" {
   expect checked([normal], [call("missing")]).plan is none
 }
 
-// Its safe state is only reached at the end, so "silence" is its point of no return.
-fn rebuild(take wipe: Entry, start: Str = "+old-data", look: Str = "look") -> Runbook {
-  silence = step("silence -alerts-on", ["unsilence +alerts-on"], warning: "Alerts go off.")
-  runbook(
-    "{start} +alerts-on -healthy",
-    ["well +healthy +alerts-on"],
-    [silence, step(look), wipe, step("restore +healthy")],
-  )
-}
-
 fn problems_in(drafted: Runbook) -> Text { problems_of(check(drafted, saved())) }
 
 test "an early warning doesn't cover a later loss" {
@@ -161,13 +151,8 @@ test "a step that has its ways back may lose something without a warning" {
   expect checked([normal], [step("tidy -logs")]).has_passed()
 }
 
-// Each of these steps removes a condition of its own, and its undo step puts that back.
-fn unrelated_steps(count: Size) -> List<Entry> {
-  List.filled_by(count, i => step("s{i} -own{i}", ["u{i} +own{i}"]))
-}
-
 test "a long runbook passes, though one of its undo steps has to be left out" {
-  all_hold = List.filled_by(100, i => "+own{i}").join(" ")
+  all_hold = samples.unrelated_conditions(100)
   first: List<Entry> = [step("wipe -data", ["restore ?copy +data"]), step("x", ["drop -copy"])]
   drafted =
     runbook("{all_hold} +data +copy", ["normal {all_hold} +data"], first + unrelated_steps(100))

@@ -89,7 +89,7 @@ pub fn full_disk(take drain: Entry = call("drain"), is_stop_atomic: Bool = false
   )
 }
 
-// The runbook in the ticket for `skip`.
+// Restarts a cache, between a notice and its all-clear. Any of its steps can be skipped.
 pub fn bounce() -> Runbook {
   runbook(
     "+cache-up -notice",
@@ -102,6 +102,24 @@ pub fn bounce() -> Runbook {
     ],
   )
 }
+
+// Its safe state is only reached at the end, so "silence" is its point of no return.
+pub fn rebuild(take wipe: Entry, start: Str = "+old-data", look: Str = "look") -> Runbook {
+  silence = step("silence -alerts-on", ["unsilence +alerts-on"], warning: "Alerts go off.")
+  runbook(
+    "{start} +alerts-on -healthy",
+    ["well +healthy +alerts-on"],
+    [silence, step(look), wipe, step("restore +healthy")],
+  )
+}
+
+// Each of these steps removes a condition of its own, and its undo step puts that back.
+pub fn unrelated_steps(count: Size) -> List<Entry> {
+  List.filled_by(count, i => step("s{i} -own{i}", ["u{i} +own{i}"]))
+}
+
+// Says that the conditions of those steps all hold, for a start or a safe state.
+pub fn unrelated_conditions(count: Size) -> Text { List.filled_by(count, i => "+own{i}").join(" ") }
 
 // The steps that upgrade one host.
 fn host_upgrade(n: Int) -> List<Entry> {

@@ -2,7 +2,7 @@ import random
 import ./documents { Action, Entry, Runbook }
 import ./expansion
 import ./model
-import ./samples { runbook, saved, step }
+import ./samples { runbook, saved, step, unrelated_conditions, unrelated_steps }
 
 // Describes the way back once all of these steps are done.
 fn way_back(start: Str, safe_states: [Str], take steps: List<Entry>) -> Text {
@@ -76,14 +76,8 @@ test "undo steps are reordered or repeated if they have to be" {
   ) == "start redo-b start redo-a start => normal"
 }
 
-// Each of these steps has its own condition and its own undo step, so n of them have 2^n subsets.
-fn independent_steps(count: Size) -> (Text, List<Entry>) {
-  all_hold = List.filled_by(count, i => "+c{i}").join(" ")
-  (all_hold, List.filled_by(count, i => step("s{i} -c{i}", ["u{i} +c{i}"])))
-}
-
 test "many unrelated undo steps don't hide a way back, or the lack of one" {
-  (all_hold, steps) = independent_steps(190)
+  (all_hold, steps) = (unrelated_conditions(190), unrelated_steps(190))
   (start, safe) = ("{all_hold} +data +backup", "normal {all_hold} +data")
   spoiled = steps + [step("wipe -data", ["restore ?backup +data"]), step("x", ["drop -backup"])]
   expect way_back(start, [safe], spoiled).ends_with("u1 u0 => normal")
@@ -91,13 +85,13 @@ test "many unrelated undo steps don't hide a way back, or the lack of one" {
 }
 
 test "a search that's too large says that it gave up" {
-  (all_hold, steps) = independent_steps(40)
+  (all_hold, steps) = (unrelated_conditions(40), unrelated_steps(40))
   seesaw = step("both -a -b", ["left +a -b", "right +b -a"])
   safe = "normal {all_hold} +a +b"
   expect way_back(all_hold, [safe], steps + [seesaw]) == "normal needs a"
 
   // This one spoils 15 of the others, so their order may matter.
-  spoils = List.filled_by(15, i => "-c{i}").join(" ")
+  spoils = List.filled_by(15, i => "-own{i}").join(" ")
   tangled = step("both -a -b", ["left +a -b {spoils}", "right +b -a"])
   expect way_back(all_hold, [safe], steps + [tangled]) == "gave up"
 }

@@ -2,10 +2,9 @@
 import json
 import tasks
 import server/scenarios { TestClient, power_loss, start }
-import /src/documents { Entry }
 import /src/main { with_server }
 import /src/roles { Role }
-import /src/samples { call, step }
+import /src/samples { call, rebuild, step }
 import ./helpers {
   calling, drafted, drain, drain_with, join, log_in, member, publish, publish_as_rechecked,
   rechecked, restart, role_body, runbook_of,
@@ -84,18 +83,6 @@ test "whatever fails, a publication that was acknowledged is kept, and is made o
 
 // ## Losses past a point of no return
 
-// It starts in an unsafe state, so its first step is its point of no return.
-fn rebuild(take wipe: Entry) -> Text {
-  silence = step("silence -alerts-on", ["unsilence +alerts-on"], warning: "Alerts go off.")
-  json.encode(
-    samples.runbook(
-      "+old-data +alerts-on -healthy",
-      ["well +healthy +alerts-on"],
-      [silence, step("look"), wipe, step("restore +healthy")],
-    )
-  )
-}
-
 const unwarned_wipe = step("wipe -old-data")
 
 const warned_wipe = step("wipe -old-data", warning: "The old data goes.")
@@ -105,12 +92,12 @@ const loss_at_wipe = `[{"type":"unwarned_loss","step":3,"name":"wipe","lost":["o
 test "a loss past the point of no return needs its own warning to be published" with scenarios {
   with_server(() => {
     (ann, rev) = (member("ann", :author), member("rev", :reviewer))
-    failed = ann.put("/runbooks/rebuild/revisions/1", rebuild(unwarned_wipe))
+    failed = ann.put("/runbooks/rebuild/revisions/1", json.encode(rebuild(unwarned_wipe)))
     expect rechecked(ann, "rebuild", 1).json_at("problems") == loss_at_wipe
     refused = publish(rev, "rebuild", 1, failed)
     expect refused.status() == 409 and refused.text_at("error") == "failed_check"
 
-    passed = ann.put("/runbooks/rebuild/revisions/2", rebuild(warned_wipe))
+    passed = ann.put("/runbooks/rebuild/revisions/2", json.encode(rebuild(warned_wipe)))
     expect publish(rev, "rebuild", 2, passed).status() == 201
     shown = ann.get("/published/rebuild")
     expect shown.text_at("plan.steps.2.mark") == "past_no_return"
@@ -123,7 +110,7 @@ test "a procedure that drops the warning of its loss fails its callers, unless t
   with_server(() => {
     (ann, rev) = (member("ann", :author), member("rev", :reviewer))
     _ = ann.put("/procedures/wipe/revisions/1", json.encode(samples.procedure([warned_wipe])))
-    check = ann.put("/runbooks/rebuild/revisions/1", rebuild(call("wipe")))
+    check = ann.put("/runbooks/rebuild/revisions/1", json.encode(rebuild(call("wipe"))))
     expect publish(rev, "rebuild", 1, check).status() == 201
 
     _ = ann.put("/procedures/wipe/revisions/2", json.encode(samples.procedure([unwarned_wipe])))
@@ -132,7 +119,8 @@ test "a procedure that drops the warning of its loss fails its callers, unless t
     expect shown.text_at("standing") == "recheck_failed"
     expect shown.text_at("plan.steps.2.warnings.1") == "The old data goes."
 
-    mended = ann.put("/runbooks/rebuild/revisions/2", rebuild(call("wipe", "It all goes.")))
+    mended =
+      ann.put("/runbooks/rebuild/revisions/2", json.encode(rebuild(call("wipe", "It all goes."))))
     expect mended.text_at("status") == "passed"
   })
 }

@@ -5,11 +5,21 @@ import server/access_test { Customer }
 import server/request_search
 import server/scenarios
 import ./samples { call, step }
-import ./scenes/helpers { drain, member, publish, runbook_of }
+import ./scenes/helpers { drain, log_in, member, publish, runbook_of }
 import ./scenes/incident_helpers { observe, report, start_incident }
 
 pub fn with_server(scenario: fn()) {
   scenarios.run(main, settings: ["ADMIN_NAME=root", "ADMIN_PASSWORD=root password"], scenario)
+}
+
+test "every list takes a limit of 1 to 200" with scenarios {
+  with_server(() => {
+    root = log_in("root")
+    for path in ["/published", "/incidents", "/runbooks", "/procedures", "/members"] {
+      statuses = [0, 1, 200, 201].map(limit => root.get("{path}?limit={limit}").status())
+      expect statuses == [400, 200, 200, 400]
+    }
+  })
 }
 
 // Everyone on a server is in one team, so its "customers" share everything.

@@ -47,3 +47,12 @@ test "a new password ends the old sessions" with scenarios {
     expect stolen.get("/members").status() == 401
   })
 }
+
+test "signing out ends that session, and no other" with scenarios {
+  with_server(() => {
+    _ = join("ed", :reader)
+    (first, second) = (log_in("ed"), log_in("ed"))
+    expect first.post("/logout", "").status() == 204
+    expect first.get("/published").status() == 401 and second.get("/published").status() == 200
+  })
+}

@@ -111,3 +111,17 @@ test "after an undo step fails, the way back doesn't stop a healthy database" wi
     expect report(ed, backing, "done").text_at("status") == "backed_out"
   })
 }
+
+test "only the latest undo step to fail can be retried" with scenarios {
+  with_server(() => {
+    stop = step("stop -up", ["gently +up", "force +up"])
+    ed = reader_of(samples.runbook("+up", ["normal +up"], [stop]))
+    failed = reported(ed, "done back_out failed")
+    expect way_in(failed) == "2 to normal"
+    stuck = report(ed, failed, "back_out failed")
+    expect way_in(stuck) == "none"
+
+    retried = report(ed, stuck, "retry")
+    expect retried.int_at("next.undo_step.number") == 2 and way_in(retried) == "2 to normal"
+  })
+}

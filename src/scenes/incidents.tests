@@ -9,7 +9,7 @@ import /src/model
 import /src/samples { step }
 import ./helpers { drain, drain_with, log_in, member, publish, publish_as_rechecked, rechecked }
 import ./incident_helpers {
-  allowed_in, expect_not_allowed, put_report, reader_of, report, report_of, reported,
+  allowed_in, expect_not_allowed, outlook_in, put_report, reader_of, report, report_of, reported,
   start_incident, undrain, way_in,
 }
 
@@ -70,6 +70,31 @@ test "an incident goes through its steps, and is closed" with scenarios {
     expect closed.text_at("status") == "finished" and closed.json_at("closed") == "true"
     expect allowed_in(closed) == "" and way_in(closed) == "none"
     expect_not_allowed(ed, closed, report_of("close"))
+  })
+}
+
+test "backing out of a state that's already safe undoes nothing" with scenarios {
+  with_server(() => {
+    deploy = step("deploy +new", ["roll-back -new"])
+    ed = reader_of(samples.runbook("-new", ["old -new", "new +new"], [deploy]))
+    deployed = reported(ed, "done")
+    expect way_in(deployed) == "to new"
+
+    back = report(ed, deployed, "back_out")
+    expect back.text_at("status") == "backed_out" and back.json_at("conditions.holds") == `["new"]`
+  })
+}
+
+test "an undo step may remove what no safe state names, with no warning" with scenarios {
+  with_server(() => {
+    migrate = step("migrate -data", ["restore +data -orders"])
+    ed = reader_of(samples.runbook("+data +orders", ["normal +data"], [migrate]))
+    started = start_incident(ed)
+    expect outlook_in(started) == "recoverable; 1 to normal; 1 to normal; []"
+
+    back = report(ed, started, "done back_out done")
+    expect back.text_at("status") == "backed_out"
+    expect back.json_at("conditions.absent") == `["orders"]`
   })
 }
 

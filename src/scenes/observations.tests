@@ -1,5 +1,5 @@
 // What an observation does to the ways back.
-import server/scenarios { Reply, TestClient, power_loss, start }
+import server/scenarios { Reply, TestClient, kill, power_loss, start }
 import /src/documents { Entry, Runbook }
 import /src/main { with_server }
 import /src/samples { step }
@@ -158,5 +158,46 @@ test "after an observation, the point of no return is where the way back is real
     edition = ed.get("/published/sample")
     expect [0, 1, 2].map(at => edition.text_at("plan.steps.{at}.mark")).join(" ")
       == "point_of_no_return past_no_return past_no_return"
+  })
+}
+
+test "a point of no return that's seen to have done its harm is retried as past it" with scenarios {
+  with_server(() => {
+    steps: List<Entry> = [drain_step, step("wipe -data", warning: "Gone.")]
+    ed = reader_of(samples.runbook("+serving +data", ["normal +serving +data"], steps))
+    retried = reported(ed, "done failed retry")
+    expect retried.int_at("next.step.number") == 2
+    expect outlook_in(retried)
+      == `point_of_no_return; none; none; `
+        + `["This is a point of no return. Once you begin, there may be no way back.","Gone."]`
+
+    again = report(ed, observe(ed, report(ed, retried, "failed"), "-data"), "retry")
+    expect outlook_in(again)
+      == `past_no_return; none; none; `
+        + `["You are past a point of no return. There may be no way back from this step.","Gone."]`
+  })
+}
+
+test "a way back leaves out a skipped step and an untouched one together" with scenarios {
+  with_server(() => {
+    normal = "+serving +data -notice"
+    steps: List<Entry> = [
+      step("notify +notice", ["retract -notice"]),
+      drain_step,
+      step("wipe -data", ["load +data"]),
+    ]
+    ed = reader_of(samples.runbook(normal, ["normal {normal}"], steps))
+    failed = reported(ed, "skip done failed")
+    expect way_in(failed) == "3 2 to normal"
+    intact = observe(ed, failed, "+data")
+    expect way_in(intact) == "2 to normal"
+
+    retried = report(ed, intact, "retry")
+    expect way_in(retried) == "2 to normal" and retried.int_at("next.step.number") == 3
+    expect outlook_in(retried) == "recoverable; 3 2 to normal; 3 2 to normal; []"
+
+    kill()
+    start([])
+    expect ed.get("/incidents/1").body == retried.body
   })
 }

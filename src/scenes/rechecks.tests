@@ -1,4 +1,5 @@
 // Rechecking a procedure's callers once it has changed.
+import json
 import tasks
 import server/scenarios { kill, move_clock, power_loss, set_disk_fault, start, wait }
 import /src/main { with_server }
@@ -148,5 +149,27 @@ test "the lists show an author what a change to a procedure has broken" with sce
     expect listed.int_at("items.size") == 1 and listed.text_at("items.0.status") == "passed"
     expect listed.int_at("items.0.revision") == 2
       and listed.int_at("items.0.published_revision") == 1
+  })
+}
+
+test "a call's warning covers a point of no return that its procedure gains later" with scenarios {
+  with_server(() => {
+    ann = member("ann", :author)
+    _ = ann.put("/procedures/p/revisions/1", json.encode(samples.procedure([step("look")])))
+    slow = samples.runbook("+data", ["normal +data"], [call("p", "This takes ten minutes.")])
+    check = ann.put("/runbooks/slow/revisions/1", json.encode(slow))
+    expect publish(log_in("root"), "slow", 1, check).status() == 201
+
+    longer = samples.procedure([step("look"), step("wipe -data")])
+    _ = ann.put("/procedures/p/revisions/2", json.encode(longer))
+    recheck = rechecked(ann, "slow", 1)
+    expect recheck.text_at("status") == "passed"
+    expect recheck.json_at("plan.steps.1.warnings")
+      == `["This is a point of no return. Once you begin, there may be no way back.",`
+        + `"This takes ten minutes."]`
+
+    edition = ann.get("/published/slow")
+    expect edition.text_at("standing") == "recheck_passed"
+      and edition.int_at("plan.steps.size") == 1
   })
 }

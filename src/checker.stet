@@ -10,14 +10,14 @@ import ./revisions { Procedures }
 import ./search { Finding, Search }
 import ./sources
 
-// There's no plan if the calls couldn't be expanded.
-pub data Report { pins: List<Pin>, called: List<Name>, problems: List<Problem>, plan: Plan? }
+// What a check found. There's no plan if the calls couldn't be expanded.
+pub data Outcome { pins: List<Pin>, called: List<Name>, problems: List<Problem>, plan: Plan? }
 
-pub fn Report.has_passed(self) -> Bool { @problems.is_empty() }
+pub fn Outcome.has_passed(self) -> Bool { @problems.is_empty() }
 
-// The report was made from this runbook and from the saved revisions that it pins, which needn't be
-// the latest any more.
-pub spec fn Report.is_true_to(self, runbook: Runbook, procedures: Procedures) -> Bool {
+// The outcome was made from this runbook and from the saved revisions that it pins, which needn't
+// be the latest any more.
+pub spec fn Outcome.is_true_to(self, runbook: Runbook, procedures: Procedures) -> Bool {
   opaque
 
   sources.are_saved(@pins, procedures)
@@ -28,25 +28,25 @@ pub spec fn Report.is_true_to(self, runbook: Runbook, procedures: Procedures) ->
     })
 }
 
-// A report stays true as more revisions are saved.
-pub proof fn stays_true(report: Report, runbook: Runbook, before: Procedures, after: Procedures) {
-  about report.is_true_to(runbook, before), report.is_true_to(runbook, after)
-  claim if report.is_true_to(runbook, before) and sources.keeps_rows(before, after) {
-    report.is_true_to(runbook, after)
+// An outcome stays true as more revisions are saved.
+pub proof fn stays_true(outcome: Outcome, runbook: Runbook, before: Procedures, after: Procedures) {
+  about outcome.is_true_to(runbook, before), outcome.is_true_to(runbook, after)
+  claim if outcome.is_true_to(runbook, before) and sources.keeps_rows(before, after) {
+    outcome.is_true_to(runbook, after)
   }
 }
 
-pub fn check(runbook: Runbook, procedures: Procedures) -> Report {
+pub fn check(runbook: Runbook, procedures: Procedures) -> Outcome {
   claim if result.plan is some(plan) { plan.ways_back_work() }
   claim result.is_true_to(runbook, procedures)
   claim sources.pins_the_latest(result.pins, result.called, procedures)
 
   expansion.Expansion { outline, pins, called, problems } = expansion.expand(runbook, procedures)
-  if not problems.is_empty() { return Report { pins, called, problems, plan: none } }
+  if not problems.is_empty() { return Outcome { pins, called, problems, plan: none } }
 
   (plan, found_problems) = try_failures(outline)
   if not plan.ways_back_work() { panic("the search found a way back that doesn't work") }
-  Report { pins, called, problems: found_problems, plan }
+  Outcome { pins, called, problems: found_problems, plan }
 }
 
 data Findings { if_it_fails: Finding, once_done: Finding }

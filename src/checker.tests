@@ -5,15 +5,15 @@ import ./model
 import ./problems { UnwarnedLoss }
 import ./samples { call, rebuild, runbook, saved, step, unrelated_steps }
 
-fn checked(safe_states: [Str], take steps: List<Entry>) -> Report {
+fn checked(safe_states: [Str], take steps: List<Entry>) -> Outcome {
   procedures = saved([("wipe", [step("wipe -data")])])
-  report = check(runbook("+up +data -copy", safe_states, steps), procedures)
-  expect report.has_passed() == (report.plan is some(plan) and plan.is_publishable())
-  report
+  outcome = check(runbook("+up +data -copy", safe_states, steps), procedures)
+  expect outcome.has_passed() == (outcome.plan is some(plan) and plan.is_publishable())
+  outcome
 }
 
-fn problems_of(report: Report) -> Text {
-  report.problems
+fn problems_of(outcome: Outcome) -> Text {
+  outcome.problems
     .map(problem => match problem {
       :unmet_requirements(it) => "{it.step} needs {it.unmet.join(" ")}"
       :missing_warning(it) => "{it.step} {it.no_way_back} lacks {it.nearest.unmet.join(" ")}"
@@ -23,16 +23,16 @@ fn problems_of(report: Report) -> Text {
     .join("; ")
 }
 
-fn marks_of(report: Report) -> List<plans.Mark> {
-  plan = report.plan else panic("there's no plan")
+fn marks_of(outcome: Outcome) -> List<plans.Mark> {
+  plan = outcome.plan else panic("there's no plan")
   List.filled_by(plan.recoveries.size, at => plan.mark(at))
 }
 
 const normal = "normal +up +data"
 
 test "each step whose requirements are unmet is reported" {
-  report = checked([normal], [step("a ?copy"), step("b ?up !data"), step("c !misspelled")])
-  expect problems_of(report) == "1 needs copy; 2 needs data; 3 needs misspelled"
+  outcome = checked([normal], [step("a ?copy"), step("b ?up !data"), step("c !misspelled")])
+  expect problems_of(outcome) == "1 needs copy; 2 needs data; 3 needs misspelled"
 }
 
 test "an undo step can't rely on its step having finished, unless that's atomic" {
@@ -49,8 +49,8 @@ test "an atomic step that can't be undone needs its warning before it, even if i
 }
 
 test "the undo step of a later step is no way back" {
-  report = checked([normal], [step("stop -up"), step("other", ["start +up"])])
-  expect problems_of(report) == "1 if_it_fails lacks up"
+  outcome = checked([normal], [step("stop -up"), step("other", ["start +up"])])
+  expect problems_of(outcome) == "1 if_it_fails lacks up"
 }
 
 test "one warning lasts until there's a way back again" {
@@ -61,10 +61,10 @@ test "one warning lasts until there's a way back again" {
     step("stop -up"),
   ]
 
-  report = checked([normal], steps)
-  expect marks_of(report)
+  outcome = checked([normal], steps)
+  expect marks_of(outcome)
     == [:recoverable, :point_of_no_return, :past_no_return, :point_of_no_return]
-  expect problems_of(report) == "4 if_it_fails lacks up"
+  expect problems_of(outcome) == "4 if_it_fails lacks up"
   steps[3] = step("stop -up", warning: "It stays down.")
   expect checked([normal], steps).has_passed()
 }
@@ -110,8 +110,8 @@ test "a condition that may have held is lost, but not one that was known to be a
 test "a loss at the point of no return is only a missing warning" {
   var drafted = rebuild(step("wipe -old-data"))
   drafted.safe_states.push(SafeState { name: "as-before", holds: ["old-data", "alerts-on"] })
-  report = check(drafted, saved())
-  expect report.problems is [:missing_warning(problem)] and problem.step == 3
+  outcome = check(drafted, saved())
+  expect outcome.problems is [:missing_warning(problem)] and problem.step == 3
 }
 
 fn loses_with(undo: [Str]) -> Bool {
@@ -132,7 +132,7 @@ test "another step's undo step doesn't make up for a loss" {
 }
 
 test "losses come after the other problems, and name each condition once, as written" {
-  report = checked(
+  outcome = checked(
     [normal],
     [
       step("stop -up", warning: "It stays down."),
@@ -143,7 +143,7 @@ test "losses come after the other problems, and name each condition once, as wri
     ],
   )
 
-  expect problems_of(report)
+  expect problems_of(outcome)
     == "4 needs copy; 5 if_it_fails lacks up; 2 loses z data a; 3 loses more"
 }
 
@@ -160,15 +160,15 @@ test "a long runbook passes, though one of its undo steps has to be left out" {
 }
 
 test "a long rolling upgrade passes, though its all-clear mustn't be undone" {
-  report = check(samples.rolling(each(17, 39), notify: step("notify")), saved())
-  expect problems_of(report).first_bytes(60) == ""
-  expect marks_of(report).all(mark => mark == :recoverable)
+  outcome = check(samples.rolling(each(17, 39), notify: step("notify")), saved())
+  expect problems_of(outcome).first_bytes(60) == ""
+  expect marks_of(outcome).all(mark => mark == :recoverable)
 }
 
-fn expect_as_in_model(report: Report, written_out: Runbook) {
-  plan = report.plan else panic("the model could write out its calls")
-  expect report.has_passed() == plan.is_publishable()
-  expect report.has_passed() == model.may_be_published(written_out)
+fn expect_as_in_model(outcome: Outcome, written_out: Runbook) {
+  plan = outcome.plan else panic("the model could write out its calls")
+  expect outcome.has_passed() == plan.is_publishable()
+  expect outcome.has_passed() == model.may_be_published(written_out)
   expect plan.recoveries.size == written_out.steps.size
   for at, recovery in plan.recoveries {
     expect (recovery.if_it_fails is not none) == model.can_recover_if_it_fails(written_out, at)
@@ -185,7 +185,7 @@ fn expect_as_in_model(report: Report, written_out: Runbook) {
     }
   }
 
-  expect report.problems == report.problems.filter(it => it is not :unwarned_loss(_)) + expected
+  expect outcome.problems == outcome.problems.filter(it => it is not :unwarned_loss(_)) + expected
 }
 
 test "the checker agrees with a model that tries every real state" (seed: u64) {
@@ -203,15 +203,15 @@ test "it agrees too when calls are nested, repeated, circular or to a missing pr
   for _ in 0..10 {
     shelf = model.draw_shelf(edit rng)
     drawn = model.draw_runbook(edit rng, model.procedure_names)
-    report = check(drawn, saved(shelf.map((name, steps) => (name[..], steps)), revision: 2))
+    outcome = check(drawn, saved(shelf.map((name, steps) => (name[..], steps)), revision: 2))
 
     reached = model.reached(drawn.steps, shelf).keys().sorted()
-    expect report.called.sorted() == reached
-    expect report.pins.map(pin => "{pin.procedure} {pin.revision}").sorted()
+    expect outcome.called.sorted() == reached
+    expect outcome.pins.map(pin => "{pin.procedure} {pin.revision}").sorted()
       == reached.filter(name => shelf.has(name)).map(name => "{name} 2")
     match model.written_out(drawn, shelf) {
-      some(written_out) => expect_as_in_model(report, written_out)
-      none => expect report.plan is none and not report.has_passed()
+      some(written_out) => expect_as_in_model(outcome, written_out)
+      none => expect outcome.plan is none and not outcome.has_passed()
     }
   }
 }

@@ -12,11 +12,11 @@ import ./state { Check, State, database }
 pub fn run(edit state: State, edit tx: Tx, name: Str, revision: Int) {
   claim state.rechecks.row((name, revision)) is none
   claim state.checks.row((name, revision)) is some(check)
-    and sources.pins_the_latest(check.report.pins, check.report.called, state.procedures)
+    and sources.pins_the_latest(check.outcome.pins, check.outcome.called, state.procedures)
 
   runbook = state.runbooks.get((name, revision)) else panic("only a saved revision is checked")
-  report = checker.check(runbook.content, state.procedures)
-  state.checks.put((name, revision), Check { id: tx.new_id(), checked_at: tx.now, report })
+  outcome = checker.check(runbook.content, state.procedures)
+  state.checks.put((name, revision), Check { id: tx.new_id(), checked_at: tx.now, outcome })
   state.rechecks.remove((name, revision))
 }
 
@@ -38,7 +38,7 @@ pub fn queue_callers(edit state: State, tx: Tx, procedure: Str) -> List<Text> {
     (state.rechecks.row(key) is not none)
       == ((old state.rechecks).row(key) is not none
         or (state.checks.row(key) is some(check)
-          and any name in check.report.called { name == procedure }))
+          and any name in check.outcome.called { name == procedure }))
   }
 
   callers = state.checks_that_call(procedure)

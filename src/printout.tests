@@ -15,7 +15,7 @@ test "a printout has each warning before its step, and each way back after it" {
   )
 
   procedures = saved([("drain", [step("drain -serving", ["undrain +serving"])])], revision: 3)
-  report = checker.check(drafted, procedures)
+  outcome = checker.check(drafted, procedures)
   summary = EditionSummary {
     runbook: "rebuild",
     title: "Rebuild the index",
@@ -24,10 +24,10 @@ test "a printout has each warning before its step, and each way back after it" {
     standing: :superseded,
     reviewer: "rex",
     published_at: Moment.epoch(),
-    procedures: report.pins,
+    procedures: outcome.pins,
   }
 
-  plan = views.of_plan(report.plan else panic("its calls were expanded"))
+  plan = views.of_plan(outcome.plan else panic("its calls were expanded"))
   expect text_of(EditionView { summary: format.Flat(summary), plan }) == """
     Rebuild the index
       rebuild, edition 2 (revision 5)

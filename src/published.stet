@@ -48,7 +48,7 @@ spec fn is_told_truly(
       == (is_latest
         and not is_queued
         and check is some(made)
-        and not made.report.problems.is_empty())
+        and not made.outcome.problems.is_empty())
     and (if told == :current { check?.id == edition.check_id })
 }
 

@@ -76,9 +76,9 @@ fn approve(state: State, tx: Tx, name: Str, revision: Int, check_id: Str) -> Edi
       and check.id == check_id
       and validity.is_valid(state)
       and state.rechecks.row((name, revision)) is none
-      and check.report.plan is some(plan)
+      and check.outcome.plan is some(plan)
       and plan.is_publishable()
-      and every pin in check.report.pins { not state.needs_second_reader(pin, tx.user_id) }
+      and every pin in check.outcome.pins { not state.needs_second_reader(pin, tx.user_id) }
       and every number: Int { state.editions.row((name, number))?.check_id != check_id } {
     succeeds
   }
@@ -97,18 +97,19 @@ fn approve(state: State, tx: Tx, name: Str, revision: Int, check_id: Str) -> Edi
 
   check = state.checks.get((name, revision))
     else fail error.conflict("There's a later revision.", code: "superseded")
-  if check.id != check_id or not state.is_up_to_date(check.report) {
+  if check.id != check_id or not state.is_up_to_date(check.outcome) {
     fail error.conflict("That check isn't current. Review the new one.", code: "outdated_check")
   }
 
-  plan = check.report.plan else fail failed_check()
+  plan = check.outcome.plan else fail failed_check()
   if not plan.is_publishable() { fail unpublishable(plan) }
 
   if state.latest_edition(name, edition => edition.check_id == check_id) == true {
     fail error.conflict("That's already published.", code: "already_published")
   }
 
-  if check.report.pins.first_where(pin => state.needs_second_reader(pin, tx.user_id)) is some(own) {
+  if check.outcome.pins.first_where(pin => state.needs_second_reader(pin, tx.user_id))
+      is some(own) {
     fail own_procedure(own)
   }
 
@@ -118,7 +119,7 @@ fn approve(state: State, tx: Tx, name: Str, revision: Int, check_id: Str) -> Edi
     check_id,
     reviewer_id: tx.user_id,
     published_at: tx.now,
-    pins: check.report.pins,
+    pins: check.outcome.pins,
     plan,
   }
 }

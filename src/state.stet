@@ -1,19 +1,20 @@
 // The stored data, and the rules that every change to it has to follow.
 import server/saved_state { Tx }
 import server/store
-import ./checker { Report }
+import ./checker { Outcome }
 import ./documents { Procedure, Runbook, Title }
 import ./expansion { Pin }
 import ./histories
 import ./plans { Plan }
 import ./progress { Progress }
 import ./reports { Filed }
-import ./revisions { History, Revision }
+import ./revisions { Numbered, Revision }
 import ./roles { Role }
 import ./sources
 import ./validity
 
-pub data Check { id: Text, checked_at: Moment, report: Report }
+pub data Check { id: Text, checked_at: Moment, outcome: Outcome }
+pub Check is store.Row { outcome as "report" }
 
 // `called` finds the checks that a change to a procedure would affect.
 pub data CheckIndexes { called: store.Index<Text> }
@@ -22,10 +23,10 @@ pub CheckIndexes is store.Indexes<(Text, Int), Check> {
   fn add_keys(edit self, _key: (Text, Int), check: Check) {
     claim every procedure: Text {
       @called.has(procedure)
-        == ((old @called).has(procedure) or any name in check.report.called { name == procedure })
+        == ((old @called).has(procedure) or any name in check.outcome.called { name == procedure })
     }
 
-    for procedure in check.report.called { @called.add(procedure) }
+    for procedure in check.outcome.called { @called.add(procedure) }
   }
 }
 
@@ -67,9 +68,9 @@ pub IncidentIndexes is store.Indexes<Int, Incident> {
 }
 
 pub type State {
-  pub procedures: History<Revision<Procedure>> = store.Table(),
-  pub runbooks: History<Revision<Runbook>> = store.Table(),
-  pub readonly editions: History<Edition, EditionIndexes> = store.Table(),
+  pub procedures: Numbered<Revision<Procedure>> = store.Table(),
+  pub runbooks: Numbered<Revision<Runbook>> = store.Table(),
+  pub readonly editions: Numbered<Edition, EditionIndexes> = store.Table(),
 
   // By runbook and revision. A runbook's latest revision has one, and so has its published one.
   pub checks: store.Table<(Text, Int), Check, store.InMemory, CheckIndexes> = store.Table(),
@@ -103,11 +104,11 @@ pub State is saved_state.Stored {
     State { procedures, runbooks, editions, checks, rechecks, incidents, reports, room_taken: _ } =
       after
 
-    history_is_fixed = procedures.all_old_rows(before.procedures, _ => false)
+    are_fixed = procedures.all_old_rows(before.procedures, _ => false)
       and runbooks.all_old_rows(before.runbooks, _ => false)
       and editions.all_old_rows(before.editions, _ => false)
-    kept_history = tx.keeps_rule("a revision or an edition never changes", history_is_fixed)
-    proved require kept_history
+    kept_fixed = tx.keeps_rule("a revision or an edition never changes", are_fixed)
+    proved require kept_fixed
 
     are_sound = editions.all_changes(before.editions, (_, _, added) => {
       added is some(edition) and edition.plan.is_publishable()
@@ -120,9 +121,9 @@ pub State is saved_state.Stored {
       added is some(edition)
         and before.checks.get((name, edition.revision)) is some(check)
         and check.id == edition.check_id
-        and check.report.plan == edition.plan
-        and check.report.pins == edition.pins
-        and before.is_up_to_date(check.report)
+        and check.outcome.plan == edition.plan
+        and check.outcome.pins == edition.pins
+        and before.is_up_to_date(check.outcome)
     })
 
     kept_as_checked = tx.keeps_rule("an edition is a copy of an up-to-date check", are_as_checked)
@@ -148,7 +149,7 @@ pub State is saved_state.Stored {
     proved require kept_read
 
     // A reviewer names a check by its id. Ids only go up, so one never comes to mean another
-    // report.
+    // outcome.
     ids_are_new = checks.all_changes(before.checks, (_, earlier, later) => {
       if earlier is some(replaced) and later is some(check) { replaced.id < check.id } else { true }
     })
@@ -251,29 +252,30 @@ pub fn State.needs_second_reader(self, pin: Pin, member_id: Str) -> Bool {
 pub fn State.checks_that_call(self, procedure: Str) -> List<(Text, Int)> {
   claim every key: (Text, Int) {
     result.has(key)
-      == (@checks.row(key) is some(check) and any name in check.report.called { name == procedure })
+      == (@checks.row(key) is some(check)
+        and any name in check.outcome.called { name == procedure })
   }
 
   @checks.all_with_key(it => it.called, procedure).keys()
 }
 
-// True if the report was made with the latest revision of each procedure that it calls, or with
+// True if the outcome was made with the latest revision of each procedure that it calls, or with
 // none because there is none.
-pub fn State.is_up_to_date(self, report: Report) -> Bool {
+pub fn State.is_up_to_date(self, outcome: Outcome) -> Bool {
   // The rules and the route that publishes both call this, so only a claim would notice a slip in
   // it.
   claim if result {
-    every pin in report.pins { pin.revision == @procedures.count_under(pin.procedure) }
+    every pin in outcome.pins { pin.revision == @procedures.count_under(pin.procedure) }
   }
 
   claim if validity.is_numbered(@procedures)
-      and sources.pins_the_latest(report.pins, report.called, @procedures) {
+      and sources.pins_the_latest(outcome.pins, outcome.called, @procedures) {
     result
   }
 
-  report.pins.all(pin => pin.revision == @procedures.count_under(pin.procedure))
-    and report.called.all(procedure => {
-      report.pins.any(pin => pin.procedure == procedure) or @procedures.count_under(procedure) == 0
+  outcome.pins.all(pin => pin.revision == @procedures.count_under(pin.procedure))
+    and outcome.called.all(procedure => {
+      outcome.pins.any(pin => pin.procedure == procedure) or @procedures.count_under(procedure) == 0
     })
 }
 
@@ -281,5 +283,5 @@ fn State.is_settled(self, key: (Text, Int)) -> Bool {
   claim if validity.is_valid(self) { result }
 
   if @rechecks.has(key) { return @checks.has(key) }
-  @checks.read(key, check => @is_up_to_date(check.report)) else true
+  @checks.read(key, check => @is_up_to_date(check.outcome)) else true
 }

@@ -89,7 +89,7 @@ test "a check that's already outdated can't be stored" {
 test "a check can't change and keep its id, or go back to an earlier one" {
   before = with_checked_runbook()
   var check = before.checks.get(restart) else panic("it's been checked")
-  if edit check.report.plan is some(plan) {
+  if edit check.outcome.plan is some(plan) {
     plan.outline.steps[0].action.instruction = "Something else."
   }
 
@@ -109,8 +109,8 @@ fn edition_of(state: State, reviewer_id: Str) -> Edition {
     check_id: check.id,
     reviewer_id,
     published_at: Moment.epoch(),
-    pins: check.report.pins,
-    plan: check.report.plan else panic("its calls were expanded"),
+    pins: check.outcome.pins,
+    plan: check.outcome.plan else panic("its calls were expanded"),
   }
 }
 
@@ -158,7 +158,7 @@ test "a plan with an unwarned loss can't be published, whatever its check says" 
   checks.run(edit before, edit tx, "restart", 1)
   expect may_publish("ann", :reviewer, before, edition_of(before, "ann"))
   _ = before.checks.update(restart, check => {
-    if edit check.report.plan is some(plan) { plan.outline.steps[1].warnings.clear() }
+    if edit check.outcome.plan is some(plan) { plan.outline.steps[1].warnings.clear() }
   })
 
   expect not may_publish("ann", :reviewer, before, edition_of(before, "ann"))
@@ -179,7 +179,7 @@ test "an edition is a copy of a check that's up to date" {
 test "a plan with an unwarned point of no return can't be published, whatever its check says" {
   var before = with_checked_runbook()
   _ = before.checks.update(restart, check => {
-    if edit check.report.plan is some(plan) { plan.recoveries[0].if_it_fails = none }
+    if edit check.outcome.plan is some(plan) { plan.recoveries[0].if_it_fails = none }
   })
 
   expect not may_publish("ann", :reviewer, before, edition_of(before, "ann"))
@@ -194,10 +194,10 @@ test "an edition never changes" {
 
 test "a check is outdated once a procedure that it lacked is added" {
   var state = State {}
-  report = checker.check(runbook_revision("bo").content, state.procedures)
-  expect state.is_up_to_date(report)
+  outcome = checker.check(runbook_revision("bo").content, state.procedures)
+  expect state.is_up_to_date(outcome)
   state.procedures.put(("drain", 1), procedure_revision("New"))
-  expect not state.is_up_to_date(report)
+  expect not state.is_up_to_date(outcome)
 }
 
 fn with_incident() -> State {

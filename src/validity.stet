@@ -3,7 +3,7 @@
 import server/store
 import ./documents { Name }
 import ./expansion { Pin }
-import ./revisions { History }
+import ./revisions { Numbered }
 import ./sources
 import ./state { Edition, State }
 
@@ -19,10 +19,10 @@ pub spec fn is_valid(state: State) -> Bool {
 
 // Each name's numbers count up from 1 with no gaps, so its count is its latest number.
 pub spec fn is_numbered<Row: Copy + Owned, By: store.Indexes<(Text, Int), Row>>(
-  history: History<Row, By>,
+  rows: Numbered<Row, By>,
 ) -> Bool {
   every name: Text, number: Int {
-    (history.row((name, number)) is not none) == (1 <= number <= history.count_in(:under(name)))
+    (rows.row((name, number)) is not none) == (1 <= number <= rows.count_in(:under(name)))
   }
 }
 
@@ -31,7 +31,7 @@ pub spec fn checks_are_true(state: State) -> Bool {
   every key: (Text, Int) {
     if state.checks.row(key) is some(check) {
       state.runbooks.row(key) is some(runbook)
-        and check.report.is_true_to(runbook.content, state.procedures)
+        and check.outcome.is_true_to(runbook.content, state.procedures)
     }
   }
 }
@@ -71,7 +71,7 @@ pub spec fn outdated_checks_wait(state: State) -> Bool {
   every key: (Text, Int) {
     match state.checks.row(key) {
       some(check) => state.rechecks.row(key) is not none
-        or sources.pins_the_latest(check.report.pins, check.report.called, state.procedures)
+        or sources.pins_the_latest(check.outcome.pins, check.outcome.called, state.procedures)
       none => state.rechecks.row(key) is none
     }
   }
@@ -115,8 +115,8 @@ pub proof fn no_caller_is_missed(
     and if sources.reaches(runbook.content.steps, procedure, state.procedures, depth)
         and sources.latest(state.procedures, procedure) is not none {
           state.rechecks.row((name, revision)) is not none
-            or sources.is_cut_short(check.report.problems)
-            or any pin in check.report.pins {
+            or sources.is_cut_short(check.outcome.problems)
+            or any pin in check.outcome.pins {
               pin.procedure == procedure
                 and pin.revision == sources.latest_number(state.procedures, procedure)
             }
@@ -125,10 +125,10 @@ pub proof fn no_caller_is_missed(
   if state.runbooks.row((name, revision)) is some(runbook)
       and state.checks.row((name, revision)) is some(check)
       and state.rechecks.row((name, revision)) is none
-      and not sources.is_cut_short(check.report.problems) {
+      and not sources.is_cut_short(check.outcome.problems) {
     sources.reached_is_called(
-      runbook.content.steps, procedure, state.procedures, depth, check.report.called,
-      check.report.pins,
+      runbook.content.steps, procedure, state.procedures, depth, check.outcome.called,
+      check.outcome.pins,
     )
   }
 }

@@ -133,7 +133,7 @@ pub spec fn PlanView.shows(self, plan: Plan) -> Bool {
 pub type Status = passed | failed | rechecking
 
 fn status_of(check: Check, is_queued: Bool) -> Status {
-  if is_queued { :rechecking } else if check.report.has_passed() { :passed } else { :failed }
+  if is_queued { :rechecking } else if check.outcome.has_passed() { :passed } else { :failed }
 }
 
 // A check without its plan or its problems, which may be long.
@@ -160,7 +160,7 @@ pub fn summary_of_check(state: State, runbook: Str, revision: Int) -> CheckSumma
     check: check.id,
     status: status_of(check, state.rechecks.has((runbook, revision))),
     checked_at: check.checked_at,
-    procedures: check.report.pins,
+    procedures: check.outcome.pins,
   })
 }
 
@@ -169,11 +169,11 @@ pub fn of_check(state: State, runbook: Str, revision: Int) -> CheckView? {
   claim (result is not none) == (state.checks.row((runbook, revision)) is not none)
   claim if result is some(view) and state.checks.row((runbook, revision)) is some(check) {
     view.summary.value.check == check.id
-      and view.summary.value.procedures == check.report.pins
-      and view.problems == check.report.problems
+      and view.summary.value.procedures == check.outcome.pins
+      and view.problems == check.outcome.problems
       and (view.summary.value.status == :rechecking)
         == (state.rechecks.row((runbook, revision)) is not none)
-      and if check.report.plan is some(plan) {
+      and if check.outcome.plan is some(plan) {
         view.plan is some(shown) and shown.shows(plan)
       } else {
         view.plan is none
@@ -183,7 +183,7 @@ pub fn of_check(state: State, runbook: Str, revision: Int) -> CheckView? {
   summary = try summary_of_check(state, runbook, revision)
   state.checks.read((runbook, revision), check => CheckView {
     summary: format.Flat(summary),
-    problems: check.report.problems,
-    plan: check.report.plan.map(plan => of_plan(plan)),
+    problems: check.outcome.problems,
+    plan: check.outcome.plan.map(plan => of_plan(plan)),
   })
 }

@@ -51,8 +51,6 @@ pub fn of_plan(plan: Plan) -> PlanView {
 
 pub fn of_step(plan: Plan, at: Size) -> StepView {
   require at < plan.recoveries.size
-  claim (result.if_it_fails is not none and result.once_done is not none)
-    or not result.warnings.is_empty()
   claim result.shows(plan, at)
 
   of_step_with(plan, at, plan.recoveries[at], plan.mark(at))

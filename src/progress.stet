@@ -21,7 +21,7 @@ pub data Progress {
   skipped: Set<Size> = Set(),
 
   // The step after those has failed, though it may have been retried since.
-  is_step_tried: Bool = false,
+  has_step_ever_failed: Bool = false,
 
   // Once backing out has begun, this is what's left of the way that was last chosen.
   following: WayBack? = none,
@@ -30,12 +30,18 @@ pub data Progress {
   done_undo_steps: Set<Size> = Set(),
   failed_undo_steps: Set<Size> = Set(),
 
-  has_failed: Bool = false,
+  // The latest try of a step or an undo step failed, and the engineer has yet to choose what to do.
+  is_halted: Bool = false,
+
   report_count: Size = 0,
   is_closed: Bool = false,
 }
 
-pub Progress is store.Row { steps_passed as "steps_done" }
+pub Progress is store.Row {
+  steps_passed as "steps_done"
+  has_step_ever_failed as "is_step_tried"
+  is_halted as "has_failed"
+}
 
 pub fn Progress.at_start(outline: Outline) -> Progress {
   Progress { known: Knowledge.of(outline.start) }
@@ -57,9 +63,9 @@ fn action_of(outline: Outline, task: Task) -> read Action {
 // The edition's check and `allows` see to it that the requirements are met, and this makes sure.
 pub fn Progress.next(self, outline: Outline) -> Task? {
   // `record` takes the next `done`, `failed` or `skip` to be about the same task.
-  claim result == if @is_closed or @has_failed { none } else { @task(outline) }
+  claim result == if @is_closed or @is_halted { none } else { @task(outline) }
 
-  if @is_closed or @has_failed { return none }
+  if @is_closed or @is_halted { return none }
 
   task = try @task(outline)
   action = action_of(outline, task)
@@ -71,7 +77,7 @@ pub fn Progress.next(self, outline: Outline) -> Task? {
 }
 
 pub fn Progress.status(self, outline: Outline) -> Status {
-  if @has_failed { return :failed }
+  if @is_halted { return :failed }
   match @task(outline) {
     some(:step(_)) => :running
     some(:undo_step(_)) => :backing_out
@@ -125,7 +131,7 @@ fn Progress.usual_way(self, plan: Plan) -> WayBack? {
 // that.
 fn Progress.way_without_failed_step(self, plan: Plan, sightings: Sightings) -> WayBack? {
   if not sightings.is_step_untouched { return none }
-  Progress { ..self, is_step_tried: false }.usual_way(plan)
+  Progress { ..self, has_step_ever_failed: false }.usual_way(plan)
 }
 
 fn Progress.can_follow(self, outline: Outline, way: WayBack) -> Bool {
@@ -136,7 +142,7 @@ fn Progress.can_follow(self, outline: Outline, way: WayBack) -> Bool {
 // The way that's being followed, or before any backing out, the edition's own.
 fn Progress.settled_way(self, plan: Plan) -> WayBack? {
   if @following is not none {
-    return if @has_failed { none } else { @following }
+    return if @is_halted { none } else { @following }
   }
 
   // The edition's check took every step to be done.
@@ -145,7 +151,7 @@ fn Progress.settled_way(self, plan: Plan) -> WayBack? {
 }
 
 fn Progress.editions_way(self, plan: Plan) -> WayBack? {
-  if @is_step_tried { return plan.recoveries[@steps_passed].if_it_fails }
+  if @has_step_ever_failed { return plan.recoveries[@steps_passed].if_it_fails }
   if @steps_passed > 0 { plan.recoveries[@steps_passed - 1].once_done } else { none }
 }
 
@@ -160,7 +166,7 @@ fn Progress.search(self, outline: Outline) -> WayBack? {
 
 // How many steps may need undoing, unless they were skipped.
 fn Progress.begun(self, outline: Outline) -> Int {
-  if @is_step_tried { outline.begun_at_failure(@steps_passed) } else { @steps_passed }
+  if @has_step_ever_failed { outline.begun_at_failure(@steps_passed) } else { @steps_passed }
 }
 
 // The ways back that the step that's next would have, and its mark. After a skip, the edition's may
@@ -200,11 +206,11 @@ pub fn Progress.allows(self, plan: Plan, sightings: Sightings, kind: Kind) -> Bo
         and @known.assures(action.establishes, action.removes))
     :failed => @next(outline) is not none
     :skip => @next(outline) is some(:step(at))
-      and not @is_step_tried
+      and not @has_step_ever_failed
       and @can_run_all(outline.steps[at + 1..])
     :retry => @failed_action(outline) is some(action)
       and @known.assures(action.requires, action.requires_absent)
-    :observed => @has_failed and not @unknown(outline).is_empty()
+    :observed => @is_halted and not @unknown(outline).is_empty()
     :back_out =>
       @status(outline) is :running | :failed | :finished and @way_back(plan, sightings) is not none
     :close => true
@@ -224,7 +230,7 @@ fn Progress.can_run_all(self, steps: [OutlineStep]) -> Bool {
 }
 
 fn Progress.failed_action(self, outline: Outline) -> read Action? {
-  if @has_failed { action_of(outline, try @task(outline)) } else { none }
+  if @is_halted { action_of(outline, try @task(outline)) } else { none }
 }
 
 // An observation can settle what's unknown, but can't contradict or repeat what's known.
@@ -253,7 +259,7 @@ pub fn Progress.record(edit self, plan: Plan, sightings: Sightings, sent: Sent) 
     :done => @complete(outline, task else panic("only a task can be done"))
     :failed => @interrupt(outline, task else panic("only a task can fail"))
     :skip => @skip()
-    :retry => @has_failed = false
+    :retry => @is_halted = false
     :observed => @known.observe(sent.seen())
     :back_out => @follow(@way_back(plan, sightings) else panic("there has to be a way back"))
     :close => @is_closed = true
@@ -264,12 +270,12 @@ pub fn Progress.record(edit self, plan: Plan, sightings: Sightings, sent: Sent) 
 }
 
 fn Progress.complete(edit self, outline: Outline, task: Task) {
-  @has_failed = false
+  @is_halted = false
   @known.complete(action_of(outline, task))
   match task {
     :step(_) => {
       @steps_passed += 1
-      @is_step_tried = false
+      @has_step_ever_failed = false
     }
     :undo_step(at) => {
       if edit @following is some(way) { _ = way.undo_steps.remove(0) }
@@ -280,10 +286,10 @@ fn Progress.complete(edit self, outline: Outline, task: Task) {
 }
 
 fn Progress.interrupt(edit self, outline: Outline, task: Task) {
-  @has_failed = true
+  @is_halted = true
   match task {
     :step(at) => {
-      @is_step_tried = true
+      @has_step_ever_failed = true
       if outline.steps[at].atomic { return }
     }
     :undo_step(at) => {
@@ -301,6 +307,6 @@ fn Progress.skip(edit self) {
 }
 
 fn Progress.follow(edit self, take way: WayBack) {
-  @has_failed = false
+  @is_halted = false
   @following = way
 }

@@ -6,8 +6,8 @@ import ./knowledge { Knowledge }
 import ./outlines { Outline, OutlineStep }
 import ./plans { Mark, Plan, Recovery, WayBack }
 import ./reports { Kind, Sent, Task }
-import ./search { Search }
 import ./sightings { Sightings }
+import ./ways_back
 
 const max_reports = 2_000
 
@@ -100,13 +100,6 @@ pub fn Progress.unknown(self, outline: Outline) -> List<Name> {
 
 // ## The way back
 
-pub spec fn Progress.undoes_no_skip(self, outline: Outline, way: WayBack) -> Bool {
-  every position in way.undo_steps {
-    outline.undo_steps.get(position) is some(undo) and not @skipped.has(undo.undoes)
-  }
-}
-
-// Whatever is offered is replayed first, from what's now known.
 pub fn Progress.way_back(self, plan: Plan, sightings: Sightings) -> WayBack? {
   claim every world: SpecSet<Name> {
     if result is some(way) and @known.is_true_of(world) {
@@ -114,58 +107,20 @@ pub fn Progress.way_back(self, plan: Plan, sightings: Sightings) -> WayBack? {
     }
   }
 
-  claim if result is some(way) { @undoes_no_skip(plan.outline, way) }
+  claim if result is some(way) { ways_back.undoes_no_skip(plan.outline, self, way) }
 
-  if @is_closed { return none }
-
-  way = try (@way_without_failed_step(plan, sightings) else @usual_way(plan))
-  if not @can_follow(plan.outline, way) { panic("an incident's way back doesn't work") }
-  way
-}
-
-fn Progress.usual_way(self, plan: Plan) -> WayBack? {
-  @settled_way(plan) else @search(plan.outline)
-}
-
-// A step that's been seen to have changed nothing is taken as not begun, if there's a way like
-// that.
-fn Progress.way_without_failed_step(self, plan: Plan, sightings: Sightings) -> WayBack? {
-  if not sightings.is_step_untouched { return none }
-  Progress { ..self, has_step_ever_failed: false }.usual_way(plan)
-}
-
-fn Progress.can_follow(self, outline: Outline, way: WayBack) -> Bool {
-  plans.way_works(outline, way, @known, @begun(outline))
-    and way.undo_steps.all(position => not @skipped.has(outline.undo_steps[position].undoes))
-}
-
-// The way that's being followed, or before any backing out, the edition's own.
-fn Progress.settled_way(self, plan: Plan) -> WayBack? {
-  if @following is not none {
-    return if @is_halted { none } else { @following }
+  // A step that's been seen to have changed nothing is taken as not begun, if there's a way like
+  // that.
+  if sightings.is_step_untouched
+      and ways_back.choose(plan, self, has_step_begun: false) is some(way) {
+    return way
   }
 
-  // The edition's check took every step to be done.
-  way = try @editions_way(plan)
-  if @skipped.is_empty() or @can_follow(plan.outline, way) { way } else { none }
-}
-
-fn Progress.editions_way(self, plan: Plan) -> WayBack? {
-  if @has_step_ever_failed { return plan.recoveries[@steps_passed].if_it_fails }
-  if @steps_passed > 0 { plan.recoveries[@steps_passed - 1].once_done } else { none }
-}
-
-fn Progress.search(self, outline: Outline) -> WayBack? {
-  var finder = Search(outline), left_out = @failed_undo_steps
-  for position, undo in outline.undo_steps {
-    if @skipped.has(undo.undoes) { left_out.add(position) }
-  }
-
-  finder.find_again(@known, @begun(outline), left_out, @done_undo_steps)
+  ways_back.choose(plan, self, has_step_begun: @has_step_ever_failed)
 }
 
 // How many steps may need undoing, unless they were skipped.
-fn Progress.begun(self, outline: Outline) -> Int {
+pub fn Progress.begun(self, outline: Outline) -> Int {
   if @has_step_ever_failed { outline.begun_at_failure(@steps_passed) } else { @steps_passed }
 }
 
@@ -177,16 +132,15 @@ pub fn Progress.outlook(self, plan: Plan, sightings: Sightings) -> (Recovery, Ma
     if @known.is_true_of(world) { plans.recovers(plan.outline, @steps_passed, result.0, world) }
   }
 
-  claim if result.0.if_it_fails is some(way) { @undoes_no_skip(plan.outline, way) }
-  claim if result.0.once_done is some(way) { @undoes_no_skip(plan.outline, way) }
+  claim if result.0.if_it_fails is some(way) { ways_back.undoes_no_skip(plan.outline, self, way) }
+  claim if result.0.once_done is some(way) { ways_back.undoes_no_skip(plan.outline, self, way) }
 
   var failed = copy self, done = copy self
   failed.interrupt(plan.outline, :step(@steps_passed))
   done.complete(plan.outline, :step(@steps_passed))
-  later = Sightings { ..sightings, is_step_untouched: false }
   recovery = Recovery {
-    if_it_fails: failed.way_back(plan, later),
-    once_done: done.way_back(plan, later),
+    if_it_fails: ways_back.choose(plan, failed, has_step_begun: true),
+    once_done: ways_back.choose(plan, done, has_step_begun: false),
   }
 
   has_done_any = @steps_passed > @skipped.size

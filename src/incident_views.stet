@@ -3,14 +3,13 @@ import format
 import json { Json }
 import ./accounts { Names }
 import ./documents { Name }
+import ./guide { Guide }
 import ./histories { History }
 import ./knowledge { Knowledge }
 import ./outlines { Outline }
-import ./plans { Plan }
-import ./progress { Progress, Status }
+import ./progress { Status }
 import ./published { Standing }
 import ./reports { Filed, Kind, Sent, Task }
-import ./sightings { Sightings }
 import ./state { Incident, State }
 import ./views { StepView, UndoStepView, WayBackView }
 import ./worlds
@@ -101,31 +100,34 @@ pub fn of_incident(state: State, names: Names, id: Int, incident: Incident) -> I
   state.edition_of(incident, edition => {
     (plan, progress) = (edition.plan, incident.progress)
     reports = state.reports_of(id)
-    sightings = Sightings.of(plan.outline, reports)
+    guide = Guide(plan, progress, reports)
     IncidentView {
       summary: format.Flat(summary_of(state, id, incident)),
-      next: progress.next(plan.outline).map(task => of_task(plan, progress, sightings, task)),
+      next: progress.next(plan.outline).map(task => of_task(guide, task)),
       conditions: of_conditions(plan.outline, progress.known),
-      way_back: progress.way_back(plan, sightings).map(way => views.of_way_back(plan, way)),
-      allowed: Kind.all.filter(kind => progress.allows(plan, sightings, kind)),
+      way_back: guide.way_back().map(way => views.of_way_back(plan, way)),
+      allowed: Kind.all.filter(kind => guide.allows(kind)),
       reports: reports.map(report => of_report(report, names)),
     }
   })
 }
 
-fn of_task(plan: Plan, progress: Progress, sightings: Sightings, task: Task) -> NextView {
+fn of_task(guide: Guide, task: Task) -> NextView {
+  proved require if task is :step(at) { at == guide.progress.steps_passed }
   claim match task {
     :step(at) => result is :step(step)
       and step.number == at + 1
-      and plan.outline.steps.get(at) is some(written)
+      and guide.plan.outline.steps.get(at) is some(written)
       and step.action.value == written.action
       and step.atomic == written.atomic
       and step.via == written.via
       and every warning in written.warnings { step.warnings.has(warning) }
-      and (if progress.skipped.is_empty() and not sightings.has_observed { step.shows(plan, at) })
+      and (if guide.progress.skipped.is_empty() and not guide.has_observed {
+        step.shows(guide.plan, at)
+      })
     :undo_step(at) => result is :undo_step(undo)
       and undo.number == at + 1
-      and plan.outline.undo_steps.get(at)?.action == undo.action.value
+      and guide.plan.outline.undo_steps.get(at)?.action == undo.action.value
   }
 
   claim if result is :step(step) {
@@ -133,21 +135,18 @@ fn of_task(plan: Plan, progress: Progress, sightings: Sightings, task: Task) -> 
       and (step.mark == :recoverable or not step.warnings.is_empty())
   }
 
-  claim every position, undo in plan.outline.undo_steps {
-    if result is :step(step) and progress.skipped.has(undo.undoes) {
+  claim every position, undo in guide.plan.outline.undo_steps {
+    if result is :step(step) and guide.progress.skipped.has(undo.undoes) {
       not is_in(step.if_it_fails, position + 1) and not is_in(step.once_done, position + 1)
     }
   }
 
   match task {
-    :step(at) if progress.skipped.is_empty() and not sightings.has_observed => {
-      :step(views.of_step(plan, at))
-    }
     :step(at) => {
-      (recovery, mark) = progress.outlook(plan, sightings)
-      :step(views.of_step_with(plan, at, recovery, mark))
+      (recovery, mark) = guide.outlook()
+      :step(views.of_step_with(guide.plan, at, recovery, mark))
     }
-    :undo_step(at) => :undo_step(views.of_undo_step(plan, at))
+    :undo_step(at) => :undo_step(views.of_undo_step(guide.plan, at))
   }
 }
 

@@ -6,13 +6,13 @@ import server/saved_state { Tx }
 import server/verbs { Verbs }
 import ./accounts
 import ./documents { Name }
+import ./guide { Guide }
 import ./incident_views { IncidentSummary, IncidentView }
 import ./legibility
 import ./paging { Page }
 import ./progress { Progress }
 import ./reports { Filed, Sent }
 import ./roles { Reader }
-import ./sightings { Sightings }
 import ./state { Incident, State, database }
 
 pub fn add_routes(edit router: http.Router<Text>) {
@@ -94,14 +94,13 @@ fn add_report(edit state: State, tx: Tx, id: Int, number: Int, sent: Sent) -> In
     fail error.conflict("The next report is {next}.", code: "not_next")
   }
 
-  var incident = earlier
-  task = state.edition_of(earlier, edition => {
-    sightings = Sightings.of(edition.plan.outline, state.reports_of(id))
-    if not incident.progress.accepts(edition.plan, sightings, sent) {
+  (progress, task) = state.edition_of(earlier, edition => {
+    guide = Guide(edition.plan, earlier.progress, state.reports_of(id))
+    if not guide.accepts(sent) {
       fail error.conflict("That can't be reported now.", code: "not_allowed")
     }
 
-    incident.progress.record(edition.plan, sightings, sent)
+    guide.record(sent)
   })
 
   state.reports.insert((id, number), Filed {
@@ -111,6 +110,7 @@ fn add_report(edit state: State, tx: Tx, id: Int, number: Int, sent: Sent) -> In
     reported_at: tx.now,
   })
 
+  incident = Incident { ..earlier, progress }
   state.incidents.put(id, incident)
   incident
 }

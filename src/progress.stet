@@ -1,15 +1,11 @@
-// How far an incident has got through its edition's plan, and what the engineer may do next.
+// How far an incident has got through its edition's plan, which is what's stored of it. guide.stet
+// says what the engineer may do from there.
 import server/store
 import ./documents { Action, Name }
-import ./histories
 import ./knowledge { Knowledge }
 import ./outlines { Outline, OutlineStep }
-import ./plans { Mark, Plan, Recovery, WayBack }
-import ./reports { Kind, Sent, Task }
-import ./sightings { Sightings }
-import ./ways_back
-
-const max_reports = 2_000
+import ./plans { WayBack }
+import ./reports { Task }
 
 pub type Status = running | failed | finished | backing_out | backed_out
 
@@ -48,7 +44,7 @@ pub fn Progress.at_start(outline: Outline) -> Progress {
 }
 
 // What's next, or else what has failed.
-fn Progress.task(self, outline: Outline) -> Task? {
+pub fn Progress.task(self, outline: Outline) -> Task? {
   if @following is some(way) { return :undo_step(try way.undo_steps.first()) }
   if @steps_passed < outline.steps.size { :step(@steps_passed) } else { none }
 }
@@ -60,9 +56,10 @@ fn action_of(outline: Outline, task: Task) -> read Action {
   }
 }
 
-// The edition's check and `allows` see to it that the requirements are met, and this makes sure.
+// The edition's check and `Guide.allows` see to it that the requirements are met, and this makes
+// sure.
 pub fn Progress.next(self, outline: Outline) -> Task? {
-  // `record` takes the next `done`, `failed` or `skip` to be about the same task.
+  // `Guide.record` takes the next `done`, `failed` or `skip` to be about the same task.
   claim result == if @is_closed or @is_halted { none } else { @task(outline) }
 
   if @is_closed or @is_halted { return none }
@@ -98,82 +95,14 @@ pub fn Progress.unknown(self, outline: Outline) -> List<Name> {
   outline.conditions().keys().filter(condition => not @known.facts.has(condition))
 }
 
-// ## The way back
-
-pub fn Progress.way_back(self, plan: Plan, sightings: Sightings) -> WayBack? {
-  claim every world: SpecSet<Name> {
-    if result is some(way) and @known.is_true_of(world) {
-      plans.leads_to_safety(plan.outline, way, world, @begun(plan.outline))
-    }
-  }
-
-  claim if result is some(way) { ways_back.undoes_no_skip(plan.outline, self, way) }
-
-  // A step that's been seen to have changed nothing is taken as not begun, if there's a way like
-  // that.
-  if sightings.is_step_untouched
-      and ways_back.choose(plan, self, has_step_begun: false) is some(way) {
-    return way
-  }
-
-  ways_back.choose(plan, self, has_step_begun: @has_step_ever_failed)
-}
-
 // How many steps may need undoing, unless they were skipped.
 pub fn Progress.begun(self, outline: Outline) -> Int {
   if @has_step_ever_failed { outline.begun_at_failure(@steps_passed) } else { @steps_passed }
 }
 
-// The ways back that the step that's next would have, and its mark. After a skip, the edition's may
-// undo a step that was never begun, or rely on one that was never done. After an observation,
-// there may be a way that the edition lacks.
-pub fn Progress.outlook(self, plan: Plan, sightings: Sightings) -> (Recovery, Mark) {
-  claim every world: SpecSet<Name> {
-    if @known.is_true_of(world) { plans.recovers(plan.outline, @steps_passed, result.0, world) }
-  }
-
-  claim if result.0.if_it_fails is some(way) { ways_back.undoes_no_skip(plan.outline, self, way) }
-  claim if result.0.once_done is some(way) { ways_back.undoes_no_skip(plan.outline, self, way) }
-
-  var failed = copy self, done = copy self
-  failed.interrupt(plan.outline, :step(@steps_passed))
-  done.complete(plan.outline, :step(@steps_passed))
-  recovery = Recovery {
-    if_it_fails: ways_back.choose(plan, failed, has_step_begun: true),
-    once_done: ways_back.choose(plan, done, has_step_begun: false),
-  }
-
-  has_done_any = @steps_passed > @skipped.size
-  (recovery, recovery.mark(has_done_any and @way_back(plan, sightings) is none))
-}
-
-// ## Reports
-
-pub fn Progress.allows(self, plan: Plan, sightings: Sightings, kind: Kind) -> Bool {
-  if @is_closed { return false }
-  if @report_count >= max_reports { return kind == :close }
-
-  outline = plan.outline
-  match kind {
-    :done => @next(outline) is not none
-      or (@failed_action(outline) is some(action)
-        and @known.assures(action.establishes, action.removes))
-    :failed => @next(outline) is not none
-    :skip => @next(outline) is some(:step(at))
-      and not @has_step_ever_failed
-      and @can_run_all(outline.steps[at + 1..])
-    :retry => @failed_action(outline) is some(action)
-      and @known.assures(action.requires, action.requires_absent)
-    :observed => @is_halted and not @unknown(outline).is_empty()
-    :back_out =>
-      @status(outline) is :running | :failed | :finished and @way_back(plan, sightings) is not none
-    :close => true
-  }
-}
-
 // True if each of these steps would have its requirements met, were they done in turn from here. A
 // failure can't spoil that, since a step is only left behind once all its effects are in place.
-fn Progress.can_run_all(self, steps: [OutlineStep]) -> Bool {
+pub fn Progress.can_run_all(self, steps: [OutlineStep]) -> Bool {
   var known = copy @known
   for step in steps {
     if not known.assures(step.action.requires, step.action.requires_absent) { return false }
@@ -183,47 +112,13 @@ fn Progress.can_run_all(self, steps: [OutlineStep]) -> Bool {
   true
 }
 
-fn Progress.failed_action(self, outline: Outline) -> read Action? {
+pub fn Progress.failed_action(self, outline: Outline) -> read Action? {
   if @is_halted { action_of(outline, try @task(outline)) } else { none }
 }
 
-// An observation can settle what's unknown, but can't contradict or repeat what's known.
-pub fn Progress.accepts(self, plan: Plan, sightings: Sightings, sent: Sent) -> Bool {
-  (seen, unknown) = (sent.seen(), @unknown(plan.outline))
-  @allows(plan, sightings, sent.kind)
-    and (seen.holds + seen.absent).all(condition => unknown.has(condition))
-}
+// ## What reports do
 
-// Takes in a report that it accepts. Returns the task that it's about, if any.
-pub fn Progress.record(edit self, plan: Plan, sightings: Sightings, sent: Sent) -> Task? {
-  claim every before: SpecSet<Name>, after: SpecSet<Name> {
-    if (old @known).is_true_of(before)
-        and histories.may_follow(plan.outline, sent, result, before, after) {
-      @known.is_true_of(after)
-    }
-  }
-
-  claim result
-    == if sent.kind is :done | :failed | :skip { (old self).task(plan.outline) } else { none }
-  claim @report_count == old @report_count + 1
-
-  outline = plan.outline
-  task = @task(outline)
-  match sent.kind {
-    :done => @complete(outline, task else panic("only a task can be done"))
-    :failed => @interrupt(outline, task else panic("only a task can fail"))
-    :skip => @skip()
-    :retry => @is_halted = false
-    :observed => @known.observe(sent.seen())
-    :back_out => @follow(@way_back(plan, sightings) else panic("there has to be a way back"))
-    :close => @is_closed = true
-  }
-
-  @report_count += 1
-  if sent.kind is :done | :failed | :skip { task } else { none }
-}
-
-fn Progress.complete(edit self, outline: Outline, task: Task) {
+pub fn Progress.complete(edit self, outline: Outline, task: Task) {
   @is_halted = false
   @known.complete(action_of(outline, task))
   match task {
@@ -239,7 +134,7 @@ fn Progress.complete(edit self, outline: Outline, task: Task) {
   }
 }
 
-fn Progress.interrupt(edit self, outline: Outline, task: Task) {
+pub fn Progress.interrupt(edit self, outline: Outline, task: Task) {
   @is_halted = true
   match task {
     :step(at) => {
@@ -255,12 +150,12 @@ fn Progress.interrupt(edit self, outline: Outline, task: Task) {
   @known.interrupt(action_of(outline, task))
 }
 
-fn Progress.skip(edit self) {
+pub fn Progress.skip(edit self) {
   @skipped.add(@steps_passed)
   @steps_passed += 1
 }
 
-fn Progress.follow(edit self, take way: WayBack) {
+pub fn Progress.follow(edit self, take way: WayBack) {
   @is_halted = false
   @following = way
 }

@@ -1,28 +1,14 @@
-// What an incident's observations mean for its ways back, beyond the conditions that they settle.
-// It's worked out from the reports and isn't stored, so it's also right for an incident that an
-// earlier build opened.
+// Works out from an incident's reports whether its failed step was seen to have changed nothing.
 import ./documents { Situation }
 import ./knowledge { Knowledge }
 import ./outlines { Outline }
 import ./reports { Filed }
 
-pub data Sightings {
-  has_observed: Bool = false,
-
-  // A step has failed, and before any backing out, it was seen to have changed nothing. It hasn't
-  // been done or failed again since.
-  is_step_untouched: Bool = false,
-}
-
-pub fn Sightings.of(outline: Outline, reports: [Filed]) -> Sightings {
-  backing_out = reports.find_where(report => report.sent.kind == :back_out) else reports.size
-  Sightings {
-    has_observed: reports.any(report => report.sent.kind == :observed),
-    is_step_untouched: is_step_untouched(outline, reports[..backing_out]),
-  }
-}
-
-fn is_step_untouched(outline: Outline, reports: [Filed]) -> Bool {
+// True if that was seen before any backing out, and the step hasn't been done or failed again
+// since.
+pub fn is_step_untouched(outline: Outline, all_reports: [Filed]) -> Bool {
+  backing_out = all_reports.find_where(report => report.sent.kind == :back_out)
+  reports = all_reports[..backing_out else all_reports.size]
   latest = reports.find_last_where(report => report.task is not none) else return false
   failure = reports[latest]
   if failure.sent.kind != :failed { return false }

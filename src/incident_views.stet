@@ -151,6 +151,10 @@ fn of_task(guide: Guide, task: Task) -> NextView {
 }
 
 fn of_conditions(outline: Outline, known: Knowledge) -> ConditionsView {
+  claim every world: SpecSet<Name> {
+    if known.is_true_of(world) { worlds.meets(world, result.holds, result.absent) }
+  }
+
   all = outline.conditions().keys().sorted()
   ConditionsView {
     holds: all.filter(condition => known.facts.get(condition) == true),

@@ -1,5 +1,6 @@
 // Looks for ways back. Nothing here is trusted, since plans.stet replays whatever it finds.
-import ./facts { Facts, Move, Numbering }
+import ./boards { Board }
+import ./facts { Facts }
 import ./knowledge { Knowledge }
 import ./outlines { Outline }
 import ./plans { WayBack }
@@ -10,6 +11,7 @@ import ./repeats { Course }
 // check. So a check has a fixed effort to spend, counted in undo steps tried and not in time, which
 // keeps its result repeatable. Each search may use half of what's left, and a little of its own.
 const shared_effort = 400_000
+
 const own_effort = 500
 
 pub type Finding = found(WayBack) | dead_end(DeadEnd)
@@ -18,23 +20,15 @@ pub fn Finding.way_back(self) -> WayBack? {
   if self is :found(way) { way } else { none }
 }
 
-// `moves` and `goals` are the outline's undo steps and safe states. A step changes few groups, so
-// `solved` keeps the others from being explored again at each step of a check.
+// A step changes few groups, so `solved` keeps the others from being explored again at each step of
+// a check.
 pub type Search {
-  outline: read Outline,
-  numbering: Numbering,
-  moves: List<Move>,
-  goals: List<Facts>,
+  board: Board,
   effort_left: Int = shared_effort,
   solved: Map<Puzzle, List<Size>?> = Map(),
 }
 
-pub fn Search.new(outline: Outline) -> Search {
-  numbering = Numbering(outline.conditions())
-  moves = outline.undo_steps.map(undo => numbering.move(undo.action))
-  goals = outline.safe_states.map(state => numbering.facts(state.holds, state.absent))
-  Search { outline, numbering, moves, goals }
-}
+pub fn Search.new(outline: Outline) -> Search { Search { board: Board(outline) } }
 
 // Looks for a way back from what's known, by the undo steps of the first `begun` steps.
 pub fn Search.find(
@@ -43,13 +37,13 @@ pub fn Search.find(
   begun: Int,
   left_out: Set<Size> = Set(),
 ) -> Finding {
-  (from, order) = (@numbering.facts_of(known), @latest_first(begun, left_out))
-  (path, end) = @unwind(from, order)
-  if @way_to(end, path) is some(way) { return :found(way) }
+  (from, order) = (@board.numbering.facts_of(known), @board.latest_first(begun, left_out))
+  (path, end) = @board.unwind(from, order)
+  if @board.way_to(end, path) is some(way) { return :found(way) }
 
   // Most undo steps of a long runbook are harmless, and ordering them would use up the effort.
-  usable = @helpful(from, order)
-  (opening, midway) = @unwind(from, @harmless(usable))
+  usable = @board.helpful(from, order)
+  (opening, midway) = @board.unwind(from, @board.harmless(usable))
   rest = usable.filter(position => not opening.has(position))
 
   allowance = @effort_left / 2 + own_effort
@@ -63,11 +57,11 @@ pub fn Search.find(
   // However tangled the undo steps are, their usual order may work without those that can't help.
   has_given_up = spent >= allowance
   if has_given_up {
-    (trimmed, trimmed_end) = @unwind(from, usable)
-    if @way_to(trimmed_end, trimmed) is some(found) { return :found(found) }
+    (trimmed, trimmed_end) = @board.unwind(from, usable)
+    if @board.way_to(trimmed_end, trimmed) is some(found) { return :found(found) }
   }
 
-  :dead_end(@dead_end(end, has_given_up))
+  :dead_end(@board.dead_end(end, has_given_up))
 }
 
 // The same, during an incident. An undo step that's `done`, or that's in the way already, is only
@@ -82,9 +76,9 @@ pub fn Search.find_again(
   WayBack { undo_steps, safe_state } = try (@find(known, begun, left_out.union(done)).way_back()
     else @find(known, begun, left_out).way_back())
   course = Course {
-    from: @numbering.facts_of(known),
-    moves: undo_steps.map(position => @moves[position]),
-    goal: @goals[safe_state],
+    from: @board.numbering.facts_of(known),
+    moves: undo_steps.map(position => @board.moves[position]),
+    goal: @board.goals[safe_state],
   }
 
   is_repeat = undo_steps.map(position => {
@@ -99,117 +93,6 @@ pub fn Search.find_again(
   WayBack { undo_steps: needed, safe_state }
 }
 
-// The undo steps of the latest step first, and each step's in the order that they were written.
-fn Search.latest_first(self, begun: Int, left_out: Set<Size>) -> List<Size> {
-  var order = List<Size>()
-  for position, undo in @outline.undo_steps {
-    if undo.undoes < begun and not left_out.has(position) { order.push(position) }
-  }
-
-  order.sort_by_int(position => -@undoes(position))
-  order
-}
-
-fn Search.undoes(self, position: Size) -> Size { @outline.undo_steps[position].undoes }
-
-fn Search.safe_state_at(self, facts: Facts) -> Size? {
-  @goals.find_where(goal => facts.has_all(goal))
-}
-
-// These undo steps are a way back if the facts that they end in are safe.
-fn Search.way_to(self, end: Facts, undo_steps: [Size]) -> WayBack? {
-  WayBack { undo_steps, safe_state: try @safe_state_at(end) }
-}
-
-// Does what an engineer would expect, and not what's shortest: undoes one step after another until
-// the system is safe. An undo step that can't run yet waits for the next pass. Returns the undo
-// steps that ran, and where they led.
-fn Search.unwind(self, from: Facts, order: [Size]) -> (List<Size>, Facts) {
-  var facts = from, path = List<Size>(), waiting = copy order
-  loop {
-    var skipped = List<Size>()
-    for i, position in waiting {
-      begins_a_step = i == 0 or @undoes(waiting[i - 1]) != @undoes(position)
-      if begins_a_step and @safe_state_at(facts) is not none { return (path, facts) }
-
-      if facts.has_all(@moves[position].needs) {
-        facts = facts.after(@moves[position])
-        path.push(position)
-      } else {
-        skipped.push(position)
-      }
-    }
-
-    if skipped.size == waiting.size { return (path, facts) }
-    waiting = skipped
-  }
-}
-
-// The undo steps that could be part of a way back: they may become runnable, and they give
-// something that a reachable safe state needs, or that another of them does. Both tests pretend
-// that nothing known is ever lost, so they never rule out too much. After a truly irreversible step
-// there are usually none, and so nothing to explore.
-fn Search.helpful(self, from: Facts, order: [Size]) -> List<Size> {
-  var reachable = from
-  runnable = @closure(order, move => {
-    can_run = reachable.has_all(move.needs)
-    if can_run { reachable.add_all(move.gives) }
-    can_run
-  })
-
-  var wanted = Facts {}
-  for goal in @goals {
-    if reachable.has_all(goal) { wanted.add_all(goal) }
-  }
-
-  @closure(runnable, move => {
-    helps = wanted.has_any(move.gives)
-    if helps { wanted.add_all(move.needs) }
-    helps
-  })
-}
-
-// The undo steps that take away nothing that's needed, and give nothing that another takes away. If
-// there's a way back, there's one that runs these first, as far as they can run, and never again.
-fn Search.harmless(self, usable: [Size]) -> List<Size> {
-  needed = @needed_by(usable)
-  var at_risk = Facts {}
-  for position in usable { at_risk.add_all(@moves[position].takes) }
-
-  usable.filter(position => {
-    not needed.has_any(@moves[position].takes) and not at_risk.has_any(@moves[position].gives)
-  })
-}
-
-// What any of these undo steps needs, or any safe state does.
-fn Search.needed_by(self, usable: [Size]) -> Facts {
-  var needed = Facts {}
-  for goal in @goals { needed.add_all(goal) }
-  for position in usable { needed.add_all(@moves[position].needs) }
-  needed
-}
-
-// Offers each undo step to `accepts` until it takes no more, and returns those that it took.
-fn Search.closure(self, order: [Size], accepts: fn(Move) -> Bool) -> List<Size> {
-  var is_taken = List.filled(@moves.size, false), waiting = copy order
-  loop {
-    count = waiting.size
-    for position in waiting { is_taken[position] = accepts(@moves[position]) }
-    waiting.retain(position => not is_taken[position])
-    if waiting.size == count { return order.filter(position => is_taken[position]) }
-  }
-}
-
-fn Search.dead_end(self, end: Facts, search_gave_up: Bool) -> DeadEnd {
-  nearest = @goals.find_min_by(goal => end.count_missing(goal)) else panic("there's a safe state")
-  state = @outline.safe_states[nearest]
-  DeadEnd {
-    safe_state: state.name,
-    unmet: @numbering.unmet(end, state.holds, state.absent),
-    search_gave_up,
-  }
-}
-
 // ## Groups
 
 // Undo steps that depend on one another, such as one host's, and the facts that matter to them.
@@ -221,14 +104,14 @@ data Group { undo_steps: List<Size>, scope: Facts }
 fn Search.groups(self, from: Facts, usable: [Size]) -> List<Group> {
   var changeable = Facts {}
   for position in usable {
-    changeable.add_all(@moves[position].takes)
-    changeable.add_all(@moves[position].gives.without(from))
+    changeable.add_all(@board.moves[position].takes)
+    changeable.add_all(@board.moves[position].gives.without(from))
   }
 
-  in_play = changeable.within(@needed_by(usable))
+  in_play = changeable.within(@board.needed_by(usable))
   var groups = List<Group>()
   for position in reverse usable {
-    move = @moves[position]
+    move = @board.moves[position]
     var scope = move.needs, undo_steps: List<Size> = [position]
     scope.add_all(move.gives.within(in_play))
     scope.add_all(move.takes.within(in_play))
@@ -244,7 +127,7 @@ fn Search.groups(self, from: Facts, usable: [Size]) -> List<Group> {
   }
 
   for edit group in groups {
-    group.undo_steps.sort_by(position => (-@undoes(position), position))
+    group.undo_steps.sort_by(position => (-@board.undoes(position), position))
   }
 
   groups.reversed()
@@ -264,17 +147,17 @@ fn Search.by_groups(
   var possible = from
   for group in groups { possible.add_all(group.scope) }
 
-  var hopeful = @goals.filter(goal => possible.has_all(goal))
+  var hopeful = @board.goals.filter(goal => possible.has_all(goal))
   while not hopeful.is_empty() {
     var facts = from, path = List<Size>(), goals = copy hopeful
     for group in groups {
       part = @solve(Puzzle(group, from, goals), allowance, edit spent) else break
-      for position in part { facts = facts.after(@moves[position]) }
+      for position in part { facts = facts.after(@board.moves[position]) }
       path.append(part)
       goals.retain(goal => facts.has_all(goal.within(group.scope)))
     }
 
-    if @way_to(facts, path) is some(way) { return way }
+    if @board.way_to(facts, path) is some(way) { return way }
     hopeful.retain(goal => not goals.has(goal))
   }
 
@@ -321,8 +204,8 @@ fn Search.explore(self, puzzle: Puzzle, allowance: Int, edit spent: Int) -> List
     spent += puzzle.group.undo_steps.size
     facts = copy visits.key_at(visit)
     for undo_step in puzzle.group.undo_steps {
-      if not facts.has_all(@moves[undo_step].needs) { continue }
-      next = facts.after(@moves[undo_step]).within(puzzle.group.scope)
+      if not facts.has_all(@board.moves[undo_step].needs) { continue }
+      next = facts.after(@board.moves[undo_step]).within(puzzle.group.scope)
       if visits.has(next) { continue }
       frontier.push((puzzle.distance(next), visits.size), (a, b) => a < b)
       visits[next] = Arrival { visit, undo_step }

@@ -6,7 +6,6 @@ import ./knowledge { Knowledge }
 import ./outlines { Outline }
 import ./plans { WayBack }
 import ./problems { DeadEnd }
-import ./repeats { Course }
 
 pub type Finding = found(WayBack) | dead_end(DeadEnd)
 
@@ -15,7 +14,7 @@ pub fn Finding.way_back(self) -> WayBack? {
 }
 
 // The searches of one check, or for one of an incident's ways back, which share their effort.
-pub type Search { board: Board, solver: Solver }
+pub type Search { pub readonly board: Board, solver: Solver }
 
 pub fn Search.new(outline: Outline) -> Search { Search { board: Board(outline), solver: Solver() } }
 
@@ -54,33 +53,4 @@ fn Search.in_any_order(edit self, from: Facts, usable: [Size]) -> Answer<WayBack
   answer = @solver.find(@board, midway, rest)
   :found(way) = answer else return answer
   :found(WayBack { ..way, undo_steps: opening + way.undo_steps })
-}
-
-// The same, during an incident. An undo step that's `done`, or that's in the way already, is only
-// repeated if the way needs it.
-pub fn Search.find_again(
-  edit self,
-  known: Knowledge,
-  begun: Int,
-  left_out: Set<Size>,
-  done: Set<Size>,
-) -> WayBack? {
-  WayBack { undo_steps, safe_state } = try (@find(known, begun, left_out.union(done)).way_back()
-    else @find(known, begun, left_out).way_back())
-  course = Course {
-    from: @board.numbering.facts_of(known),
-    moves: undo_steps.map(position => @board.moves[position]),
-    goal: @board.goals[safe_state],
-  }
-
-  is_repeat = undo_steps.map(position => {
-    done.has(position) or undo_steps.count(other => other == position) > 1
-  })
-
-  var needed = List<Size>()
-  for turn, stays in course.needed_turns(is_repeat) {
-    if stays { needed.push(undo_steps[turn]) }
-  }
-
-  WayBack { undo_steps: needed, safe_state }
 }

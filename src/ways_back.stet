@@ -4,7 +4,7 @@ import ./documents { Name }
 import ./outlines { Outline }
 import ./plans { Plan, WayBack }
 import ./progress { Progress }
-import ./search { Search }
+import ./repeats
 
 pub spec fn undoes_no_skip(outline: Outline, progress: Progress, way: WayBack) -> Bool {
   every position in way.undo_steps {
@@ -54,13 +54,13 @@ fn from_edition(plan: Plan, progress: Progress, has_step_begun: Bool) -> WayBack
 }
 
 fn from_search(outline: Outline, progress: Progress, has_step_begun: Bool) -> WayBack? {
-  var finder = Search(outline), left_out = progress.failed_undo_steps
+  var left_out = progress.failed_undo_steps
   for position, undo in outline.undo_steps {
     if progress.skipped.has(undo.undoes) { left_out.add(position) }
   }
 
   begun = if has_step_begun { progress.begun(outline) } else { progress.steps_passed }
-  finder.find_again(progress.known, begun, left_out, progress.done_undo_steps)
+  repeats.find_sparingly(outline, progress.known, begun, left_out, progress.done_undo_steps)
 }
 
 fn can_follow(outline: Outline, progress: Progress, way: WayBack) -> Bool {

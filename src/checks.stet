@@ -1,12 +1,12 @@
 // Makes the stored checks, and keeps them up to date as procedures change.
 import tasks
 import server/http
-import server/rules
 import server/saved_state { Tx }
 import ./checker
-import ./room { Room, size_of }
+import ./room
 import ./sources
 import ./state { Check, State, database }
+import ./validity
 
 // Checks a revision of a runbook against the latest revision of each procedure.
 pub fn run(edit state: State, edit tx: Tx, name: Str, revision: Int) {
@@ -73,9 +73,8 @@ fn recheck_all() -> Bool {
   for key in queue {
     if tasks.sleep(0s) != :woke { break }
 
-    room = Room.now()
     tasks.isolated(() => {
-      database.change(rules.no_caller(), (state, tx) => recheck(edit state, edit tx, key, room))
+      room.recheck(key, (state, tx) => recheck(edit state, edit tx, key))
     }) catch e {
       if all_done { Log.line("a recheck failed, and will be tried again: {e}") }
       all_done = false
@@ -85,20 +84,9 @@ fn recheck_all() -> Bool {
   all_done
 }
 
-// Each check has its own copy of a procedure's steps, so one change can ask for more memory than
-// there is. So a check only grows if there's room, and one that keeps or shrinks its size needs
-// none.
-fn recheck(edit state: State, edit tx: Tx, key: (Text, Int), room: Room) {
+fn recheck(edit state: State, edit tx: Tx, key: (Text, Int)) {
+  claim if validity.is_valid(old state) { validity.is_valid(state) }
+
   // A later revision or edition may have replaced it since the queue was read.
-  if not state.rechecks.has(key) { return }
-
-  before = copy state
-  run(edit state, edit tx, key.0, key.1)
-  if size_of_check(state, key) > size_of_check(before, key) {
-    room.take(edit state, before, :recheck)
-  }
-}
-
-fn size_of_check(state: State, key: (Text, Int)) -> Int {
-  state.checks.read(key, check => size_of(check)) else panic("it's been checked")
+  if state.rechecks.has(key) { run(edit state, edit tx, key.0, key.1) }
 }

@@ -11,7 +11,7 @@ import ./legibility
 import ./paging { Page }
 import ./revisions { RevisionView }
 import ./roles { Author }
-import ./room { Room }
+import ./room
 import ./sources
 import ./state { State, database }
 import ./validity
@@ -38,14 +38,8 @@ fn save(
   content: Procedure,
 ) -> Response {
   legibility.refuse_unseen_text(content.title, content.steps)
-  room = Room.now()
-  database.write(request, author.caller, (state, tx) => {
-    before = copy state
+  room.write(request, author.caller, (state, tx) => {
     rechecking = add_revision(edit state, tx, name, revision, content)
-
-    // If a caller's recheck was already waiting, this may take back a change that doesn't fit.
-    is_waiting = before.checks_that_call(name).any(key => before.rechecks.has(key))
-    room.take(edit state, before, if is_waiting { :take_back } else { :save })
     Created(Saved { name, revision, rechecking }).respond()
   })
 }
@@ -61,11 +55,12 @@ fn add_revision(
   claim if succeeds and validity.is_valid(old state) { validity.is_valid(state) }
 
   revisions.add(edit state.procedures, tx, name, revision, content)
+  rechecking = checks.queue_callers(edit state, tx, name)
+
+  // Checks and editions stay true to the revisions that they pin, since those are all still there.
   prove sources.keeps_rows(old state.procedures, state.procedures)
-  prove if validity.is_valid(old state) { validity.is_numbered(state.procedures) }
-  prove if validity.is_valid(old state) { validity.checks_are_true(state) }
-  prove if validity.is_valid(old state) { validity.editions_are_true(state) }
-  checks.queue_callers(edit state, tx, name)
+  proof validity.holds_part_by_part(old state, state)
+  rechecking
 }
 
 fn show_latest(_: Author, request: Request, name: Name) -> RevisionView<Procedure> {

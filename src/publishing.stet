@@ -9,8 +9,8 @@ import ./documents { Name }
 import ./expansion { Pin }
 import ./plans { Plan }
 import ./roles { Reviewer, Role }
-import ./room { Room }
-import ./state { Edition, State, database }
+import ./room
+import ./state { Edition, State }
 import ./validity
 
 pub fn add_routes(edit router: http.Router<Text>) {
@@ -35,25 +35,24 @@ fn publish(
     runbook == name and edition.revision == revision and edition.check_id == approval.check
   }
 
-  room = Room.now()
-  database.write(request, reviewer.caller, (state, tx) => {
-    before = copy state
-    edition = approve(state, tx, name, revision, approval.check)
-    procedures = edition.pins
-    number = supersede(edit state, name, edition)
-    prove if validity.is_valid(before) { validity.is_numbered(state.editions) }
-    prove if validity.is_valid(before) { validity.checks_are_true(state) }
-    prove if validity.is_valid(before) { validity.editions_are_true(state) }
-    prove if validity.is_valid(before) { validity.checks_are_kept(state) }
-    prove if validity.is_valid(before) { validity.outdated_checks_wait(state) }
-    prove if validity.is_valid(before) { validity.is_valid(state) }
-    room.take(edit state, before, :save)
-    Created(Published { runbook: name, edition: number, revision, procedures }).respond()
+  room.write(request, reviewer.caller, (state, tx) => {
+    Created(publish_check(edit state, tx, name, revision, approval.check)).respond()
   })
+}
+
+fn publish_check(edit state: State, tx: Tx, name: Str, revision: Int, check_id: Str) -> Published {
+  claim if succeeds and validity.is_valid(old state) { validity.is_valid(state) }
+
+  edition = approve(state, tx, name, revision, check_id)
+  procedures = edition.pins
+  number = supersede(edit state, name, edition)
+  proof validity.holds_part_by_part(old state, state)
+  Published { runbook: name, edition: number, revision, procedures }
 }
 
 // Adds a runbook's next edition, and returns its number.
 fn supersede(edit state: State, name: Str, take edition: Edition) -> Int {
+  claim if validity.is_numbered(old state.editions) { validity.is_numbered(state.editions) }
   claim if validity.is_numbered(old state.editions)
       and validity.checks_are_kept(old state)
       and (old state.checks).row((name, (old edition).revision)) is not none {

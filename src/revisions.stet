@@ -7,6 +7,7 @@ import server/store
 import ./accounts
 import ./documents { Procedure }
 import ./paging { Page }
+import ./validity
 
 // Rows by name and number. Each name's numbers count up from 1, so its count is its latest number.
 pub type Numbered<Row: Copy + Owned, By: store.Indexes<(Text, Int), Row> = store.NoIndexes> =
@@ -27,6 +28,8 @@ pub fn add<T: Copy + Owned>(
   number: Int,
   take content: T,
 ) {
+  claim if validity.is_numbered(old rows) { validity.is_numbered(rows) }
+
   next = rows.count_under(name) + 1
   if number != next {
     fail error.conflict("The next revision is {next}.", code: "not_next")

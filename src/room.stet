@@ -1,11 +1,58 @@
 // Keeps room in memory for incidents. Every change that saves a revision, a check or an edition has
-// to ask here, since the store would let those use all that there is.
+// to be made through here, since the store would let those use all that there is.
 import bytes
 import error
 import runtime
+import server/http { Request, Response, SignedIn }
+import server/rules
+import server/saved_state { Edit }
 import server/store
 import ./state { State, database }
 import ./validity
+
+// Like `database.write`, but fails if there's no room for what the change adds.
+pub inline fn write(
+  request: Request,
+  caller: SignedIn<Text>,
+  change: Edit<State, Response>,
+) -> Response {
+  room = Room.now()
+  database.write(request, caller, (state, tx) => {
+    before = copy state
+    response = change(edit state, edit tx)
+    room.take(edit state, before, if may_take_back(before, state) { :take_back } else { :save })
+    response
+  })
+}
+
+// If a procedure has a caller whose recheck is waiting, its new revision may take back a change
+// that doesn't fit.
+fn may_take_back(before: State, after: State) -> Bool {
+  not after.procedures.all_changes(before.procedures, ((name, _), _, _) => {
+    before.checks_that_call(name).all(key => not before.rechecks.has(key))
+  })
+}
+
+// Makes a queued check again, by `change`. Each check has its own copy of a procedure's steps, so
+// one revision can ask for more memory than there is. So a check only grows if there's room, and
+// one that keeps or shrinks its size needs none.
+pub inline fn recheck(key: (Text, Int), change: Edit<State>) {
+  room = Room.now()
+  database.change(rules.no_caller(), (state, tx) => {
+    before = copy state
+    change(edit state, edit tx)
+    if size_of_check(state, key) > size_of_check(before, key) {
+      room.take(edit state, before, :recheck)
+    }
+  })
+}
+
+// A check that has been discarded since it was queued takes no room.
+fn size_of_check(state: State, key: (Text, Int)) -> Int {
+  state.checks.read(key, check => size_of(check)) else 0
+}
+
+// ## How much room there is
 
 // The store refuses whatever adds data once this much of the memory limit is in use.
 const full_percent = 75
@@ -13,23 +60,24 @@ const full_percent = 75
 // An incident's 2,000 longest notes only take 4 MB, but a reply that shows them takes several times
 // that while it's made and sent, and has to fit in the room too.
 const kept_percent = 5
+
 const least_kept_bytes = 32 << 20
 
 // Each purpose stops this far short of the room that's kept. Rechecks stop first, since one change
 // can ask for more of them than there's memory for. The largest procedure fits in what saves leave.
-pub table Purpose | margin: Int {
-  recheck         | 24 << 20
-  save            | 16 << 20
-  take_back       | 0
+table Purpose | margin: Int {
+  recheck     | 24 << 20
+  save        | 16 << 20
+  take_back   | 0
 }
 
 // How many bytes there were to spare, and how many had been `taken` by then. There's no number if
 // memory has no limit.
-pub type Room { spare: Int?, taken: Int }
+type Room { spare: Int?, taken: Int }
 
 // A change can't read how much memory is in use, so call this just before it. Others may come
 // first, and `take` allows for those.
-pub fn Room.now() -> Room {
+fn Room.now() -> Room {
   taken = taken_in(database.state())
   limit = runtime.read(:memory_limit) else return Room { spare: none, taken }
   in_use = runtime.read(:memory_long_lived) else panic("memory that has a limit is measured")
@@ -37,11 +85,14 @@ pub fn Room.now() -> Room {
   Room { spare: limit / 100 * full_percent - kept - in_use, taken }
 }
 
-fn taken_in(state: State) -> Int { state.room_taken.get(0) else 0 }
+// `room_taken` has just this row. State says why it's a table.
+const only_row = 0
+
+fn taken_in(state: State) -> Int { state.room_taken.get(only_row) else 0 }
 
 // Fails unless there's room for what a change has added since `before`. One that frees more than it
 // adds always has room.
-pub fn Room.take(self, edit state: State, before: State, purpose: Purpose) {
+fn Room.take(self, edit state: State, before: State, purpose: Purpose) {
   claim if validity.is_valid(old state) { validity.is_valid(state) }
 
   var change = Change {}
@@ -60,7 +111,7 @@ pub fn Room.take(self, edit state: State, before: State, purpose: Purpose) {
     )
   }
 
-  state.room_taken.put(0, taken)
+  state.room_taken.put(only_row, taken)
 }
 
 // A stored row takes up to twice its size, and this for its key and its entries in indexes.
@@ -80,6 +131,4 @@ fn Change.count<K: store.SavedKey, Row: Copy + Owned + Equal, By: store.Indexes<
   })
 }
 
-pub fn size_of<Row: Owned>(row: Row) -> Int {
-  bytes.memory_size(row) else panic("a row is plain data")
-}
+fn size_of<Row: Owned>(row: Row) -> Int { bytes.memory_size(row) else panic("a row is plain data") }

@@ -12,7 +12,7 @@ import ./legibility
 import ./paging { Page }
 import ./revisions { RevisionView }
 import ./roles { Author }
-import ./room { Room }
+import ./room
 import ./state { State, database }
 import ./validity
 import ./views { CheckSummary, CheckView }
@@ -31,11 +31,8 @@ pub fn add_routes(edit router: http.Router<Text>) {
 // A draft is saved whether or not its check passes.
 fn save(author: Author, request: Request, name: Name, revision: Int, content: Runbook) -> Response {
   legibility.refuse_unseen_text(content.title, content.steps)
-  room = Room.now()
-  database.write(request, author.caller, (state, tx) => {
-    before = copy state
+  room.write(request, author.caller, (state, tx) => {
     add_revision(edit state, edit tx, name, revision, content)
-    room.take(edit state, before, :save)
     summary = views.summary_of_check(state, name, revision) else panic("it was just checked")
     Created(summary).respond()
   })
@@ -47,11 +44,7 @@ fn add_revision(edit state: State, edit tx: Tx, name: Str, revision: Int, conten
   revisions.add(edit state.runbooks, tx, name, revision, content)
   checks.run(edit state, edit tx, name, revision)
   checks.discard_if_unused(edit state, name, revision - 1)
-  prove if validity.is_valid(old state) { validity.is_numbered(state.runbooks) }
-  prove if validity.is_valid(old state) { validity.checks_are_true(state) }
-  prove if validity.is_valid(old state) { validity.editions_are_true(state) }
-  prove if validity.is_valid(old state) { validity.checks_are_kept(state) }
-  prove if validity.is_valid(old state) { validity.outdated_checks_wait(state) }
+  proof validity.holds_part_by_part(old state, state)
 }
 
 fn show_check(_: Author, request: Request, name: Name, revision: Int) -> CheckView {

@@ -84,7 +84,9 @@ pub type State {
   // By incident and number. Each incident's numbers count up from 1.
   pub reports: store.Table<(Int, Int), Filed> = store.Table(),
 
-  // Its one row counts the bytes that room.stet has let changes add since the server started.
+  // Its one row counts the bytes that room.stet has let changes add since the server started. The
+  // count is in the State so that each change sees what the earlier ones took, and one that fails
+  // takes nothing. It's a table because a plain field would be saved, and a table needn't be.
   pub room_taken: store.Table<Int, Int, store.Unsaved> = store.Table(),
 }
 
@@ -205,6 +207,8 @@ pub State is saved_state.Stored {
 // This is the only way to add an edition, so that a claim can say who calls it and with what.
 // Returns its number.
 pub fn State.add_edition(edit self, name: Str, take edition: Edition) -> Int {
+  claim if validity.is_numbered(old @editions) { validity.is_numbered(@editions) }
+
   number = @editions.count_under(name) + 1
   @editions.insert((name, number), edition)
   number

@@ -17,6 +17,19 @@ pub spec fn is_valid(state: State) -> Bool {
     and outdated_checks_wait(state)
 }
 
+// The prover can't show all at once that a change keeps the data valid. Citing this at the end of
+// the change has it show one part at a time.
+pub proof fn holds_part_by_part(before: State, after: State) {
+  require if is_valid(before) { is_numbered(after.procedures) }
+  require if is_valid(before) { is_numbered(after.runbooks) }
+  require if is_valid(before) { is_numbered(after.editions) }
+  require if is_valid(before) { checks_are_true(after) }
+  require if is_valid(before) { editions_are_true(after) }
+  require if is_valid(before) { checks_are_kept(after) }
+  require if is_valid(before) { outdated_checks_wait(after) }
+  claim if is_valid(before) { is_valid(after) }
+}
+
 // Each name's numbers count up from 1 with no gaps, so its count is its latest number.
 pub spec fn is_numbered<Row: Copy + Owned, By: store.Indexes<(Text, Int), Row>>(
   rows: Numbered<Row, By>,

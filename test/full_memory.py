@@ -6,7 +6,7 @@ from concurrent.futures import ProcessPoolExecutor, ThreadPoolExecutor
 
 from largest import (FIRST_PORT, Incident, add_member, call, heaviest, log_in, running, send,
                      wait_for_rechecks, wait_for_rechecks_to_stop)
-from old_data import send_for_bytes
+from support.server import send_for_bytes
 
 NUMBERS = itertools.count()
 

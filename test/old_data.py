@@ -4,101 +4,39 @@
 Given the path of a build from then, this makes old-data/ instead. It isn't a scene, since a scene
 can't sign in with a real password's hash.
 """
-import json
-import os
 import shutil
-import subprocess
 import sys
-from contextlib import contextmanager
-from http.client import HTTPConnection
 from pathlib import Path
+
+from support.documents import action, calling, procedure, runbook, step
+from support.server import add_member, log_in, publish, running, save, send, send_for_bytes
 
 OLD_DATA = Path(__file__).resolve().parent / "old-data"
 
 
-def send_for_bytes(token, method, path, body=None, status=200):
-    connection = HTTPConnection("127.0.0.1", int(os.environ["PORT"]), timeout=60)
-    headers = {"content-type": "application/json"}
-    if token:
-        headers["authorization"] = f"Bearer {token}"
-    connection.request(method, path, None if body is None else json.dumps(body), headers)
-    reply = connection.getresponse()
-    content = reply.read()
-    connection.close()
-    assert reply.status == status, (method, path, reply.status, content[:300])
-    return content
-
-
-def send(*request, **options):
-    return json.loads(send_for_bytes(*request, **options))
-
-
-@contextmanager
-def running(program, **settings):
-    server = subprocess.Popen([program], env={**os.environ, **settings}, stdout=subprocess.PIPE)
-    try:
-        assert server.stdout.readline(), "the server didn't start"
-        yield
-    finally:
-        server.terminate()
-        server.wait()
-
-
-def log_in(name):
-    return send(None, "POST", "/login", {"name": name, "password": f"{name} password"})["token"]
-
-
-def member(name, role):
-    joined = send(None, "POST", "/join", {"name": name, "password": f"{name} password"})
-    send_for_bytes(log_in("root"), "PUT", f"/members/{joined['id']}/role", {"role": role}, 204)
-    return joined["token"]
-
-
-def save(author, kind, name, document):
-    return send(author, "PUT", f"/{kind}/{name}/revisions/1", document, 201)
-
-
-def publish(reviewer, check, status=201):
-    path = f"/runbooks/{check['runbook']}/revisions/1/publish"
-    return send(reviewer, "POST", path, {"check": check["check"]}, status)
-
-
-def step(name, **fields):
-    return {"type": "step", "name": name, "instruction": f"Do {name}.", **fields}
-
-
-def calling(procedure):
-    return {"title": "A runbook", "start": {"holds": ["up"]},
-            "safe_states": [{"name": "normal", "holds": ["up"]}],
-            "steps": [{"type": "call", "procedure": procedure}]}
-
-
 def rebuild():
-    unsilence = {"name": "unsilence", "instruction": "Do unsilence.", "establishes": ["alerts-on"]}
-    return {
-        "title": "Rebuild",
-        "start": {"holds": ["old-data", "alerts-on"], "absent": ["healthy"]},
-        "safe_states": [{"name": "well", "holds": ["healthy", "alerts-on"]}],
-        "steps": [step("silence", removes=["alerts-on"], undo=[unsilence], warning="Alerts go off."),
-                  step("look"), step("wipe", removes=["old-data"]),
-                  step("restore", establishes=["healthy"])],
-    }
+    unsilence = action("unsilence", establishes=["alerts-on"])
+    steps = [step("silence", removes=["alerts-on"], undo=[unsilence], warning="Alerts go off."),
+             step("look"), step("wipe", removes=["old-data"]), step("restore", establishes=["healthy"])]
+    return runbook({"holds": ["old-data", "alerts-on"], "absent": ["healthy"]}, steps,
+                   [{"name": "well", "holds": ["healthy", "alerts-on"]}], "Rebuild")
 
 
 def make_old_data(old_build):
     data = OLD_DATA / "data"
     data.mkdir(parents=True)
-    with running(old_build, DATA=str(data), ADMIN_NAME="root", ADMIN_PASSWORD="root password"):
-        ann, rev, sam = member("ann", "author"), member("rev", "reviewer"), member("sam", "reviewer")
+    with running(old_build, DATA=str(data)):
+        ann = add_member("ann", "author")
+        rev, sam = add_member("rev", "reviewer"), add_member("sam", "reviewer")
         publish(rev, save(ann, "runbooks", "rebuild", rebuild()))
         save(ann, "runbooks", "copy", rebuild())
         for name, path in [("rebuild.json", ""), ("rebuild.txt", "/text")]:
             (OLD_DATA / name).write_bytes(send_for_bytes(ann, "GET", f"/published/rebuild{path}"))
 
         # Rev saves two procedures. Sam publishes a caller of one, and Rev a caller of the other.
-        for procedure, reviewer in [("read", sam), ("unread", rev)]:
-            save(rev, "procedures", procedure, {"title": "A procedure", "steps": [step("look")]})
-            publish(reviewer, save(ann, "runbooks", f"calls-{procedure}", calling(procedure)))
+        for name, reviewer in [("read", sam), ("unread", rev)]:
+            save(rev, "procedures", name, procedure([step("look")]))
+            publish(reviewer, save(ann, "runbooks", f"calls-{name}", calling(name)))
 
     # These hold no rows, and the store makes them again.
     for name in ["state.room", "state.repeats"]:
@@ -133,7 +71,7 @@ def try_old_readings():
     assert publish(rev, published, 409)["error"] == "already_published"
 
 
-def try_old_incident():
+def try_following_an_old_edition():
     """An old edition can be followed, even though it couldn't be published now."""
     ann = log_in("ann")
     send(ann, "POST", "/incidents", {"runbook": "rebuild", "edition": 1}, 201)
@@ -145,10 +83,10 @@ def try_old_incident():
 
 def main():
     shutil.copytree(OLD_DATA / "data", "data")
-    with running(os.environ["PROGRAM"]):
+    with running():
         try_old_losses()
         try_old_readings()
-        try_old_incident()
+        try_following_an_old_edition()
 
 
 if __name__ == "__main__":

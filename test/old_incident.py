@@ -4,12 +4,12 @@
 Given the path of a build from then, this makes old-incident/ instead.
 """
 import json
-import os
 import shutil
 import sys
 from pathlib import Path
 
-from old_data import log_in, member, publish, running, save, send, step
+from support.documents import action, runbook, step
+from support.server import add_member, log_in, publish, running, save, send
 
 OLD_INCIDENT = Path(__file__).resolve().parent / "old-incident"
 
@@ -18,15 +18,10 @@ HISTORIES = [["done"], ["done", "failed", "observed", "retry"], ["done", "back_o
 
 
 def bounce():
-    normal = {"holds": ["cache-up"], "absent": ["notice"]}
-    retract = {"name": "retract", "instruction": "Do retract.", "removes": ["notice"]}
-    revive = {"name": "revive", "instruction": "Do revive.", "establishes": ["cache-up"]}
-    return {
-        "title": "Bounce", "start": normal, "safe_states": [{"name": "normal", **normal}],
-        "steps": [step("notify", establishes=["notice"], undo=[retract]),
-                  step("stop", removes=["cache-up"], undo=[revive]),
-                  step("start", establishes=["cache-up"]), step("all-clear", removes=["notice"])],
-    }
+    steps = [step("notify", establishes=["notice"], undo=[action("retract", removes=["notice"])]),
+             step("stop", removes=["cache-up"], undo=[action("revive", establishes=["cache-up"])]),
+             step("start", establishes=["cache-up"]), step("all-clear", removes=["notice"])]
+    return runbook({"holds": ["cache-up"], "absent": ["notice"]}, steps, title="Bounce")
 
 
 def read_incidents(reader):
@@ -36,8 +31,8 @@ def read_incidents(reader):
 def make_old_incidents(old_build):
     data = OLD_INCIDENT / "data"
     data.mkdir(parents=True)
-    with running(old_build, DATA=str(data), ADMIN_NAME="root", ADMIN_PASSWORD="root password"):
-        ann = member("ann", "author")
+    with running(old_build, DATA=str(data)):
+        ann = add_member("ann", "author")
         publish(log_in("root"), save(ann, "runbooks", "bounce", bounce()))
         for kinds in HISTORIES:
             started = send(ann, "POST", "/incidents", {"runbook": "bounce", "edition": 1}, 201)
@@ -53,7 +48,7 @@ def make_old_incidents(old_build):
 
 def main():
     shutil.copytree(OLD_INCIDENT / "data", "data")
-    with running(os.environ["PROGRAM"]):
+    with running():
         ann = log_in("ann")
         expected = json.loads((OLD_INCIDENT / "shown.json").read_text())
         expected[0]["allowed"] = ["done", "failed", "skip", "back_out", "close"]
@@ -67,7 +62,7 @@ def main():
         assert shown["conditions"] == {"holds": ["cache-up", "notice"], "absent": [], "unknown": []}
         assert shown["way_back"] == {"undo_steps": [1], "safe_state": "normal"}
 
-    with running(os.environ["PROGRAM"]):
+    with running():
         assert read_incidents(log_in("ann")) == [shown] + expected[1:]
 
 

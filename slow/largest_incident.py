@@ -7,7 +7,8 @@ import sys
 from pathlib import Path
 
 sys.path.insert(0, str(Path(__file__).resolve().parent.parent / "test"))
-from largest import Incident, add_member, conditions, log_in, runbook, running, send, step
+from support.hardest import conditions, long_step, wide_runbook
+from support.server import Incident, add_member, log_in, publish, running, save
 
 
 def reports():
@@ -23,10 +24,9 @@ def reports():
 def main():
     with running(STET_MEMORY="512M"):
         author = add_member("ann", "author")
-        steps = [step([], removes=conditions(0, 16), establishes=conditions(200, 16))]
-        document = runbook(conditions(0, 200), [], conditions(100, 1), steps)
-        check = send(author, "PUT", "/runbooks/wide/revisions/1", document, 201)["check"]
-        send(log_in("root"), "POST", "/runbooks/wide/revisions/1/publish", {"check": check}, 201)
+        steps = [long_step([], removes=conditions(0, 16), establishes=conditions(200, 16))]
+        document = wide_runbook(conditions(0, 200), [], conditions(100, 1), steps)
+        publish(log_in("root"), save(author, "runbooks", "wide", document))
 
         incident = Incident(author, "wide")
         for _, (kind, fields) in zip(range(2000), reports()):

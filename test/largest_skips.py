@@ -3,7 +3,8 @@
 
 After either, each reply may search for three ways back: the present one, and both of the next step's.
 """
-from largest import Incident, add_member, back_to_front, conditions, heaviest, hopeless, log_in, running, send
+from support.hardest import back_to_front, conditions, heaviest, hopeless
+from support.server import Incident, add_member, log_in, publish, running, save
 
 
 def main():
@@ -11,10 +12,7 @@ def main():
         author, reviewer = add_member("ann", "author"), log_in("root")
         for name, document, count in [("heaviest", heaviest(), 398), ("back-to-front", back_to_front(), 398),
                                       ("hopeless", hopeless(), None)]:
-            path = f"/runbooks/{name}/revisions/1"
-            check = send(author, "PUT", path, document, 201)["check"]
-            send(reviewer, "POST", f"{path}/publish", {"check": check}, 201)
-
+            publish(reviewer, save(author, "runbooks", name, document))
             incident = Incident(author, name)
             incident.report(*["done"] * 100, "skip", note="n" * 2000)
             way = incident.report(*["done"] * 98)["next"]["step"]["once_done"]

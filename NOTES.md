@@ -4,9 +4,11 @@
 None.
 
 ## Rules that must always hold
-1. Every published step has a checked way back to a declared safe state, or a warning before it.
-2. A way back never tells me to run a step whose requirements are unmet, however much of the failed
-   step took effect.
+1. Every step, in an edition or as the next in an incident, has checked ways back to a declared safe
+   state, or a warning before it.
+2. Neither a way back nor an incident ever tells me to run a step or an undo step whose requirements
+   may be unmet, given the start and all that's been reported, however much of a failed step took
+   effect.
 3. What's published never changes. It keeps the exact revisions that it was checked with.
 4. When a shared procedure changes, every runbook that calls it is rechecked, even through another
    procedure, and nothing is published on the strength of the old check.
@@ -15,15 +17,12 @@ None.
    itself or on a call that it's in.
 7. Each revision that a new edition uses, of the runbook or of a procedure, has been published by
    someone who didn't save it, in that edition or an earlier one.
-8. An incident never tells me to run a step or an undo step whose requirements may be unmet, given
-   the start and all that's been reported.
-9. An incident says `backed_out` only in a declared safe state.
-10. An incident keeps its edition whatever changes later, and an accepted report is never changed
-    or lost.
-11. A skipped step is never taken as done, and an incident never tells me to undo it.
-12. Every skip is on the record, with who sent it and why.
-13. A step that's shown without both ways back has a warning.
-14. Drafts never take the room that's kept for incidents.
+8. An incident says `backed_out` only in a declared safe state.
+9. An incident keeps its edition whatever changes later, and an accepted report is never changed or
+   lost.
+10. A skip is on the record, with who sent it and why. Its step is never taken as done, and an
+    incident never tells me to undo it.
+11. Drafts never take the room that's kept for incidents.
 
 ## Other rules
 - Everyone on a server is in one team. Any author can revise any document.
@@ -100,7 +99,7 @@ None.
   Otherwise the service looks for one. A step that's just been skipped offers its `once_done`.
 - After a skip or an observation, the step that's `next` shows the ways back that the incident would
   give if it failed or was done, with the `mark` and the automatic warning that go with those (rules
-  1, 2 and 11). It's `past_no_return` only if an earlier step has been done, and there's no way back
+  1, 2 and 10). It's `past_no_return` only if an earlier step has been done, and there's no way back
   now, which may be because this step has already failed.
 - `done` is allowed at once after the failure of something that has no effects.
 - Backing out by a way that has no undo steps makes an incident `backed_out` at once. Once it has

@@ -70,7 +70,7 @@ fn Night.unknown(self) -> List<Name> {
   @conditions().filter(name => not @is_sure([name], []) and not @is_sure([], [name]))
 }
 
-// The step hasn't failed, and rule 8 could be kept to the end without it.
+// The step hasn't failed, and rule 2 could be kept to the end without it.
 fn Night.can_skip(self) -> Bool {
   var states = @states
   for at in @step..@runbook.steps.size {
@@ -193,7 +193,7 @@ fn Night.expect_searched(self, shown: Way?) {
   }
 }
 
-// Rules 1, 2 and 11, of the ways back and the warnings that come with the step that's next.
+// Rules 1, 2 and 10, of the ways back and the warnings that come with the step that's next.
 // Whatever has been reported, they're what the incident will say once that step has failed or been
 // done.
 fn Night.expect_step(self, shown: json.Node, plan: json.Node, has_way_back: Bool) {
@@ -235,7 +235,7 @@ pub fn Night.expect_shown(self, reply: Str, edition: Str) {
   @expect_way_back(way, published.at("plan"))
   expect shown.at("allowed").decode<List<Text>>() == @allowed(way is not none)
 
-  // Rules 8 and 9.
+  // Rules 2 and 8.
   if not @is_closed and @status is "running" | "backing_out" {
     next = shown.at("next").at(if @status == "running" { "step" } else { "undo_step" })
     expect engineer.action_in(next) == @action() and model.can_run(@states, @action())

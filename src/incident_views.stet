@@ -50,7 +50,7 @@ pub fn summary_of(state: State, id: Int, incident: Incident) -> IncidentSummary 
   })
 }
 
-// Rules 8 and 9, of what the engineer is shown and of the world that they're really in.
+// Rules 2 and 8, of what the engineer is shown and of the world that they're really in.
 spec fn IncidentView.is_safe_in(self, world: SpecSet<Name>, outline: Outline) -> Bool {
   (if @next is some(:step(step)) { worlds.can_run(world, step.action.value) })
     and (if @next is some(:undo_step(undo)) { worlds.can_run(world, undo.action.value) })
@@ -85,7 +85,7 @@ pub fn of_incident(state: State, names: Names, id: Int, incident: Incident) -> I
     }
   }
 
-  // Rule 11, in terms of the stored reports.
+  // Rule 10, in terms of the stored reports.
   claim if histories.are_valid(state)
       and state.incidents.row(id) is some(stored)
       and identical(stored, incident)

@@ -60,7 +60,6 @@ const full_percent = 75
 // An incident's 2,000 longest notes only take 4 MB, but a reply that shows them takes several times
 // that while it's made and sent, and has to fit in the room too.
 const kept_percent = 5
-
 const least_kept_bytes = 32 << 20
 
 // Each purpose stops this far short of the room that's kept. Rechecks stop first, since one change

@@ -38,7 +38,7 @@ fn save(
   content: Procedure,
 ) -> Response {
   legibility.refuse_unseen_text(content.title, content.steps)
-  room.write(request, author.caller, (state, tx) => {
+  room.write(request, author.caller, procedure: name, (state, tx) => {
     rechecking = add_revision(edit state, tx, name, revision, content)
     Created(Saved { name, revision, rechecking }).respond()
   })

@@ -10,27 +10,32 @@ import server/store
 import ./state { State, database }
 import ./validity
 
-// Like `database.write`, but fails if there's no room for what the change adds.
+// Like `database.write`, but fails if there's no room for what the change adds. If it revises a
+// procedure, name that.
 pub inline fn write(
   request: Request,
   caller: SignedIn<Text>,
+  procedure: Str? = none,
   change: Edit<State, Response>,
 ) -> Response {
   room = Room.now()
   database.write(request, caller, (state, tx) => {
     before = copy state
     response = change(edit state, edit tx)
-    room.take(edit state, before, if may_take_back(before, state) { :take_back } else { :save })
+    room.take(edit state, before, purpose_of_write(before, procedure))
     response
   })
 }
 
 // If a procedure has a caller whose recheck is waiting, its new revision may take back a change
 // that doesn't fit.
-fn may_take_back(before: State, after: State) -> Bool {
-  not after.procedures.all_changes(before.procedures, ((name, _), _, _) => {
-    before.checks_that_call(name).all(key => not before.rechecks.has(key))
-  })
+fn purpose_of_write(before: State, procedure: Str?) -> Purpose {
+  name = procedure else return :save
+  if before.checks_that_call(name).any(key => before.rechecks.has(key)) {
+    :take_back
+  } else {
+    :save
+  }
 }
 
 // Makes a queued check again, by `change`. Each check has its own copy of a procedure's steps, so
